@@ -1,0 +1,108 @@
+// The Erlang C formula: how long callers wait for a given number of counselors, and how many
+// counselors it takes to meet a waiting target.
+
+// Calls an hour and minutes a call are kept in tenths. They're whole numbers so that the line
+// between coping and overloaded is exact, and doesn't depend on how a fraction was rounded.
+pub const max_call_tenths = 3000
+pub const min_minute_tenths = 5
+pub const max_minute_tenths = 1200
+
+pub type CallTenths = Int where 0 <= it <= max_call_tenths
+pub type MinuteTenths = Int where min_minute_tenths <= it <= max_minute_tenths
+pub data Traffic { calls: CallTenths, minutes: MinuteTenths }
+
+// No number of counselors can promise 100%, so a target stops at 99.
+pub type TargetPercent = Int where 50 <= it <= 99, "Choose from 50 to 99 percent."
+pub type TargetSeconds = Int where 0 <= it <= 900, "Choose from 0 to 900 seconds."
+pub data Target { percent: TargetPercent, seconds: TargetSeconds }
+
+// A share of the calls, in billionths. Rounding to these lets a share that's exactly on the target
+// meet it, even if the last bits of a float fall short.
+pub const whole_share = 1_000_000_000
+pub type Share = Int where 0 <= it <= whole_share
+
+pub data Waiting { in_time: Share, mean_seconds: F64 }
+
+// Only a steady line has a waiting time. An overloaded one has a queue that grows without end.
+pub type Service = no_calls | overloaded | steady(Waiting)
+
+// One counselor has 60 minutes an hour, which is this much in tenths of calls by tenths of minutes.
+const work_per_counselor = 6000
+
+fn Traffic.work(self) -> Int { @calls * @minutes }
+
+// How many counselors the calls would keep talking without a pause. This is the load in erlangs.
+pub fn Traffic.load(self) -> F64 { F64(@work()) / F64(work_per_counselor) }
+
+pub fn service(traffic: Traffic, counselors: Int, target: Target) -> Service {
+  // It's overloaded just when an hour's calls bring at least as many minutes as the counselors
+  // have.
+  claim (result is :overloaded)
+    == (traffic.calls > 0 and traffic.calls * traffic.minutes >= counselors * 60 * 10 * 10)
+  claim (result is :no_calls) == (traffic.calls == 0)
+
+  if traffic.calls == 0 { return :no_calls }
+  if counselors <= traffic.work() / work_per_counselor { return :overloaded }
+  :steady(waiting(traffic, counselors, target.seconds))
+}
+
+fn waiting(traffic: Traffic, counselors: Int, target_seconds: Int) -> Waiting {
+  load = traffic.load()
+  waits = chance_of_waiting(load, counselors)
+  call_seconds = F64(traffic.minutes) * 6.0
+
+  // The waits of those who do wait are exponential, with this mean.
+  seconds_if_waiting = call_seconds / (F64(counselors) - load)
+  late = waits * (-F64(target_seconds) / seconds_if_waiting).exp()
+  Waiting {
+    in_time: ((1.0 - late) * F64(whole_share)).round().to_int_clamped(0, whole_share),
+    mean_seconds: waits * seconds_if_waiting,
+  }
+}
+
+// This is Erlang C. It goes by way of Erlang B's recurrence, since the powers and factorials of the
+// textbook formula overflow on a large line.
+fn chance_of_waiting(load: F64, counselors: Int) -> F64 {
+  var blocked = 1.0
+  for lines in 1..=counselors { blocked = load * blocked / (F64(lines) + load * blocked) }
+
+  F64(counselors) * blocked / (F64(counselors) - load * (1.0 - blocked))
+}
+
+// This rounds down, so that a share that misses the target never reads as if it had met it.
+pub fn whole_percent(share: Share) -> Int {
+  claim result * whole_share <= share * 100 < (result + 1) * whole_share
+
+  share / (whole_share / 100)
+}
+
+pub fn Service.meets(self, target: Target) -> Bool {
+  claim if self is :overloaded { not result }
+  claim if self is :steady(wait) {
+    result == (wait.in_time * 100 >= target.percent * whole_share)
+  }
+
+  match self {
+    :no_calls => true
+    :overloaded => false
+    :steady(wait) => whole_percent(wait.in_time) >= target.percent
+  }
+}
+
+pub fn is_enough(traffic: Traffic, counselors: Int, target: Target) -> Bool {
+  service(traffic, counselors, target).meets(target)
+}
+
+// The smallest whole number of counselors that meets the target.
+pub fn need(traffic: Traffic, target: Target) -> Int {
+  claim result >= 0 and is_enough(traffic, result, target)
+  claim every fewer in 0..result { not is_enough(traffic, fewer, target) }
+
+  // Whatever the target, callers always have someone to reach, and never face an endless queue.
+  claim if traffic.calls > 0 { result * 6000 > traffic.calls * traffic.minutes }
+
+  var counselors = 0
+  while not is_enough(traffic, counselors, target) { counselors += 1 }
+
+  counselors
+}
