@@ -1,0 +1,125 @@
+// Finds the shifts that cover a demand in the fewest hours.
+//
+// Since a shift is one unbroken stretch, this is a minimum-cost flow, which has an exact answer.
+// Each boundary between half hours is a node. Where the demand rises, that many people enter, and
+// where it falls they leave. A person moves forward by working a shift, which costs its hours, and
+// moves back a half hour for free, which stands for being spare in it.
+//
+// Nothing here is trusted for coverage. `shifts.make_sound` has the last word on that.
+import ./shifts { Shift, ShiftRules }
+
+// Hours matter most, then how many people come in, and then how many start on a half hour. Each
+// weight is more than the lesser ones can add up to in the busiest night.
+const person_cost = 100_000
+const half_hour_cost = person_cost * 100_000
+
+data Arc { from: Int, to: Int, cost: Int, flow: Int = 0 }
+
+// A path may follow an arc, or go against one to take back people who were sent along it.
+data Step { arc: Int, from: Int, is_forward: Bool }
+data Route { cost: Int, last_step: Step? }
+
+pub fn shifts_for(demand: [Int], rules: ShiftRules) -> List<Shift> {
+  var arcs = network(demand.size, rules)
+  var waiting = changes_in(demand)
+  while waiting.find_where(people => people > 0) is some(source) {
+    routes = cheapest_routes(arcs, source, waiting.size)
+    exit = nearest_exit(routes, waiting) else break
+    moved = send(edit arcs, path_to(exit, routes), min(waiting[source], -waiting[exit]))
+    waiting[source] -= moved
+    waiting[exit] += moved
+  }
+
+  arcs
+    .filter(arc => arc.from < arc.to and arc.flow > 0)
+    .map(arc => Shift { start: arc.from, end: arc.to, people: arc.flow })
+}
+
+// How much the demand rises at each boundary, counting it as zero outside the night.
+fn changes_in(demand: [Int]) -> List<Int> {
+  var changes = List.filled(demand.size + 1, 0)
+  for half_hour, people in demand {
+    changes[half_hour] += people
+    changes[half_hour + 1] -= people
+  }
+
+  changes
+}
+
+fn network(night_size: Int, rules: ShiftRules) -> List<Arc> {
+  var arcs = List<Arc>()
+  for start in 0..night_size {
+    for hours in rules.hours {
+      end = start + Int(hours) * 2
+      if rules.allow(Shift { start, end, people: 1 }, night_size) {
+        cost = (end - start) * half_hour_cost + person_cost + start % 2
+        arcs.push(Arc { from: start, to: end, cost })
+      }
+    }
+  }
+
+  for node in reverse 0..night_size { arcs.push(Arc { from: node + 1, to: node, cost: 0 }) }
+
+  arcs
+}
+
+// This is Bellman-Ford, since taking people back has a negative cost.
+fn cheapest_routes(arcs: [Arc], source: Int, node_count: Int) -> List<Route?> {
+  var routes = List<Route?>.filled(node_count, none)
+  routes[source] = Route { cost: 0, last_step: none }
+  for _ in 0..node_count {
+    var has_improved = false
+    for index, arc in arcs {
+      forward = Step { arc: index, from: arc.from, is_forward: true }
+      if improve(edit routes, forward, arc.to, arc.cost) { has_improved = true }
+      if arc.flow == 0 { continue }
+      backward = Step { arc: index, from: arc.to, is_forward: false }
+      if improve(edit routes, backward, arc.from, -arc.cost) { has_improved = true }
+    }
+
+    if not has_improved { break }
+  }
+
+  routes
+}
+
+// Makes `step` the way to reach `node` if that's cheaper than the one that's known.
+fn improve(edit routes: List<Route?>, step: Step, node: Int, step_cost: Int) -> Bool {
+  cost = (routes[step.from]?.cost else return false) + step_cost
+  if routes[node] is some(known) and known.cost <= cost { return false }
+  routes[node] = Route { cost, last_step: step }
+  true
+}
+
+fn nearest_exit(routes: [Route?], waiting: [Int]) -> Int? {
+  var exits = List<(Int, Int)>()
+  for node, people in waiting {
+    if people < 0 and routes[node] is some(route) { exits.push((route.cost, node)) }
+  }
+
+  (try exits.min()).1
+}
+
+fn path_to(exit: Int, routes: [Route?]) -> List<Step> {
+  var path = List<Step>(), node = exit
+  while routes[node]?.last_step is some(step) {
+    path.push(step)
+    node = step.from
+  }
+
+  path
+}
+
+// Sends as many of `wanted` along the path as it can take, and returns how many that was.
+fn send(edit arcs: List<Arc>, path: [Step], wanted: Int) -> Int {
+  var people = wanted
+  for step in path {
+    if not step.is_forward { people = min(people, arcs[step.arc].flow) }
+  }
+
+  for step in path {
+    arcs[step.arc].flow += if step.is_forward { people } else { -people }
+  }
+
+  people
+}
