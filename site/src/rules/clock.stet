@@ -1,0 +1,28 @@
+// Times of night. They count from noon, so that a night never wraps around at midnight.
+import json { Json }
+
+pub const half_hours_a_day = 48
+
+// 0 is the half hour from 12:00, and 24 is the one from midnight.
+pub type HalfHour = Int where 0 <= it < half_hours_a_day
+
+// The hours after noon at which the line opens and closes.
+pub data Night { opens: Int, closes: Int } where 0 <= opens < closes <= 24
+pub Night is Json
+
+pub fn Night.first(self) -> HalfHour { @opens * 2 }
+pub fn Night.last(self) -> HalfHour { @closes * 2 - 1 }
+pub fn Night.size(self) -> Int { (@closes - @opens) * 2 }
+pub fn Night.has(self, half_hour: Int) -> Bool { @first() <= half_hour <= @last() }
+pub fn Night.nearest(self, half_hour: Int) -> HalfHour { half_hour.clamp(@first(), @last()) }
+
+// The time at which a half hour begins, as in "23:30".
+pub fn time_of(half_hour: Int) -> Text {
+  hour = (half_hour / 2 + 12) % 24
+  "{hour.zero_pad(2)}:{(half_hour % 2 * 30).zero_pad(2)}"
+}
+
+pub fn span_of(start: Int, end: Int) -> Text { "{time_of(start)}–{time_of(end)}" }
+
+expect [0, 23, 24, 25, 48].map(time_of) == ["12:00", "23:30", "00:00", "00:30", "12:00"]
+expect span_of(23, 26) == "23:30–01:00"

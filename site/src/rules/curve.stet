@@ -1,0 +1,97 @@
+// A smooth curve through a few points, each of which stands in the middle of a half hour.
+import json { Json }
+import ./clock { HalfHour }
+import ./erlang
+
+// What a curve measures, and its limits in tenths.
+pub table Measure | lowest: Int              | highest: Int {
+  calls           | 0                        | erlang.max_call_tenths
+  minutes         | erlang.min_minute_tenths | erlang.max_minute_tenths
+}
+
+pub fn Measure.nearest(self, tenths: Int) -> Int { tenths.clamp(@lowest, @highest) }
+
+pub data Point { at: HalfHour, tenths: Int }
+
+// However it's dragged, a curve keeps a point, stays within its limits, and never doubles back.
+pub type Curve { pub readonly measure: Measure, pub readonly points: List<Point> }
+  claim @points.size >= 1
+  claim every point in @points { @measure.lowest <= point.tenths <= @measure.highest }
+  claim every index in 1..@points.size { @points[index - 1].at < @points[index].at }
+
+pub Curve is Json
+
+pub fn Curve.flat(measure: Measure, point: Point) -> Curve {
+  Curve { measure, points: [Point { at: point.at, tenths: measure.nearest(point.tenths) }] }
+}
+
+pub fn Curve.point_index(self, at: HalfHour) -> Size? {
+  @points.find_where(point => point.at == at)
+}
+
+// Makes the curve pass through this value, by a new point if the half hour has none.
+pub fn Curve.set(edit self, at: HalfHour, tenths: Int) {
+  point = Point { at, tenths: @measure.nearest(tenths) }
+  match @points.find_where(other => other.at >= at) {
+    some(index) if @points[index].at == at => @points[index] = point
+    some(index) => @points.insert(index, point)
+    none => @points.push(point)
+  }
+}
+
+// Moves a point as far toward this place as its neighbors and its limits allow.
+pub fn Curve.move(edit self, index: Size, at: HalfHour, tenths: Int) {
+  require index < @points.size
+
+  var allowed = at
+  if index > 0 { allowed = max(allowed, @points[index - 1].at + 1) }
+  if index + 1 < @points.size { allowed = min(allowed, @points[index + 1].at - 1) }
+  @points[index] = Point { at: allowed, tenths: @measure.nearest(tenths) }
+}
+
+pub fn Curve.can_remove(self, at: HalfHour) -> Bool {
+  @points.size > 1 and @point_index(at) is not none
+}
+
+pub fn Curve.remove(edit self, at: HalfHour) {
+  if @points.size > 1 and @point_index(at) is some(index) { _ = @points.remove(index) }
+}
+
+// The value that a half hour is planned with.
+pub fn Curve.tenths_at(self, at: HalfHour) -> Int {
+  claim @measure.lowest <= result <= @measure.highest
+
+  @height_at(F64(at)).round().to_int_clamped(@measure.lowest, @measure.highest)
+}
+
+// The curve is level before its first point and after its last. In between it's a monotone cubic,
+// which never swings above or below the two points that it joins, and so invents no peaks.
+pub fn Curve.height_at(self, position: F64) -> F64 {
+  next = @points.find_where(point => F64(point.at) > position)
+    else return F64(@points[@points.size - 1].tenths)
+  if next == 0 { return F64(@points[0].tenths) }
+
+  (left, right) = (@points[next - 1], @points[next])
+  width = F64(right.at - left.at)
+  t = (position - F64(left.at)) / width
+  rise = F64(right.tenths - left.tenths) * t * t * (3.0 - 2.0 * t)
+  lean = width * t * (1.0 - t) * (@slope_at(next - 1) * (1.0 - t) - @slope_at(next) * t)
+  F64(left.tenths) + rise + lean
+}
+
+// The harmonic mean of the slopes on either side, or level at a peak, a trough or an end.
+fn Curve.slope_at(self, index: Int) -> F64 {
+  if index == 0 or index == @points.size - 1 { return 0.0 }
+  before = slope_between(@points[index - 1], @points[index])
+  after = slope_between(@points[index], @points[index + 1])
+  if before * after <= 0.0 { 0.0 } else { 2.0 * before * after / (before + after) }
+}
+
+fn slope_between(left: Point, right: Point) -> F64 {
+  F64(right.tenths - left.tenths) / F64(right.at - left.at)
+}
+
+// Shows 125 tenths as "12.5", and 120 as "12".
+pub fn show_tenths(tenths: Int) -> Text {
+  if tenths % 10 == 0 { "{tenths / 10}" } else { "{tenths / 10}.{tenths % 10}" }
+}

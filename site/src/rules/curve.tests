@@ -1,0 +1,56 @@
+import json
+
+fn calls_through(points: [(HalfHour, Int)]) -> Curve {
+  var curve = Curve.flat(:calls, Point { at: points[0].0, tenths: points[0].1 })
+  for (at, tenths) in points { curve.set(at, tenths) }
+
+  curve
+}
+
+test "a curve is level beyond its ends, and eases between two points" {
+  curve = calls_through([(10, 100), (14, 260)])
+  expect [0, 10, 11, 12, 13, 14, 47].map(at => curve.tenths_at(at))
+    == [100, 100, 125, 180, 235, 260, 260]
+}
+
+test "a curve runs straight through points that are in line" {
+  curve = calls_through([(0, 0), (4, 40), (8, 80), (12, 120)])
+  expect [5, 6, 7].map(at => curve.tenths_at(at)) == [50, 60, 70]
+}
+
+test "a curve meets each point, and stays between each pair" (points: List<(HalfHour, u8)>) {
+  var curve = calls_through([(24, 50)])
+  for (at, tenths) in points { curve.set(at, tenths) }
+
+  for index, right in curve.points {
+    expect curve.tenths_at(right.at) == right.tenths
+    if index == 0 { continue }
+    left = curve.points[index - 1]
+    for at in left.at..right.at {
+      expect min(left.tenths, right.tenths) <= curve.tenths_at(at) <= max(left.tenths, right.tenths)
+    }
+  }
+}
+
+test "a point stops at its neighbors and at the limits" {
+  var curve = calls_through([(10, 50), (14, 50), (18, 50)])
+  curve.move(1, 30, -5)
+  expect curve.points[1] == Point { at: 17, tenths: 0 }
+  curve.move(1, 0, 99_999)
+  expect curve.points[1] == Point { at: 11, tenths: 3000 }
+}
+
+test "the last point can't be removed" {
+  var curve = calls_through([(10, 50), (14, 80)])
+  curve.remove(10)
+  curve.remove(14)
+  expect curve.points == [Point { at: 14, tenths: 80 }] and not curve.can_remove(14)
+}
+
+test "a saved curve that doubles back isn't read" {
+  text = json.encode(calls_through([(10, 50), (14, 80)]))
+  expect json.try_decode<Curve>(text) is not none
+  expect json.try_decode<Curve>(text.replace("14", "9")) is none
+}
+
+expect [0, 5, 120, 125].map(show_tenths) == ["0", "0.5", "12", "12.5"]
