@@ -1,0 +1,98 @@
+// Puts a plan through the formula and the shifts. The page draws just what this returns, so the
+// rules of the brief are claimed here, from the curves to the people on duty.
+import ./cheapest
+import ./clock { HalfHour }
+import ./erlang { Target, Traffic }
+import ./plan { Plan }
+import ./shifts { Shift }
+
+pub data Period { key at: HalfHour, traffic: Traffic, need: Int, on_duty: Int }
+
+// `periods` has each half hour of the night in order, and a shift's times are positions in it.
+pub data Coverage { periods: List<Period>, shifts: List<Shift>, can_be_covered: Bool }
+
+spec fn is_smallest_need(period: Period, target: Target) -> Bool {
+  erlang.is_enough(period.traffic, period.need, target)
+    and every fewer in 0..period.need { not erlang.is_enough(period.traffic, fewer, target) }
+}
+
+pub fn of(plan: Plan) -> Coverage {
+  claim result.periods.size == plan.night.size()
+  claim every index, period in result.periods {
+    period.at == plan.night.first() + index
+      and period.traffic == plan.traffic_at(period.at)
+      and period.need >= 0
+      and is_smallest_need(period, plan.target)
+  }
+
+  // Shifts are proposed whenever an allowed length fits, and they never fall below the need.
+  claim result.can_be_covered == plan.shift_rules.hours.any(hours => hours * 2 <= plan.night.size())
+  claim every shift in result.shifts { plan.shift_rules.allow(shift, plan.night.size()) }
+  claim every index, period in result.periods {
+    period.on_duty == shifts.people_at(result.shifts, index)
+  }
+
+  claim if result.can_be_covered {
+    every period in result.periods {
+      period.on_duty >= period.need and period.on_duty >= plan.minimum_on_duty
+    }
+  }
+
+  claim if result.can_be_covered and plan.keeps_a_spare {
+    every period in result.periods { period.need == 0 or period.on_duty - 1 >= period.need }
+  }
+
+  // The shifts never leave callers facing a queue that grows without end.
+  claim if result.can_be_covered {
+    every period in result.periods {
+      period.traffic.calls == 0
+        or period.on_duty * 6000 > period.traffic.calls * period.traffic.minutes
+    }
+  }
+
+  unstaffed =
+    List.filled_by(plan.night.size(), index => period_at(plan, plan.night.first() + index))
+  demand = unstaffed.map(period => plan.demand_for(period.need))
+  proposal = cheapest.shifts_for(demand, plan.shift_rules)
+  sound = shifts.make_sound(proposal, demand, plan.shift_rules)
+    else return Coverage { periods: unstaffed, shifts: [], can_be_covered: false }
+
+  periods = List.filled_by(unstaffed.size, index => {
+    Period { ..unstaffed[index], on_duty: shifts.on_duty(sound, index) }
+  })
+
+  Coverage { periods, shifts: sound, can_be_covered: true }
+}
+
+fn period_at(plan: Plan, at: HalfHour) -> Period {
+  traffic = plan.traffic_at(at)
+  Period { at, traffic, need: erlang.need(traffic, plan.target), on_duty: 0 }
+}
+
+pub fn Coverage.people(self) -> Int { @shifts.sum(shift => shift.people) }
+
+pub fn Coverage.half_hours_needed(self) -> Int { @periods.sum(period => period.need) }
+
+pub fn Coverage.half_hours_on_duty(self) -> Int { @periods.sum(period => period.on_duty) }
+
+// The first of the half hours that need the most.
+pub fn Coverage.peak(self) -> Period {
+  @periods.min_by(period => (-period.need, period.at)) else panic("a night is at least an hour")
+}
+
+pub fn Coverage.expected_calls(self) -> F64 {
+  F64(@periods.sum(period => period.traffic.calls)) / 20.0
+}
+
+// The share of the whole night's calls that are answered in time, or none if there are no calls.
+pub fn Coverage.share_in_time(self, target: Target) -> erlang.Share? {
+  var calls = 0, weighted = 0
+  for period in @periods {
+    calls += period.traffic.calls
+    if erlang.service(period.traffic, period.on_duty, target) is :steady(wait) {
+      weighted += period.traffic.calls * wait.in_time
+    }
+  }
+
+  if calls == 0 { none } else { weighted / calls }
+}

@@ -1,0 +1,50 @@
+// Everything that the coordinator decides. The rest of the page is worked out from this.
+import json { Json }
+import ./clock { HalfHour, Night }
+import ./curve { Curve, Measure }
+import ./erlang { Target, Traffic }
+import ./shifts { ShiftHours, ShiftRules }
+
+pub type Minimum = Int where 0 <= it <= 99, "Choose from 0 to 99 people."
+
+pub data Plan {
+  night: Night,
+  calls: Curve,
+  minutes: Curve,
+  target: Target,
+  shift_rules: ShiftRules,
+  minimum_on_duty: Minimum,
+  keeps_a_spare: Bool,
+} where calls.measure == :calls and minutes.measure == :minutes
+
+pub Plan is Json
+
+pub fn Plan.curve(self, measure: Measure) -> Curve {
+  match measure {
+    :calls => @calls
+    :minutes => @minutes
+  }
+}
+
+pub fn Plan.set_curve(edit self, take changed: Curve) {
+  match changed.measure {
+    :calls => @calls = changed
+    :minutes => @minutes = changed
+  }
+}
+
+pub fn Plan.traffic_at(self, at: HalfHour) -> Traffic {
+  Traffic { calls: @calls.tenths_at(at), minutes: @minutes.tenths_at(at) }
+}
+
+// How many the shifts have to provide in a half hour that has this need.
+pub fn Plan.demand_for(self, need: Int) -> Int {
+  spare = if @keeps_a_spare and need > 0 { 1 } else { 0 }
+  max(need + spare, @minimum_on_duty)
+}
+
+pub fn Plan.allow_length(edit self, hours: ShiftHours, is_allowed: Bool) {
+  @shift_rules.hours.retain(other => other != hours)
+  if is_allowed { @shift_rules.hours.push(hours) }
+  @shift_rules.hours.sort()
+}

@@ -1,0 +1,37 @@
+// The plans that someone can begin from.
+import ./clock { HalfHour, Night }
+import ./curve { Curve, Measure, Point }
+import ./erlang { Target }
+import ./plan { Plan }
+import ./shifts { ShiftRules }
+
+// A quiet, level night from 20:00 to 08:00.
+pub fn blank() -> Plan {
+  Plan {
+    night: Night { opens: 8, closes: 20 },
+    calls: curve_through(:calls, [(16, 40), (24, 40), (32, 40), (39, 40)]),
+    minutes: curve_through(:minutes, [(16, 150), (28, 150), (39, 150)]),
+    target: Target { percent: 80, seconds: 60 },
+    shift_rules: ShiftRules { hours: [4, 6, 8], starts_on_the_hour: false },
+    minimum_on_duty: 1,
+    keeps_a_spare: false,
+  }
+}
+
+// A made-up helpline, where calls peak before midnight and run longest in the small hours.
+pub fn example() -> Plan {
+  Plan {
+    ..blank(),
+    calls: curve_through(:calls, [(16, 70), (22, 160), (27, 85), (33, 10), (39, 45)]),
+    minutes: curve_through(:minutes, [(16, 140), (23, 180), (29, 240), (39, 120)]),
+  }
+}
+
+pub fn curve_through(measure: Measure, points: [(HalfHour, Int)]) -> Curve {
+  require not points.is_empty()
+
+  var made = Curve.flat(measure, Point { at: points[0].0, tenths: points[0].1 })
+  for (at, tenths) in points { made.set(at, tenths) }
+
+  made
+}
