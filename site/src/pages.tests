@@ -1,0 +1,18 @@
+// Steps and questions that the page tests share.
+import json
+import test_tabs { BrowserTab, css, open_blank_tab }
+import ./rules/plan { Plan }
+import ./rules/samples
+
+pub const storage_key = "night-call-plan"
+
+pub fn open_with(plan: Plan) -> BrowserTab {
+  tab = open_blank_tab()
+  tab.store(:local, storage_key, json.encode(plan))
+  tab.visit("/")
+  tab
+}
+
+pub fn open_short_night() -> BrowserTab { open_with(samples.short_night()) }
+
+pub fn needs(tab: BrowserTab) -> Text { tab.texts(css(".stair b")).join(" ") }

@@ -1,0 +1,26 @@
+.area { fill: var(--tone); opacity: 0.11; }
+
+.handle {
+  position: absolute;
+  width: 14px;
+  height: 14px;
+  translate: -50% 50%;
+  border: 2px solid var(--card);
+  border-radius: 50%;
+  background: var(--tone);
+  box-shadow: 0 0 0 1.5px var(--tone);
+}
+
+.handle span {
+  position: absolute;
+  bottom: calc(100% + 5px);
+  left: 50%;
+  translate: -50%;
+  padding: 0 0.25rem;
+  border-radius: 4px;
+  background: color-mix(in srgb, var(--card) 80%, transparent);
+  font-size: 0.72rem;
+  font-weight: 600;
+  line-height: 1.25;
+  color: var(--tone);
+}

@@ -1,0 +1,58 @@
+// The staircase of counselors needed, with any spare people from the shifts on top of it.
+import ../rules/axis { Axis }
+import ../rules/clock
+import ../rules/coverage { Period }
+import ../state
+import ./timeline { Band, Gridlines, Hours, Plot }
+
+pub view NeedBand() {
+  live periods = state.covered.periods
+  live scale =
+    axis.reaching(@periods.map(period => max(period.need, period.on_duty)).max() else 0, 1)
+
+  <Band title="Counselors needed" class="tone-need">
+    view controls() {
+      <p class="legend">
+        <span><i class="swatch needed"></i>"Needed"</span>
+        <span><i class="swatch spare"></i>"Spare on shift"</span>
+      </p>
+    }
+    <Plot>
+      <Gridlines axis={@scale} per_unit={1}/>
+      <div class="half-hours" class.crowded={state.covered.peak().need * @periods.size > 400}>
+        for period in @periods { <Stair period={period} scale={@scale}/> }
+      </div>
+      <svg
+        class="drawing"
+        viewBox="0 0 {@periods.size} {@scale.top}"
+        preserveAspectRatio="none"
+        aria-hidden="true"
+      >
+        <polyline class="line" points={staircase(@periods)}/>
+      </svg>
+    </Plot>
+    <Hours/>
+  </Band>
+}
+
+view Stair(period: Period, scale: Axis) {
+  live spare = max(period.on_duty - period.need, 0)
+
+  <div
+    class="stair"
+    role="img"
+    aria-label="{clock.time_of(period.at)}: {period.need} needed, {period.on_duty} on duty"
+  >
+    <b>"{period.need}"</b>
+    <div class="spare" style.height="{scale.percent(@spare)}%"></div>
+    <div class="needed" style.height="{scale.percent(period.need)}%"></div>
+  </div>
+}
+
+fn staircase(periods: [Period]) -> Text {
+  steps = List.filled_by(periods.size, index => {
+    "{index},{periods[index].need} {index + 1},{periods[index].need}"
+  })
+
+  steps.join(" ")
+}

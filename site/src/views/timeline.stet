@@ -1,0 +1,43 @@
+// The frame that the charts share, so that a half hour is in the same column in all of them.
+import ../rules/axis { Axis }
+import ../rules/clock { Night }
+import ../state
+
+// One chart, with its title and its controls beside it.
+pub view Band(title: Str, controls: view(), children: view(), ...section) {
+  <section class="band" aria-label={title} ...>
+    <div class="about">
+      <h2>{title}</h2>
+      controls()
+    </div>
+    <div class="chart">children()</div>
+  </section>
+}
+
+// The area that a chart is drawn in. Its children place themselves by percentages.
+pub view Plot(children: view(), ...div) {
+  <div class="plot" style.--columns={state.night.size()} ...>children()</div>
+}
+
+pub view Gridlines(axis: Axis, per_unit: Int) {
+  for tick in axis.ticks() {
+    <div class="gridline" aria-hidden="true" style.bottom="{axis.percent(tick)}%">
+      <span>"{tick / per_unit}"</span>
+    </div>
+  }
+}
+
+pub view Hours() {
+  live night = state.night
+
+  <div class="hours" class.crowded={@night.size() > 28} aria-hidden="true">
+    for hour in @night.opens..=@night.closes {
+      <span style.left="{percent_along(@night, F64(hour * 2))}%">{clock.time_of(hour * 2)}</span>
+    }
+  </div>
+}
+
+// How far across a plot a time is. The middle of half hour 20 is at 20.5.
+pub fn percent_along(night: Night, time: F64) -> F64 {
+  (time - F64(night.first())) * 100.0 / F64(night.size())
+}
