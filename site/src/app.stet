@@ -1,15 +1,38 @@
 // Night Call Coverage: from a helpline's expected calls to the counselors and shifts that it needs.
 import icons { Icon }
+import widgets/shortcuts
+import widgets/tooltips
+import ./state
+import ./views/toolbar { Toolbar }
 import ./views/curve_band { CurveBand }
 import ./views/need_band { NeedBand }
 
+type Command = undo | redo | cancel_drag
+
+const commands: List<shortcuts.Command<Command>> = [
+  shortcuts.Command { id: Command.undo, label: "Undo", keys: "mod+z" },
+  shortcuts.Command { id: Command.redo, label: "Redo", keys: "mod+shift+z" },
+  shortcuts.Command { id: Command.cancel_drag, label: "Cancel a drag", keys: "escape" },
+]
+
+fn run(command: Command) {
+  match command {
+    :undo => state.undo_change()
+    :redo => state.redo_change()
+    :cancel_drag => state.cancel_drag()
+  }
+}
+
 view Page() {
-  <div class="app dark">
+  var listener = shortcuts.Listener()
+
+  <div class="app dark" on.keydown={if @listener.press(event, commands) is some(id) { run(id) }}>
     <header class="masthead">
       <hgroup>
         <h1><Icon name={icons.moon_star}/>"Night Call Coverage"</h1>
         <p>"Drag the curves to shape the night. The counselors and their shifts follow."</p>
       </hgroup>
+      <Toolbar/>
     </header>
     <main class="workspace">
       <div class="panel timeline">
@@ -18,5 +41,6 @@ view Page() {
         <NeedBand/>
       </div>
     </main>
+    <tooltips.Tooltips/>
   </div>
 }

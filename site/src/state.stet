@@ -1,10 +1,78 @@
-// The plan, which is saved in the browser, and what follows from it.
+// The plan, which is saved in the browser, and what follows from it. Every change goes through
+// this file, and is one step that can be undone.
 import storage
+import extra/undo
 import ./rules/coverage
+import ./rules/drag { Drag, Spot }
+import ./rules/plan { Plan }
 import ./rules/starters
 
-live saved = storage.slot("night-call-plan", starters.example())
+live saved =
+  storage.slot("night-call-plan", starters.example(), on.outside_change: forget_history())
 
-pub live plan = @saved.value
+var history = undo.History<Plan>.new(max_steps: 200)
+
+// A drag shows on the page as it goes, but isn't saved until it ends.
+pub var dragging: Drag? = none
+var dragging_pointer = 0
+
+pub live plan = with_drag(@saved.value, @dragging)
 pub live night = @plan.night
 pub live covered = coverage.of(@plan)
+pub live can_undo = @history.can_undo()
+pub live can_redo = @history.can_redo()
+
+fn with_drag(take base: Plan, held: Drag?) -> Plan {
+  if held?.result() is some(shape) { base.set_curve(shape) }
+  base
+}
+
+pub fn change(make_change: fn(edit Plan)) {
+  update(current => @history.change(edit current, make_change))
+}
+
+pub fn undo_change() {
+  if @dragging is none { update(current => @history.undo(edit current)) } else { cancel_drag() }
+}
+
+pub fn redo_change() { update(current => @history.redo(edit current)) }
+
+fn update(step: fn(edit Plan)) {
+  cancel_drag()
+  var next = copy @saved.value
+  step(edit next)
+  if next != @saved.value { @saved.set(next) }
+}
+
+// Once another tab has changed the plan, an undo here would erase its work.
+fn forget_history() {
+  cancel_drag()
+  @history.clear()
+}
+
+// A second finger is ignored while the first is dragging.
+pub fn begin_drag(pointer: Int, take begun: Drag) {
+  if @dragging is none or pointer == @dragging_pointer {
+    (@dragging, @dragging_pointer) = (begun, pointer)
+  }
+}
+
+pub fn move_drag(pointer: Int, spot: Spot) {
+  if pointer == @dragging_pointer and edit @dragging is some(held) { held.move_to(spot) }
+}
+
+pub fn end_drag(pointer: Int) {
+  if pointer != @dragging_pointer { return }
+  finished = @dragging.take() else return
+  if finished.result() is some(shape) { change(it => it.set_curve(shape)) }
+}
+
+pub fn cancel_drag() { @dragging = none }
+
+// A button that's let go in another window may never be reported.
+task cancel_drag_on_leaving {
+  loop {
+    await Window.wait_for(["blur"])
+    cancel_drag()
+  }
+}

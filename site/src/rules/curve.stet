@@ -64,6 +64,16 @@ pub fn Curve.tenths_at(self, at: HalfHour) -> Int {
   @height_at(F64(at)).round().to_int_clamped(@measure.lowest, @measure.highest)
 }
 
+// The highest value that shows between the two edges of a night.
+pub fn Curve.highest_in(self, night: clock.Night) -> Int {
+  var highest = max(@height_at(F64(night.first()) - 0.5), @height_at(F64(night.last()) + 0.5))
+  for point in @points {
+    if night.has(point.at) { highest = max(highest, F64(point.tenths)) }
+  }
+
+  highest.ceil().to_int_clamped(0, @measure.highest)
+}
+
 // The curve is level before its first point and after its last. In between it's a monotone cubic,
 // which never swings above or below the two points that it joins, and so invents no peaks.
 pub fn Curve.height_at(self, position: F64) -> F64 {

@@ -33,6 +33,12 @@ pub fn Plan.set_curve(edit self, take changed: Curve) {
   }
 }
 
+pub fn Plan.change_curve(edit self, measure: Measure, make_change: fn(edit Curve)) {
+  var changed = @curve(measure)
+  make_change(edit changed)
+  @set_curve(changed)
+}
+
 pub fn Plan.traffic_at(self, at: HalfHour) -> Traffic {
   Traffic { calls: @calls.tenths_at(at), minutes: @minutes.tenths_at(at) }
 }

@@ -1,6 +1,16 @@
 .area { fill: var(--tone); opacity: 0.11; }
 
+/* A finger can still scroll the page from the chart, though not from a point. */
+.surface { position: absolute; inset: 0; cursor: ns-resize; touch-action: pan-y; outline: none; }
+.surface:active, .surface:active .handle { cursor: grabbing; }
+
+/* This makes a point easier to catch than it looks. */
+.handle::before { content: ""; position: absolute; inset: -10px; border-radius: 50%; }
+.handle:hover { box-shadow: 0 0 0 6px color-mix(in srgb, var(--tone) 40%, transparent); }
+
 .handle {
+  cursor: grab;
+  touch-action: none;
   position: absolute;
   width: 14px;
   height: 14px;
@@ -23,4 +33,5 @@
   font-weight: 600;
   line-height: 1.25;
   color: var(--tone);
+  pointer-events: none;
 }

@@ -1,7 +1,8 @@
 // The chart of calls an hour, or of minutes a call.
-import ../rules/axis
+import ../rules/axis { Axis }
 import ../rules/clock { Night }
-import ../rules/curve { Curve, Measure }
+import ../rules/curve { Curve, Measure, Point }
+import ../rules/drag { Drag, Frame, Spot }
 import ../state
 import ./timeline { Band, Gridlines, Hours, Plot, percent_along }
 
@@ -19,8 +20,18 @@ table hint(measure: Measure) -> Str {
 
 pub view CurveBand(measure: Measure) {
   live shape = state.plan.curve(measure)
-  live scale = axis.reaching(@shape.points.map(point => point.tenths).max() else 0, 10)
   live line = outline(@shape, state.night)
+  live scale = if state.dragging is some(held) and held.measure() == measure {
+    held.frame.axis
+  } else {
+    axis.reaching(@shape.highest_in(state.night), 10)
+  }
+
+  fn press(event: PointerEvent) {
+    if event.button != 0 { return }
+    frame = Frame { width: event.width, height: event.height, night: state.night, axis: @scale }
+    state.begin_drag(event.id, Drag(@shape, frame, Spot { x: event.x, y: event.y }))
+  }
 
   <Band title={title(measure)} class="tone-{measure.name}">
     view controls() { <p class="muted">{hint(measure)}</p> }
@@ -35,19 +46,67 @@ pub view CurveBand(measure: Measure) {
         <polygon class="area" points="0,0 {@line} {state.night.size()},0"/>
         <polyline class="line" points={@line}/>
       </svg>
-      for index, point in @shape.points key index {
-        if not state.night.has(point.at) { continue }
-        <div
-          class="handle"
-          style.left="{percent_along(state.night, F64(point.at) + 0.5)}%"
-          style.bottom="{@scale.percent(point.tenths)}%"
-        >
-          <span>{curve.show_tenths(point.tenths)}</span>
-        </div>
-      }
+      <div
+        class="surface"
+        tabindex="-1"
+        on.pointerdown={press(event)}
+        on.pointermove={state.move_drag(event.id, Spot { x: event.x, y: event.y })}
+        on.pointerup={state.end_drag(event.id)}
+        on.pointercancel={state.cancel_drag()}
+      >
+        for index, point in @shape.points key index {
+          if state.night.has(point.at) {
+            <Handle measure={measure} point={point} scale={@scale}/>
+          }
+        }
+      </div>
     </Plot>
     <Hours/>
   </Band>
+}
+
+view Handle(measure: Measure, point: Point, scale: Axis) {
+  fn nudge(sideways: Int, notches: Int) {
+    at = state.night.nearest(point.at + sideways)
+    tenths = point.tenths + notches * drag.notch_on(scale)
+    state.change(it => it.change_curve(measure, shape => {
+      if shape.point_index(point.at) is some(index) { shape.move(index, at, tenths) }
+    }))
+  }
+
+  fn press_key(event: KeyEvent) {
+    if event.ctrl or event.meta or event.alt { return }
+    match event.key {
+      "ArrowUp" => nudge(0, 1)
+      "ArrowDown" => nudge(0, -1)
+      "PageUp" => nudge(0, 10)
+      "PageDown" => nudge(0, -10)
+      "ArrowLeft" => nudge(-1, 0)
+      "ArrowRight" => nudge(1, 0)
+      "Delete" | "Backspace" => {
+        state.change(it => it.change_curve(measure, shape => shape.remove(point.at)))
+      }
+      else => return
+    }
+
+    event.prevent_default()
+  }
+
+  <div
+    class="handle"
+    role="slider"
+    tabindex="0"
+    aria-label="{title(measure)} at {clock.time_of(point.at)}"
+    aria-orientation="vertical"
+    aria-valuemin={F64(measure.lowest) / 10.0}
+    aria-valuemax={F64(measure.highest) / 10.0}
+    aria-valuenow={F64(point.tenths) / 10.0}
+    style.left="{percent_along(state.night, F64(point.at) + 0.5)}%"
+    style.bottom="{scale.percent(point.tenths)}%"
+    on.keydown={press_key(event)}
+  >
+    <span>{curve.show_tenths(point.tenths)}</span>
+  </div>
 }
 
 // The curve's points for an SVG line, in half hours across and tenths up.

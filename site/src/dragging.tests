@@ -1,0 +1,122 @@
+import test_tabs { BrowserTab, css, open_tab }
+import ./pages { needs, open_short_night }
+
+with test_tabs
+
+const calls_plot = css(".tone-calls .surface")
+
+fn calls(tab: BrowserTab) -> Text { tab.texts(css(".tone-calls .handle")).join(" ") }
+
+// The short night has six columns, and its calls are on an axis of 15.
+fn place(tab: BrowserTab, column: Int, calls_an_hour: F64) -> (F64, F64) {
+  box = tab.bounding_box(calls_plot)
+  ((F64(column) + 0.5) / 6.0 * box.width, (1.0 - calls_an_hour / 15.0) * box.height)
+}
+
+fn point_at(tab: BrowserTab, column: Int, calls_an_hour: F64) {
+  (x, y) = place(tab, column, calls_an_hour)
+  tab.point_at(calls_plot, x, y)
+}
+
+fn pull_peak_down(tab: BrowserTab) {
+  point_at(tab, 2, 12.0)
+  tab.pointer_down()
+  point_at(tab, 2, 9.0)
+  point_at(tab, 2, 3.0)
+}
+
+test "the need follows a drag, which is saved, and undone in one step" {
+  tab = open_short_night()
+  pull_peak_down(tab)
+  expect calls(tab) == "0 3 3 6 1.5 0.5" and needs(tab) == "0 3 3 4 2 1"
+  expect tab.texts(css(".tone-calls .gridline")).last() == "15"
+  tab.pointer_up()
+  expect tab.texts(css(".tone-calls .gridline")).last() == "8"
+
+  tab.click("Undo")
+  expect needs(tab) == "0 3 7 4 2 1" and tab.is_disabled("Undo")
+  tab.press("ctrl+shift+z")
+  tab.reload()
+  expect needs(tab) == "0 3 3 4 2 1"
+}
+
+test "Escape or Undo abandons a drag" {
+  tab = open_short_night()
+  pull_peak_down(tab)
+  tab.press(each("escape", "ctrl+z"))
+  point_at(tab, 2, 5.0)
+  tab.pointer_up()
+  expect calls(tab) == "0 3 12 6 1.5 0.5" and tab.is_disabled("Undo")
+}
+
+test "a touch that's interrupted changes nothing" {
+  tab = open_short_night()
+  (x, y) = place(tab, 2, 12.0)
+  tab.finger_down(calls_plot, x, y)
+  tab.finger_move(calls_plot, x, place(tab, 2, 3.0).1)
+  expect needs(tab) == "0 3 3 4 2 1"
+  tab.cancel_touch()
+  expect needs(tab) == "0 3 7 4 2 1" and tab.is_disabled("Undo")
+}
+
+test "a second finger doesn't take over a drag" {
+  tab = open_short_night()
+  (x, y) = place(tab, 2, 12.0)
+  (other_x, other_y) = place(tab, 3, 6.0)
+  tab.finger_down(calls_plot, x, y)
+  tab.finger_down(calls_plot, other_x, other_y, finger: 2)
+  tab.finger_move(calls_plot, other_x, y, finger: 2)
+  tab.finger_up(finger: 2)
+  tab.finger_move(calls_plot, x, other_y)
+  tab.finger_up()
+  expect calls(tab) == "0 3 6 6 1.5 0.5"
+}
+
+test "a click on a chart leaves its curve alone, and a drag there adds a point" {
+  tab = open_short_night()
+  plot = css(".tone-minutes .surface")
+  box = tab.bounding_box(plot)
+  tab.point_at(plot, box.width * 0.6, box.height * 0.5)
+  tab.pointer_down()
+  tab.pointer_up()
+  expect tab.is_disabled("Undo")
+
+  tab.pointer_down()
+  tab.point_at(plot, box.width * 0.6, box.height * 0.8)
+  tab.pointer_up()
+  expect tab.texts(css(".tone-minutes .handle")) == ["20", "5"]
+  expect tab.is_visible("Typical call length at 23:30")
+}
+
+test "the keys move and remove a point" {
+  tab = open_short_night()
+  tab.press_in("Calls per hour at 23:00", "up")
+  expect calls(tab) == "0 3 12.5 6 1.5 0.5"
+  tab.press_in("Calls per hour at 23:30", "delete")
+  tab.press_in("Calls per hour at 23:00", "right")
+  tab.press("right")
+  expect calls(tab) == "0 3 12.5 1.5 0.5" and tab.is_focused("Calls per hour at 23:30")
+
+  tab.press_in("Typical call length at 22:00", "left")
+  tab.press("delete")
+  expect tab.is_visible("Typical call length at 22:00")
+}
+
+test "a change in another tab ends a drag here, and can't be undone from here" {
+  tab = open_short_night()
+  tab.press_in("Calls per hour at 22:30", "up")
+  other = open_tab("/")
+  pull_peak_down(tab)
+  other.press_in("Calls per hour at 23:30", "up")
+  tab.pointer_up()
+  expect calls(tab) == "0 3.5 12 6.5 1.5 0.5" and calls(other) == calls(tab)
+  expect tab.is_disabled("Undo")
+}
+
+test "the page still works when the browser can't save" {
+  tab = open_short_night()
+  tab.set_storage_full(true)
+  tab.press_in("Calls per hour at 23:00", "up")
+  tab.press("up")
+  expect calls(tab) == "0 3 13 6 1.5 0.5"
+}

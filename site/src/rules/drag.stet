@@ -1,0 +1,91 @@
+// One drag of a curve's point, from the press to the release.
+import ./axis { Axis }
+import ./clock { Night }
+import ./curve { Curve, Point }
+
+// These are in pixels.
+const grab_radius = 16.0
+const click_slack = 4.0
+
+// A place in a plot, in pixels from its top left corner.
+pub data Spot { x: F64, y: F64 }
+
+// A plot's size in pixels, and what it spans.
+pub data Frame { width: F64, height: F64, night: Night, axis: Axis }
+
+pub fn half_hour_under(x: F64, width: F64, night: Night) -> clock.HalfHour {
+  column = (x / width * F64(night.size())).floor().to_int_clamped(0, night.size() - 1)
+  night.nearest(night.first() + column)
+}
+
+fn Frame.spot_of(self, point: Point) -> Spot {
+  Spot {
+    x: (F64(point.at - @night.first()) + 0.5) / F64(@night.size()) * @width,
+    y: (1.0 - F64(point.tenths) / F64(@axis.top)) * @height,
+  }
+}
+
+// The nearest round value, without leaving the plot.
+fn Frame.point_at(self, spot: Spot) -> Point {
+  notch = notch_on(@axis)
+  notches = (1.0 - spot.y / @height) * F64(@axis.top) / F64(notch)
+  Point {
+    at: half_hour_under(spot.x, @width, @night),
+    tenths: notches.round().to_int_clamped(0, @axis.top / notch) * notch,
+  }
+}
+
+// How many tenths a point moves at a time. A taller axis has coarser notches.
+pub fn notch_on(axis: Axis) -> Int {
+  if axis.top <= 100 { 1 } else if axis.top <= 500 { 5 } else { 10 }
+}
+
+// The frame is kept from the press, so that the axis doesn't rescale under the pointer.
+pub type Drag {
+  pub readonly frame: Frame,
+  shape: Curve,
+  index: Size,
+  pressed: Spot,
+  grip: Spot,
+  has_moved: Bool = false,
+}
+
+// A press on a point takes hold of it just where it was pressed. A press anywhere else pulls the
+// curve to the pointer, by a new point if that half hour has none.
+pub fn Drag.new(take shape: Curve, frame: Frame, pressed: Spot) -> Drag {
+  grabbed = shape.points
+    .filter(
+      point => frame.night.has(point.at) and gap(frame.spot_of(point), pressed) <= grab_radius
+    )
+    .min_by(point => gap(frame.spot_of(point), pressed))
+  held = grabbed else frame.point_at(pressed)
+  center = if grabbed is none { pressed } else { frame.spot_of(held) }
+
+  shape.set(held.at, held.tenths)
+  index = shape.point_index(held.at) else panic("the point was just set")
+  Drag {
+    frame,
+    shape,
+    index,
+    pressed,
+    grip: Spot { x: center.x - pressed.x, y: center.y - pressed.y },
+  }
+}
+
+pub fn Drag.move_to(edit self, pointer: Spot) {
+  if not @has_moved and gap(pointer, @pressed) < click_slack { return }
+  @has_moved = true
+  target = @frame.point_at(Spot { x: pointer.x + @grip.x, y: pointer.y + @grip.y })
+  @shape.move(@index, target.at, target.tenths)
+}
+
+pub fn Drag.measure(self) -> curve.Measure { @shape.measure }
+
+pub fn Drag.half_hour(self) -> clock.HalfHour { @shape.points[@index].at }
+
+// The curve as it's been dragged, or none if this has only been a click so far.
+pub fn Drag.result(self) -> Curve? {
+  if @has_moved { @shape } else { none }
+}
+
+fn gap(a: Spot, b: Spot) -> F64 { (a.x - b.x).hypot(a.y - b.y) }

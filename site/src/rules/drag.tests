@@ -1,0 +1,37 @@
+import ./starters { curve_through }
+
+// A half hour is 100 pixels wide, and a tenth is one pixel high.
+const frame = Frame {
+  width: 600.0,
+  height: 200.0,
+  night: Night { opens: 10, closes: 13 },
+  axis: Axis { top: 200, step: 50 },
+}
+
+fn dragged(from: (F64, F64), to: (F64, F64)) -> List<(Int, Int)>? {
+  var drag =
+    Drag(curve_through(:calls, [(21, 50), (24, 100)]), frame, Spot { x: from.0, y: from.1 })
+  drag.move_to(Spot { x: to.0, y: to.1 })
+  (try drag.result()).points.map(point => (Int(point.at), point.tenths))
+}
+
+test "a point that's grabbed off center doesn't jump" {
+  expect dragged((160.0, 160.0), (260.0, 130.0)) == [(22, 80), (24, 100)]
+}
+
+test "a drag away from the points adds one, at a round value" {
+  expect dragged((350.0, 90.0), (350.0, 48.0)) == [(21, 50), (23, 150), (24, 100)]
+}
+
+test "a drag in a point's own half hour pulls that point" {
+  expect dragged((150.0, 30.0), (150.0, 20.0)) == [(21, 180), (24, 100)]
+}
+
+test "a point stays in the plot" {
+  expect dragged((450.0, 100.0), (9000.0, -9000.0)) == [(21, 50), (25, 200)]
+  expect dragged((150.0, 150.0), (-9000.0, 9000.0)) == [(20, 0), (24, 100)]
+}
+
+test "a click with a shaky hand changes nothing" {
+  expect dragged((350.0, 90.0), (352.0, 91.0)) is none
+}
