@@ -45,6 +45,17 @@ p { margin: 0; }
 .tone-calls { --tone: var(--calls); --plot-height: clamp(8rem, 16vh, 13rem); }
 .tone-minutes { --tone: var(--minutes); --plot-height: clamp(5.5rem, 11vh, 9rem); }
 .tone-need { --tone: var(--need); --plot-height: clamp(7.5rem, 15vh, 12rem); }
+.tone-shift { --tone: var(--shift); --plot-height: 8.5rem; }
+
+/* A field that stands in a sentence. */
+label.inline { display: flex; flex-wrap: wrap; align-items: center; gap: 0.35rem; font-size: 0.82rem; font-weight: 400; }
+label.inline :is(select, input:not([type])) { min-height: 1.7rem; padding-block: 0; font-size: inherit; }
+label.inline input:not([type]) { width: 2.7rem; padding-inline: 0.2rem; text-align: center; }
+label.inline select { width: auto; }
+input:user-invalid { border-color: var(--overloaded); }
+
+.plot-note { position: absolute; inset: 0; display: grid; place-content: center; padding: 1rem; text-align: center; }
+.plot-note[role="alert"] { color: var(--late); }
 
 /* A drawing fills its plot, and is flipped so that its coordinates run upward. */
 .drawing {

@@ -6,6 +6,7 @@ import ./state
 import ./views/toolbar { Toolbar }
 import ./views/curve_band { CurveBand }
 import ./views/need_band { NeedBand }
+import ./views/shift_band { ShiftBand }
 
 type Command = undo | redo | cancel_drag
 
@@ -39,6 +40,7 @@ view Page() {
         <CurveBand measure={:calls}/>
         <CurveBand measure={:minutes}/>
         <NeedBand/>
+        <ShiftBand/>
       </div>
     </main>
     <tooltips.Tooltips/>

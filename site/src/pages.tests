@@ -16,3 +16,12 @@ pub fn open_with(plan: Plan) -> BrowserTab {
 pub fn open_short_night() -> BrowserTab { open_with(samples.short_night()) }
 
 pub fn needs(tab: BrowserTab) -> Text { tab.texts(css(".stair b")).join(" ") }
+
+pub fn shifts_shown(tab: BrowserTab) -> List<Text> {
+  tab.texts(css(".bar")).map(text => text.replace(" ", ""))
+}
+
+pub fn enter(tab: BrowserTab, field: Str, text: Str) {
+  tab.type(field, text)
+  tab.press("enter")
+}

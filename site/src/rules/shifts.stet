@@ -1,5 +1,6 @@
 // Shifts, and the rule that they never leave a half hour short. Times here count half hours from
 // the start of the night, which is a whole number of hours long.
+import ./clock { Night }
 
 pub const longest_shift_hours = 12
 
@@ -10,6 +11,10 @@ pub data ShiftRules { hours: List<ShiftHours>, starts_on_the_hour: Bool }
 pub data Shift { start: Int, end: Int, people: Int }
 
 pub fn Shift.covers(self, half_hour: Int) -> Bool { @start <= half_hour < @end }
+
+pub fn Shift.span(self, night: Night) -> Text {
+  clock.span_of(night.first() + @start, night.first() + @end)
+}
 
 // The claims count people with this, so that they don't rest on the code that they check.
 pub spec fn people_at(shifts: [Shift], half_hour: Int) -> Int {

@@ -1,0 +1,60 @@
+import test_tabs { css }
+import ./pages { enter, needs, open_short_night, open_with, shifts_shown }
+import ./rules/plan { Plan }
+import ./rules/samples
+import ./rules/starters
+
+with test_tabs
+
+const minimum = "Never fewer than this many on duty"
+
+test "the shifts are listed by their start, and drawn over their half hours" {
+  tab = open_short_night()
+  expect shifts_shown(tab) == ["22:30–23:30×3", "23:00–00:00×2", "23:00–01:00×2"]
+  expect tab.name_of(css(".stair:last-child")) == "00:30: 1 needed, 2 on duty"
+
+  columns = tab.bounding_boxes(css(".stair"))
+  bars = tab.bounding_boxes(css(".bar"))
+  for index, (first, count) in [(1, 2.0), (2, 2.0), (2, 4.0)] {
+    expect bars[index].x.is_near(columns[first].x, 2.0)
+    expect bars[index].width.is_near(columns[first].width * count, 3.0)
+  }
+}
+
+test "only allowed lengths and starts are proposed" {
+  tab = open_short_night()
+  tab.click("2-hour shifts")
+  tab.click("Start only on the hour")
+  expect shifts_shown(tab) == ["22:00–23:00×3", "23:00–00:00×7", "00:00–01:00×2"]
+  tab.click("3-hour shifts")
+  tab.click("1-hour shifts")
+  expect shifts_shown(tab) == ["22:00–01:00×7"]
+}
+
+test "with no length that fits, the page says so and still shows the need" {
+  tab = open_short_night()
+  tab.click("1-hour shifts")
+  tab.click("2-hour shifts")
+  expect tab.is_visible("Choose at least one shift length.")
+  tab.click("4-hour shifts")
+  expect tab.is_visible("The line is open for 3 hours, so allow a shift that's no longer.")
+  expect shifts_shown(tab).is_empty() and needs(tab) == "0 3 7 4 2 1"
+}
+
+test "a minimum staffs a night that has no calls" {
+  tab = open_with(Plan {
+    ..samples.short_night(),
+    calls: starters.curve_through(:calls, [(20, 0)]),
+  })
+
+  expect tab.is_visible("No calls are expected, so nobody has to come in.")
+  tab.click("3-hour shifts")
+  enter(tab, minimum, "2")
+  expect shifts_shown(tab) == ["22:00–01:00×2"] and needs(tab) == "0 0 0 0 0 0"
+}
+
+test "a minimum that makes no sense changes nothing" {
+  tab = open_short_night()
+  enter(tab, minimum, each("-1", "100", "1.5", "two", ""))
+  expect tab.is_disabled("Undo")
+}

@@ -1,0 +1,66 @@
+/* A dense grid puts each shift in the first lane that has room for it. */
+.lanes {
+  position: relative;
+  display: grid;
+  grid-template-columns: repeat(var(--columns), minmax(0, 1fr));
+  grid-auto-flow: dense;
+  row-gap: 3px;
+  margin: 0;
+  padding: 0;
+  list-style: none;
+}
+
+li { margin: 0 1px; container-type: inline-size; }
+
+.bar {
+  display: flex;
+  align-items: center;
+  width: 100%;
+  height: 1.25rem;
+  padding: 0 0.35rem;
+  overflow: hidden;
+  border-left: 3px solid var(--shift);
+  border-radius: 3px 10px 10px 3px;
+  background: color-mix(in srgb, var(--shift) 22%, var(--card));
+  font-size: 0.75rem;
+  white-space: nowrap;
+}
+
+.until { opacity: 0.75; }
+
+.people {
+  margin-left: 0.45rem;
+  padding: 0 0.3rem;
+  border-radius: 1rem;
+  background: var(--shift);
+  color: var(--card);
+  font-weight: 700;
+  line-height: 1.25;
+}
+
+@container (max-width: 7.5rem) {
+  .until { display: none; }
+  .bar { padding: 0 0.1rem; font-size: 0.66rem; }
+  .people { margin-left: 0.15rem; padding: 0 0.15rem; }
+}
+
+.lengths { display: grid; grid-template-columns: repeat(6, 1fr); gap: 3px; }
+
+.lengths button {
+  min-height: 1.55rem;
+  padding: 0;
+  border-radius: 5px;
+  font-size: 0.75rem;
+  color: var(--muted-foreground);
+}
+
+.lengths button[aria-pressed="true"] {
+  border-color: var(--shift);
+  background: var(--shift);
+  color: var(--card);
+  font-weight: 700;
+}
+
+@media (pointer: coarse) {
+  .lengths button { min-height: 2.25rem; }
+}

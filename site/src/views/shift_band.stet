@@ -1,0 +1,74 @@
+// The proposed shifts, and the rules that they follow.
+import ../rules/clock
+import ../rules/shifts { Shift }
+import ../state
+import ./timeline { Band, Hours, Plot }
+
+pub view ShiftBand() {
+  <Band title="Shifts" class="tone-shift">
+    view controls() { <ShiftSettings/> }
+    <Plot>
+      if not state.covered.can_be_covered {
+        <p class="plot-note" role="alert">{why_not_covered()}</p>
+      } else if state.covered.shifts.is_empty() {
+        <p class="plot-note">"No calls are expected, so nobody has to come in."</p>
+      } else {
+        <ul class="lanes">
+          for index, shift in state.covered.shifts key index { <Bar shift={shift}/> }
+        </ul>
+      }
+    </Plot>
+    <Hours/>
+  </Band>
+}
+
+fn why_not_covered() -> Text {
+  if state.plan.shift_rules.hours.is_empty() { return "Choose at least one shift length." }
+  hours = state.night.size() / 2
+  "The line is open for {hours.with_noun("hour", "hours")}, so allow a shift that's no longer."
+}
+
+view Bar(shift: Shift) {
+  <li style.grid-column-start={shift.start + 1} style.grid-column-end={shift.end + 1}>
+    <div class="bar" title={shift.span(state.night)}>
+      <b>{clock.time_of(state.night.first() + shift.start)}</b>
+      <span class="until">"–{clock.time_of(state.night.first() + shift.end)}"</span>
+      if shift.people > 1 { <span class="people">" ×{shift.people}"</span> }
+    </div>
+  </li>
+}
+
+view ShiftSettings() {
+  live rules = state.plan.shift_rules
+
+  <div class="lengths" role="group" aria-label="Allowed lengths in hours">
+    for hours in 1..=shifts.longest_shift_hours {
+      is_allowed = @rules.hours.has(hours)
+      <button
+        aria-label="{hours}-hour shifts"
+        aria-pressed={is_allowed}
+        on.click={state.change(it => it.allow_length(hours, not is_allowed))}
+      >
+        "{hours}h"
+      </button>
+    }
+  </div>
+  <label class="inline">
+    "Never fewer than"
+    <input
+      inputmode="numeric"
+      aria-label="Never fewer than this many on duty"
+      value={state.plan.minimum_on_duty}
+      on.change={state.change(it => it.minimum_on_duty = value)}
+    />
+    "on duty"
+  </label>
+  <label class="inline">
+    <input
+      type="checkbox"
+      checked={@rules.starts_on_the_hour}
+      on.change={state.change(it => it.shift_rules.starts_on_the_hour = checked)}
+    />
+    "Start only on the hour"
+  </label>
+}
