@@ -40,6 +40,13 @@ p { margin: 0; }
 .masthead p { font-size: 0.85rem; color: var(--muted-foreground); }
 
 .panel { border: 1px solid var(--border); border-radius: 12px; background: var(--card); }
+.summary { padding: 0.8rem 1rem; }
+.workspace { display: grid; grid-template-columns: minmax(0, 1fr); gap: 0.75rem; }
+
+@media screen and (min-width: 1121px) {
+  .workspace { grid-template: auto 1fr / minmax(0, 1fr) 16.5rem; align-items: start; }
+  .timeline { grid-area: 1 / 1 / 3; }
+}
 
 /* Each chart has a color and a height of its own. */
 .tone-calls { --tone: var(--calls); --plot-height: clamp(8rem, 16vh, 13rem); }

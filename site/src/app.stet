@@ -5,6 +5,7 @@ import widgets/tooltips
 import ./state
 import ./views/toolbar { Toolbar }
 import ./views/curve_band { CurveBand }
+import ./views/figures { Figures }
 import ./views/need_band { NeedBand }
 import ./views/shift_band { ShiftBand }
 
@@ -36,6 +37,7 @@ view Page() {
       <Toolbar/>
     </header>
     <main class="workspace">
+      <div class="panel summary"><Figures/></div>
       <div class="panel timeline">
         <CurveBand measure={:calls}/>
         <CurveBand measure={:minutes}/>

@@ -1,5 +1,5 @@
 import test_tabs { css, open_tab }
-import ./pages { needs, open_short_night }
+import ./pages { enter, needs, open_short_night }
 
 with test_tabs
 
@@ -28,3 +28,32 @@ test "a curve is drawn through the middle of each half hour, at its value" {
 }
 
 test "a first visit shows the example" { expect open_tab("/").count(css(".stair")) == 24 }
+
+test "the figures add up the night" {
+  expect open_short_night().texts(css(".figures > div")) == [
+    "Most needed 7 first at 23:00",
+    "Shifts to fill 7 from 22:30",
+    "Hours on duty 9 0.5 spare",
+    "Answered in time 88% of about 12 calls",
+  ]
+}
+
+test "a stricter or looser target moves the staircase" {
+  tab = open_short_night()
+  enter(tab, "Percent of calls to answer in time", "95")
+  expect needs(tab) == "0 4 8 6 3 2"
+  enter(tab, "Percent of calls to answer in time", "100")
+  expect needs(tab) == "0 4 8 6 3 2"
+  enter(tab, "Percent of calls to answer in time", "80")
+  enter(tab, "Seconds to answer within", "900")
+  expect needs(tab) == "0 2 6 4 2 1"
+}
+
+test "the curves stay at their times when the opening hours change" {
+  tab = open_short_night()
+  tab.type("The line opens at", "23:00")
+  tab.type("The line closes at", "02:00")
+  expect needs(tab) == "7 4 2 1 1 1"
+  tab.type("The line opens at", "22:00")
+  expect needs(tab) == "0 3 7 4 2 1 1 1"
+}

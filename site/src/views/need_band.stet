@@ -12,6 +12,7 @@ pub view NeedBand() {
 
   <Band title="Counselors needed" class="tone-need">
     view controls() {
+      <TargetSettings/>
       <p class="legend">
         <span><i class="swatch needed"></i>"Needed"</span>
         <span><i class="swatch spare"></i>"Spare on shift"</span>
@@ -33,6 +34,29 @@ pub view NeedBand() {
     </Plot>
     <Hours/>
   </Band>
+}
+
+view TargetSettings() {
+  <label class="inline">
+    "The fewest to answer"
+    <input
+      inputmode="numeric"
+      aria-label="Percent of calls to answer in time"
+      value={state.plan.target.percent}
+      on.change={state.change(it => it.target.percent = value)}
+    />
+    "%"
+  </label>
+  <label class="inline">
+    "of calls within"
+    <input
+      inputmode="numeric"
+      aria-label="Seconds to answer within"
+      value={state.plan.target.seconds}
+      on.change={state.change(it => it.target.seconds = value)}
+    />
+    "seconds"
+  </label>
 }
 
 view Stair(period: Period, scale: Axis) {

@@ -1,0 +1,49 @@
+// The night in four figures.
+import ../rules/clock
+import ../rules/erlang
+import ../state
+
+pub view Figures() {
+  live covered = state.covered
+  live peak = @covered.peak()
+  live spare = @covered.half_hours_on_duty() - @covered.half_hours_needed()
+
+  <dl class="figures" aria-label="The night in figures">
+    <Figure name="Most needed" class="tone-need" value="{@peak.need}">
+      if @peak.need == 0 { "no calls" } else { "first at {clock.time_of(@peak.at)}" }
+    </Figure>
+    if @covered.can_be_covered {
+      <Figure name="Shifts to fill" class="tone-shift" value="{@covered.people()}">
+        if @covered.shifts.first() is some(first) {
+          "from {clock.time_of(state.night.first() + first.start)}"
+        }
+      </Figure>
+      <Figure
+        name="Hours on duty"
+        class="tone-shift"
+        value={hours_in(@covered.half_hours_on_duty())}
+      >
+        "{hours_in(@spare)} spare"
+      </Figure>
+      if @covered.share_in_time(state.plan.target) is some(share) {
+        <Figure name="Answered in time" class="tone-calls" value="{erlang.whole_percent(share)}%">
+          "of {about_calls(@covered.expected_calls())}"
+        </Figure>
+      }
+    }
+  </dl>
+}
+
+view Figure(name: Str, value: Str, children: view(), ...div) {
+  <div ...>
+    <dt>{name}</dt>
+    <dd><b>{value}</b>" "children()</dd>
+  </div>
+}
+
+fn hours_in(half_hours: Int) -> Text { "{F64(half_hours) / 2.0}" }
+
+fn about_calls(expected: F64) -> Text {
+  if expected < 1.0 { return "under one call" }
+  "about {expected.round().to_int_clamped().with_noun("call", "calls")}"
+}
