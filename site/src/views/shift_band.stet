@@ -1,6 +1,6 @@
 // The proposed shifts, and the rules that they follow.
 import ../rules/clock
-import ../rules/shifts { Shift }
+import ../rules/shifts { Shift, ShiftHours }
 import ../state
 import ./timeline { Band, Hours, Plot }
 
@@ -43,7 +43,7 @@ view ShiftSettings() {
 
   <div class="lengths" role="group" aria-label="Allowed lengths in hours">
     for hours in 1..=shifts.longest_shift_hours {
-      is_allowed = @rules.hours.has(hours)
+      is_allowed = @rules.hours.has(ShiftHours(hours))
       <button
         aria-label="{hours}-hour shifts"
         aria-pressed={is_allowed}

@@ -1,0 +1,79 @@
+// What happens to each half hour if one person doesn't come in.
+import ./clock { HalfHour }
+import ./coverage { Period }
+import ./erlang { Service, Target }
+import ./shifts { Shift }
+
+// `planned` is the service with everyone there, and `service` is with those who are `left`.
+pub data Strain {
+  key at: HalfHour,
+  calls: erlang.CallTenths,
+  is_affected: Bool,
+  left: Int,
+  planned: Service,
+  service: Service,
+}
+
+// With no `absent` shift, each half hour loses one of whoever is on duty in it.
+pub fn strains(periods: [Period], target: Target, absent: Shift?) -> List<Strain> {
+  claim result.size == periods.size
+  claim every index, strain in result {
+    spec period = periods[index]
+    spec is_theirs = if absent is some(shift) { shift.start <= index < shift.end } else { true }
+    strain.at == period.at
+      and strain.is_affected == (is_theirs and period.on_duty > 0)
+      and strain.left == period.on_duty - (if strain.is_affected { 1 } else { 0 })
+      and identical(strain.service, erlang.service(period.traffic, strain.left, target))
+  }
+
+  // If those who are left can't keep up, no waiting time is given.
+  claim every index, strain in result {
+    spec traffic = periods[index].traffic
+    if traffic.calls > 0 and traffic.calls * traffic.minutes >= strain.left * 6000 {
+      strain.service is :overloaded
+    }
+  }
+
+  List.filled_by(periods.size, index => {
+    strain_on(periods[index], target, absent.map(shift => shift.covers(index)) else true)
+  })
+}
+
+fn strain_on(period: Period, target: Target, is_theirs: Bool) -> Strain {
+  is_affected = is_theirs and period.on_duty > 0
+  left = if is_affected { period.on_duty - 1 } else { period.on_duty }
+  Strain {
+    at: period.at,
+    calls: period.traffic.calls,
+    is_affected,
+    left,
+    planned: erlang.service(period.traffic, period.on_duty, target),
+    service: erlang.service(period.traffic, left, target),
+  }
+}
+
+// The half hours that miss the target, with those that suffer most first.
+pub fn worst_first(all: [Strain], target: Target) -> List<Strain> {
+  claim is_permutation(result, all.filter(strain => not strain.service.meets(target)))
+  claim every index in 1..result.size { suffers_at_least_as_much(result[index - 1], result[index]) }
+
+  all.filter(strain => not strain.service.meets(target)).sorted_by(strain => strain.rank())
+}
+
+spec fn suffers_at_least_as_much(first: Strain, second: Strain) -> Bool {
+  match (first.service, second.service) {
+    (:overloaded, :overloaded) => first.calls >= second.calls
+    (:steady(one), :steady(other)) => one.in_time <= other.in_time
+    (:overloaded, _) | (_, :no_calls) => true
+    else => false
+  }
+}
+
+// Overloaded half hours come first, by their calls, and the rest by how few are answered in time.
+fn Strain.rank(self) -> Int {
+  match @service {
+    :overloaded => -1 - @calls
+    :steady(wait) => wait.in_time
+    :no_calls => erlang.whole_share + 1
+  }
+}

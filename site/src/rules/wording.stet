@@ -1,0 +1,35 @@
+// How a half hour's service is put into words, wherever it's shown.
+import ./erlang { Service }
+
+// The share of calls that are answered in time.
+pub fn in_time(service: Service) -> Text {
+  claim if service is :overloaded { result == "Overloaded" }
+
+  match service {
+    :no_calls => "No calls"
+    :overloaded => "Overloaded"
+    :steady(wait) => "{erlang.whole_percent(wait.in_time)}%"
+  }
+}
+
+// The average wait over all callers, including those who don't wait at all.
+pub fn mean_wait(service: Service) -> Text? {
+  claim (result is none) == (service is :overloaded | :no_calls)
+
+  :steady(wait) = service else return none
+  duration(wait.mean_seconds)
+}
+
+fn duration(exact_seconds: F64) -> Text {
+  seconds = exact_seconds.round().to_int_clamped()
+  if seconds == 0 { return "under 1 s" }
+  if seconds < 100 { return "{seconds} s" }
+  if seconds < 600 { return "{(F64(seconds) / 60.0).to_fixed(1)} min" }
+  if seconds < 7200 { return "{(seconds + 30) / 60} min" }
+
+  // A line that's barely coping takes longer than a night to reach such a wait.
+  "over 2 hours"
+}
+
+expect [0.4, 54.5, 104.0, 665.0, 7200.0].map(duration)
+  == ["under 1 s", "55 s", "1.7 min", "11 min", "over 2 hours"]
