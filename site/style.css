@@ -53,6 +53,7 @@ p { margin: 0; }
 .tone-minutes { --tone: var(--minutes); --plot-height: clamp(5.5rem, 11vh, 9rem); }
 .tone-need { --tone: var(--need); --plot-height: clamp(7.5rem, 15vh, 12rem); }
 .tone-shift { --tone: var(--shift); --plot-height: 8.5rem; }
+.tone-absence { --tone: var(--late); --plot-height: 7rem; }
 
 /* A field that stands in a sentence. */
 label.inline { display: flex; flex-wrap: wrap; align-items: center; gap: 0.35rem; font-size: 0.82rem; font-weight: 400; }

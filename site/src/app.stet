@@ -4,6 +4,7 @@ import widgets/shortcuts
 import widgets/tooltips
 import ./state
 import ./views/toolbar { Toolbar }
+import ./views/absence_band { AbsenceBand }
 import ./views/curve_band { CurveBand }
 import ./views/figures { Figures }
 import ./views/need_band { NeedBand }
@@ -43,6 +44,7 @@ view Page() {
         <CurveBand measure={:minutes}/>
         <NeedBand/>
         <ShiftBand/>
+        <AbsenceBand/>
       </div>
     </main>
     <tooltips.Tooltips/>

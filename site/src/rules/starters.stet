@@ -22,7 +22,7 @@ pub fn blank() -> Plan {
 pub fn example() -> Plan {
   Plan {
     ..blank(),
-    calls: curve_through(:calls, [(16, 70), (22, 160), (27, 85), (33, 10), (39, 45)]),
+    calls: curve_through(:calls, [(16, 70), (22, 160), (27, 85), (33, 5), (39, 45)]),
     minutes: curve_through(:minutes, [(16, 140), (23, 180), (29, 240), (39, 120)]),
   }
 }

@@ -24,8 +24,8 @@ fn duration(exact_seconds: F64) -> Text {
   seconds = exact_seconds.round().to_int_clamped()
   if seconds == 0 { return "under 1 s" }
   if seconds < 100 { return "{seconds} s" }
-  if seconds < 600 { return "{(F64(seconds) / 60.0).to_fixed(1)} min" }
-  if seconds < 7200 { return "{(seconds + 30) / 60} min" }
+  if seconds < 600 { return "{(exact_seconds / 60.0).to_fixed(1)} min" }
+  if seconds < 7200 { return "{(exact_seconds / 60.0).to_fixed(0)} min" }
 
   // A line that's barely coping takes longer than a night to reach such a wait.
   "over 2 hours"

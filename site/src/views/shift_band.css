@@ -17,6 +17,9 @@ li { margin: 0 1px; container-type: inline-size; }
   align-items: center;
   width: 100%;
   height: 1.25rem;
+  min-height: 0;
+  gap: 0;
+  justify-content: start;
   padding: 0 0.35rem;
   overflow: hidden;
   border-left: 3px solid var(--shift);
@@ -25,6 +28,9 @@ li { margin: 0 1px; container-type: inline-size; }
   font-size: 0.75rem;
   white-space: nowrap;
 }
+
+.bar:hover { background: color-mix(in srgb, var(--shift) 34%, var(--card)); }
+.bar[aria-pressed="true"] { --shift: var(--late); outline: 1px dashed var(--late); }
 
 .until { opacity: 0.75; }
 

@@ -1,4 +1,5 @@
 // The proposed shifts, and the rules that they follow.
+import ../focus
 import ../rules/clock
 import ../rules/shifts { Shift, ShiftHours }
 import ../state
@@ -29,12 +30,21 @@ fn why_not_covered() -> Text {
 }
 
 view Bar(shift: Shift) {
+  live span = shift.span(state.night)
+  live is_absent = focus.absent == shift
+
   <li style.grid-column-start={shift.start + 1} style.grid-column-end={shift.end + 1}>
-    <div class="bar" title={shift.span(state.night)}>
+    <button
+      class="plain bar"
+      aria-label="{@span}, {shift.people.with_noun("person", "people")}"
+      aria-pressed={@is_absent}
+      data-tip="{@span}, {shift.people.with_noun("person", "people")}. Click to try an absence."
+      on.click={focus.choose_absent(if @is_absent { "" } else { @span })}
+    >
       <b>{clock.time_of(state.night.first() + shift.start)}</b>
       <span class="until">"–{clock.time_of(state.night.first() + shift.end)}"</span>
       if shift.people > 1 { <span class="people">" ×{shift.people}"</span> }
-    </div>
+    </button>
   </li>
 }
 

@@ -1,0 +1,75 @@
+import test_tabs { BrowserTab, css }
+import ./pages { needs, open_short_night, open_with }
+import ./rules/plan { Plan }
+import ./rules/samples
+import ./rules/starters
+
+with test_tabs
+
+fn columns(tab: BrowserTab) -> Text { tab.texts(css(".strain b, .strain .overloaded")).join(" ") }
+
+// The shares and the waits here were worked out separately, with 60-digit decimals.
+test "each half hour is shown one short, and the worst are ranked" {
+  tab = open_short_night()
+  expect columns(tab) == "– 68 74 57 51 84"
+  expect tab.texts(css(".strain .rank")) == ["3", "4", "2", "1"]
+  expect tab.count(css(".strain .misses")) == 4 and tab.count(css(".strain .meets")) == 1
+  expect tab.is_visible("The target is missed in 4 of 5 half hours. The hardest hit:")
+  expect tab.texts(css(".worst li")) == [
+    "1 00:00–00:30 90% → 51% 1 left, average wait 20 min",
+    "2 23:30–00:00 84% → 57% 3 left, average wait 8.9 min",
+    "3 22:30–23:00 91% → 68% 2 left, average wait 6.7 min",
+    "4 23:00–23:30 88% → 74% 6 left, average wait 2.8 min",
+  ]
+
+  plot = tab.bounding_box(css(".tone-absence .plot"))
+  bar = tab.bounding_box(css(".strain:nth-child(5) .misses"))
+  expect bar.height.is_near(plot.height * 0.51, 1.0)
+  expect tab.bounding_box(css(".target")).y.is_near(plot.y + plot.height * 0.2, 2.0)
+}
+
+test "an overloaded half hour says so, and has no waiting time" {
+  steady = starters.curve_through(:calls, [(20, 30), (22, 30), (23, 5)])
+  var plan = Plan { ..samples.short_night(), calls: steady }
+  plan.target.percent = 50
+  tab = open_with(plan)
+  expect needs(tab) == "2 2 2 1 1 1"
+  expect tab.texts(css(".worst li")).first()
+    == "1 22:00–22:30 68% → Overloaded 1 left can't keep up"
+  expect tab.texts(css(".worst li")).last()
+    == "4 00:00–00:30 84% → Overloaded Nobody is left to answer"
+  expect columns(tab) == "Overloaded Overloaded Overloaded 84 Overloaded Overloaded"
+}
+
+test "choosing a shift shows only its half hours one short" {
+  tab = open_short_night()
+  tab.click("22:30–23:30, 3 people")
+  expect columns(tab) == "– 68 74 84 90 98"
+  expect tab.is_visible("The target is missed in 2 of 2 half hours. The hardest hit:")
+  tab.type("Who is absent", "One from 23:00–00:00")
+  expect columns(tab) == "– 91 74 57 90 98"
+  tab.click("23:00–00:00, 2 people")
+  expect columns(tab) == "– 68 74 57 51 84"
+}
+
+test "if the chosen shift is no longer proposed, it's anyone's absence again" {
+  tab = open_short_night()
+  tab.click("22:30–23:30, 3 people")
+  tab.click("Start only on the hour")
+  expect tab.count(css(".bar[aria-pressed=true]")) == 0
+  expect tab.count(css(".strain.unaffected")) == 0
+}
+
+test "with a spare, no absence misses the target" {
+  tab = open_short_night()
+  tab.click("Keep one spare on duty")
+  expect tab.is_visible("Every half hour still meets the target.")
+  expect needs(tab) == "0 3 7 4 2 1"
+}
+
+test "with no shifts, no absence is made up" {
+  tab = open_short_night()
+  tab.click("1-hour shifts")
+  tab.click("2-hour shifts")
+  expect tab.is_visible("There are no shifts to be absent from.") and columns(tab) == ""
+}

@@ -1,0 +1,113 @@
+// Which half hours suffer most if one person is absent.
+import ../focus
+import ../rules/absence { Strain }
+import ../rules/axis { Axis }
+import ../rules/clock
+import ../rules/erlang
+import ../rules/wording
+import ../state
+import ./timeline { Band, Gridlines, Hours, Plot }
+
+const most_listed = 4
+
+live strains = absence.strains(state.covered.periods, state.plan.target, focus.absent)
+live missed = absence.worst_first(@strains, state.plan.target)
+live worst: List<Strain> = @missed[..min(@missed.size, most_listed)]
+
+pub view AbsenceBand() {
+  <Band title="If one person is absent" class="tone-absence">
+    view controls() { <AbsenceSettings/> }
+    if state.covered.shifts.is_empty() {
+      <Plot><p class="plot-note">"There are no shifts to be absent from."</p></Plot>
+    } else {
+      <Plot>
+        <Gridlines axis={Axis { top: 100, step: 50 }} per_unit={1}/>
+        <div class="half-hours">
+          for strain in @strains { <Column strain={strain}/> }
+        </div>
+        <div class="target" style.bottom="{state.plan.target.percent}%"></div>
+      </Plot>
+      <Hours/>
+      <Ranking/>
+    }
+  </Band>
+}
+
+view AbsenceSettings() {
+  <p class="muted">"The percent of calls that are still answered in time."</p>
+  <select
+    aria-label="Who is absent"
+    value={focus.absent?.span(state.night) else ""}
+    on.change={focus.choose_absent(value)}
+  >
+    <option value="">"Anyone who's on duty"</option>
+    for index, shift in state.covered.shifts key index {
+      <option value={shift.span(state.night)}>"One from {shift.span(state.night)}"</option>
+    }
+  </select>
+  <label class="inline">
+    <input
+      type="checkbox"
+      checked={state.plan.keeps_a_spare}
+      on.change={state.change(it => it.keeps_a_spare = checked)}
+    />
+    "Keep one spare on duty"
+  </label>
+  <p class="legend">
+    <span><i class="swatch meets"></i>"On target"</span>
+    <span><i class="swatch misses"></i>"Misses it"</span>
+    <span><i class="swatch overloaded"></i>"Overloaded: the queue grows without end"</span>
+  </p>
+}
+
+view Column(strain: Strain) {
+  <div
+    class="strain"
+    class.unaffected={not strain.is_affected}
+    role="img"
+    aria-label="{clock.time_of(strain.at)} with {strain.left} on duty: {wording.in_time(strain.service)}"
+  >
+    match strain.service {
+      :no_calls => <b>"–"</b>
+      :overloaded => <div class="overloaded"><span>"Overloaded"</span></div>
+      :steady(wait) => {
+        percent = erlang.whole_percent(wait.in_time)
+        is_met = strain.service.meets(state.plan.target)
+        <div class={if is_met { "meets" } else { "misses" }} style.height="{percent}%"></div>
+        <b>"{percent}"</b>
+      }
+    }
+    if @worst.find_where(other => other.at == strain.at) is some(rank) {
+      <i class="rank">"{rank + 1}"</i>
+    }
+  </div>
+}
+
+view Ranking() {
+  live affected = @strains.count(strain => strain.is_affected)
+
+  if @missed.is_empty() {
+    <p class="verdict">"Every half hour still meets the target."</p>
+  } else {
+    <p class="verdict">
+      "The target is missed in {@missed.size} of {@affected.with_noun("half hour", "half hours")}. The hardest hit:"
+    </p>
+    <ol class="worst">
+      for rank, strain in @worst {
+        <li class.is-overloaded={strain.service is :overloaded}>
+          <h3><i class="rank">"{rank + 1}"</i>" {clock.span_of(strain.at, strain.at + 1)}"</h3>
+          <p class="drop">
+            "{wording.in_time(strain.planned)} → "<b>{wording.in_time(strain.service)}</b>
+          </p>
+          <p class="muted">{consequence(strain)}</p>
+        </li>
+      }
+    </ol>
+  }
+}
+
+fn consequence(strain: Strain) -> Text {
+  if strain.left == 0 { return "Nobody is left to answer" }
+  wait = wording.mean_wait(strain.service) else return "{strain.left} left can't keep up"
+  "{strain.left} left, average wait {wait}"
+}
