@@ -1,12 +1,14 @@
 // Night Call Coverage: from a helpline's expected calls to the counselors and shifts that it needs.
 import icons { Icon }
 import widgets/shortcuts
+import widgets/toasts
 import widgets/tooltips
 import ./state
 import ./views/toolbar { Toolbar }
 import ./views/absence_band { AbsenceBand }
 import ./views/curve_band { CurveBand }
 import ./views/figures { Figures }
+import ./views/inspector { Inspector }
 import ./views/need_band { NeedBand }
 import ./views/shift_band { ShiftBand }
 
@@ -46,7 +48,9 @@ view Page() {
         <ShiftBand/>
         <AbsenceBand/>
       </div>
+      <Inspector/>
     </main>
+    <toasts.ToastList/>
     <tooltips.Tooltips/>
   </div>
 }

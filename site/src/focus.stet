@@ -1,6 +1,30 @@
 // What the person is looking at. None of this is saved, or is a step to undo.
+import ./rules/clock { HalfHour }
 import ./rules/shifts { Shift }
 import ./state
+
+var chosen: Int? = none
+var pointed: Int? = none
+var is_typing = false
+
+// The half hour that's shown up close. Until one is chosen, it's the one that needs the most.
+pub live half_hour: HalfHour = state.night.nearest(
+  state.dragging?.half_hour() else @pointed else @chosen else state.covered.peak().at
+)
+
+pub fn choose(at: Int) { (@chosen, @pointed, @is_typing) = (at, none, false) }
+
+pub fn point_at(at: Int?) {
+  if not @is_typing { @pointed = at }
+}
+
+// While a half hour's figure is being typed, a stray pointer mustn't swap it for another's.
+pub fn begin_typing() {
+  choose(@half_hour)
+  @is_typing = true
+}
+
+pub fn end_typing() { @is_typing = false }
 
 // A shift is remembered by its times, since the shifts are proposed afresh at every change.
 var absent_span = ""

@@ -5,10 +5,10 @@
 .surface:active, .surface:active .handle { cursor: grabbing; }
 
 /* This makes a point easier to catch than it looks. */
-.handle::before { content: ""; position: absolute; inset: -10px; border-radius: 50%; }
+.handle::before, .suggestion::before { content: ""; position: absolute; inset: -10px; border-radius: 50%; }
 .handle:hover { box-shadow: 0 0 0 6px color-mix(in srgb, var(--tone) 40%, transparent); }
 
-.handle {
+.handle, .suggestion {
   cursor: grab;
   touch-action: none;
   position: absolute;
@@ -20,6 +20,10 @@
   background: var(--tone);
   box-shadow: 0 0 0 1.5px var(--tone);
 }
+
+/* This shows where a drag would add a point, and gives a finger something to take hold of. */
+.suggestion { width: 11px; height: 11px; border: 1.5px solid var(--tone); background: var(--card); box-shadow: none; }
+.suggestion.taken { visibility: hidden; }
 
 .handle span {
   position: absolute;

@@ -1,4 +1,5 @@
 // The chart of calls an hour, or of minutes a call.
+import ../focus
 import ../rules/axis { Axis }
 import ../rules/clock { Night }
 import ../rules/curve { Curve, Measure, Point }
@@ -33,6 +34,11 @@ pub view CurveBand(measure: Measure) {
     state.begin_drag(event.id, Drag(@shape, frame, Spot { x: event.x, y: event.y }))
   }
 
+  fn release(event: PointerEvent) {
+    if state.dragging is some(held) { focus.choose(held.half_hour()) }
+    state.end_drag(event.id)
+  }
+
   <Band title={title(measure)} class="tone-{measure.name}">
     view controls() { <p class="muted">{hint(measure)}</p> }
     <Plot>
@@ -51,9 +57,15 @@ pub view CurveBand(measure: Measure) {
         tabindex="-1"
         on.pointerdown={press(event)}
         on.pointermove={state.move_drag(event.id, Spot { x: event.x, y: event.y })}
-        on.pointerup={state.end_drag(event.id)}
+        on.pointerup={release(event)}
         on.pointercancel={state.cancel_drag()}
       >
+        <div
+          class="suggestion"
+          class.taken={@shape.point_index(focus.half_hour) is not none}
+          style.left="{percent_along(state.night, F64(focus.half_hour) + 0.5)}%"
+          style.bottom="{@scale.percent(@shape.tenths_at(focus.half_hour))}%"
+        ></div>
         for index, point in @shape.points key index {
           if state.night.has(point.at) {
             <Handle measure={measure} point={point} scale={@scale}/>
@@ -72,6 +84,8 @@ view Handle(measure: Measure, point: Point, scale: Axis) {
     state.change(it => it.change_curve(measure, shape => {
       if shape.point_index(point.at) is some(index) { shape.move(index, at, tenths) }
     }))
+
+    focus.choose(at)
   }
 
   fn press_key(event: KeyEvent) {
@@ -103,6 +117,7 @@ view Handle(measure: Measure, point: Point, scale: Axis) {
     aria-valuenow={F64(point.tenths) / 10.0}
     style.left="{percent_along(state.night, F64(point.at) + 0.5)}%"
     style.bottom="{scale.percent(point.tenths)}%"
+    on.focus={focus.choose(point.at)}
     on.keydown={press_key(event)}
   >
     <span>{curve.show_tenths(point.tenths)}</span>

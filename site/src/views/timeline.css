@@ -28,6 +28,13 @@ h2 { margin: 0; font-size: 0.98rem; color: var(--tone); }
   user-select: none;
 }
 
+.spotlight {
+  position: absolute;
+  inset-block: 0;
+  width: calc(100% / var(--columns));
+  background: light-dark(transparent, #ffffff17);
+}
+
 .gridline { position: absolute; inset-inline: 0; border-top: 1px solid var(--grid); }
 .gridline span { position: absolute; right: calc(100% + 0.45rem); translate: 0 -55%; }
 

@@ -1,4 +1,6 @@
 // The frame that the charts share, so that a half hour is in the same column in all of them.
+import ../focus
+import ../rules/drag
 import ../rules/axis { Axis }
 import ../rules/clock { Night }
 import ../state
@@ -15,8 +17,21 @@ pub view Band(title: Str, controls: view(), children: view(), ...section) {
 }
 
 // The area that a chart is drawn in. Its children place themselves by percentages.
-pub view Plot(children: view(), ...div) {
-  <div class="plot" style.--columns={state.night.size()} ...>children()</div>
+pub view Plot(children: view()) {
+  <div
+    class="plot"
+    style.--columns={state.night.size()}
+    on.pointermove={if not event.touch { focus.point_at(half_hour_at(event)) }}
+    on.pointerleave={focus.point_at(none)}
+    on.click={if event.click_count > 0 { focus.choose(half_hour_at(event)) }}
+  >
+    <div class="spotlight" style.left="{percent_along(state.night, F64(focus.half_hour))}%"></div>
+    children()
+  </div>
+}
+
+fn half_hour_at(event: PointerEvent) -> Int {
+  drag.half_hour_under(event.x, event.width, state.night)
 }
 
 pub view Gridlines(axis: Axis, per_unit: Int) {

@@ -1,0 +1,85 @@
+import test_tabs { BrowserTab, css }
+import ./pages { enter, needs, open_short_night }
+
+with test_tabs
+
+const staircase = css(".tone-need .plot")
+
+fn title(tab: BrowserTab) -> Text { tab.texts(css(".inspector h2")).join("") }
+
+fn point_at_column(tab: BrowserTab, column: Int) {
+  tab.point_at(staircase, (F64(column) + 0.5) / 6.0 * tab.bounding_box(staircase).width, 20.0)
+}
+
+// The shares and the waits here were worked out separately, with 60-digit decimals.
+test "the busiest half hour shows why one fewer wouldn't do" {
+  tab = open_short_night()
+  expect title(tab) == "23:00–23:30"
+  expect tab.value("calls per hour") == "12" and tab.value("minutes per call") == "20"
+  expect tab.has_text(css(".reason"), "keeps 4.0 people talking")
+  expect tab.texts(css(".ladder li")) == [
+    "4 Overloaded The queue grows without end",
+    "5 47% Average wait 11 min",
+    "6 74% Average wait 2.8 min",
+    "7 88% needed on duty Average wait 54 s",
+    "8 95% Average wait 18 s",
+  ]
+}
+
+test "the arrows step through the night, to a spare person and to no calls" {
+  tab = open_short_night()
+  for _ in 0..3 { tab.click("Later half hour") }
+
+  expect tab.is_disabled("Later half hour")
+  expect tab.texts(css(".ladder li")) == [
+    "0 Overloaded The queue grows without end",
+    "1 84% needed Average wait 4.0 min",
+    "2 98% on duty Average wait 8 s",
+  ]
+  for _ in 0..5 { tab.click("Earlier half hour") }
+
+  expect tab.is_visible("No calls are expected, so nobody is needed.")
+  expect tab.is_disabled("Earlier half hour") and tab.count(css(".ladder li")) == 0
+}
+
+test "pointing previews a half hour, and a click keeps it" {
+  tab = open_short_night()
+  point_at_column(tab, 1)
+  tab.pointer_down()
+  tab.pointer_up()
+  point_at_column(tab, 4)
+  expect title(tab) == "00:00–00:30"
+  tab.hover(css("h1"))
+  expect title(tab) == "22:30–23:00"
+}
+
+test "a figure that's being typed goes to its own half hour, wherever the pointer strays" {
+  tab = open_short_night()
+  tab.type("calls per hour", "1.5")
+  point_at_column(tab, 4)
+  tab.press("enter")
+  expect needs(tab) == "0 3 2 4 2 1" and title(tab) == "23:00–23:30"
+}
+
+test "typing a figure adds a point, which can be removed" {
+  tab = open_short_night()
+  enter(tab, "minutes per call", "10")
+  expect tab.texts(css(".tone-minutes .handle")) == ["20", "10"]
+  tab.click("Remove this point from minutes per call")
+  expect tab.texts(css(".tone-minutes .handle")) == ["20"]
+}
+
+test "a figure that's out of range is refused" {
+  tab = open_short_night()
+  enter(tab, "minutes per call", each("0", "121", "-3"))
+  expect tab.is_visible("Choose from 0.5 to 120 minutes per call.")
+  expect tab.value("minutes per call") == "20" and tab.is_disabled("Undo")
+}
+
+test "the chosen half hour stays inside a night that's shortened" {
+  tab = open_short_night()
+  for _ in 0..3 { tab.click("Later half hour") }
+
+  tab.type("The line closes at", "23:00")
+  expect title(tab) == "22:30–23:00"
+}

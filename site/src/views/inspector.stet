@@ -1,0 +1,134 @@
+// One half hour up close: its figures to type in, and why it needs as many as it does.
+import icons { Icon }
+import widgets/toasts
+import ../focus
+import ../rules/clock
+import ../rules/coverage { Period }
+import ../rules/curve { Measure }
+import ../rules/erlang
+import ../rules/wording
+import ../state
+
+pub view Inspector() {
+  live period = state.covered.periods[focus.half_hour - state.night.first()]
+
+  <aside class="panel inspector" aria-label="One half hour">
+    <header>
+      <h2>{clock.span_of(@period.at, @period.at + 1)}</h2>
+      <button
+        class="ghost icon small"
+        aria-label="Earlier half hour"
+        disabled={@period.at == state.night.first()}
+        on.click={focus.choose(@period.at - 1)}
+      >
+        <Icon name={icons.chevron_left}/>
+      </button>
+      <button
+        class="ghost icon small"
+        aria-label="Later half hour"
+        disabled={@period.at == state.night.last()}
+        on.click={focus.choose(@period.at + 1)}
+      >
+        <Icon name={icons.chevron_right}/>
+      </button>
+    </header>
+    for measure in Measure.all { <CurveField measure={measure} at={@period.at}/> }
+    <p class="reason">{reason(@period)}</p>
+    if @period.need > 0 { <Ladder period={@period}/> }
+  </aside>
+}
+
+table unit(measure: Measure) -> Str {
+  :calls   => "calls per hour"
+  :minutes => "minutes per call"
+}
+
+view CurveField(measure: Measure, at: clock.HalfHour) {
+  live shape = state.plan.curve(measure)
+  live limits = "{curve.show_tenths(measure.lowest)} to {curve.show_tenths(measure.highest)}"
+
+  fn set(typed: F64) {
+    tenths = (typed * 10.0).round().to_int(measure.lowest, measure.highest) else {
+      toasts.show("Choose from {@limits} {unit(measure)}.", kind: :error)
+      return
+    }
+
+    state.change(it => it.change_curve(measure, changed => changed.set(at, tenths)))
+  }
+
+  <div class="field tone-{measure.name}">
+    <label class="inline">
+      <input
+        inputmode="decimal"
+        key={at}
+        value={F64(@shape.tenths_at(at)) / 10.0}
+        on.focus={focus.begin_typing()}
+        on.blur={focus.end_typing()}
+        on.change={set(value)}
+      />
+      {unit(measure)}
+    </label>
+    if @shape.can_remove(at) {
+      <button
+        class="ghost icon small"
+        aria-label="Remove this point from {unit(measure)}"
+        data-tip="Remove this point from the curve"
+        on.click={state.change(it => it.change_curve(measure, changed => changed.remove(at)))}
+      >
+        <Icon name={icons.trash_2}/>
+      </button>
+    }
+  </div>
+}
+
+fn reason(period: Period) -> Text {
+  if period.need == 0 { return "No calls are expected, so nobody is needed." }
+  load = period.traffic.load()
+  busy = load.to_fixed(if load < 1.0 { 2 } else { 1 })
+  "On average that keeps {busy} people talking. Calls come in bunches, so the target takes {period.need}."
+}
+
+// The service with a few more and a few fewer than the need, and with those who are on duty.
+view Ladder(period: Period) {
+  live target = state.plan.target
+
+  <p class="key"><span>"Counselors"</span><span>"Answered within {@target.seconds} s"</span></p>
+  <ol class="ladder">
+    for counselors in rungs(period) {
+      service = erlang.service(period.traffic, counselors, @target)
+      <li class.is-need={counselors == period.need} class.is-met={service.meets(@target)}>
+        <b class="count">"{counselors}"</b>
+        <div>
+          <p class="share">
+            <b class.is-overloaded={service is :overloaded}>{wording.in_time(service)}</b>
+            if counselors == period.need { " "<span class="tag need">"needed"</span> }
+            if counselors == period.on_duty and state.covered.can_be_covered {
+              " "<span class="tag">"on duty"</span>
+            }
+          </p>
+          if service is :steady(wait) {
+            <div
+              class="meter"
+              style.--share="{erlang.whole_percent(wait.in_time)}%"
+              style.--target="{@target.percent}%"
+            ></div>
+          }
+          <p class="muted">
+            if wording.mean_wait(service) is some(wait) {
+              "Average wait {wait}"
+            } else {
+              "The queue grows without end"
+            }
+          </p>
+        </div>
+      </li>
+    }
+  </ol>
+}
+
+fn rungs(period: Period) -> List<Int> {
+  var counts = List<Int>()
+  for count in max(period.need - 3, 0)..=period.need { counts.push(count) }
+
+  counts + [max(period.need + 1, period.on_duty)]
+}
