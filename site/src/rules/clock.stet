@@ -24,5 +24,35 @@ pub fn time_of(half_hour: Int) -> Text {
 
 pub fn span_of(start: Int, end: Int) -> Text { "{time_of(start)}–{time_of(end)}" }
 
+// Reads a time on the hour or the half hour, such as "22:30", "22:30:00", "7" or "10:30 pm".
+pub fn read_time(text: Str) -> HalfHour? {
+  plain = text.lower_ascii().replace(" ", "")
+  if plain.strip_suffix("am") is some(time) { return read_clock_face(time).map(at => at + 24) }
+  if plain.strip_suffix("pm") is some(time) { return read_clock_face(time) }
+  (hour, half) = try read_hour_and_half(plain)
+  if hour > 24 { none } else { (hour + 12) % 24 * 2 + half }
+}
+
+// How many half hours a twelve-hour clock is past twelve.
+fn read_clock_face(text: Str) -> Int? {
+  (hour, half) = try read_hour_and_half(text)
+  if 1 <= hour <= 12 { hour % 12 * 2 + half } else { none }
+}
+
+fn read_hour_and_half(text: Str) -> (Int, Int)? {
+  (hour, minutes) = text.cut(':')
+  half = match minutes else "00" {
+    "00" | "00:00" => 0
+    "30" | "30:00" => 1
+    else => return none
+  }
+
+  (Int(try hour.parse_digits(10)), half)
+}
+
+expect ["12am", "12:30 PM", "10:30pm", "7", "24:00", "22:30:00"].map(read_time)
+  == [24, 1, 21, 38, 24, 21]
+
+expect ["", "22:15", "25:00", "13pm", "0am", "-1", "noon"].all(text => read_time(text) is none)
 expect [0, 23, 24, 25, 48].map(time_of) == ["12:00", "23:30", "00:00", "00:30", "12:00"]
 expect span_of(23, 26) == "23:30–01:00"

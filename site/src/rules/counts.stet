@@ -1,0 +1,114 @@
+// The coordinator's own counts, and the lines of text that she types or pastes them as.
+import json { Json }
+import ./clock { HalfHour, half_hours_a_day }
+import ./curve { Measure }
+import ./erlang { MinuteTenths }
+
+pub const most_counts = 1000
+
+// Some calls that were counted over `size` half hours, and perhaps how long they lasted on average.
+pub data Count { start: HalfHour, size: Int, calls: u16, minutes: MinuteTenths? = none }
+  where 1 <= size <= half_hours_a_day - start
+
+pub Count is Json
+
+pub data Problem { line: Int, message: Text }
+data Unreadable { message: Text }
+
+pub fn Count.covers(self, at: Int) -> Bool { @start <= at < @start + @size }
+
+// Where the count stands on a chart, in half hours from noon.
+pub fn Count.middle(self) -> F64 { F64(@start) + F64(@size) / 2.0 }
+
+// What the count says about a curve, in tenths, if it says anything.
+pub fn Count.tenths(self, measure: Measure) -> Int? {
+  match measure {
+    :calls => (Int(@calls) * 40 + @size) / (@size * 2)
+    :minutes => Int(try @minutes)
+  }
+}
+
+pub fn write(counts: [Count]) -> Text {
+  lines = counts.map(count => {
+    minutes = count.minutes.map(tenths => ", {curve.show_tenths(tenths)}") else ""
+    "{clock.time_of(count.start)}-{clock.time_of(count.start + count.size)}, {count.calls}{minutes}"
+  })
+
+  lines.join("\n")
+}
+
+// Reads a count from each line, and says what's wrong with each line that isn't one.
+pub fn read(text: Str) -> (List<Count>, List<Problem>) {
+  var counts = List<Count>(), problems = List<Problem>()
+  for index, line in text.lines() {
+    cells = cells_of(line)
+    is_heading = index == 0 and not line.bytes.any(byte => byte.is_digit())
+    if is_heading or cells.is_empty() { continue }
+    if counts.size == most_counts {
+      problems.push(Problem { line: index + 1, message: "There's room for {most_counts} counts." })
+      break
+    }
+
+    counts.push(read_count(cells) catch unreadable {
+      problems.push(Problem { line: index + 1, message: unreadable.message })
+      continue
+    })
+  }
+
+  (counts, problems)
+}
+
+// Where tabs or semicolons separate the cells, a comma may be a decimal mark.
+fn cells_of(line: Str) -> List<Text> {
+  separator: Ascii = if line.has('\t') { '\t' } else if line.has(';') { ';' } else { ',' }
+  var cells = line.split(separator).list().map(cell => Text(cell.trim()))
+  while cells.last() == "" { _ = cells.pop() }
+
+  cells
+}
+
+fn read_count(cells: [Text]) -> Count {
+  if not (2 <= cells.size <= 3) {
+    fail Unreadable {
+      message: "Give a time, the number of calls, and their minutes if you know them.",
+    }
+  }
+
+  (start, size) = read_span(cells[0])
+  calls = u16.of(cells[1].to_int() else -1)
+    else fail Unreadable { message: "“{cells[1]}” isn't a whole number of calls." }
+  if Int(calls) * 20 > erlang.max_call_tenths * size {
+    fail Unreadable { message: "That's more than {erlang.max_call_tenths / 10} calls an hour." }
+  }
+
+  // A log may well give 0 minutes for a stretch that had no calls.
+  has_minutes = cells.size == 3 and calls > 0
+  Count { start, size, calls, minutes: if has_minutes { read_minutes(cells[2]) } else { none } }
+}
+
+fn read_minutes(text: Str) -> MinuteTenths {
+  minutes = text.replace(",", ".").to_float() else 0.0
+  (minutes * 10.0).round().to_int(Measure.minutes.lowest, Measure.minutes.highest)
+    else fail Unreadable { message: "“{text}” isn't a call length from 0.5 to 120 minutes." }
+}
+
+// A time by itself stands for the hour that it begins.
+fn read_span(text: Str) -> (HalfHour, Int) {
+  plain = text.replace("–", "-")
+  (from, to) = plain.cut('-')
+  start = read_time(from)
+  var end = start + 2
+  if to is some(time) { end = read_time(time) }
+  if end == 0 { end = half_hours_a_day }
+  if not (start < end <= half_hours_a_day) {
+    fail Unreadable { message: "A count has to end after it starts, and by noon." }
+  }
+
+  (start, end - start)
+}
+
+fn read_time(text: Str) -> HalfHour {
+  clock.read_time(text) else fail Unreadable {
+    message: "“{text.trim()}” isn't a time on the hour or half hour, such as 22:30.",
+  }
+}

@@ -1,0 +1,55 @@
+fn problem_with(line: Str) -> Text {
+  (counts, problems) = read("\n{line}")
+  if not counts.is_empty() { return "It was read." }
+  problems.map(problem => "{problem.line}: {problem.message}").join(" ")
+}
+
+test "counts are read as they're typed, or pasted from a spreadsheet" {
+  (counts, problems) = read(
+    "Time,Calls,Minutes\r\n22:00, 14, 18.5\r\n\r\n11:30 pm–1am\t9\t\t\n03:00-03:30;2;7,5\n4, 0, 0\n,,"
+  )
+  expect problems.is_empty()
+  expect counts == [
+    Count { start: 20, size: 2, calls: 14, minutes: 185 },
+    Count { start: 23, size: 3, calls: 9 },
+    Count { start: 30, size: 1, calls: 2, minutes: 75 },
+    Count { start: 32, size: 2, calls: 0 },
+  ]
+  expect counts.map(count => count.tenths(:calls)) == [140, 60, 40, 0]
+  expect counts.map(count => count.tenths(:minutes)) == [185, none, 75, none]
+}
+
+test "each kind of mistake is explained, with its line" {
+  expect problem_with("22:00").starts_with("2: Give a time")
+  expect problem_with("22:00, 3, 18,5").starts_with("2: Give a time")
+  expect problem_with("22:15, 3").starts_with("2: “22:15” isn't a time")
+  expect problem_with("23:00-22:00, 3") == "2: A count has to end after it starts, and by noon."
+  expect problem_with("11:30, 3") == "2: A count has to end after it starts, and by noon."
+  expect problem_with("22:00, -3") == "2: “-3” isn't a whole number of calls."
+  expect problem_with("22:00-22:30, 151") == "2: That's more than 300 calls an hour."
+  expect problem_with("22:00, 3, 900") == "2: “900” isn't a call length from 0.5 to 120 minutes."
+}
+
+test "there's a limit to how many are kept" {
+  expect read("22:00, 1\n".repeat(most_counts)).1.is_empty()
+  expect read("22:00, 1\n".repeat(most_counts + 5)).1.map(problem => problem.line) == [1001]
+}
+
+test "what's written is read back" (
+  start: HalfHour,
+  length: u8,
+  calls: u8,
+  minutes: MinuteTenths?,
+) {
+  size = 1 + Int(length) % (half_hours_a_day - start)
+  count = Count { start, size, calls: 1 + u16(calls) % 150, minutes }
+  expect read(write([count, count])).0 == [count, count]
+}
+
+test "no text makes the reader panic" (pieces: List<u8>) {
+  words = [
+    "22", ":30", "-", ",", "\t", "am", "\n", "99999999999999999999", "9223372036854775807", "é",
+    "1e99",
+  ]
+  _ = read(pieces.map(piece => words[Int(piece) % words.size]).join(""))
+}
