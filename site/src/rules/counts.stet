@@ -1,6 +1,6 @@
 // The coordinator's own counts, and the lines of text that she types or pastes them as.
 import json { Json }
-import ./clock { HalfHour, half_hours_a_day }
+import ./clock { HalfHour, Night, half_hours_a_day }
 import ./curve { Measure }
 import ./erlang { MinuteTenths }
 
@@ -20,12 +20,40 @@ pub fn Count.covers(self, at: Int) -> Bool { @start <= at < @start + @size }
 // Where the count stands on a chart, in half hours from noon.
 pub fn Count.middle(self) -> F64 { F64(@start) + F64(@size) / 2.0 }
 
+pub fn Count.is_in(self, night: Night) -> Bool {
+  F64(night.first()) <= @middle() <= F64(night.last() + 1)
+}
+
 // What the count says about a curve, in tenths, if it says anything.
 pub fn Count.tenths(self, measure: Measure) -> Int? {
   match measure {
     :calls => (Int(@calls) * 40 + @size) / (@size * 2)
     :minutes => Int(try @minutes)
   }
+}
+
+pub data Reading { count: Count, tenths: Int }
+
+// The counts that say something about one curve during the night.
+pub fn readings(counts: [Count], measure: Measure, night: Night) -> List<Reading> {
+  counts
+    .filter(count => count.is_in(night))
+    .filter_map(count => Reading { count, tenths: try count.tenths(measure) })
+}
+
+// The start and the end of each stretch of the night that no reading covers.
+pub fn gaps(known: [Reading], night: Night) -> List<(Int, Int)> {
+  var found = List<(Int, Int)>()
+  for at in night.first()..=night.last() {
+    if known.any(reading => reading.count.covers(at)) { continue }
+    if found.last() is some((start, end)) and end == at {
+      found[found.size - 1] = (start, at + 1)
+    } else {
+      found.push((at, at + 1))
+    }
+  }
+
+  found
 }
 
 pub fn write(counts: [Count]) -> Text {
@@ -42,7 +70,9 @@ pub fn read(text: Str) -> (List<Count>, List<Problem>) {
   var counts = List<Count>(), problems = List<Problem>()
   for index, line in text.lines() {
     cells = cells_of(line)
-    is_heading = index == 0 and not line.bytes.any(byte => byte.is_digit())
+
+    // A row of headings has several cells and no digits. Each file that's added may bring one.
+    is_heading = cells.size > 1 and not line.bytes.any(byte => byte.is_digit())
     if is_heading or cells.is_empty() { continue }
     if counts.size == most_counts {
       problems.push(Problem { line: index + 1, message: "There's room for {most_counts} counts." })

@@ -1,6 +1,7 @@
 // Everything that the coordinator decides. The rest of the page is worked out from this.
 import json { Json }
 import ./clock { HalfHour, Night }
+import ./counts { Count }
 import ./curve { Curve, Measure }
 import ./erlang { Target, Traffic }
 import ./shifts { ShiftHours, ShiftRules }
@@ -11,6 +12,7 @@ pub data Plan {
   night: Night,
   calls: Curve,
   minutes: Curve,
+  counts: List<Count>,
   target: Target,
   shift_rules: ShiftRules,
   minimum_on_duty: Minimum,

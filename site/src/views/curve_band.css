@@ -39,3 +39,5 @@
   color: var(--tone);
   pointer-events: none;
 }
+
+.actions { --gap: 0.3rem; }

@@ -5,6 +5,9 @@ import ../rules/clock { Night }
 import ../rules/curve { Curve, Measure, Point }
 import ../rules/drag { Drag, Frame, Spot }
 import ../state
+import ../rules/counts
+import ./count_marks { CountMarks }
+import ./counts_editor { CountsButton }
 import ./timeline { Band, Gridlines, Hours, Plot, percent_along }
 
 const samples_per_half_hour = 8
@@ -15,17 +18,19 @@ table title(measure: Measure) -> Str {
 }
 
 table hint(measure: Measure) -> Str {
-  :calls   => "How the calls rise and fall through the night."
-  :minutes => "The average in minutes, with the notes that follow a call."
+  :calls   => "The dots are your counts. Drag the curve to where you expect calls to be."
+  :minutes => "The average in minutes, including notes afterward."
 }
 
 pub view CurveBand(measure: Measure) {
   live shape = state.plan.curve(measure)
+  live readings = counts.readings(state.plan.counts, measure, state.night)
+  live highest_count = @readings.map(reading => reading.tenths).max() else 0
   live line = outline(@shape, state.night)
   live scale = if state.dragging is some(held) and held.measure() == measure {
     held.frame.axis
   } else {
-    axis.reaching(@shape.highest_in(state.night), 10)
+    axis.reaching(max(@shape.highest_in(state.night), @highest_count), 10)
   }
 
   fn press(event: PointerEvent) {
@@ -40,9 +45,15 @@ pub view CurveBand(measure: Measure) {
   }
 
   <Band title={title(measure)} class="tone-{measure.name}">
-    view controls() { <p class="muted">{hint(measure)}</p> }
+    view controls() {
+      <p class="muted">{hint(measure)}</p>
+      <div class="row actions">
+        if measure == :calls { <CountsButton/> }
+      </div>
+    }
     <Plot>
       <Gridlines axis={@scale} per_unit={10}/>
+      <CountMarks measure={measure} scale={@scale}/>
       <svg
         class="drawing"
         viewBox="0 0 {state.night.size()} {@scale.top}"

@@ -1,0 +1,60 @@
+import test_tabs { BrowserTab, css }
+import ./pages { needs, open_short_night }
+
+with test_tabs
+
+fn type_counts(tab: BrowserTab, text: Str) {
+  tab.click("Add counts")
+  tab.paste("Counts", text)
+}
+
+test "counts are drawn at their time and their rate, and don't change the need" {
+  tab = open_short_night()
+  type_counts(tab, "22:00, 6\n00:00-00:30, 9, 15\n10:00, 4")
+  expect tab.has_text(css(".feedback"), "3 counts, with 1 outside your opening hours.")
+  tab.click("Use these counts")
+  expect needs(tab) == "0 3 7 4 2 1"
+  expect tab.count(css(".tone-calls .mark")) == 2 and tab.count(css(".tone-minutes .mark")) == 1
+
+  // Nine calls in a half hour are 18 an hour, which stretches the axis to 25.
+  plot = tab.bounding_box(css(".tone-calls .surface"))
+  mark = tab.bounding_boxes(css(".tone-calls .mark"))[1]
+  expect (mark.x + 3.0).is_near(plot.x + plot.width * 4.5 / 6.0, 1.0)
+  expect (mark.y + 3.0).is_near(plot.y + plot.height * (1.0 - 18.0 / 25.0), 1.0)
+
+  gaps = tab.bounding_boxes(css(".tone-calls .gap"))
+  expect gaps.map(gap => ((gap.x - plot.x) / plot.width * 6.0).round()) == [2.0, 5.0]
+  expect gaps.map(gap => (gap.width / plot.width * 6.0).round()) == [2.0, 1.0]
+}
+
+test "counts with a mistake can't be used until it's mended" {
+  tab = open_short_night()
+  type_counts(tab, "22:00, 6\n23:00, lots")
+  expect tab.is_visible("Line 2: “lots” isn't a whole number of calls.")
+  expect tab.is_disabled("Use these counts")
+  tab.type("Counts", "11pm, 9")
+  tab.click("Use these counts")
+  tab.reload()
+  tab.click("Edit counts")
+  expect tab.value("Counts") == "23:00-00:00, 9"
+}
+
+test "Cancel drops what was typed" {
+  tab = open_short_night()
+  type_counts(tab, "22:00, 6")
+  tab.click("Cancel")
+  expect tab.is_disabled("Undo")
+  tab.click("Add counts")
+  expect tab.value("Counts") == ""
+}
+
+test "a file's counts join those that are there, and a picture is refused" {
+  tab = open_short_night()
+  type_counts(tab, "22:00, 6")
+  tab.add_file("log.csv", "text/csv", "\u{FEFF}23:00,11,20\r\n00:00,2,\r\n".bytes)
+  tab.add_file("photo.txt", "text/plain", [0xff, 0xd8, 0xff])
+  tab.type(css("dialog input[type=file]"), "log.csv")
+  expect tab.is_visible("3 counts.")
+  tab.type(css("dialog input[type=file]"), "photo.txt")
+  expect tab.is_visible("That file isn't a short text or CSV file.") and tab.is_visible("3 counts.")
+}

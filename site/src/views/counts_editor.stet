@@ -1,0 +1,87 @@
+// Where the counts are typed, pasted or read from a file.
+import icons { Icon }
+import uploads
+import widgets/dialog
+import ../rules/counts
+import ../state
+
+const most_problems_listed = 3
+const largest_file_bytes = 200_000
+
+pub view CountsButton() {
+  var is_open = false
+
+  <button class="small" on.click={@is_open = true}>
+    <Icon name={icons.clipboard_list}/>
+    if state.plan.counts.is_empty() { "Add counts" } else { "Edit counts" }
+  </button>
+  if @is_open { <Editor on.close={@is_open = false}/> }
+}
+
+view Editor(on.close) {
+  var text = counts.write(state.plan.counts)
+  var file_problem = ""
+
+  live reading = counts.read(@text)
+  live found = @reading.0
+  live problems = @reading.1
+
+  fn save() {
+    if not @problems.is_empty() { return }
+    kept = @found
+    state.change(it => it.counts = kept)
+    on.close()
+  }
+
+  action add_file(file: File) {
+    queue if running
+
+    @file_problem = "That file isn't a short text or CSV file."
+    if Files.size(file) > largest_file_bytes { return }
+    contents = await Files.read_text(file) else return
+    @file_problem = ""
+    @text = if @text.is_blank() { contents } else { "{@text.trim()}\n{contents}" }
+  }
+
+  <dialog.AlertDialog aria-label="Your counts" on.close={on.close()}>
+    <form class="editor" on.submit={save()}>
+      <h2>"Your counts"</h2>
+      <p>
+        "Type or paste one to a line: the time, the number of calls, and their average minutes if you know them. Gaps are fine, and so are several nights."
+      </p>
+      <dl class="samples">
+        <dt><code>"22:00, 14, 18"</code></dt>
+        <dd>"14 calls in the hour from 22:00, of 18 minutes"</dd>
+        <dt><code>"1am-1:30am, 3"</code></dt>
+        <dd>"3 calls in that half hour"</dd>
+      </dl>
+      <textarea aria-label="Counts" autofocus spellcheck="false" value={edit @text}></textarea>
+      <div class="feedback" role="status">
+        for problem in @problems[..min(@problems.size, most_problems_listed)] key problem.line {
+          <p class="danger">"Line {problem.line}: {problem.message}"</p>
+        }
+        if @problems.is_empty() { <p class="muted">{summary(@found)}</p> }
+        if not @file_problem.is_empty() { <p class="danger">{@file_problem}</p> }
+      </div>
+      <footer>
+        <uploads.FileButton
+          class="ghost from-file"
+          accept=".csv,.tsv,.txt"
+          on.files={for file in value { add_file(file) }}
+        >
+          <Icon name={icons.file_up}/>
+          "Add from a file"
+        </uploads.FileButton>
+        <button type="button" on.click={on.close()}>"Cancel"</button>
+        <button class="primary" disabled={not @problems.is_empty()}>"Use these counts"</button>
+      </footer>
+    </form>
+  </dialog.AlertDialog>
+}
+
+fn summary(found: [counts.Count]) -> Text {
+  hidden = found.count(count => not count.is_in(state.night))
+  total = found.size.with_noun("count", "counts")
+  if hidden == 0 { return "{total}." }
+  "{total}, with {hidden} outside your opening hours. Times without am or pm are on the 24-hour clock."
+}
