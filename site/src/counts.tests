@@ -58,3 +58,13 @@ test "a file's counts join those that are there, and a picture is refused" {
   tab.type(css("dialog input[type=file]"), "photo.txt")
   expect tab.is_visible("That file isn't a short text or CSV file.") and tab.is_visible("3 counts.")
 }
+
+test "Fit redraws only the curve that has counts" {
+  tab = open_short_night()
+  expect tab.is_disabled("Fit calls to the counts")
+  type_counts(tab, "22:00, 4\n22:00, 8")
+  tab.click("Use these counts")
+  tab.click("Fit calls to the counts")
+  expect tab.texts(css(".tone-calls .handle")) == ["6"] and needs(tab) == "4 4 4 4 4 4"
+  expect tab.is_disabled("Fit minutes to the counts")
+}

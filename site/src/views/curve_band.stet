@@ -1,4 +1,5 @@
 // The chart of calls an hour, or of minutes a call.
+import icons { Icon }
 import ../focus
 import ../rules/axis { Axis }
 import ../rules/clock { Night }
@@ -6,6 +7,7 @@ import ../rules/curve { Curve, Measure, Point }
 import ../rules/drag { Drag, Frame, Spot }
 import ../state
 import ../rules/counts
+import ../rules/fit
 import ./count_marks { CountMarks }
 import ./counts_editor { CountsButton }
 import ./timeline { Band, Gridlines, Hours, Plot, percent_along }
@@ -49,6 +51,7 @@ pub view CurveBand(measure: Measure) {
       <p class="muted">{hint(measure)}</p>
       <div class="row actions">
         if measure == :calls { <CountsButton/> }
+        <FitButton measure={measure} fitted={fit.curve_for(@readings, measure, state.night)}/>
       </div>
     }
     <Plot>
@@ -86,6 +89,19 @@ pub view CurveBand(measure: Measure) {
     </Plot>
     <Hours/>
   </Band>
+}
+
+view FitButton(measure: Measure, fitted: Curve?) {
+  <button
+    class="small"
+    aria-label="Fit {measure.name} to the counts"
+    data-tip="Redraw the curve through the average of each two hours of counts"
+    disabled={fitted is none}
+    on.click={if fitted is some(shape) { state.change(it => it.set_curve(shape)) }}
+  >
+    <Icon name={icons.chart_spline}/>
+    "Fit"
+  </button>
 }
 
 view Handle(measure: Measure, point: Point, scale: Axis) {
