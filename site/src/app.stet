@@ -10,6 +10,7 @@ import ./views/curve_band { CurveBand }
 import ./views/figures { Figures }
 import ./views/inspector { Inspector }
 import ./views/need_band { NeedBand }
+import ./views/night_table { NightTable }
 import ./views/shift_band { ShiftBand }
 
 type Command = undo | redo | cancel_drag
@@ -50,6 +51,7 @@ view Page() {
       </div>
       <Inspector/>
     </main>
+    <NightTable/>
     <toasts.ToastList/>
     <tooltips.Tooltips/>
   </div>
