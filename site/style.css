@@ -40,6 +40,8 @@ p { margin: 0; }
 .masthead p { font-size: 0.85rem; color: var(--muted-foreground); }
 
 .panel { border: 1px solid var(--border); border-radius: 12px; background: var(--card); }
+.toolbar { --gap: 0.4rem; }
+.notice { margin-bottom: 0.65rem; padding-bottom: 0.65rem; border-bottom: 1px solid var(--border); font-size: 0.82rem; }
 .summary { padding: 0.8rem 1rem; }
 .workspace { display: grid; grid-template-columns: minmax(0, 1fr); gap: 0.75rem; }
 

@@ -11,6 +11,7 @@ import ./views/figures { Figures }
 import ./views/inspector { Inspector }
 import ./views/need_band { NeedBand }
 import ./views/night_table { NightTable }
+import ./views/plan_menu { PlanNotice }
 import ./views/shift_band { ShiftBand }
 
 type Command = undo | redo | cancel_drag
@@ -41,7 +42,7 @@ view Page() {
       <Toolbar/>
     </header>
     <main class="workspace">
-      <div class="panel summary"><Figures/></div>
+      <div class="panel summary"><PlanNotice/><Figures/></div>
       <div class="panel timeline">
         <CurveBand measure={:calls}/>
         <CurveBand measure={:minutes}/>

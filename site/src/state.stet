@@ -19,6 +19,7 @@ var dragging_pointer = 0
 pub live plan = with_drag(@saved.value, @dragging)
 pub live night = @plan.night
 pub live covered = coverage.of(@plan)
+pub live is_unreadable = @saved.is_unreadable
 pub live can_undo = @history.can_undo()
 pub live can_redo = @history.can_redo()
 

@@ -1,6 +1,8 @@
 // The night as rows and as text, for the table, a spreadsheet or a message.
+import csv
 import fields
 import ./absence
+import ./clock
 import ./coverage { Coverage }
 import ./plan { Plan }
 import ./wording
@@ -54,4 +56,22 @@ pub fn rows(plan: Plan, covered: Coverage) -> List<Row> {
       absent_wait: wording.mean_wait(strain.service) else "",
     }
   })
+}
+
+pub fn spreadsheet(table_rows: [Row]) -> Text {
+  var out = csv.Writer.for_people(',')
+  out.write_row(headings.map(heading => heading.1))
+  for row in table_rows {
+    out.write_row(fields.values(row).map(field => {
+      if field.name == "at" { clock.time_of(row.at) } else { field.text }
+    }))
+  }
+
+  out.take_text()
+}
+
+pub fn shift_list(plan: Plan, covered: Coverage) -> Text {
+  covered.shifts
+    .map(shift => "{shift.span(plan.night)}: {shift.people.with_noun("person", "people")}")
+    .join("\n")
 }

@@ -2,9 +2,10 @@
 import icons { Icon }
 import ../rules/clock
 import ../state
+import ./plan_menu { PlanMenu }
 
 pub view Toolbar() {
-  <div class="row">
+  <div class="row toolbar">
     <OpeningHours/>
     <button
       class="ghost icon"
@@ -24,6 +25,7 @@ pub view Toolbar() {
     >
       <Icon name={icons.redo_2}/>
     </button>
+    <PlanMenu/>
   </div>
 }
 

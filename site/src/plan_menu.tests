@@ -1,0 +1,69 @@
+import csv
+import test_tabs { BrowserTab, css, open_blank_tab, open_tab }
+import ./pages { enter, needs, open_short_night, storage_key }
+
+with test_tabs
+
+const file_field = css("header input[type=file]")
+
+fn export_by(tab: BrowserTab, item: Str) {
+  tab.click("Export")
+  tab.click(item)
+}
+
+test "the shifts are copied as lines of text" {
+  tab = open_short_night()
+  export_by(tab, "Copy the shifts")
+  expect tab.copied() == "22:30–23:30: 3 people\n23:00–00:00: 2 people\n23:00–01:00: 2 people"
+}
+
+test "the spreadsheet has the table's figures, and no wait where it's overloaded" {
+  tab = open_short_night()
+  enter(tab, "Percent of calls to answer in time", "50")
+  export_by(tab, "Download the table (CSV)")
+  rows = csv.rows(tab.downloads()[0].text(), ',')
+  expect rows.size == 7 and rows[0][3] == "Needed"
+  expect rows[2] == ["22:30", "3", "20", "2", "2", "68%", "6.7 min", "Overloaded", ""]
+}
+
+test "a plan that's saved as a file opens in another browser" {
+  tab = open_short_night()
+  export_by(tab, "Save the plan as a file")
+  other = open_tab("/", browser: "laptop")
+  other.add_file("plan.json", "application/json", tab.downloads()[0].body)
+  other.type(file_field, "plan.json")
+  expect needs(other) == "0 3 7 4 2 1"
+}
+
+test "a file that isn't a sound plan changes nothing" {
+  tab = open_short_night()
+  saved = tab.stored(:local, storage_key) else ""
+  damaged = each("hello", saved.replace(":80", ":100"), saved.replace(`"closes":13`, `"closes":3`))
+  tab.add_file("plan.json", "application/json", damaged.bytes)
+  tab.type(file_field, "plan.json")
+  expect tab.is_visible("That file isn't a plan that was saved from this page.")
+  expect needs(tab) == "0 3 7 4 2 1" and tab.is_disabled("Undo")
+}
+
+test "the example says that it's made up, until it's replaced" {
+  tab = open_tab("/")
+  expect tab.count(css(".tone-calls .mark")) == 18
+  tab.click("Start your own night")
+  expect tab.count(css(".mark")) == 0 and not tab.is_visible("Start your own night")
+}
+
+test "starting over can be undone" {
+  tab = open_short_night()
+  tab.click("Start over")
+  tab.click(each("With a blank night", "With the example"))
+  expect tab.count(css(".stair")) == 24
+  tab.click("Undo")
+  expect needs(tab) == "0 3 7 4 2 1"
+}
+
+test "a saved plan that can't be read is reported" {
+  tab = open_blank_tab()
+  tab.store(:local, storage_key, "[")
+  tab.visit("/")
+  expect tab.is_visible("The saved plan couldn't be read, so this is the example.")
+}
