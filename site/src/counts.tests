@@ -68,3 +68,18 @@ test "Fit redraws only the curve that has counts" {
   expect tab.texts(css(".tone-calls .handle")) == ["6"] and needs(tab) == "4 4 4 4 4 4"
   expect tab.is_disabled("Fit minutes to the counts")
 }
+
+test "a half-hourly log is noticed, unless she says that it's hourly" {
+  tab = open_short_night()
+  type_counts(tab, "22:00, 3\n22:30, 4")
+  is_overruled = each(false, true)
+  if is_overruled { tab.type("A time by itself begins", "an hour") }
+  tab.click("Use these counts")
+  tab.click("Edit counts")
+  expect tab.value("Counts")
+    == if is_overruled {
+      "22:00-23:00, 3\n22:30-23:30, 4"
+    } else {
+      "22:00-22:30, 3\n22:30-23:00, 4"
+    }
+}

@@ -1,4 +1,5 @@
 // The coordinator's own counts, and the lines of text that she types or pastes them as.
+import csv
 import json { Json }
 import ./clock { HalfHour, Night, half_hours_a_day }
 import ./curve { Measure }
@@ -11,6 +12,12 @@ pub data Count { start: HalfHour, size: Int, calls: u16, minutes: MinuteTenths? 
   where 1 <= size <= half_hours_a_day - start
 
 pub Count is Json
+
+// How long a count lasted, if its line gives only the time that it began.
+pub table Stretch | size: Int | label: Str {
+  hour            | 2         | "an hour"
+  half_hour       | 1         | "a half hour"
+}
 
 pub data Problem { line: Int, message: Text }
 data Unreadable { message: Text }
@@ -65,8 +72,18 @@ pub fn write(counts: [Count]) -> Text {
   lines.join("\n")
 }
 
+// A half-hourly log that's read as hourly would halve the calls, so one "22:30" is taken as a sign.
+pub fn likely_stretch(text: Str) -> Stretch {
+  is_half_hourly = text.lines().any(line => {
+    start = clock.read_time(cells_of(line).first() else return false) else return false
+    start % 2 == 1
+  })
+
+  if is_half_hourly { :half_hour } else { :hour }
+}
+
 // Reads a count from each line, and says what's wrong with each line that isn't one.
-pub fn read(text: Str) -> (List<Count>, List<Problem>) {
+pub fn read(text: Str, stretch: Stretch = :hour) -> (List<Count>, List<Problem>) {
   var counts = List<Count>(), problems = List<Problem>()
   for index, line in text.lines() {
     cells = cells_of(line)
@@ -79,7 +96,7 @@ pub fn read(text: Str) -> (List<Count>, List<Problem>) {
       break
     }
 
-    counts.push(read_count(cells) catch unreadable {
+    counts.push(read_count(cells, stretch) catch unreadable {
       problems.push(Problem { line: index + 1, message: unreadable.message })
       continue
     })
@@ -90,21 +107,22 @@ pub fn read(text: Str) -> (List<Count>, List<Problem>) {
 
 // Where tabs or semicolons separate the cells, a comma may be a decimal mark.
 fn cells_of(line: Str) -> List<Text> {
-  separator: Ascii = if line.has('\t') { '\t' } else if line.has(';') { ';' } else { ',' }
-  var cells = line.split(separator).list().map(cell => Text(cell.trim()))
+  separator: csv.Separator = if line.has('\t') { '\t' } else if line.has(';') { ';' } else { ',' }
+  rows = csv.rows(line, separator) catch _ { return [line] }
+  var cells = (rows.first() else return []).map(cell => Text(cell.trim()))
   while cells.last() == "" { _ = cells.pop() }
 
   cells
 }
 
-fn read_count(cells: [Text]) -> Count {
+fn read_count(cells: [Text], stretch: Stretch) -> Count {
   if not (2 <= cells.size <= 3) {
     fail Unreadable {
       message: "Give a time, the number of calls, and their minutes if you know them.",
     }
   }
 
-  (start, size) = read_span(cells[0])
+  (start, size) = read_span(cells[0], stretch)
   calls = u16.of(cells[1].to_int() else -1)
     else fail Unreadable { message: "“{cells[1]}” isn't a whole number of calls." }
   if Int(calls) * 20 > erlang.max_call_tenths * size {
@@ -122,12 +140,11 @@ fn read_minutes(text: Str) -> MinuteTenths {
     else fail Unreadable { message: "“{text}” isn't a call length from 0.5 to 120 minutes." }
 }
 
-// A time by itself stands for the hour that it begins.
-fn read_span(text: Str) -> (HalfHour, Int) {
+fn read_span(text: Str, stretch: Stretch) -> (HalfHour, Int) {
   plain = text.replace("–", "-")
   (from, to) = plain.cut('-')
   start = read_time(from)
-  var end = start + 2
+  var end = start + stretch.size
   if to is some(time) { end = read_time(time) }
   if end == 0 { end = half_hours_a_day }
   if not (start < end <= half_hours_a_day) {

@@ -19,6 +19,17 @@ test "counts are read as they're typed, or pasted from a spreadsheet" {
   expect counts.map(count => count.tenths(:minutes)) == [185, none, 75, none]
 }
 
+test "a spreadsheet's quotes are understood, and a stray one is a mistake" {
+  expect read(`"22:00","14","18,5"`).0 == [Count { start: 20, size: 2, calls: 14, minutes: 185 }]
+  expect problem_with(`"22:00, 14`).starts_with("2: Give a time")
+}
+
+test "a log is half-hourly if it has a lone time at half past" {
+  expect likely_stretch("Time,Calls\n22:00,7\n22:30,6") == :half_hour
+  expect likely_stretch("22:00,7\n\n22:30-23:30,6") == :hour
+  expect read("22:00,7", stretch: :half_hour).0[0].tenths(:calls) == 140
+}
+
 test "each kind of mistake is explained, with its line" {
   expect problem_with("22:00").starts_with("2: Give a time")
   expect problem_with("22:00, 3, 18,5").starts_with("2: Give a time")

@@ -20,9 +20,11 @@ pub view CountsButton() {
 
 view Editor(on.close) {
   var text = counts.write(state.plan.counts)
+  var chosen_stretch: counts.Stretch? = none
   var file_problem = ""
 
-  live reading = counts.read(@text)
+  live stretch = @chosen_stretch else counts.likely_stretch(@text)
+  live reading = counts.read(@text, stretch: @stretch)
   live found = @reading.0
   live problems = @reading.1
 
@@ -51,11 +53,17 @@ view Editor(on.close) {
       </p>
       <dl class="samples">
         <dt><code>"22:00, 14, 18"</code></dt>
-        <dd>"14 calls in the hour from 22:00, of 18 minutes"</dd>
+        <dd>"14 calls in {@stretch.label} from 22:00, averaging 18 minutes"</dd>
         <dt><code>"1am-1:30am, 3"</code></dt>
         <dd>"3 calls in that half hour"</dd>
       </dl>
       <textarea aria-label="Counts" autofocus spellcheck="false" value={edit @text}></textarea>
+      <label class="inline">
+        "A time by itself begins"
+        <select value={@stretch} on.change={@chosen_stretch = value}>
+          for choice in counts.Stretch.all { <option value={choice.name}>{choice.label}</option> }
+        </select>
+      </label>
       <div class="feedback" role="status">
         for problem in @problems[..min(@problems.size, most_problems_listed)] key problem.line {
           <p class="danger">"Line {problem.line}: {problem.message}"</p>
