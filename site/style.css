@@ -10,6 +10,10 @@
   --background: light-dark(#fff, #0b0f22);
   --card: light-dark(#fff, #131933);
   --popover: light-dark(#fff, #1a2142);
+  --muted: light-dark(#f3f4fa, #1d2447);
+  --secondary: light-dark(#eceef7, #232b52);
+  --accent: light-dark(#e8eaf6, #2a335f);
+  --muted-foreground: light-dark(#565b74, #a5accd);
   --border: light-dark(#d9dcea, #272f55);
   --grid: light-dark(#0000000f, #ffffff0d);
   --calls: light-dark(#0b7285, #5fd4ec);
@@ -19,13 +23,6 @@
   --late: light-dark(#b4500f, #ff9f68);
   --overloaded: light-dark(#c2255c, #ff6b8b);
   font-variant-numeric: tabular-nums;
-}
-
-@media screen {
-  body {
-    background: radial-gradient(70rem 24rem at 30% -8rem, #252d68, transparent) no-repeat
-      var(--background);
-  }
 }
 
 p { margin: 0; }
@@ -100,4 +97,9 @@ input:user-invalid { border-color: var(--overloaded); }
 @media screen and (max-width: 820px) {
   .app { padding-inline: 0.5rem; }
   .tone-calls, .tone-minutes, .tone-need { --plot-height: 9rem; }
+}
+
+@media print {
+  .app { padding: 0; print-color-adjust: exact; }
+  .toolbar, .masthead p, .notice button, .actions, .suggestion { display: none; }
 }

@@ -9,6 +9,7 @@ import ./views/absence_band { AbsenceBand }
 import ./views/curve_band { CurveBand }
 import ./views/figures { Figures }
 import ./views/inspector { Inspector }
+import ./views/method { Method }
 import ./views/need_band { NeedBand }
 import ./views/night_table { NightTable }
 import ./views/plan_menu { PlanNotice }
@@ -53,6 +54,7 @@ view Page() {
       <Inspector/>
     </main>
     <NightTable/>
+    <Method/>
     <toasts.ToastList/>
     <tooltips.Tooltips/>
   </div>

@@ -57,3 +57,15 @@ test "the curves stay at their times when the opening hours change" {
   tab.type("The line opens at", "22:00")
   expect needs(tab) == "0 3 7 4 2 1 1 1"
 }
+
+test "the page fits a phone, with its table open" {
+  tab = open_tab("/")
+  tab.resize(each(340, 390, 830, 1130), 800)
+  tab.click("Every half hour as a table")
+  expect not tab.overflows_horizontally(css("html"))
+}
+
+test "clicking and typing at random breaks nothing" {
+  set_time_limit(120s)
+  open_tab("/").run_random_steps(80)
+}

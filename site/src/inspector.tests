@@ -16,7 +16,7 @@ test "the busiest half hour shows why one fewer wouldn't do" {
   tab = open_short_night()
   expect title(tab) == "23:00–23:30"
   expect tab.value("calls per hour") == "12" and tab.value("minutes per call") == "20"
-  expect tab.has_text(css(".reason"), "keeps 4.0 people talking")
+  expect tab.has_text(css(".reason"), "nonstop work for 4.0 people")
   expect tab.texts(css(".ladder li")) == [
     "4 Overloaded The queue grows without end",
     "5 47% Average wait 11 min",

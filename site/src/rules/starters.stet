@@ -35,17 +35,17 @@ const example_counts = """
   01:30, 9, 21
   02:00, 5, 25
   02:30, 6
-  05:00, 0
-  05:00, 2, 18
-  06:30, 2, 14
-  07:00, 5, 11
+  05:00, 1
+  05:00, 3, 18
+  06:30, 1, 11
+  06:30, 0
   """
 
 // A made-up helpline, where calls peak before midnight and run longest in the small hours.
 pub fn example() -> Plan {
   Plan {
     ..blank(),
-    calls: curve_through(:calls, [(16, 70), (22, 160), (27, 85), (33, 5), (39, 45)]),
+    calls: curve_through(:calls, [(16, 70), (22, 160), (27, 85), (33, 25), (39, 5)]),
     minutes: curve_through(:minutes, [(16, 140), (23, 180), (29, 240), (39, 120)]),
     counts: counts.read(example_counts).0,
   }

@@ -3,10 +3,10 @@ select { min-height: 1.8rem; padding-block: 0; font-size: inherit; }
 .strain { position: relative; display: flex; flex-direction: column; justify-content: end; }
 .strain > div { margin-left: 1px; }
 .strain b { position: absolute; inset: auto 0 0; text-align: center; font-size: 0.72rem; }
-.unaffected { opacity: 0.4; }
+.unaffected { opacity: 0.5; }
 
-.meets { background: color-mix(in srgb, var(--shift) 22%, transparent); border-top: 2px solid var(--shift); }
-.misses { background: color-mix(in srgb, var(--late) 28%, transparent); border-top: 2px solid var(--late); }
+.meets { background: linear-gradient(color-mix(in srgb, var(--shift) 34%, transparent), color-mix(in srgb, var(--shift) 8%, transparent)); border-top: 2px solid var(--shift); }
+.misses { background: linear-gradient(color-mix(in srgb, var(--late) 48%, transparent), color-mix(in srgb, var(--late) 12%, transparent)); border-top: 2px solid var(--late); }
 
 .overloaded {
   background: repeating-linear-gradient(
@@ -55,7 +55,11 @@ select { min-height: 1.8rem; padding-block: 0; font-size: inherit; }
 .worst .drop b { color: var(--tone); }
 .worst .muted { font-size: 0.73rem; }
 
-@media (max-width: 820px) {
+@container (max-width: 1.1rem) {
   .strain b, .overloaded span { font-size: 0.58rem; font-weight: 400; }
   .strain .rank { width: 0.8rem; height: 0.8rem; font-size: 0.58rem; }
+}
+
+@container (max-width: 0.7rem) {
+  .strain b { inset: auto auto 3px 50%; translate: -50%; writing-mode: vertical-rl; rotate: 180deg; line-height: 1; }
 }

@@ -19,9 +19,10 @@ table title(measure: Measure) -> Str {
   :minutes => "Typical call length"
 }
 
-table hint(measure: Measure) -> Str {
-  :calls   => "The dots are your counts. Drag the curve to where you expect calls to be."
-  :minutes => "The average in minutes, including notes afterward."
+table hint(measure: Measure, has_counts: Bool) -> Str {
+  :calls   | true  => "The dots are your counts. Drag the curve to where you expect calls to be."
+  :calls   | false => "Drag the curve to where you expect calls to be. Any counts will help."
+  :minutes | _     => "The average in minutes, including notes afterward."
 }
 
 pub view CurveBand(measure: Measure) {
@@ -48,7 +49,7 @@ pub view CurveBand(measure: Measure) {
 
   <Band title={title(measure)} class="tone-{measure.name}">
     view controls() {
-      <p class="muted">{hint(measure)}</p>
+      <p class="muted">{hint(measure, not @readings.is_empty())}</p>
       <div class="row actions">
         if measure == :calls { <CountsButton/> }
         <FitButton measure={measure} fitted={fit.curve_for(@readings, measure, state.night)}/>

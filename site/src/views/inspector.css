@@ -14,7 +14,7 @@ h2 { flex: 1; margin: 0; font-size: 1.1rem; }
 .ladder li {
   --tone: var(--late);
   display: grid;
-  grid-template-columns: 2.3rem 1fr;
+  grid-template-columns: 2.6rem 1fr;
   align-items: center;
   min-height: 3.1rem;
   margin: 0;

@@ -84,8 +84,8 @@ view CurveField(measure: Measure, at: clock.HalfHour) {
 fn reason(period: Period) -> Text {
   if period.need == 0 { return "No calls are expected, so nobody is needed." }
   load = period.traffic.load()
-  busy = load.to_fixed(if load < 1.0 { 2 } else { 1 })
-  "On average that keeps {busy} people talking. Calls come in bunches, so the target takes {period.need}."
+  busy = if load < 0.1 { "under 0.1" } else { load.to_fixed(1) }
+  "That's nonstop work for {busy} people. But calls come in bunches, so the target takes {period.need}."
 }
 
 // The service with a few more and a few fewer than the need, and with those who are on duty.

@@ -1,14 +1,24 @@
 .stair { position: relative; display: flex; flex-direction: column; justify-content: end; }
+.stair div { margin-left: 1px; }
 
 .stair b {
   position: absolute;
-  inset: auto 0 0;
-  text-align: center;
-  font-size: 0.74rem;
-  line-height: 1.15;
+  left: 50%;
+  translate: -50% -2px;
+  padding-inline: 1px;
+  border-radius: 3px;
+  background: color-mix(in srgb, var(--card) 85%, transparent);
+  font-size: 0.76rem;
+  line-height: 1;
+  color: var(--need);
 }
 
-.needed { background: color-mix(in srgb, var(--need) 30%, transparent); }
+.needed {
+  background: linear-gradient(
+    color-mix(in srgb, var(--need) 62%, transparent),
+    color-mix(in srgb, var(--late) 22%, transparent)
+  );
+}
 
 .spare {
   background: repeating-linear-gradient(
@@ -18,9 +28,7 @@
   );
 }
 
-.stair div { margin-inline: 1px 0; }
-
-@media (max-width: 820px) {
+@container (max-width: 1.3rem) {
   .stair b { font-size: 0.62rem; }
-  .crowded .stair b { writing-mode: vertical-rl; rotate: 180deg; inset: auto auto 2px 50%; translate: -50%; }
+  .stair b.long { writing-mode: vertical-rl; rotate: 180deg; translate: -50% -3px; }
 }

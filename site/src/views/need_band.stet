@@ -20,7 +20,7 @@ pub view NeedBand() {
     }
     <Plot>
       <Gridlines axis={@scale} per_unit={1}/>
-      <div class="half-hours" class.crowded={state.covered.peak().need * @periods.size > 400}>
+      <div class="half-hours">
         for period in @periods { <Stair period={period} scale={@scale}/> }
       </div>
       <svg
@@ -67,7 +67,7 @@ view Stair(period: Period, scale: Axis) {
     role="img"
     aria-label="{clock.time_of(period.at)}: {period.need} needed, {period.on_duty} on duty"
   >
-    <b>"{period.need}"</b>
+    <b class.long={period.need > 9} style.bottom="{scale.percent(period.need)}%">"{period.need}"</b>
     <div class="spare" style.height="{scale.percent(@spare)}%"></div>
     <div class="needed" style.height="{scale.percent(period.need)}%"></div>
   </div>

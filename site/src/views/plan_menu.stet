@@ -13,7 +13,6 @@ const largest_file_bytes = 200_000
 
 pub view PlanMenu() {
   <uploads.FileButton
-    class="ghost"
     accept=".json"
     multiple={false}
     on.files={for file in value { open_plan(file) }}

@@ -50,6 +50,16 @@ li { margin: 0 1px; container-type: inline-size; }
   .people { margin-left: 0.15rem; padding: 0 0.15rem; }
 }
 
+/* How many people matters more than the start, which the bar's place already shows. */
+@container (max-width: 4rem) {
+  .bar:has(.people) b { display: none; }
+  .people { margin-left: 0; padding: 0; background: none; color: var(--shift); }
+}
+
+@container (max-width: 2.4rem) {
+  .bar b { display: none; }
+}
+
 .lengths { display: grid; grid-template-columns: repeat(6, 1fr); gap: 3px; }
 
 .lengths button {

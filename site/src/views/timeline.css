@@ -18,6 +18,8 @@
 
 h2 { margin: 0; font-size: 0.98rem; color: var(--tone); }
 
+.chart { container-type: inline-size; }
+
 /* The background has a faint line at each hour. */
 .plot {
   position: relative;
@@ -42,10 +44,16 @@ h2 { margin: 0; font-size: 0.98rem; color: var(--tone); }
 .hours span { position: absolute; top: 0.25rem; translate: -50%; }
 .hours.crowded span:nth-child(even) { display: none; }
 
+/* A figure for each half hour stands on end if its column is too narrow for it. */
+.plot :global(.half-hours > *) { container-type: inline-size; }
+
 .gridline, .hours { font-size: 0.68rem; line-height: 1.3; color: var(--muted-foreground); }
 
 @media screen and (max-width: 820px) {
   .band { grid-template-columns: minmax(0, 1fr); padding: 0.9rem 0.8rem 0.6rem; }
   .chart { margin: 0.7rem 0.5rem 0 1.3rem; }
-  .hours span:nth-child(even), .hours.crowded span:not(:nth-child(4n + 1)) { display: none; }
+}
+
+@container (max-width: 30rem) {
+  .hours.long span:nth-child(even), .hours.crowded span:not(:nth-child(4n + 1)) { display: none; }
 }

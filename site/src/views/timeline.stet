@@ -20,6 +20,7 @@ pub view Band(title: Str, controls: view(), children: view(), ...section) {
 pub view Plot(children: view()) {
   <div
     class="plot"
+    role="presentation"
     style.--columns={state.night.size()}
     on.pointermove={if not event.touch { focus.point_at(half_hour_at(event)) }}
     on.pointerleave={focus.point_at(none)}
@@ -45,7 +46,12 @@ pub view Gridlines(axis: Axis, per_unit: Int) {
 pub view Hours() {
   live night = state.night
 
-  <div class="hours" class.crowded={@night.size() > 28} aria-hidden="true">
+  <div
+    class="hours"
+    class.long={@night.size() > 12}
+    class.crowded={@night.size() > 28}
+    aria-hidden="true"
+  >
     for hour in @night.opens..=@night.closes {
       <span style.left="{percent_along(@night, F64(hour * 2))}%">{clock.time_of(hour * 2)}</span>
     }

@@ -32,7 +32,7 @@ pub view Toolbar() {
 // Each list offers only the hours that leave the line open for a while.
 view OpeningHours() {
   <label class="inline">
-    "Open"
+    "Line open"
     <select
       aria-label="The line opens at"
       value={state.night.opens}
