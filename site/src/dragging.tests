@@ -40,6 +40,23 @@ test "the need follows a drag, which is saved, and undone in one step" {
   expect needs(tab) == "0 3 3 4 2 1"
 }
 
+test "a point that's pushed past the top stretches the axis" {
+  tab = open_short_night()
+  point_at(tab, 2, 12.0)
+  tab.pointer_down()
+  point_at(tab, 2, 21.0)
+  expect calls(tab) == "0 3 21 6 1.5 0.5"
+  expect tab.attribute(css(".tone-calls .drawing"), "viewBox") == "0 0 6 210"
+}
+
+test "keys do nothing to a point while a drag is under way" {
+  tab = open_short_night()
+  pull_peak_down(tab)
+  tab.press("delete")
+  tab.pointer_up()
+  expect calls(tab) == "0 3 3 6 1.5 0.5"
+}
+
 test "Escape or Undo abandons a drag" {
   tab = open_short_night()
   pull_peak_down(tab)
@@ -96,6 +113,7 @@ test "the keys move and remove a point" {
   tab.press_in("Calls per hour at 23:00", "right")
   tab.press("right")
   expect calls(tab) == "0 3 12.5 1.5 0.5" and tab.is_focused("Calls per hour at 23:30")
+  expect tab.texts(css(".inspector h2")) == ["23:30–00:00"]
 
   tab.press_in("Typical call length at 22:00", "left")
   tab.press("delete")

@@ -2,6 +2,7 @@
 import ./axis { Axis }
 import ./clock { Night }
 import ./curve { Curve, Point }
+import ./erlang
 
 // These are in pixels.
 const grab_radius = 16.0
@@ -25,13 +26,13 @@ fn Frame.spot_of(self, point: Point) -> Spot {
   }
 }
 
-// The nearest round value, without leaving the plot.
+// The nearest round value. It may be above the top of the plot.
 fn Frame.point_at(self, spot: Spot) -> Point {
   notch = notch_on(@axis)
   notches = (1.0 - spot.y / @height) * F64(@axis.top) / F64(notch)
   Point {
     at: half_hour_under(spot.x, @width, @night),
-    tenths: notches.round().to_int_clamped(0, @axis.top / notch) * notch,
+    tenths: notches.round().to_int_clamped(0, erlang.max_call_tenths) * notch,
   }
 }
 
@@ -42,7 +43,7 @@ pub fn notch_on(axis: Axis) -> Int {
 
 // The frame is kept from the press, so that the axis doesn't rescale under the pointer.
 pub type Drag {
-  pub readonly frame: Frame,
+  frame: Frame,
   shape: Curve,
   index: Size,
   pressed: Spot,
@@ -80,6 +81,13 @@ pub fn Drag.move_to(edit self, pointer: Spot) {
 }
 
 pub fn Drag.measure(self) -> curve.Measure { @shape.measure }
+
+// The axis holds still, unless the point is pushed against the top, which stretches it.
+pub fn Drag.axis(self) -> Axis {
+  held = @shape.points[@index].tenths
+  if held <= @frame.axis.top { return @frame.axis }
+  Axis { top: held, step: axis.reaching(held, @frame.axis.step).step }
+}
 
 pub fn Drag.half_hour(self) -> clock.HalfHour { @shape.points[@index].at }
 

@@ -27,8 +27,8 @@ test "a drag in a point's own half hour pulls that point" {
   expect dragged((150.0, 30.0), (150.0, 20.0)) == [(21, 180), (24, 100)]
 }
 
-test "a point stays in the plot" {
-  expect dragged((450.0, 100.0), (9000.0, -9000.0)) == [(21, 50), (25, 200)]
+test "a point stays in the night, and within its limits" {
+  expect dragged((450.0, 100.0), (9000.0, -9000.0)) == [(21, 50), (25, 3000)]
   expect dragged((150.0, 150.0), (-9000.0, 9000.0)) == [(20, 0), (24, 100)]
 }
 

@@ -31,7 +31,7 @@ pub view CurveBand(measure: Measure) {
   live highest_count = @readings.map(reading => reading.tenths).max() else 0
   live line = outline(@shape, state.night)
   live scale = if state.dragging is some(held) and held.measure() == measure {
-    held.frame.axis
+    held.axis()
   } else {
     axis.reaching(max(@shape.highest_in(state.night), @highest_count), 10)
   }
@@ -109,15 +109,14 @@ view Handle(measure: Measure, point: Point, scale: Axis) {
   fn nudge(sideways: Int, notches: Int) {
     at = state.night.nearest(point.at + sideways)
     tenths = point.tenths + notches * drag.notch_on(scale)
-    state.change(it => it.change_curve(measure, shape => {
-      if shape.point_index(point.at) is some(index) { shape.move(index, at, tenths) }
-    }))
+    index = state.plan.curve(measure).point_index(point.at) else return
+    state.change(it => it.change_curve(measure, shape => shape.move(index, at, tenths)))
 
-    focus.choose(at)
+    focus.choose(state.plan.curve(measure).points[index].at)
   }
 
   fn press_key(event: KeyEvent) {
-    if event.ctrl or event.meta or event.alt { return }
+    if event.ctrl or event.meta or event.alt or state.dragging is not none { return }
     match event.key {
       "ArrowUp" => nudge(0, 1)
       "ArrowDown" => nudge(0, -1)
