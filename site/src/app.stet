@@ -4,7 +4,6 @@ import widgets/shortcuts
 import widgets/toasts
 import widgets/tooltips
 import ./state
-import ./views/toolbar { Toolbar }
 import ./views/absence_band { AbsenceBand }
 import ./views/curve_band { CurveBand }
 import ./views/figures { Figures }
@@ -14,6 +13,7 @@ import ./views/need_band { NeedBand }
 import ./views/night_table { NightTable }
 import ./views/plan_menu { PlanNotice }
 import ./views/shift_band { ShiftBand }
+import ./views/toolbar { Toolbar }
 
 type Command = undo | redo | cancel_drag
 

@@ -105,6 +105,19 @@ test "a click on a chart leaves its curve alone, and a drag there adds a point" 
   expect tab.is_visible("Typical call length at 23:30")
 }
 
+test "a finger taps a half hour, and drags the ring there to add a point" {
+  tab = open_short_night()
+  plot = css(".tone-minutes .surface")
+  box = tab.bounding_box(plot)
+  x = box.width * 4.5 / 6.0
+  tab.finger_down(plot, x, box.height * 0.9)
+  tab.finger_up()
+  tab.finger_down(plot, x, box.height * 0.2)
+  tab.finger_move(plot, x, box.height * 0.8)
+  tab.finger_up()
+  expect tab.attribute("Typical call length at 00:00", "aria-valuenow") == "5"
+}
+
 test "the keys move and remove a point" {
   tab = open_short_night()
   tab.press_in("Calls per hour at 23:00", "up")

@@ -1,16 +1,17 @@
 // The chart of calls an hour, or of minutes a call.
 import icons { Icon }
 import ../focus
-import ../rules/axis { Axis }
+import ../rules/axis
 import ../rules/clock { Night }
-import ../rules/curve { Curve, Measure, Point }
-import ../rules/drag { Drag, Frame, Spot }
-import ../state
 import ../rules/counts
+import ../rules/curve { Curve, Measure }
+import ../rules/drag { Drag, Frame, Spot }
 import ../rules/fit
+import ../state
 import ./count_marks { CountMarks }
 import ./counts_editor { CountsButton }
-import ./timeline { Band, Gridlines, Hours, Plot, percent_along }
+import ./handles { Handle, Suggestion }
+import ./timeline { Band, Gridlines, Hours, Plot }
 
 const samples_per_half_hour = 8
 
@@ -75,15 +76,10 @@ pub view CurveBand(measure: Measure) {
         on.pointerup={release(event)}
         on.pointercancel={state.cancel_drag()}
       >
-        <div
-          class="suggestion"
-          class.taken={@shape.point_index(focus.half_hour) is not none}
-          style.left="{percent_along(state.night, F64(focus.half_hour) + 0.5)}%"
-          style.bottom="{@scale.percent(@shape.tenths_at(focus.half_hour))}%"
-        ></div>
+        <Suggestion shape={@shape} scale={@scale}/>
         for index, point in @shape.points key index {
           if state.night.has(point.at) {
-            <Handle measure={measure} point={point} scale={@scale}/>
+            <Handle title={title(measure)} measure={measure} point={point} scale={@scale}/>
           }
         }
       </div>
@@ -103,52 +99,6 @@ view FitButton(measure: Measure, fitted: Curve?) {
     <Icon name={icons.chart_spline}/>
     "Fit"
   </button>
-}
-
-view Handle(measure: Measure, point: Point, scale: Axis) {
-  fn nudge(sideways: Int, notches: Int) {
-    at = state.night.nearest(point.at + sideways)
-    tenths = point.tenths + notches * drag.notch_on(scale)
-    index = state.plan.curve(measure).point_index(point.at) else return
-    state.change(it => it.change_curve(measure, shape => shape.move(index, at, tenths)))
-
-    focus.choose(state.plan.curve(measure).points[index].at)
-  }
-
-  fn press_key(event: KeyEvent) {
-    if event.ctrl or event.meta or event.alt or state.dragging is not none { return }
-    match event.key {
-      "ArrowUp" => nudge(0, 1)
-      "ArrowDown" => nudge(0, -1)
-      "PageUp" => nudge(0, 10)
-      "PageDown" => nudge(0, -10)
-      "ArrowLeft" => nudge(-1, 0)
-      "ArrowRight" => nudge(1, 0)
-      "Delete" | "Backspace" => {
-        state.change(it => it.change_curve(measure, shape => shape.remove(point.at)))
-      }
-      else => return
-    }
-
-    event.prevent_default()
-  }
-
-  <div
-    class="handle"
-    role="slider"
-    tabindex="0"
-    aria-label="{title(measure)} at {clock.time_of(point.at)}"
-    aria-orientation="vertical"
-    aria-valuemin={F64(measure.lowest) / 10.0}
-    aria-valuemax={F64(measure.highest) / 10.0}
-    aria-valuenow={F64(point.tenths) / 10.0}
-    style.left="{percent_along(state.night, F64(point.at) + 0.5)}%"
-    style.bottom="{scale.percent(point.tenths)}%"
-    on.focus={focus.choose(point.at)}
-    on.keydown={press_key(event)}
-  >
-    <span>{curve.show_tenths(point.tenths)}</span>
-  </div>
 }
 
 // The curve's points for an SVG line, in half hours across and tenths up.

@@ -1,8 +1,8 @@
 // The frame that the charts share, so that a half hour is in the same column in all of them.
 import ../focus
-import ../rules/drag
 import ../rules/axis { Axis }
 import ../rules/clock { Night }
+import ../rules/drag
 import ../state
 
 // One chart, with its title and its controls beside it.
