@@ -21,6 +21,8 @@ pub fn strains(periods: [Period], target: Target, absent: Shift?) -> List<Strain
     spec period = periods[index]
     spec is_theirs = if absent is some(shift) { shift.start <= index < shift.end } else { true }
     strain.at == period.at
+      and strain.calls == period.traffic.calls
+      and identical(strain.planned, erlang.service(period.traffic, period.on_duty, target))
       and strain.is_affected == (is_theirs and period.on_duty > 0)
       and strain.left == period.on_duty - (if strain.is_affected { 1 } else { 0 })
       and identical(strain.service, erlang.service(period.traffic, strain.left, target))

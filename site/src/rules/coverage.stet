@@ -17,9 +17,9 @@ spec fn is_smallest_need(period: Period, target: Target) -> Bool {
 }
 
 pub fn of(plan: Plan) -> Coverage {
-  claim result.periods.size == plan.night.size()
+  claim result.periods.size == (plan.night.closes - plan.night.opens) * 2
   claim every index, period in result.periods {
-    period.at == plan.night.first() + index
+    period.at == plan.night.opens * 2 + index
       and period.traffic == plan.traffic_at(period.at)
       and period.need >= 0
       and is_smallest_need(period, plan.target)
@@ -27,7 +27,14 @@ pub fn of(plan: Plan) -> Coverage {
 
   // Shifts are proposed whenever an allowed length fits, and they never fall below the need.
   claim result.can_be_covered == plan.shift_rules.hours.any(hours => hours * 2 <= plan.night.size())
-  claim every shift in result.shifts { plan.shift_rules.allow(shift, plan.night.size()) }
+  claim every shift in result.shifts {
+    shift.people >= 1
+      and 0 <= shift.start
+      and shift.end <= plan.night.size()
+      and plan.shift_rules.hours.any(hours => shift.end - shift.start == hours * 2)
+      and (shift.start % 2 == 0 or not plan.shift_rules.starts_on_the_hour)
+  }
+
   claim every index, period in result.periods {
     period.on_duty == shifts.people_at(result.shifts, index)
   }

@@ -78,6 +78,7 @@ pub fn whole_percent(share: Share) -> Int {
 
 pub fn Service.meets(self, target: Target) -> Bool {
   claim if self is :overloaded { not result }
+  claim if self is :no_calls { result }
   claim if self is :steady(wait) {
     result == (wait.in_time * 100 >= target.percent * whole_share)
   }
@@ -101,6 +102,7 @@ pub fn need(traffic: Traffic, target: Target) -> Int {
   // Whatever the target, callers always have someone to reach, and never face an endless queue.
   claim if traffic.calls > 0 { result * 6000 > traffic.calls * traffic.minutes }
 
+  // With enough counselors hardly anyone waits, and a target is under 100%, so this ends.
   var counselors = 0
   while not is_enough(traffic, counselors, target) { counselors += 1 }
 
