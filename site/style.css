@@ -13,6 +13,7 @@
   --muted: light-dark(#f3f4fa, #1d2447);
   --secondary: light-dark(#eceef7, #232b52);
   --accent: light-dark(#e8eaf6, #2a335f);
+  --input: light-dark(#757b96, #7a83b0);
   --muted-foreground: light-dark(#565b74, #a5accd);
   --border: light-dark(#d9dcea, #272f55);
   --grid: light-dark(#0000000f, #ffffff0d);
