@@ -45,6 +45,8 @@ test "choosing a shift shows only its half hours one short" {
   tab = open_short_night()
   tab.click("22:30–23:30, 3 people")
   expect columns(tab) == "– 68 74 84 90 98"
+  expect tab.texts(css(".strain.unaffected")) == ["–", "84", "90", "98"]
+  expect tab.texts(css(".bar[aria-pressed=true] b")) == ["22:30"]
   expect tab.is_visible("The target is missed in 2 of 2 half hours. The hardest hit:")
   tab.type("Who is absent", "One from 23:00–00:00")
   expect columns(tab) == "– 91 74 57 90 98"

@@ -25,6 +25,13 @@ test "a curve is drawn through the middle of each half hour, at its value" {
   line = tab.attribute(css(".tone-calls .line"), "points") else ""
   expect line.contains(" 1.5,30.0 ") and line.contains(" 2.5,120.0 ")
   expect tab.attribute(css(".tone-calls .drawing"), "viewBox") == "0 0 6 150"
+
+  plot = tab.bounding_box(css(".tone-calls .surface"))
+  peak = tab.bounding_box("Calls per hour at 23:00")
+  expect (peak.x + peak.width / 2.0).is_near(plot.x + plot.width * 2.5 / 6.0, 1.0)
+  expect (peak.y + peak.height / 2.0).is_near(plot.y + plot.height * 0.2, 1.0)
+  midnight = tab.bounding_box(css(".tone-calls .hours span", text: "00:00"))
+  expect (midnight.x + midnight.width / 2.0).is_near(plot.x + plot.width * 4.0 / 6.0, 1.0)
 }
 
 test "a first visit shows the example" { expect open_tab("/").count(css(".stair")) == 24 }

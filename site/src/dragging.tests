@@ -66,6 +66,14 @@ test "Escape or Undo abandons a drag" {
   expect calls(tab) == "0 3 12 6 1.5 0.5" and tab.is_disabled("Undo")
 }
 
+test "leaving the window abandons a drag" {
+  tab = open_short_night()
+  pull_peak_down(tab)
+  tab.hide()
+  tab.show()
+  expect calls(tab) == "0 3 12 6 1.5 0.5"
+}
+
 test "a touch that's interrupted changes nothing" {
   tab = open_short_night()
   (x, y) = place(tab, 2, 12.0)
@@ -120,7 +128,10 @@ test "a finger taps a half hour, and drags the ring there to add a point" {
 
 test "the keys move and remove a point" {
   tab = open_short_night()
-  tab.press_in("Calls per hour at 23:00", "up")
+  tab.press_in("Calls per hour at 23:00", "down")
+  expect calls(tab) == "0 3 11.5 6 1.5 0.5"
+  tab.press("up")
+  tab.press("up")
   expect calls(tab) == "0 3 12.5 6 1.5 0.5"
   tab.press_in("Calls per hour at 23:30", "delete")
   tab.press_in("Calls per hour at 23:00", "right")

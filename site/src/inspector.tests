@@ -24,6 +24,9 @@ test "the busiest half hour shows why one fewer wouldn't do" {
     "7 88% needed on duty Average wait 54 s",
     "8 95% Average wait 18 s",
   ]
+  expect tab.texts(css(".ladder .is-met .count")) == ["7", "8"]
+  meter = tab.attribute(css(".is-need .meter"), "style") else ""
+  expect meter.contains("--share: 88%") and meter.contains("--target: 80%")
 }
 
 test "the arrows step through the night, to a spare person and to no calls" {
@@ -49,6 +52,8 @@ test "pointing previews a half hour, and a click keeps it" {
   tab.pointer_up()
   point_at_column(tab, 4)
   expect title(tab) == "00:00–00:30"
+  column = tab.bounding_box(css(".stair:nth-child(5)"))
+  expect tab.bounding_boxes(css(".spotlight")).all(light => light.x.is_near(column.x, 1.0))
   tab.hover(css("h1"))
   expect title(tab) == "22:30–23:00"
 }

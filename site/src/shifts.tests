@@ -29,6 +29,7 @@ test "only allowed lengths and starts are proposed" {
   tab.click("3-hour shifts")
   tab.click("1-hour shifts")
   expect shifts_shown(tab) == ["22:00–01:00×7"]
+  expect tab.texts(css(".lengths [aria-pressed=true]")) == ["3h"]
 }
 
 test "with no length that fits, the page says so and still shows the need" {
