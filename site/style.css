@@ -11,8 +11,8 @@
   --card: light-dark(#fff, #131933);
   --popover: light-dark(#fff, #1a2142);
   --muted: light-dark(#f3f4fa, #1d2447);
-  --secondary: light-dark(#eceef7, #232b52);
-  --accent: light-dark(#e8eaf6, #2a335f);
+  --secondary: light-dark(#eceef7, #1e2548);
+  --accent: light-dark(#e8eaf6, #242c54);
   --input: light-dark(#757b96, #7a83b0);
   --muted-foreground: light-dark(#565b74, #a5accd);
   --border: light-dark(#d9dcea, #272f55);
