@@ -39,7 +39,14 @@ p { margin: 0; }
 
 .panel { border: 1px solid var(--border); border-radius: 12px; background: var(--card); }
 .toolbar { --gap: 0.4rem; }
-.notice { margin-bottom: 0.65rem; padding-bottom: 0.65rem; border-bottom: 1px solid var(--border); font-size: 0.82rem; }
+
+.notice {
+  margin-bottom: 0.65rem;
+  padding-bottom: 0.65rem;
+  border-bottom: 1px solid var(--border);
+  font-size: 0.82rem;
+}
+
 .summary { padding: 0.8rem 1rem; }
 .workspace { display: grid; grid-template-columns: minmax(0, 1fr); gap: 0.75rem; }
 
@@ -56,13 +63,34 @@ p { margin: 0; }
 .tone-absence { --tone: var(--late); --plot-height: 7rem; }
 
 /* A field that stands in a sentence. */
-label.inline { display: flex; flex-wrap: wrap; align-items: center; gap: 0.35rem; font-size: 0.82rem; font-weight: 400; }
-label.inline :is(select, input:not([type])) { min-height: 1.7rem; padding-block: 0; font-size: inherit; }
+label.inline {
+  display: flex;
+  flex-wrap: wrap;
+  align-items: center;
+  gap: 0.35rem;
+  font-size: 0.82rem;
+  font-weight: 400;
+}
+
+label.inline :is(select, input:not([type])) {
+  min-height: 1.7rem;
+  padding-block: 0;
+  font-size: inherit;
+}
+
 label.inline input:not([type]) { width: 2.7rem; padding-inline: 0.2rem; text-align: center; }
 label.inline select { width: auto; }
 input:user-invalid { border-color: var(--overloaded); }
 
-.plot-note { position: absolute; inset: 0; display: grid; place-content: center; padding: 1rem; text-align: center; }
+.plot-note {
+  position: absolute;
+  inset: 0;
+  display: grid;
+  place-content: center;
+  padding: 1rem;
+  text-align: center;
+}
+
 .plot-note[role="alert"] { color: var(--late); }
 
 /* A drawing fills its plot, and is flipped so that its coordinates run upward. */
@@ -91,7 +119,14 @@ input:user-invalid { border-color: var(--overloaded); }
   grid-template: 100% / repeat(var(--columns), minmax(0, 1fr));
 }
 
-.legend { display: flex; flex-wrap: wrap; gap: 0.1rem 0.8rem; font-size: 0.75rem; color: var(--muted-foreground); }
+.legend {
+  display: flex;
+  flex-wrap: wrap;
+  gap: 0.1rem 0.8rem;
+  font-size: 0.75rem;
+  color: var(--muted-foreground);
+}
+
 .legend span { display: inline-flex; align-items: center; gap: 0.35rem; }
 .swatch { width: 0.8rem; height: 0.8rem; border-radius: 2px; }
 

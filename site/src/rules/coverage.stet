@@ -53,7 +53,7 @@ pub fn of(plan: Plan) -> Coverage {
   claim if result.can_be_covered {
     every period in result.periods {
       period.traffic.calls == 0
-        or period.on_duty * 6000 > period.traffic.calls * period.traffic.minutes
+        or period.on_duty * 60 * 10 * 10 > period.traffic.calls * period.traffic.minutes
     }
   }
 

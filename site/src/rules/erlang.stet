@@ -100,7 +100,7 @@ pub fn need(traffic: Traffic, target: Target) -> Int {
   claim every fewer in 0..result { not is_enough(traffic, fewer, target) }
 
   // Whatever the target, callers always have someone to reach, and never face an endless queue.
-  claim if traffic.calls > 0 { result * 6000 > traffic.calls * traffic.minutes }
+  claim if traffic.calls > 0 { result * 60 * 10 * 10 > traffic.calls * traffic.minutes }
 
   // With enough counselors hardly anyone waits, and a target is under 100%, so this ends.
   var counselors = 0

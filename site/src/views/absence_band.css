@@ -5,8 +5,21 @@ select { min-height: 1.8rem; padding-block: 0; font-size: inherit; }
 .strain b { position: absolute; inset: auto 0 0; text-align: center; font-size: 0.72rem; }
 .unaffected { opacity: 0.5; }
 
-.meets { background: linear-gradient(color-mix(in srgb, var(--shift) 34%, transparent), color-mix(in srgb, var(--shift) 8%, transparent)); border-top: 2px solid var(--shift); }
-.misses { background: linear-gradient(color-mix(in srgb, var(--late) 48%, transparent), color-mix(in srgb, var(--late) 12%, transparent)); border-top: 2px solid var(--late); }
+.meets {
+  background: linear-gradient(
+    color-mix(in srgb, var(--shift) 34%, transparent),
+    color-mix(in srgb, var(--shift) 8%, transparent)
+  );
+  border-top: 2px solid var(--shift);
+}
+
+.misses {
+  background: linear-gradient(
+    color-mix(in srgb, var(--late) 48%, transparent),
+    color-mix(in srgb, var(--late) 12%, transparent)
+  );
+  border-top: 2px solid var(--late);
+}
 
 .overloaded {
   background: repeating-linear-gradient(
@@ -16,10 +29,29 @@ select { min-height: 1.8rem; padding-block: 0; font-size: inherit; }
   );
 }
 
-.strain .overloaded { display: flex; align-items: end; justify-content: center; height: 100%; padding-bottom: 4px; }
-.overloaded span { writing-mode: vertical-rl; rotate: 180deg; font-size: 0.72rem; font-weight: 700; line-height: 1; }
+.strain .overloaded {
+  display: flex;
+  align-items: end;
+  justify-content: center;
+  height: 100%;
+  padding-bottom: 4px;
+}
 
-.target { position: absolute; inset-inline: 0; border-top: 1px dashed var(--foreground); opacity: 0.55; }
+.overloaded span {
+  writing-mode: vertical-rl;
+  rotate: 180deg;
+  font-size: 0.72rem;
+  font-weight: 700;
+  line-height: 1;
+}
+
+.target {
+  position: absolute;
+  inset-inline: 0;
+  border-top: 1px dashed var(--foreground);
+  opacity: 0.55;
+}
+
 .swatch { flex: none; }
 
 .rank {
@@ -48,9 +80,23 @@ select { min-height: 1.8rem; padding-block: 0; font-size: inherit; }
   list-style: none;
 }
 
-.worst li { margin: 0; padding: 0.5rem 0.6rem; border-radius: 8px; background: color-mix(in srgb, var(--tone) 9%, transparent); }
+.worst li {
+  margin: 0;
+  padding: 0.5rem 0.6rem;
+  border-radius: 8px;
+  background: color-mix(in srgb, var(--tone) 9%, transparent);
+}
+
 .worst .is-overloaded { --tone: var(--overloaded); }
-.worst h3 { display: flex; align-items: center; gap: 0.35rem; margin: 0 0 0.15rem; font-size: 0.85rem; }
+
+.worst h3 {
+  display: flex;
+  align-items: center;
+  gap: 0.35rem;
+  margin: 0 0 0.15rem;
+  font-size: 0.85rem;
+}
+
 .worst .drop { font-size: 0.9rem; }
 .worst .drop b { color: var(--tone); }
 .worst .muted { font-size: 0.73rem; }
@@ -61,5 +107,11 @@ select { min-height: 1.8rem; padding-block: 0; font-size: inherit; }
 }
 
 @container (max-width: 0.7rem) {
-  .strain b { inset: auto auto 3px 50%; translate: -50%; writing-mode: vertical-rl; rotate: 180deg; line-height: 1; }
+  .strain b {
+    inset: auto auto 3px 50%;
+    translate: -50%;
+    writing-mode: vertical-rl;
+    rotate: 180deg;
+    line-height: 1;
+  }
 }

@@ -1,7 +1,14 @@
 .editor { display: grid; gap: 0.7rem; font-size: 0.88rem; }
 h2 { margin: 0; }
 
-.samples { display: grid; grid-template-columns: auto 1fr; gap: 0.2rem 0.7rem; margin: 0; font-size: 0.8rem; }
+.samples {
+  display: grid;
+  grid-template-columns: auto 1fr;
+  gap: 0.2rem 0.7rem;
+  margin: 0;
+  font-size: 0.8rem;
+}
+
 .samples dt { white-space: nowrap; }
 .samples dd { margin: 0; color: var(--muted-foreground); }
 

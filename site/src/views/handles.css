@@ -12,10 +12,23 @@
 }
 
 /* This makes a point easier to catch than it looks. */
-.handle::before, .suggestion::before { content: ""; position: absolute; inset: -10px; border-radius: 50%; }
+.handle::before, .suggestion::before {
+  content: "";
+  position: absolute;
+  inset: -10px;
+  border-radius: 50%;
+}
+
 .handle:hover { box-shadow: 0 0 0 6px color-mix(in srgb, var(--tone) 40%, transparent); }
 
-.suggestion { width: 11px; height: 11px; border: 1.5px solid var(--tone); background: var(--card); box-shadow: none; }
+.suggestion {
+  width: 11px;
+  height: 11px;
+  border: 1.5px solid var(--tone);
+  background: var(--card);
+  box-shadow: none;
+}
+
 .suggestion.taken { visibility: hidden; }
 
 .handle span {

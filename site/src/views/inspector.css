@@ -7,7 +7,13 @@ h2 { flex: 1; margin: 0; font-size: 1.1rem; }
 .field label.inline { color: inherit; gap: 0.5rem; }
 .field label.inline input { width: 3.6rem; }
 
-.key { display: flex; justify-content: space-between; margin: 0.2rem 0.3rem 0 0; font-size: 0.72rem; color: var(--muted-foreground); }
+.key {
+  display: flex;
+  justify-content: space-between;
+  margin: 0.2rem 0.3rem 0 0;
+  font-size: 0.72rem;
+  color: var(--muted-foreground);
+}
 
 .ladder { display: grid; gap: 2px; margin: 0 0 0 -0.3rem; padding: 0; list-style: none; }
 
@@ -23,7 +29,12 @@ h2 { flex: 1; margin: 0; font-size: 1.1rem; }
 }
 
 .ladder .is-met { --tone: var(--shift); }
-.ladder .is-need { background: color-mix(in srgb, var(--need) 9%, transparent); box-shadow: inset 0 0 0 1px var(--need); }
+
+.ladder .is-need {
+  background: color-mix(in srgb, var(--need) 9%, transparent);
+  box-shadow: inset 0 0 0 1px var(--need);
+}
+
 .ladder .muted { font-size: 0.72rem; }
 
 .count { text-align: center; font-size: 1.15rem; }
@@ -34,8 +45,20 @@ h2 { flex: 1; margin: 0; font-size: 1.1rem; }
 .tag.need { color: var(--need); }
 
 /* The tick across the meter marks the target. */
-.meter { position: relative; height: 4px; margin: 1px 0 3px; border-radius: 2px; background: linear-gradient(to right, var(--tone) var(--share), var(--border) 0); }
-.meter::after { content: ""; position: absolute; inset: -2px auto -2px var(--target); border-left: 1.5px solid var(--foreground); }
+.meter {
+  position: relative;
+  height: 4px;
+  margin: 1px 0 3px;
+  border-radius: 2px;
+  background: linear-gradient(to right, var(--tone) var(--share), var(--border) 0);
+}
+
+.meter::after {
+  content: "";
+  position: absolute;
+  inset: -2px auto -2px var(--target);
+  border-left: 1.5px solid var(--foreground);
+}
 
 @media screen and (min-width: 1121px) {
   .inspector { position: sticky; top: 0.75rem; }
