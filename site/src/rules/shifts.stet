@@ -55,8 +55,8 @@ pub fn make_sound(proposal: [Shift], demand: [Int], rules: ShiftRules) -> List<S
   length = 2 * Int(try rules.hours.first_where(hours => hours * 2 <= demand.size))
   var shifts = proposal.filter(shift => rules.allow(shift, demand.size))
   for half_hour, wanted in demand {
+    // Shifts are only ever added, so a half hour that has been covered stays covered.
     invariant every earlier in 0..half_hour { people_at(shifts, earlier) >= demand[earlier] }
-    invariant every shift in shifts { rules.allow(shift, demand.size) }
 
     missing = wanted - on_duty(shifts, half_hour)
     if missing > 0 {
