@@ -29,6 +29,10 @@ pub type Service = no_calls | overloaded | steady(Waiting)
 // One counselor has 60 minutes an hour, which is this much in tenths of calls by tenths of minutes.
 const work_per_counselor = 6000
 
+// So many counselors that they plainly meet any target. Only the proofs use this, to show that the
+// search for the need ends. The busiest line really needs 660.
+const plenty = 1_000_000
+
 fn Traffic.work(self) -> Int { @calls * @minutes }
 
 // How many counselors the calls would keep talking without a pause. This is the load in erlangs.
@@ -41,30 +45,55 @@ pub fn service(traffic: Traffic, counselors: Int, target: Target) -> Service {
     == (traffic.calls > 0 and traffic.calls * traffic.minutes >= counselors * 60 * 10 * 10)
   claim (result is :no_calls) == (traffic.calls == 0)
 
+  // A wait that's given is a real number, even on a line that's barely coping.
+  claim if result is :steady(wait) { 0.0 <= wait.mean_seconds <= 1e9 }
+
   if traffic.calls == 0 { return :no_calls }
   if counselors <= traffic.work() / work_per_counselor { return :overloaded }
   :steady(waiting(traffic, counselors, target.seconds))
 }
 
-fn waiting(traffic: Traffic, counselors: Int, target_seconds: Int) -> Waiting {
+fn waiting(traffic: Traffic, counselors: Int, target_seconds: TargetSeconds) -> Waiting {
+  proved require counselors * work_per_counselor > traffic.work() > 0
+
+  claim 0.0 <= result.mean_seconds <= 1e9
+  claim if counselors == plenty { result.in_time * 100 >= 99 * whole_share }
+
   load = traffic.load()
   waits = chance_of_waiting(load, counselors)
   call_seconds = F64(traffic.minutes) * 6.0
 
   // The waits of those who do wait are exponential, with this mean.
   seconds_if_waiting = call_seconds / (F64(counselors) - load)
-  late = waits * (-F64(target_seconds) / seconds_if_waiting).exp()
+  late = waits * chance_of_outlasting(F64(target_seconds), seconds_if_waiting)
   Waiting {
     in_time: ((1.0 - late) * F64(whole_share)).round().to_int_clamped(0, whole_share),
     mean_seconds: waits * seconds_if_waiting,
   }
 }
 
+// The limits change no answer. They're here because the prover knows nothing about `exp`.
+fn chance_of_outlasting(seconds: F64, mean_seconds: F64) -> F64 {
+  claim 0.0 <= result <= 1.0
+
+  (-seconds / mean_seconds).exp().min_ignoring_nan(1.0).clamp(0.0, 1.0)
+}
+
 // This is Erlang C. It goes by way of Erlang B's recurrence, since the powers and factorials of the
 // textbook formula overflow on a large line.
 fn chance_of_waiting(load: F64, counselors: Int) -> F64 {
+  proved require 0.0 <= load <= 600.0 and F64(counselors) - load >= 0.0001
+
+  claim 0.0 <= result <= 1.1
+  claim if counselors == plenty { result <= 0.001 }
+
   var blocked = 1.0
-  for lines in 1..=counselors { blocked = load * blocked / (F64(lines) + load * blocked) }
+  for lines in 0..counselors {
+    // The chance that every line is busy falls at least as fast as the load over the lines.
+    invariant 0.0 <= blocked <= 1.001 and blocked * F64(lines) <= 610.0
+
+    blocked = load * blocked / (F64(lines + 1) + load * blocked)
+  }
 
   F64(counselors) * blocked / (F64(counselors) - load * (1.0 - blocked))
 }
@@ -96,6 +125,8 @@ pub fn is_enough(traffic: Traffic, counselors: Int, target: Target) -> Bool {
 
 // The smallest whole number of counselors that meets the target.
 pub fn need(traffic: Traffic, target: Target) -> Int {
+  claim terminates
+  claim never panics
   claim result >= 0 and is_enough(traffic, result, target)
   claim every fewer in 0..result { not is_enough(traffic, fewer, target) }
 
@@ -104,7 +135,13 @@ pub fn need(traffic: Traffic, target: Target) -> Int {
 
   // With enough counselors hardly anyone waits, and a target is under 100%, so this ends.
   var counselors = 0
-  while not is_enough(traffic, counselors, target) { counselors += 1 }
+  prove is_enough(traffic, plenty, target)
+  while not is_enough(traffic, counselors, target) {
+    invariant counselors <= plenty
+    decreases plenty - counselors
+
+    counselors += 1
+  }
 
   counselors
 }
