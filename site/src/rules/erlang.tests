@@ -1,22 +1,10 @@
+import ./textbook
+
 const usual = Target { percent: 80, seconds: 20 }
 
 fn wait_with(traffic: Traffic, counselors: Int, target: Target) -> Waiting {
   :steady(wait) = service(traffic, counselors, target) else panic("the line isn't steady")
   wait
-}
-
-// The formula as textbooks give it, with its sum of powers over factorials.
-fn textbook_share_in_time(traffic: Traffic, counselors: Int, seconds: Int) -> F64 {
-  (minutes, n) = (F64(traffic.minutes) / 10.0, F64(counselors))
-  load = F64(traffic.calls) / 10.0 * minutes / 60.0
-  var term = 1.0, sum = 0.0
-  for k in 1..=counselors {
-    sum += term
-    term *= load / F64(k)
-  }
-
-  queued = term * n / (n - load)
-  1.0 - queued / (sum + queued) * (-(n - load) * F64(seconds) / (minutes * 60.0)).exp()
 }
 
 test "the well-known example of 200 three-minute calls an hour needs 14 people" {
@@ -57,11 +45,11 @@ test "the need agrees with the textbook formula" (traffic: Traffic, target: Targ
   needed = need(traffic, target)
   if traffic.calls == 0 { return }
   goal = F64(target.percent) / 100.0
-  share = textbook_share_in_time(traffic, needed, target.seconds)
+  share = textbook.share_in_time(traffic, needed, target.seconds)
   expect share >= goal - 1e-9
   expect (F64(wait_with(traffic, needed, target).in_time) / 1e9).is_near(share, 1e-8)
   if F64(needed - 1) > traffic.load() {
-    expect textbook_share_in_time(traffic, needed - 1, target.seconds) < goal
+    expect textbook.share_in_time(traffic, needed - 1, target.seconds) < goal
   }
 }
 
@@ -71,4 +59,37 @@ test "more counselors than the need still meet the target" (
   extra: u8,
 ) {
   expect is_enough(traffic, need(traffic, target) + extra, target)
+}
+
+// The page also shows lines with fewer and more than the need, down to one that's barely coping.
+test "the share and the average wait agree with the textbook, on any steady line" (
+  traffic: Traffic,
+  target: Target,
+  extra: u8,
+) {
+  if traffic.calls == 0 { return }
+  fewest = textbook.fewest_to_keep_up(traffic)
+  for counselors in [fewest, fewest + 1, fewest + 2, fewest + extra] {
+    wait = wait_with(traffic, counselors, target)
+    share = textbook.share_in_time(traffic, counselors, target.seconds)
+    seconds = textbook.mean_seconds(traffic, counselors)
+    expect (F64(wait.in_time) / 1e9).is_near(share, 1e-9)
+    expect wait.mean_seconds.is_near(seconds, 1e-9 + seconds * 1e-8)
+  }
+}
+
+test "another counselor never makes callers wait longer" (traffic: Traffic, target: Target) {
+  if traffic.calls == 0 { return }
+  for counselors in textbook.fewest_to_keep_up(traffic)..=need(traffic, target) + 20 {
+    before = wait_with(traffic, counselors, target)
+    after = wait_with(traffic, counselors + 1, target)
+    expect after.in_time >= before.in_time and after.mean_seconds <= before.mean_seconds
+  }
+}
+
+// One counselor who's busy a share `b` of the time keeps callers waiting for `b / (1 - b)` calls.
+test "a line that's as near to overloaded as can be has its true, long wait" {
+  wait = wait_with(Traffic { calls: 7, minutes: 857 }, 1, usual)
+  expect wait.mean_seconds.is_near(5999.0 * 85.7 * 60.0, 0.001)
+  expect whole_percent(wait.in_time) == 0
 }
