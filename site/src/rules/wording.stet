@@ -1,9 +1,11 @@
 // How a half hour's service is put into words, wherever it's shown.
-import ./erlang { Service }
+import ./erlang { Service, Target }
 
 // The share of calls that are answered in time.
 pub fn in_time(service: Service) -> Text {
-  claim if service is :overloaded { result == "Overloaded" }
+  claim (result == "Overloaded") == (service is :overloaded)
+  claim (result == "No calls") == (service is :no_calls)
+  claim if service is :steady(wait) { result == "{wait.in_time * 100 / erlang.whole_share}%" }
 
   match service {
     :no_calls => "No calls"
@@ -12,9 +14,17 @@ pub fn in_time(service: Service) -> Text {
   }
 }
 
+// Someone who compares the percent that's shown with the target is never misled.
+pub proof fn a_miss_never_reads_as_a_hit(service: Service, target: Target, shown: Int) {
+  require in_time(service) == "{shown}%"
+
+  claim (shown >= target.percent) == service.meets(target)
+}
+
 // The average wait over all callers, including those who don't wait at all.
 pub fn mean_wait(service: Service) -> Text? {
   claim (result is none) == (service is :overloaded | :no_calls)
+  claim if result is some(words) { not words.is_empty() }
 
   :steady(wait) = service else return none
   duration(wait.mean_seconds)
