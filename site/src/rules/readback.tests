@@ -1,4 +1,22 @@
 // Reads the page's words as a person would, to see whether they tell the truth about a number.
+import ./erlang { Target, Traffic }
+import ./textbook
+
+// Whether a share and a wait are what the textbook gives for this many counselors.
+pub fn is_service(share: Str, wait: Str, traffic: Traffic, counselors: Int, target: Target) -> Bool {
+  is_share(share, traffic, counselors, target)
+    and if share.ends_with("%") { is_wait(wait, textbook.mean_seconds(traffic, counselors)) } else { wait == "" }
+}
+
+pub fn is_share(words: Str, traffic: Traffic, counselors: Int, target: Target) -> Bool {
+  if traffic.calls == 0 { return words == "No calls" }
+  if counselors < textbook.fewest_to_keep_up(traffic) { return words == "Overloaded" }
+  shown = words.strip_suffix("%")?.to_int() else return false
+
+  // The page keeps a share to a billionth, and then rounds it down to a percent.
+  percent = textbook.share_in_time(traffic, counselors, target.seconds) * 100.0
+  F64(shown) - 1e-7 <= percent < F64(shown) + 1.0
+}
 
 // Whether these words give this many seconds, as nearly as their last digit can.
 pub fn is_wait(words: Str, seconds: F64) -> Bool {

@@ -4,6 +4,7 @@ import fields
 import ./absence
 import ./clock
 import ./coverage { Coverage }
+import ./erlang { Target, Traffic }
 import ./plan { Plan }
 import ./wording
 
@@ -35,7 +36,58 @@ pub const headings: List<(Text, Text)> = [
   ("absent_wait", "Wait, one absent"),
 ]
 
+// Whether a share and a wait, as they're written, are true of this many counselors.
+spec fn is_told_truly(
+  share: Str,
+  wait: Str,
+  traffic: Traffic,
+  people: Int,
+  target: Target,
+) -> Bool {
+  if traffic.calls == 0 { return share == "No calls" and wait == "" }
+  if traffic.calls * traffic.minutes >= people * 60 * 10 * 10 {
+    return share == "Overloaded" and wait == ""
+  }
+
+  service = erlang.service(traffic, people, target)
+  service is :steady(waiting)
+    and share == "{waiting.in_time * 100 / erlang.whole_share}%"
+    and wait != ""
+    and wording.mean_wait(service) is some(words)
+    and wait == words
+}
+
 pub fn rows(plan: Plan, covered: Coverage) -> List<Row> {
+  claim result.size == covered.periods.size
+  claim every index, row in result {
+    spec period = covered.periods[index]
+    row.at == period.at
+      and row.calls == F64(period.traffic.calls) / 10.0
+      and row.minutes == F64(period.traffic.minutes) / 10.0
+      and row.need == period.need
+  }
+
+  // An overloaded half hour says so and has no wait, both as planned and with one absent.
+  claim if covered.can_be_covered {
+    every index, row in result {
+      spec period = covered.periods[index]
+      spec left = if period.on_duty > 0 { period.on_duty - 1 } else { period.on_duty }
+      row.on_duty == period.on_duty
+        and is_told_truly(row.in_time, row.wait, period.traffic, period.on_duty, plan.target)
+        and is_told_truly(row.absent_in_time, row.absent_wait, period.traffic, left, plan.target)
+    }
+  }
+
+  claim if not covered.can_be_covered {
+    every row in result {
+      row.on_duty is none
+        and row.in_time == ""
+        and row.wait == ""
+        and row.absent_in_time == ""
+        and row.absent_wait == ""
+    }
+  }
+
   strains = absence.strains(covered.periods, plan.target, none)
   List.filled_by(strains.size, index => {
     (period, strain) = (covered.periods[index], strains[index])
@@ -62,8 +114,11 @@ pub fn spreadsheet(table_rows: [Row]) -> Text {
   var out = csv.Writer.for_people(',')
   out.write_row(headings.map(heading => heading.1))
   for row in table_rows {
-    out.write_row(fields.values(row).map(field => {
-      if field.name == "at" { clock.time_of(row.at) } else { field.text }
+    // A field that's none isn't among the values, but still needs its cell.
+    values = fields.values(row)
+    out.write_row(headings.map(((field, _)) => {
+      if field == "at" { return clock.time_of(row.at) }
+      values.first_where(value => value.name == field)?.text else ""
     }))
   }
 

@@ -1,5 +1,8 @@
 // Plans for tests to share.
+import random
 import ./clock { Night }
+import ./curve { Curve, Measure }
+import ./erlang { Target }
 import ./plan { Plan }
 import ./shifts { ShiftRules }
 import ./starters { curve_through }
@@ -14,4 +17,36 @@ pub fn short_night() -> Plan {
     shift_rules: ShiftRules { hours: [1, 2], starts_on_the_hour: false },
     minimum_on_duty: 0,
   }
+}
+
+// A plan with every choice drawn from the seed. Most are the size of a small helpline, where one
+// person makes a difference, and some are as large as the page allows.
+pub fn drawn_plan(seed: u32) -> Plan {
+  var rng = random.new(seed)
+  hours = 1 + rng.below(24)
+  opens = rng.below(25 - hours)
+  most_calls = [20, 100, 300, erlang.max_call_tenths][rng.below(4)]
+  most_minutes = [50, 300, erlang.max_minute_tenths][rng.below(3)]
+  Plan {
+    night: Night { opens, closes: opens + hours },
+    calls: drawn_curve(edit rng, :calls, most_calls),
+    minutes: drawn_curve(edit rng, :minutes, most_minutes),
+    counts: [],
+    target: Target { percent: 50 + rng.below(50), seconds: [0, 20, 60, 900][rng.below(4)] },
+    shift_rules: ShiftRules {
+      hours: List.filled_by(1 + rng.below(4), _ => 1 + rng.below(12)),
+      starts_on_the_hour: rng.below(2) == 0,
+    },
+    minimum_on_duty: [0, 0, 1, 2, 5, 99][rng.below(6)],
+    keeps_a_spare: rng.below(2) == 0,
+  }
+}
+
+// A quarter of the points are at the lowest value, so that some stretches have no calls.
+fn drawn_curve(edit rng: random.Rng, measure: Measure, most: Int) -> Curve {
+  points = List.filled_by(1 + rng.below(16), _ => {
+    (clock.HalfHour(rng.below(48)), if rng.below(4) == 0 { 0 } else { Int(rng.below(most + 1)) })
+  })
+
+  curve_through(measure, points)
 }

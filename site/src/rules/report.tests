@@ -1,0 +1,53 @@
+import ./readback
+import ./samples { drawn_plan, short_night }
+
+test "each cell of the spreadsheet is true, and is under its own heading" (seed: u32) {
+  plan = drawn_plan(seed)
+  covered = coverage.of(plan)
+  lines = csv.rows(spreadsheet(rows(plan, covered)), ',')
+  expect lines.size == 1 + plan.night.size()
+  expect lines[0] == [
+    "Half hour", "Calls per hour", "Minutes per call", "Needed", "On duty", "In time",
+    "Average wait", "In time, one absent", "Wait, one absent",
+  ]
+
+  for index, period in covered.periods {
+    (cells, traffic) = (lines[index + 1], period.traffic)
+    expect clock.read_time(cells[0]) == period.at
+    expect cells[1].to_float() == F64(traffic.calls) / 10.0
+    expect cells[2].to_float() == F64(traffic.minutes) / 10.0
+    expect cells[3].to_int() == period.need
+    if covered.can_be_covered {
+      expect cells[4].to_int() == period.on_duty
+      expect readback.is_service(cells[5], cells[6], traffic, period.on_duty, plan.target)
+      expect readback.is_service(cells[7], cells[8], traffic, period.on_duty - 1, plan.target)
+    } else {
+      expect cells[4..] == ["", "", "", "", ""]
+    }
+  }
+}
+
+test "with no shifts, a row still has a cell for each heading" {
+  var plan = short_night()
+  plan.shift_rules.hours.clear()
+  expect csv.rows(spreadsheet(rows(plan, coverage.of(plan))), ',')[3]
+    == ["23:00", "12", "20", "7", "", "", "", "", ""]
+}
+
+test "the shifts that are copied as text put the same people on duty" (seed: u32) {
+  plan = drawn_plan(seed)
+  covered = coverage.of(plan)
+  var on_duty = List.filled(clock.half_hours_a_day, 0)
+  for line in shift_list(plan, covered).lines() {
+    [from, to, people, _] =
+      line.replace("–", " ").replace(": ", " ").words().list() else panic("“{line}” isn't a shift")
+    var at = clock.read_time(from) else panic("“{from}” isn't a time")
+    while clock.read_time(to) != at {
+      on_duty[at] += people.to_int() else 0
+      at = (at + 1) % clock.half_hours_a_day
+    }
+  }
+
+  expect covered.periods.all(period => on_duty[period.at] == period.on_duty)
+  expect on_duty.sum() == covered.half_hours_on_duty()
+}
