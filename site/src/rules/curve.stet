@@ -9,7 +9,12 @@ pub table Measure | lowest: Int              | highest: Int {
   minutes         | erlang.min_minute_tenths | erlang.max_minute_tenths
 }
 
-pub fn Measure.nearest(self, tenths: Int) -> Int { tenths.clamp(@lowest, @highest) }
+pub fn Measure.nearest(self, tenths: Int) -> Int {
+  claim result
+    == if tenths < @lowest { @lowest } else if tenths > @highest { @highest } else { tenths }
+
+  tenths.clamp(@lowest, @highest)
+}
 
 pub data Point { at: HalfHour, tenths: Int }
 
@@ -31,6 +36,11 @@ pub fn Curve.point_index(self, at: HalfHour) -> Size? {
 
 // Makes the curve pass through this value, by a new point if the half hour has none.
 pub fn Curve.set(edit self, at: HalfHour, tenths: Int) {
+  claim @measure == old @measure
+  claim @points.has(Point { at, tenths: @measure.nearest(tenths) })
+  claim every other in old @points { other.at == at or @points.has(other) }
+  claim every other in @points { other.at == at or (old @points).has(other) }
+
   point = Point { at, tenths: @measure.nearest(tenths) }
   match @points.find_where(other => other.at >= at) {
     some(index) if @points[index].at == at => @points[index] = point
@@ -43,6 +53,18 @@ pub fn Curve.set(edit self, at: HalfHour, tenths: Int) {
 pub fn Curve.move(edit self, index: Size, at: HalfHour, tenths: Int) {
   require index < @points.size
 
+  claim @measure == old @measure
+  claim @points == (old @points).with_item_at(index, @points[index])
+  claim @points[index].tenths == @measure.nearest(tenths)
+
+  // It reaches that half hour unless a neighbor is in the way, and never overshoots.
+  claim if (index == 0 or @points[index - 1].at < at)
+      and (index + 1 == @points.size or at < @points[index + 1].at) {
+    @points[index].at == at
+  }
+
+  claim min(at, (old @points)[index].at) <= @points[index].at <= max(at, (old @points)[index].at)
+
   var allowed = at
   if index > 0 { allowed = max(allowed, @points[index - 1].at + 1) }
   if index + 1 < @points.size { allowed = min(allowed, @points[index + 1].at - 1) }
@@ -54,14 +76,39 @@ pub fn Curve.can_remove(self, at: HalfHour) -> Bool {
 }
 
 pub fn Curve.remove(edit self, at: HalfHour) {
+  claim @measure == old @measure
+  claim @points
+    == if old @points.size == 1 {
+      old @points
+    } else {
+      (old @points).filter(point => point.at != at)
+    }
+
   if @points.size > 1 and @point_index(at) is some(index) { _ = @points.remove(index) }
 }
 
 // The value that a half hour is planned with.
 pub fn Curve.tenths_at(self, at: HalfHour) -> Int {
   claim @measure.lowest <= result <= @measure.highest
+  claim every point in @points { point.at != at or result == point.tenths }
 
-  @height_at(F64(at)).round().to_int_clamped(@measure.lowest, @measure.highest)
+  // It's level beyond its ends, and invents no peak or trough between two points.
+  claim if at <= @points[0].at { result == @points[0].tenths }
+  claim if at >= @points[@points.size - 1].at { result == @points[@points.size - 1].tenths }
+  claim every index in 1..@points.size {
+    spec left = @points[index - 1]
+    spec right = @points[index]
+    if left.at <= at <= right.at {
+      min(left.tenths, right.tenths) <= result <= max(left.tenths, right.tenths)
+    }
+  }
+
+  next = @points.find_where(point => point.at >= at) else return @points[@points.size - 1].tenths
+  if next == 0 or @points[next].at == at { return @points[next].tenths }
+
+  // The height is between these anyway, but that's only tested.
+  (before, after) = (@points[next - 1].tenths, @points[next].tenths)
+  @height_at(F64(at)).round().to_int_clamped(min(before, after), max(before, after))
 }
 
 // The highest value that shows between the two edges of a night.

@@ -32,6 +32,45 @@ test "a curve meets each point, and stays between each pair" (points: List<(Half
   }
 }
 
+// The textbook's Hermite form of the cubic that ends at point `next`.
+fn hermite_height(points: [Point], next: Int, position: F64) -> F64 {
+  (left, right) = (points[next - 1], points[next])
+  width = F64(right.at - left.at)
+  t = (position - F64(left.at)) / width
+  (2.0 * t * t * t - 3.0 * t * t + 1.0) * F64(left.tenths)
+    + (t * t * t - 2.0 * t * t + t) * width * tangent(points, next - 1)
+    + (3.0 * t * t - 2.0 * t * t * t) * F64(right.tenths)
+    + (t * t * t - t * t) * width * tangent(points, next)
+}
+
+fn tangent(points: [Point], index: Int) -> F64 {
+  if index == 0 or index == points.size - 1 { return 0.0 }
+  (a, b, c) = (points[index - 1], points[index], points[index + 1])
+  if not (a.tenths < b.tenths < c.tenths or a.tenths > b.tenths > c.tenths) { return 0.0 }
+  2.0 / (F64(b.at - a.at) / F64(b.tenths - a.tenths) + F64(c.at - b.at) / F64(c.tenths - b.tenths))
+}
+
+test "the line that's drawn is the monotone cubic, and a half hour is planned with its height" (
+  points: List<(HalfHour, erlang.CallTenths)>,
+) {
+  var curve = calls_through([(24, 50)])
+  for (at, tenths) in points { curve.set(at, tenths) }
+
+  for at in 0..48 {
+    expect curve.height_at(F64(at)).is_near(F64(curve.tenths_at(at)), 0.5)
+  }
+
+  for next in 1..curve.points.size {
+    (left, right) = (curve.points[next - 1], curve.points[next])
+    (low, high) = (F64(min(left.tenths, right.tenths)), F64(max(left.tenths, right.tenths)))
+    for eighth in left.at * 8..=right.at * 8 {
+      height = curve.height_at(F64(eighth) / 8.0)
+      expect height.is_near(hermite_height(curve.points, next, F64(eighth) / 8.0), 1e-9)
+      expect low - 1e-9 <= height <= high + 1e-9
+    }
+  }
+}
+
 test "a point stops at its neighbors and at the limits" {
   var curve = calls_through([(10, 50), (14, 50), (18, 50)])
   curve.move(1, 30, -5)

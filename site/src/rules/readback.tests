@@ -3,9 +3,19 @@ import ./erlang { Target, Traffic }
 import ./textbook
 
 // Whether a share and a wait are what the textbook gives for this many counselors.
-pub fn is_service(share: Str, wait: Str, traffic: Traffic, counselors: Int, target: Target) -> Bool {
+pub fn is_service(
+  share: Str,
+  wait: Str,
+  traffic: Traffic,
+  counselors: Int,
+  target: Target,
+) -> Bool {
   is_share(share, traffic, counselors, target)
-    and if share.ends_with("%") { is_wait(wait, textbook.mean_seconds(traffic, counselors)) } else { wait == "" }
+    and if share.ends_with("%") {
+      is_wait(wait, textbook.mean_seconds(traffic, counselors))
+    } else {
+      wait == ""
+    }
 }
 
 pub fn is_share(words: Str, traffic: Traffic, counselors: Int, target: Target) -> Bool {
