@@ -74,6 +74,18 @@ test "typing a figure adds a point, which can be removed" {
   expect tab.texts(css(".tone-minutes .handle")) == ["20"]
 }
 
+test "figures that are typed are planned with to a tenth, and are kept" {
+  tab = open_short_night()
+  enter(tab, "calls per hour", "199.96")
+  enter(tab, "minutes per call", "3.04")
+  enter(tab, "Seconds to answer within", "20")
+  tab.reload()
+  tab.click("Every half hour as a table")
+
+  // This is the well-known example in erlang.tests.
+  expect tab.texts(css("tbody tr"))[2].starts_with("23:00–23:30 200 3 14 14 88% 8 s")
+}
+
 test "a figure that's out of range is refused" {
   tab = open_short_night()
   enter(tab, "minutes per call", each("0", "121", "-3"))

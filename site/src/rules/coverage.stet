@@ -21,8 +21,20 @@ pub fn of(plan: Plan) -> Coverage {
   claim every index, period in result.periods {
     period.at == plan.night.opens * 2 + index
       and period.traffic == plan.traffic_at(period.at)
+      and period.traffic.calls == plan.calls.tenths_at(period.at)
+      and period.traffic.minutes == plan.minutes.tenths_at(period.at)
       and period.need >= 0
       and is_smallest_need(period, plan.target)
+  }
+
+  // Where a curve has a point, that figure is the one that the need is worked out from.
+  claim every period in result.periods {
+    (every point in plan.calls.points {
+      point.at != period.at or period.traffic.calls == point.tenths
+    })
+      and (every point in plan.minutes.points {
+        point.at != period.at or period.traffic.minutes == point.tenths
+      })
   }
 
   // Shifts are proposed whenever an allowed length fits, and they never fall below the need.

@@ -16,6 +16,16 @@ pub fn Measure.nearest(self, tenths: Int) -> Int {
   tenths.clamp(@lowest, @highest)
 }
 
+// A figure that was typed, to the nearest tenth, or none if that's outside the limits.
+pub fn Measure.tenths_in(self, typed: F64) -> Int? {
+  claim if F64(@lowest) / 10.0 <= typed <= F64(@highest) / 10.0 { result is not none }
+  claim if result is some(tenths) {
+    @lowest <= tenths <= @highest and (F64(tenths) - typed * 10.0).abs() <= 0.500_001
+  }
+
+  (typed * 10.0).round().to_int(@lowest, @highest)
+}
+
 pub data Point { at: HalfHour, tenths: Int }
 
 // However it's dragged, a curve keeps a point, stays within its limits, and never doubles back.

@@ -92,4 +92,15 @@ test "a saved curve that doubles back isn't read" {
   expect json.try_decode<Curve>(text.replace("14", "9")) is none
 }
 
+test "each figure that's shown can be typed back, and none beyond the limits can" {
+  measure = each(Measure.calls, Measure.minutes)
+  for tenths in 0..=measure.highest + 10 {
+    typed = show_tenths(tenths).to_float() else panic("that's a number")
+    is_allowed = if measure == :calls { typed <= 300.0 } else { 0.5 <= typed <= 120.0 }
+    expect measure.tenths_in(typed) == if is_allowed { some(tenths) } else { none }
+  }
+
+  expect [-0.1, 1e300, F64.nan(), F64.infinity()].all(typed => measure.tenths_in(typed) is none)
+}
+
 expect [0, 5, 120, 125].map(show_tenths) == ["0", "0.5", "12", "12.5"]

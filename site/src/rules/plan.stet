@@ -29,6 +29,13 @@ pub fn Plan.curve(self, measure: Measure) -> Curve {
 }
 
 pub fn Plan.set_curve(edit self, take changed: Curve) {
+  claim @curve(changed.measure) == changed
+  claim if changed.measure == :calls {
+    self == Plan { ..old self, calls: changed }
+  } else {
+    self == Plan { ..old self, minutes: changed }
+  }
+
   match changed.measure {
     :calls => @calls = changed
     :minutes => @minutes = changed
@@ -39,6 +46,23 @@ pub fn Plan.change_curve(edit self, measure: Measure, make_change: fn(edit Curve
   var changed = @curve(measure)
   make_change(edit changed)
   @set_curve(changed)
+}
+
+// Gives one half hour a figure that was typed.
+pub fn Plan.set_figure(edit self, measure: Measure, at: HalfHour, tenths: Int) {
+  require measure.lowest <= tenths <= measure.highest
+
+  // That figure is then the one that's planned with, and the other curve and settings are kept.
+  claim if measure == :calls {
+    @traffic_at(at).calls == tenths and self == Plan { ..old self, calls: @calls }
+  } else {
+    @traffic_at(at).minutes == tenths and self == Plan { ..old self, minutes: @minutes }
+  }
+
+  // So is each figure that was given to another half hour.
+  claim every point in (old self).curve(measure).points { point.at == at or @curve(measure).points.has(point) }
+
+  @change_curve(measure, shape => shape.set(at, tenths))
 }
 
 pub fn Plan.traffic_at(self, at: HalfHour) -> Traffic {

@@ -48,12 +48,12 @@ view CurveField(measure: Measure, at: clock.HalfHour) {
   live limits = "{curve.show_tenths(measure.lowest)} to {curve.show_tenths(measure.highest)}"
 
   fn set(typed: F64) {
-    tenths = (typed * 10.0).round().to_int(measure.lowest, measure.highest) else {
+    tenths = measure.tenths_in(typed) else {
       toasts.show("Choose from {@limits} {unit(measure)}.", kind: :error)
       return
     }
 
-    state.change(it => it.change_curve(measure, changed => changed.set(at, tenths)))
+    state.change(it => it.set_figure(measure, at, tenths))
   }
 
   <div class="field tone-{measure.name}">
