@@ -24,7 +24,7 @@ pub live can_undo = @history.can_undo()
 pub live can_redo = @history.can_redo()
 
 fn with_drag(take base: Plan, held: Drag?) -> Plan {
-  if held?.result() is some(shape) { base.set_curve(shape) }
+  if held is some(under_way) { under_way.apply_to(edit base) }
   base
 }
 
@@ -65,7 +65,7 @@ pub fn move_drag(pointer: Int, spot: Spot) {
 pub fn end_drag(pointer: Int) {
   if pointer != @dragging_pointer { return }
   finished = @dragging.take() else return
-  if finished.result() is some(shape) { change(it => it.set_curve(shape)) }
+  change(it => finished.apply_to(edit it))
 }
 
 pub fn cancel_drag() { @dragging = none }

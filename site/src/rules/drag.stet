@@ -3,6 +3,7 @@ import ./axis { Axis }
 import ./clock { Night }
 import ./curve { Curve, Point }
 import ./erlang
+import ./plan { Plan }
 
 // These are in pixels.
 const grab_radius = 16.0
@@ -50,10 +51,19 @@ pub type Drag {
   grip: Spot,
   has_moved: Bool = false,
 }
+  // The point that's held never leaves the night, where it couldn't be seen or planned with.
+  claim @index < @shape.points.size and @frame.night.has(@shape.points[@index].at)
 
 // A press on a point takes hold of it just where it was pressed. A press anywhere else pulls the
 // curve to the pointer, by a new point if that half hour has none.
 pub fn Drag.new(take shape: Curve, frame: Frame, pressed: Spot) -> Drag {
+  claim not result.has_moved
+    and result.frame.night == frame.night
+    and result.shape.measure == (old shape).measure
+  claim every point in (old shape).points {
+    point.at == result.half_hour() or result.shape.points.has(point)
+  }
+
   grabbed = shape.points
     .filter(
       point => frame.night.has(point.at) and gap(frame.spot_of(point), pressed) <= grab_radius
@@ -74,6 +84,15 @@ pub fn Drag.new(take shape: Curve, frame: Frame, pressed: Spot) -> Drag {
 }
 
 pub fn Drag.move_to(edit self, pointer: Spot) {
+  // The held point takes the value under the pointer, and no other point moves.
+  claim if @has_moved {
+    spec under = @frame.point_at(Spot { x: pointer.x + @grip.x, y: pointer.y + @grip.y })
+    @shape.points[@index].tenths == @shape.measure.nearest(under.tenths)
+  }
+
+  claim @index == old @index and @shape.measure == (old @shape).measure
+  claim @shape.points == (old @shape).points.with_item_at(@index, @shape.points[@index])
+
   if not @has_moved and gap(pointer, @pressed) < click_slack { return }
   @has_moved = true
   target = @frame.point_at(Spot { x: pointer.x + @grip.x, y: pointer.y + @grip.y })
@@ -92,8 +111,26 @@ pub fn Drag.axis(self) -> Axis {
 pub fn Drag.half_hour(self) -> clock.HalfHour { @shape.points[@index].at }
 
 // The curve as it's been dragged, or none if this has only been a click so far.
-pub fn Drag.result(self) -> Curve? {
+fn Drag.result(self) -> Curve? {
   if @has_moved { @shape } else { none }
+}
+
+// The page uses this both to show a drag as it goes, and to save it.
+pub fn Drag.apply_to(self, edit plan: Plan) {
+  claim if not @has_moved { plan == old plan }
+
+  // The figure on the held point is the one that's planned with, and only this curve changes.
+  claim if @has_moved {
+    spec held = @shape.points[@index]
+    if @shape.measure == :calls {
+      plan.traffic_at(held.at).calls == held.tenths and plan == Plan { ..old plan, calls: @shape }
+    } else {
+      plan.traffic_at(held.at).minutes == held.tenths
+        and plan == Plan { ..old plan, minutes: @shape }
+    }
+  }
+
+  if @result() is some(shape) { plan.set_curve(shape) }
 }
 
 fn gap(a: Spot, b: Spot) -> F64 { (a.x - b.x).hypot(a.y - b.y) }

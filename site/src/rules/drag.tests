@@ -1,4 +1,7 @@
+import random
+import ./samples { drawn_plan }
 import ./starters { curve_through }
+import ./coverage
 
 // A half hour is 100 pixels wide, and a tenth is one pixel high.
 const frame = Frame {
@@ -34,4 +37,35 @@ test "a point stays in the night, and within its limits" {
 
 test "a click with a shaky hand changes nothing" {
   expect dragged((350.0, 90.0), (352.0, 91.0)) is none
+}
+
+test "on any chart, a half hour is planned with the value that its point was dragged to" (
+  seed: u32,
+  measure: curve.Measure,
+) {
+  var rng = random.new(seed), plan = drawn_plan(seed)
+  (night, shape) = (plan.night, plan.curve(measure))
+  scale = axis.reaching(shape.highest_in(night), 10)
+  (width, height) = (300.0 + rng.float() * 1200.0, 80.0 + rng.float() * 200.0)
+  var drag = Drag(
+    shape,
+    Frame { width, height, night, axis: scale },
+    Spot { x: rng.float() * width, y: rng.float() * height },
+  )
+
+  // She swings well above the chart, and then settles her point on a value in its own half hour.
+  drag.move_to(Spot { x: drag.pressed.x, y: -100.0 })
+  (at, wanted) = (drag.half_hour(), rng.float() * F64(scale.top))
+  drag.move_to(Spot {
+    x: drag.pressed.x,
+    y: height - wanted / F64(scale.top) * height - drag.grip.y,
+  })
+
+  drag.apply_to(edit plan)
+
+  traffic = coverage.of(plan).periods[at - night.first()].traffic
+  planned = F64(if measure == :calls { Int(traffic.calls) } else { traffic.minutes })
+  slack = if scale.top <= 100 { 0.5 } else if scale.top <= 500 { 2.5 } else { 5.0 }
+  expect drag.half_hour() == at
+  expect planned.is_near(wanted.clamp(F64(measure.lowest), F64(measure.highest)), slack + 1e-9)
 }
