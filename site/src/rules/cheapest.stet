@@ -49,8 +49,8 @@ fn changes_in(demand: [Int]) -> List<Int> {
 fn network(night_size: Int, rules: ShiftRules) -> List<Arc> {
   var arcs = List<Arc>()
   for start in 0..night_size {
-    for hours in rules.hours {
-      end = start + Int(hours) * 2
+    for hours in 1..=shifts.longest_shift_hours {
+      end = start + hours * 2
       if rules.allow(Shift { start, end, people: 1 }, night_size) {
         cost = (end - start) * half_hour_cost + person_cost + start % 2
         arcs.push(Arc { from: start, to: end, cost })

@@ -1,24 +1,38 @@
 import random
+import ./samples { drawn_plan }
 import ./shifts { ShiftHours, make_sound, on_duty }
+import ./textbook
+import ./coverage
 
-fn half_hours_worked(found: [Shift]) -> Int {
-  found.sum(shift => (shift.end - shift.start) * shift.people)
+// The half hours worked, the people who work them, and how many of those start at half past. Tuples
+// compare part by part, so these tests don't rest on the weights that the search uses.
+type Cost = (Int, Int, Int)
+
+const free: Cost = (0, 0, 0)
+
+fn plus(a: Cost, b: Cost, times: Int = 1) -> Cost {
+  (a.0 + b.0 * times, a.1 + b.1 * times, a.2 + b.2 * times)
 }
 
-fn people_in(found: [Shift]) -> Int { found.sum(shift => shift.people) }
+fn cost_of_one(shift: Shift) -> Cost { (shift.end - shift.start, 1, shift.start % 2) }
 
-// Tries every way to cover the first half hour that's short, and returns the fewest half hours
-// worked, with the fewest people who can work them.
-fn best_by_trying_all(demand: [Int], rules: ShiftRules) -> (Int, Int)? {
-  short = demand.find_where(people => people > 0) else return (0, 0)
-  var results = List<(Int, Int)>()
+fn cost_of(found: [Shift]) -> Cost {
+  var total = free
+  for shift in found { total = plus(total, cost_of_one(shift), times: shift.people) }
+
+  total
+}
+
+// Tries every way to cover the first half hour that's short, and returns the lowest cost.
+fn best_by_trying_all(demand: [Int], rules: ShiftRules) -> Cost? {
+  short = demand.find_where(people => people > 0) else return free
+  var results = List<Cost>()
   for start in 0..=short {
     for hours in rules.hours {
       shift = Shift { start, end: start + Int(hours) * 2, people: 1 }
       if not (shift.covers(short) and rules.allow(shift, demand.size)) { continue }
       rest = List.filled_by(demand.size, at => demand[at] - on_duty([shift], at))
-      (worked, people) = try best_by_trying_all(rest, rules)
-      results.push((worked + Int(hours) * 2, people + 1))
+      results.push(plus(try best_by_trying_all(rest, rules), cost_of_one(shift)))
     }
   }
 
@@ -26,31 +40,36 @@ fn best_by_trying_all(demand: [Int], rules: ShiftRules) -> (Int, Int)? {
 }
 
 // Whether shifts are the cheapest can be checked without searching. Give each boundary a running
-// price that never falls, so that no allowed shift spans more than its length. Then no cover can
+// price that never falls, so that no allowed shift spans more than its cost. Then no cover can
 // cost less than the demand is worth. This finds such prices for the shifts that were proposed.
-fn lower_bound(demand: [Int], rules: ShiftRules, found: [Shift]) -> Int? {
+fn lower_bound(demand: [Int], rules: ShiftRules, found: [Shift]) -> Cost? {
   // Each of these says that price[to] <= price[from] + gap.
-  var limits = List<(Int, Int, Int)>()
+  var limits = List<(Int, Int, Cost)>()
   for at, wanted in demand {
-    limits.push((at + 1, at, 0))
-    if on_duty(found, at) > wanted { limits.push((at, at + 1, 0)) }
+    limits.push((at + 1, at, free))
+    if on_duty(found, at) > wanted { limits.push((at, at + 1, free)) }
     for hours in rules.hours {
       shift = Shift { start: at, end: at + Int(hours) * 2, people: 1 }
-      if rules.allow(shift, demand.size) { limits.push((at, shift.end, shift.end - at)) }
+      if rules.allow(shift, demand.size) { limits.push((at, shift.end, cost_of_one(shift))) }
     }
   }
 
   for shift in found {
-    limits.push((shift.end, shift.start, shift.start - shift.end))
+    limits.push((shift.end, shift.start, plus(free, cost_of_one(shift), times: -1)))
   }
 
-  var price = List.filled(demand.size + 1, 0)
+  var price = List.filled(demand.size + 1, free)
   for _ in 0..=demand.size {
-    for (from, to, gap) in limits { price[to] = min(price[to], price[from] + gap) }
+    for (from, to, gap) in limits { price[to] = min(price[to], plus(price[from], gap)) }
   }
 
-  if limits.any(((from, to, gap)) => price[to] > price[from] + gap) { return none }
-  List.filled_by(demand.size, at => demand[at] * (price[at + 1] - price[at])).sum()
+  if limits.any(((from, to, gap)) => price[to] > plus(price[from], gap)) { return none }
+  var worth = free
+  for at, wanted in demand {
+    worth = plus(worth, plus(price[at + 1], price[at], times: -1), times: wanted)
+  }
+
+  worth
 }
 
 test "a peak gets a short shift on top of a long one" {
@@ -68,7 +87,16 @@ test "of two starts that do as well, the one on the hour is chosen" {
     == [Shift { start: 2, end: 4, people: 1 }]
 }
 
-test "on a short night, nothing has fewer hours, or as few with fewer people" (
+// A plan that's opened from a file may list its lengths in any order, and any number of times.
+test "lengths that are out of order or repeated make the same search" {
+  tidy = ShiftRules { hours: [1, 3], starts_on_the_hour: false }
+  untidy = ShiftRules { ..tidy, hours: [3, 1, 3, 1] }
+  expect network(6, untidy) == network(6, tidy)
+  expect shifts_for([2, 2, 1, 1, 1, 1], untidy)
+    == [Shift { start: 0, end: 2, people: 1 }, Shift { start: 0, end: 6, people: 1 }]
+}
+
+test "on a short night, nothing has fewer hours, then people, then starts at half past" (
   seed: u32,
   starts_on_the_hour: Bool,
 ) {
@@ -77,10 +105,19 @@ test "on a short night, nothing has fewer hours, or as few with fewer people" (
   rules = ShiftRules { hours: [1 + rng.below(2), 3 + rng.below(2)], starts_on_the_hour }
   found = shifts_for(demand, rules)
   expect make_sound(found, demand, rules) == found
-  expect best_by_trying_all(demand, rules) == (half_hours_worked(found), people_in(found))
+  expect best_by_trying_all(demand, rules) == cost_of(found)
+  expect lower_bound(demand, rules, found) == cost_of(found)
 }
 
-test "on the longest and busiest nights, the hours equal a lower bound" (
+test "no lower bound is found for shifts that waste an hour, a person or a start on the hour" {
+  rules = ShiftRules { hours: [1, 2], starts_on_the_hour: false }
+  expect lower_bound([1, 1, 0, 0], rules, [Shift { start: 0, end: 4, people: 1 }]) is none
+  expect lower_bound([0, 0, 1, 0], rules, [Shift { start: 1, end: 3, people: 1 }]) is none
+  halves = [Shift { start: 0, end: 2, people: 1 }, Shift { start: 2, end: 4, people: 1 }]
+  expect lower_bound([1, 1, 1, 1], rules, halves) is none
+}
+
+test "on the longest and busiest nights, the hours, people and starts equal a lower bound" (
   seed: u32,
   hours: [ShiftHours; 3],
   starts_on_the_hour: Bool,
@@ -91,5 +128,26 @@ test "on the longest and busiest nights, the hours equal a lower bound" (
   rules = ShiftRules { hours, starts_on_the_hour }
   found = shifts_for(demand, rules)
   expect make_sound(found, demand, rules) == found
-  expect lower_bound(demand, rules, found) == half_hours_worked(found)
+  expect lower_bound(demand, rules, found) == cost_of(found)
+}
+
+test "a whole plan gets the cheapest shifts for its needs, its minimum and its spare" (seed: u32) {
+  plan = drawn_plan(seed)
+  covered = coverage.of(plan)
+  needs = covered.periods.map(period => textbook.need(period.traffic, plan.target))
+  expect covered.periods.map(period => period.need) == needs
+  if not covered.can_be_covered { return }
+
+  demand = needs.map(need => {
+    wanted = if plan.keeps_a_spare and need != 0 { need + 1 } else { need }
+    if wanted < plan.minimum_on_duty { Int(plan.minimum_on_duty) } else { wanted }
+  })
+
+  expect lower_bound(demand, plan.shift_rules, covered.shifts) == cost_of(covered.shifts)
+
+  // The page lists them in this order, and tells them apart by their times.
+  for index in 1..covered.shifts.size {
+    (earlier, later) = (covered.shifts[index - 1], covered.shifts[index])
+    expect (earlier.start, earlier.end) < (later.start, later.end)
+  }
 }

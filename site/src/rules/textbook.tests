@@ -1,5 +1,5 @@
 // The queueing formulas as textbooks give them. They share no code with erlang.stet, and mustn't.
-import ./erlang { Traffic }
+import ./erlang { Target, Traffic }
 
 // How likely each state of a steady line is, on one scale: that a counselor is free, and that all
 // are busy with nobody waiting. These are the textbook's powers over factorials.
@@ -38,4 +38,19 @@ pub fn mean_seconds(traffic: Traffic, counselors: Int) -> F64 {
   (free, full) = weights(load, counselors)
   queue_length = full / (free + full / (1.0 - busy)) * busy / ((1.0 - busy) * (1.0 - busy))
   queue_length / (F64(traffic.calls) / 10.0 / 3600.0)
+}
+
+// Shares are compared to a billionth, so one that's within half of that meets the target.
+pub fn is_enough(traffic: Traffic, counselors: Int, target: Target) -> Bool {
+  if traffic.calls == 0 { return true }
+  counselors >= fewest_to_keep_up(traffic)
+    and share_in_time(traffic, counselors, target.seconds) >= F64(target.percent) / 100.0 - 0.5e-9
+}
+
+pub fn need(traffic: Traffic, target: Target) -> Int {
+  if traffic.calls == 0 { return 0 }
+  var counselors = fewest_to_keep_up(traffic)
+  while not is_enough(traffic, counselors, target) { counselors += 1 }
+
+  counselors
 }
