@@ -61,6 +61,15 @@ pub fn of(plan: Plan) -> Coverage {
     every period in result.periods { period.need == 0 or period.on_duty - 1 >= period.need }
   }
 
+  // Nobody comes in for nothing. Each shift has a half hour with only as many as the plan asks for.
+  claim every shift in result.shifts {
+    any index, period in result.periods {
+      spec spare = if plan.keeps_a_spare and period.need > 0 { 1 } else { 0 }
+      shift.start <= index < shift.end
+        and period.on_duty == max(period.need + spare, plan.minimum_on_duty)
+    }
+  }
+
   // The shifts never leave callers facing a queue that grows without end.
   claim if result.can_be_covered {
     every period in result.periods {

@@ -60,7 +60,9 @@ pub fn Plan.set_figure(edit self, measure: Measure, at: HalfHour, tenths: Int) {
   }
 
   // So is each figure that was given to another half hour.
-  claim every point in (old self).curve(measure).points { point.at == at or @curve(measure).points.has(point) }
+  claim every point in (old self).curve(measure).points {
+    point.at == at or @curve(measure).points.has(point)
+  }
 
   @change_curve(measure, shape => shape.set(at, tenths))
 }

@@ -38,8 +38,16 @@ pub fn ShiftRules.allow(self, shift: Shift, night_size: Int) -> Bool {
     and (not @starts_on_the_hour or shift.start % 2 == 0)
 }
 
-// Turns any proposal into shifts that can be relied on. It drops those that break the rules, and
-// then adds to any half hour that's short. It returns none if no allowed length fits in the night.
+// Whether some half hour of this shift has nobody to spare, so that none of its people can go.
+spec fn is_all_wanted(shift: Shift, shifts: [Shift], demand: [Int]) -> Bool {
+  any half_hour in 0..demand.size {
+    shift.start <= half_hour < shift.end and people_at(shifts, half_hour) == demand[half_hour]
+  }
+}
+
+// Turns any proposal into shifts that can be relied on. It drops those that break the rules, adds
+// to any half hour that's short, and then sends home anyone who isn't wanted. It returns none if no
+// allowed length fits in the night.
 pub fn make_sound(proposal: [Shift], demand: [Int], rules: ShiftRules) -> List<Shift>? {
   require demand.size % 2 == 0
 
@@ -50,6 +58,10 @@ pub fn make_sound(proposal: [Shift], demand: [Int], rules: ShiftRules) -> List<S
 
   claim if result is some(shifts) {
     every shift in shifts { rules.allow(shift, demand.size) }
+  }
+
+  claim if result is some(shifts) {
+    every shift in shifts { is_all_wanted(shift, shifts, demand) }
   }
 
   length = 2 * Int(try rules.hours.first_where(hours => hours * 2 <= demand.size))
@@ -65,5 +77,69 @@ pub fn make_sound(proposal: [Shift], demand: [Int], rules: ShiftRules) -> List<S
     }
   }
 
-  shifts
+  without_waste(shifts, demand)
+}
+
+fn without_waste(cover: [Shift], demand: [Int]) -> List<Shift> {
+  proved require every shift in cover { shift.people >= 1 }
+  proved require every half_hour in 0..demand.size {
+    people_at(cover, half_hour) >= demand[half_hour]
+  }
+
+  claim every half_hour in 0..demand.size { people_at(result, half_hour) >= demand[half_hour] }
+  claim every shift in result {
+    shift.people >= 1
+      and is_all_wanted(shift, result, demand)
+      and any whole in cover { whole.start == shift.start and whole.end == shift.end }
+  }
+
+  var spare = List.filled_by(demand.size, at => on_duty(cover, at) - demand[at])
+  var kept = List<Shift>()
+  for index, shift in cover {
+    invariant spare.size == demand.size
+    invariant every at in 0..demand.size {
+      spare[at] >= 0
+        and spare[at] == people_at(kept, at) + people_at(cover[index..], at) - demand[at]
+    }
+
+    invariant every earlier in kept {
+      earlier.people >= 1
+        and (any at in 0..demand.size { earlier.covers(at) and spare[at] == 0 })
+        and any whole in cover { whole.start == earlier.start and whole.end == earlier.end }
+    }
+
+    unwanted = send_home(edit spare, shift)
+    if unwanted < shift.people {
+      kept.push(Shift { ..shift, people: shift.people - unwanted })
+    }
+  }
+
+  kept
+}
+
+// Takes as many off this shift as each of its half hours can spare, and returns how many that is.
+fn send_home(edit spare: List<Int>, shift: Shift) -> Int {
+  proved require shift.people >= 1 and every people in spare { people >= 0 }
+
+  claim 0 <= result <= shift.people and spare.size == (old spare).size
+  claim every at, people in spare {
+    people >= 0 and people == (old spare)[at] - (if shift.covers(at) { result } else { 0 })
+  }
+
+  claim result == shift.people or any at in 0..spare.size { shift.covers(at) and spare[at] == 0 }
+
+  var unwanted = shift.people
+  for at, people in spare {
+    // Whatever limits them is a half hour that they'll leave with nobody to spare.
+    invariant unwanted == shift.people
+      or any tight in 0..at { shift.covers(tight) and spare[tight] == unwanted }
+
+    if shift.covers(at) { unwanted = min(unwanted, people) }
+  }
+
+  for at in 0..spare.size {
+    if shift.covers(at) { spare[at] -= unwanted }
+  }
+
+  unwanted
 }

@@ -24,6 +24,12 @@ test "a bad proposal is mended" {
   expect mended == [Shift { start: 0, end: 4, people: 1 }, Shift { start: 2, end: 6, people: 3 }]
 }
 
+test "those who aren't wanted are sent home, and so is a whole shift" {
+  proposal = [Shift { start: 0, end: 4, people: 2 }, Shift { start: 2, end: 6, people: 5 }]
+  expect make_sound(proposal, [0, 0, 3, 2, 1, 1], two_hours)
+    == [Shift { start: 2, end: 6, people: 3 }]
+}
+
 test "there are no shifts if no length fits in the night" {
   expect make_sound([], [1, 1], two_hours) is none
   expect make_sound([], [1, 1], ShiftRules { hours: [], starts_on_the_hour: false }) is none
