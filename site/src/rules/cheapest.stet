@@ -22,7 +22,10 @@ data Route { cost: Int, last_step: Step? }
 pub fn shifts_for(demand: [Int], rules: ShiftRules) -> List<Shift> {
   var arcs = network(demand.size, rules)
   var waiting = changes_in(demand)
-  while waiting.find_where(people => people > 0) is some(source) {
+
+  // Each round moves at least one person.
+  for _ in 0..demand.sum() {
+    source = waiting.find_where(people => people > 0) else break
     routes = cheapest_routes(arcs, source, waiting.size)
     exit = nearest_exit(routes, waiting) else break
     moved = send(edit arcs, path_to(exit, routes), min(waiting[source], -waiting[exit]))
@@ -102,7 +105,10 @@ fn nearest_exit(routes: [Route?], waiting: [Int]) -> Int? {
 
 fn path_to(exit: Int, routes: [Route?]) -> List<Step> {
   var path = List<Step>(), node = exit
-  while routes[node]?.last_step is some(step) {
+
+  // A cheapest route visits no node twice.
+  for _ in routes {
+    step = routes[node]?.last_step else break
     path.push(step)
     node = step.from
   }

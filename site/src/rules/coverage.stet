@@ -17,6 +17,7 @@ spec fn is_smallest_need(period: Period, target: Target) -> Bool {
 }
 
 pub fn of(plan: Plan) -> Coverage {
+  claim terminates
   claim result.periods.size == (plan.night.closes - plan.night.opens) * 2
   claim every index, period in result.periods {
     period.at == plan.night.opens * 2 + index
