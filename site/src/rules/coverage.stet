@@ -71,11 +71,13 @@ pub fn of(plan: Plan) -> Coverage {
     }
   }
 
-  // The shifts never leave callers facing a queue that grows without end.
+  // The shifts never leave callers facing a queue that grows without end. With a spare, nor does
+  // one absence.
   claim if result.can_be_covered {
     every period in result.periods {
+      spec absent = if plan.keeps_a_spare { 1 } else { 0 }
       period.traffic.calls == 0
-        or period.on_duty * 60 * 10 * 10 > period.traffic.calls * period.traffic.minutes
+        or (period.on_duty - absent) * 60 * 10 * 10 > period.traffic.calls * period.traffic.minutes
     }
   }
 
@@ -91,6 +93,18 @@ pub fn of(plan: Plan) -> Coverage {
   })
 
   Coverage { periods, shifts: sound, can_be_covered: true }
+}
+
+// Counts only guide the eye, and the minimum, the spare and the lengths only affect the shifts.
+pub proof fn only_the_curves_and_the_target_set_the_need(one: Plan, other: Plan) {
+  require one.night == other.night and one.target == other.target
+  require one.calls == other.calls and one.minutes == other.minutes
+
+  claim if of(one) returns first {
+    if of(other) returns second {
+      every index, period in first.periods { period.need == second.periods[index].need }
+    }
+  }
 }
 
 fn period_at(plan: Plan, at: HalfHour) -> Period {

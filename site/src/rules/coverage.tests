@@ -1,6 +1,7 @@
 import ./clock { Night }
-import ./samples { short_night }
+import ./samples { drawn_plan, short_night }
 import ./starters { curve_through }
+import ./textbook
 
 fn staffing(plan: Plan) -> List<Int> { of(plan).periods.map(period => period.on_duty) }
 
@@ -55,4 +56,43 @@ test "the longest and busiest night is covered" {
   found = of(plan)
   expect found.peak().need == 660
   expect found.periods.all(period => period.on_duty >= period.need)
+}
+
+// Being above the need is only a means. This is what callers are promised.
+test "by the textbook, the shifts meet the target, and with a spare they do with one absent" (
+  seed: u32,
+) {
+  plan = drawn_plan(seed)
+  found = of(plan)
+  if not found.can_be_covered { return }
+  for period in found.periods {
+    expect textbook.is_enough(period.traffic, period.on_duty, plan.target)
+    if plan.keeps_a_spare {
+      expect textbook.is_enough(period.traffic, period.on_duty - 1, plan.target)
+    }
+  }
+}
+
+test "the night's totals add up its half hours" (seed: u32) {
+  plan = drawn_plan(seed)
+  found = of(plan)
+  most = found.periods.map(period => period.need).max()
+  expect found.periods.first_where(period => period.need == most) == found.peak()
+  if not found.can_be_covered { return }
+  expect found.half_hours_on_duty()
+    == found.shifts.sum(shift => (shift.end - shift.start) * shift.people)
+
+  var calls = 0.0, in_time = 0.0
+  for period in found.periods.filter(period => period.traffic.calls > 0) {
+    expected = F64(period.traffic.calls) / 10.0 * 0.5
+    calls += expected
+    in_time += expected
+      * textbook.share_in_time(period.traffic, period.on_duty, plan.target.seconds)
+  }
+
+  expect found.expected_calls().is_near(calls, 1e-6)
+  match found.share_in_time(plan.target) {
+    some(share) => expect (F64(share) / 1e9).is_near(in_time / calls, 2e-9)
+    none => expect calls == 0.0
+  }
 }

@@ -120,6 +120,13 @@ pub fn Service.meets(self, target: Target) -> Bool {
 }
 
 pub fn is_enough(traffic: Traffic, counselors: Int, target: Target) -> Bool {
+  // The claims about the need rest on this, so it's pinned to the target here.
+  claim result == match service(traffic, counselors, target) {
+    :no_calls => true
+    :overloaded => false
+    :steady(wait) => wait.in_time * 100 >= target.percent * whole_share
+  }
+
   service(traffic, counselors, target).meets(target)
 }
 
