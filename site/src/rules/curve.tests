@@ -92,6 +92,16 @@ test "a saved curve that doubles back isn't read" {
   expect json.try_decode<Curve>(text.replace("14", "9")) is none
 }
 
+// The proofs rely on every curve keeping its claims, even one that comes from a file.
+test "a saved curve that's empty, beyond its limits or twice in one half hour isn't read" {
+  text = json.encode(calls_through([(10, 50), (14, 80)]))
+  expect json.try_decode<Curve>(text.replace("80", each("3001", "-1"))) is none
+  expect json.try_decode<Curve>(text.replace("14", "10")) is none
+  expect json.try_decode<Curve>(`{"measure":"calls","points":[{"at":1,"tenths":2}]}`) is not none
+  expect json.try_decode<Curve>(`{"measure":"minutes","points":[{"at":1,"tenths":2}]}`) is none
+  expect json.try_decode<Curve>(`{"measure":"calls","points":[]}`) is none
+}
+
 test "each figure that's shown can be typed back, and none beyond the limits can" {
   measure = each(Measure.calls, Measure.minutes)
   for tenths in 0..=measure.highest + 10 {
