@@ -141,8 +141,9 @@ pub fn need(traffic: Traffic, target: Target) -> Int {
   claim if traffic.calls > 0 { result * 60 * 10 * 10 > traffic.calls * traffic.minutes }
 
   // With enough counselors hardly anyone waits, and a target is under 100%, so this ends.
-  var counselors = 0
   prove is_enough(traffic, plenty, target)
+
+  var counselors = 0
   while not is_enough(traffic, counselors, target) {
     invariant counselors <= plenty
     decreases plenty - counselors

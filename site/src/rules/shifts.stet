@@ -96,7 +96,6 @@ fn without_waste(cover: [Shift], demand: [Int]) -> List<Shift> {
   var spare = List.filled_by(demand.size, at => on_duty(cover, at) - demand[at])
   var kept = List<Shift>()
   for index, shift in cover {
-    invariant spare.size == demand.size
     invariant every at in 0..demand.size {
       spare[at] >= 0
         and spare[at] == people_at(kept, at) + people_at(cover[index..], at) - demand[at]
