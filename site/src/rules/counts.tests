@@ -41,6 +41,11 @@ test "each kind of mistake is explained, with its line" {
   expect problem_with("22:00, 3, 900") == "2: “900” isn't a call length from 0.5 to 120 minutes."
 }
 
+test "an hour that has am or pm on just one of its times isn't taken for thirteen" {
+  expect problem_with(each("10pm-11, 14", "11pm-12, 9", "12-1am, 6"))
+    == "2: Give am or pm for both times."
+}
+
 test "there's a limit to how many are kept" {
   expect read("22:00, 1\n".repeat(most_counts)).1.is_empty()
   expect read("22:00, 1\n".repeat(most_counts + 5)).1.map(problem => problem.line) == [1001]
