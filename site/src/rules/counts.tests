@@ -62,6 +62,38 @@ test "what's written is read back" (
   expect read(write([count, count])).0 == [count, count]
 }
 
+// The ways of writing a time: "22:30", "10:30 pm" and "10:30".
+type Spelling = all_day | am_or_pm | clock_face
+
+fn spelled(half_hour: Int, spelling: Spelling) -> Text {
+  face = "{(half_hour / 2 + 11) % 12 + 1}{if half_hour % 2 == 1 { ":30" } else { "" }}"
+  match spelling {
+    :all_day => clock.time_of(half_hour)
+    :am_or_pm => "{face} {if half_hour % 48 < 24 { "pm" } else { "am" }}"
+    :clock_face => face
+  }
+}
+
+test "a span is read as it was meant, and may be refused only if it leaves out an am or a pm" {
+  other = each(Spelling.all)
+  (from, to) = each((Spelling.am_or_pm, other), (other, Spelling.am_or_pm))
+  for start in 0..half_hours_a_day {
+    for end in start + 1..=half_hours_a_day {
+      // Nobody would write "8-9 am" for more than twelve hours.
+      is_long = end - start > 24
+      if other == :clock_face and is_long { continue }
+      (first, last) = (spelled(start, from), spelled(end, to))
+      (counts, problems) = read("{first}-{last}, 5")
+      if counts == [Count { start, size: end - start, calls: 5 }] { continue }
+
+      // From "10:00" to "12:30", a time looks the same on either clock.
+      looks_the_same = [first, last].any(time => time.size == 5 and "10:00" <= time <= "12:30")
+      is_unclear = other == :clock_face or (other == :all_day and is_long and looks_the_same)
+      expect is_unclear and counts.is_empty() and problems.size == 1
+    }
+  }
+}
+
 test "no text makes the reader panic" (pieces: List<u8>) {
   words = [
     "22", ":30", "-", ",", "\t", "am", "\n", "99999999999999999999", "9223372036854775807", "é",
