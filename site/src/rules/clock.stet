@@ -33,6 +33,13 @@ pub fn read_time(text: Str) -> HalfHour? {
   if hour > 24 { none } else { (hour + 12) % 24 * 2 + half }
 }
 
+pub fn has_am_or_pm(time: Str) -> Bool { time.lower_ascii().trim().ends_with("m") }
+
+// Whether a time could be from a twelve-hour clock, as "9" and "11:30" could, but not "09:00".
+pub fn lacks_am_or_pm(time: Str) -> Bool {
+  not time.trim().starts_with("0") and read_clock_face(time.replace(" ", "")) is not none
+}
+
 // How many half hours a twelve-hour clock is past twelve.
 fn read_clock_face(text: Str) -> Int? {
   (hour, half) = try read_hour_and_half(text)

@@ -147,6 +147,15 @@ fn read_span(text: Str, stretch: Stretch) -> (HalfHour, Int) {
   var end = start + stretch.size
   if to is some(time) { end = read_time(time) }
   if end == 0 { end = half_hours_a_day }
+
+  // On the 24-hour clock, "10pm-11" would run until the next morning.
+  times = [from, to else ""]
+  if times.any(clock.has_am_or_pm)
+      and times.any(clock.lacks_am_or_pm)
+      and not (start < end <= start + half_hours_a_day / 2) {
+    fail Unreadable { message: "Give am or pm for both times." }
+  }
+
   if not (start < end <= half_hours_a_day) {
     fail Unreadable { message: "A count has to end after it starts, and by noon." }
   }
