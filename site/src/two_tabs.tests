@@ -1,7 +1,9 @@
 // What's saved in one tab mustn't be erased from another.
 import json
 import test_tabs { BrowserTab, css }
-import ./pages { open_short_night, storage_key }
+import ./pages { enter, needs, open_short_night, storage_key }
+import ./rules/clock { Night }
+import ./rules/counts
 import ./rules/plan { Plan }
 import ./rules/samples
 
@@ -18,4 +20,45 @@ test "a tab that slept through another's change doesn't put its old plan back" {
   tab.click("3-hour shifts")
   tab.reload()
   expect tab.value("Never fewer than this many on duty") == "5"
+}
+
+type Step = setting | opening_hours | figure | arrow_key | drag | counts | start_over | undo | redo
+
+fn take_step(tab: BrowserTab, step: Step) {
+  match step {
+    :setting => tab.click("3-hour shifts")
+    :opening_hours => tab.type("The line opens at", "00:00")
+    :figure => enter(tab, "calls per hour", "9")
+    :arrow_key => tab.press_in("Calls per hour at 23:00", "up")
+    :drag => tab.drag("Calls per hour at 23:00", "Calls per hour at 23:30")
+    :counts => {
+      tab.click("Add counts")
+      tab.paste("Counts", "22:00, 6")
+      tab.click("Use these counts")
+    }
+    :start_over => {
+      tab.click("Start over")
+      tab.click("With a blank night")
+    }
+    :undo => tab.click("Undo")
+    :redo => tab.click("Redo")
+  }
+}
+
+test "whatever is done in a tab that slept, it keeps the newer plan, shows it and says so" {
+  set_time_limit(120s)
+  tab = open_short_night()
+
+  // This leaves a step to undo, and one to redo.
+  for control in ["4-hour shifts", "5-hour shifts", "Undo"] { tab.click(control) }
+
+  var newer = Plan { ..samples.short_night(), counts: counts.read("22:00, 4").0 }
+  newer.night = Night { opens: 10, closes: 11 }
+  newer.set_figure(:calls, 20, 120)
+  save_unheard(tab, newer)
+  take_step(tab, each(Step.all))
+  expect tab.stored(:local, storage_key) == json.encode(newer)
+  expect needs(tab) == "7 3" and tab.is_disabled("Undo") and tab.is_disabled("Redo")
+  expect tab.texts(css(".toast"))
+    == ["Another tab had changed the plan. This one has caught up, so please try that again. ×"]
 }
