@@ -2,6 +2,7 @@
 // this file, and is one step that can be undone.
 import storage
 import extra/undo
+import widgets/toasts
 import ./rules/coverage
 import ./rules/drag { Drag, Spot }
 import ./rules/plan { Plan }
@@ -28,7 +29,8 @@ fn with_drag(take base: Plan, held: Drag?) -> Plan {
   base
 }
 
-pub fn change(make_change: fn(edit Plan)) {
+// Returns false, having told her why, if the change couldn't be made.
+pub fn change(make_change: fn(edit Plan)) -> ignorable Bool {
   update(current => @history.change(edit current, make_change))
 }
 
@@ -38,11 +40,20 @@ pub fn undo_change() {
 
 pub fn redo_change() { update(current => @history.redo(edit current)) }
 
-fn update(step: fn(edit Plan)) {
+fn update(step: fn(edit Plan)) -> ignorable Bool {
   cancel_drag()
   var next = copy @saved.value
+
+  // A tab that was frozen hasn't heard of other tabs' saves, and this step is meant for an old plan.
+  @saved.read_again()
+  if next != @saved.value {
+    toasts.show("Another tab had changed the plan. This one has caught up, so please try that again.")
+    return false
+  }
+
   step(edit next)
   if next != @saved.value { @saved.set(next) }
+  true
 }
 
 // Once another tab has changed the plan, an undo here would erase its work.

@@ -31,8 +31,7 @@ view Editor(on.close) {
   fn save() {
     if not @problems.is_empty() { return }
     kept = @found
-    state.change(it => it.counts = kept)
-    on.close()
+    if state.change(it => it.counts = kept) { on.close() }
   }
 
   action add_file(file: File) {

@@ -12,8 +12,9 @@ pub view Handle(title: Str, measure: Measure, point: Point, scale: Axis) {
     at = state.night.nearest(point.at + sideways)
     tenths = point.tenths + notches * drag.notch_on(scale)
     index = state.plan.curve(measure).point_index(point.at) else return
-    state.change(it => it.change_curve(measure, shape => shape.move(index, at, tenths)))
-    focus.choose(state.plan.curve(measure).points[index].at)
+    if state.change(it => it.change_curve(measure, shape => shape.move(index, at, tenths))) {
+      focus.choose(state.plan.curve(measure).points[index].at)
+    }
   }
 
   fn press_key(event: KeyEvent) {

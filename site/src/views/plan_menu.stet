@@ -52,8 +52,7 @@ pub view PlanNotice() {
 fn start_blank() { replace_plan(starters.blank(), "This is a blank night.") }
 
 fn replace_plan(next: Plan, news: Str) {
-  state.change(it => it = next)
-  toasts.show("{news} Undo brings back what you had.")
+  if state.change(it => it = next) { toasts.show("{news} Undo brings back what you had.") }
 }
 
 action open_plan(file: File) {
