@@ -1,11 +1,18 @@
-import test_tabs { BrowserTab, css }
+import test_tabs { BrowserTab, css, open_tab }
 import ./pages { needs, open_short_night }
 
 with test_tabs
 
+const counts_button = css(".tone-calls .actions > button:first-child")
+
 fn type_counts(tab: BrowserTab, text: Str) {
   tab.click("Add counts")
   tab.paste("Counts", text)
+}
+
+fn add_from_file(tab: BrowserTab, text: Str) {
+  tab.add_file("log.csv", "text/csv", text.bytes)
+  tab.type(css("dialog input[type=file]"), "log.csv")
 }
 
 test "counts are drawn at their time and their rate, and don't change the need" {
@@ -82,4 +89,14 @@ test "a half-hourly log is noticed, unless she says that it's hourly" {
     } else {
       "22:00-22:30, 3\n22:30-23:00, 4"
     }
+}
+
+test "her first file isn't mixed with the example's made-up counts" {
+  tab = open_tab("/")
+  tab.click(counts_button)
+  add_from_file(tab, "23:00,2\n00:00,2\n")
+  tab.click("Use these counts")
+  tab.click("Fit calls to the counts")
+  expect tab.count(css(".tone-calls .mark")) == 2
+  expect tab.texts(css(".tone-calls .handle")) == ["2", "2"]
 }
