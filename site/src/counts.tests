@@ -100,3 +100,21 @@ test "her first file isn't mixed with the example's made-up counts" {
   expect tab.count(css(".tone-calls .mark")) == 2
   expect tab.texts(css(".tone-calls .handle")) == ["2", "2"]
 }
+
+type Entry = pasted | from_a_file | nothing
+
+test "however she adds to the example, a count that's drawn without the notice is her own" {
+  tab = open_tab("/")
+  if each(false, true) { tab.press_in("Calls per hour at 23:00", "up") }
+  tab.click(counts_button)
+  entry = each(Entry.all)
+  match entry {
+    :pasted => tab.paste("Counts", "\n04:00, 7\n")
+    :from_a_file => add_from_file(tab, "04:00, 7")
+    :nothing => {}
+  }
+
+  tab.click("Use these counts")
+  if entry == :nothing and tab.has_text(css(".summary"), "made-up") { return }
+  expect tab.count(css(".tone-calls .mark")) == if entry == :nothing { 0 } else { 1 }
+}
