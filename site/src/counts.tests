@@ -3,8 +3,6 @@ import ./pages { needs, open_short_night }
 
 with test_tabs
 
-const counts_button = css(".tone-calls .actions > button:first-child")
-
 fn type_counts(tab: BrowserTab, text: Str) {
   tab.click("Add counts")
   tab.paste("Counts", text)
@@ -93,7 +91,7 @@ test "a half-hourly log is noticed, unless she says that it's hourly" {
 
 test "her first file isn't mixed with the example's made-up counts" {
   tab = open_tab("/")
-  tab.click(counts_button)
+  tab.click("Add counts")
   add_from_file(tab, "23:00,2\n00:00,2\n")
   tab.click("Use these counts")
   tab.click("Fit calls to the counts")
@@ -106,7 +104,7 @@ type Entry = pasted | from_a_file | nothing
 test "however she adds to the example, a count that's drawn without the notice is her own" {
   tab = open_tab("/")
   if each(false, true) { tab.press_in("Calls per hour at 23:00", "up") }
-  tab.click(counts_button)
+  tab.click("Add counts")
   entry = each(Entry.all)
   match entry {
     :pasted => tab.paste("Counts", "\n04:00, 7\n")

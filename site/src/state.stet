@@ -3,6 +3,7 @@
 import storage
 import extra/undo
 import widgets/toasts
+import ./rules/counts { Count }
 import ./rules/coverage
 import ./rules/drag { Drag, Spot }
 import ./rules/plan { Plan }
@@ -20,6 +21,8 @@ var dragging_pointer = 0
 pub live plan = with_drag(@saved.value, @dragging)
 pub live night = @plan.night
 pub live covered = coverage.of(@plan)
+pub live has_example_counts = @plan.counts == starters.example().counts
+pub live own_counts: List<Count> = if @has_example_counts { [] } else { @plan.counts }
 pub live is_unreadable = @saved.is_unreadable
 pub live can_undo = @history.can_undo()
 pub live can_redo = @history.can_redo()

@@ -13,13 +13,14 @@ pub view CountsButton() {
 
   <button class="small" on.click={@is_open = true}>
     <Icon name={icons.clipboard_list}/>
-    if state.plan.counts.is_empty() { "Add counts" } else { "Edit counts" }
+    if state.own_counts.is_empty() { "Add counts" } else { "Edit counts" }
   </button>
   if @is_open { <Editor on.close={@is_open = false}/> }
 }
 
 view Editor(on.close) {
-  var text = counts.write(state.plan.counts)
+  // The example's counts are left out, so that hers take their place.
+  var text = counts.write(state.own_counts)
   var chosen_stretch: counts.Stretch? = none
   var file_problem = ""
 

@@ -41,7 +41,7 @@ pub view PlanMenu() {
 pub view PlanNotice() {
   if state.is_unreadable {
     <p class="notice" role="alert">"The saved plan couldn't be read, so this is the example."</p>
-  } else if state.plan.counts == starters.example().counts {
+  } else if state.has_example_counts {
     <p class="notice">
       "These counts are from a made-up helpline. "
       <button class="link" on.click={start_blank()}>"Start your own night"</button>
