@@ -1,6 +1,6 @@
 // What's saved in one tab mustn't be erased from another.
 import json
-import test_tabs { BrowserTab, css }
+import test_tabs { BrowserTab, css, open_tab }
 import ./pages { enter, needs, open_short_night, storage_key }
 import ./rules/clock { Night }
 import ./rules/counts
@@ -61,4 +61,16 @@ test "whatever is done in a tab that slept, it keeps the newer plan, shows it an
   expect needs(tab) == "7 3" and tab.is_disabled("Undo") and tab.is_disabled("Redo")
   expect tab.texts(css(".toast"))
     == ["Another tab had changed the plan. This one has caught up, so please try that again. ×"]
+}
+
+test "a counts dialog that was left open doesn't erase the counts from another tab" {
+  (tab, other) = (open_short_night(), open_tab("/"))
+  tab.click("Add counts")
+  tab.paste("Counts", "22:00, 6")
+  other.click("Add counts")
+  other.paste("Counts", "23:00, 9")
+  other.click("Use these counts")
+  tab.click("Use these counts")
+  other.click("Edit counts")
+  expect other.value("Counts") == "22:00-23:00, 6\n23:00-00:00, 9"
 }
