@@ -1,7 +1,7 @@
 // What's saved in one tab mustn't be erased from another.
 import json
 import test_tabs { BrowserTab, css, open_tab }
-import ./pages { enter, needs, open_short_night, storage_key }
+import ./pages { enter, needs, open_short_night, open_with, storage_key }
 import ./rules/clock { Night }
 import ./rules/counts
 import ./rules/plan { Plan }
@@ -73,4 +73,30 @@ test "a counts dialog that was left open doesn't erase the counts from another t
   tab.click("Use these counts")
   other.click("Edit counts")
   expect other.value("Counts") == "22:00-23:00, 6\n23:00-00:00, 9"
+}
+
+fn with_counts(text: Str) -> Plan {
+  Plan { ..samples.short_night(), counts: counts.read(text).0 }
+}
+
+// Here she corrects 22:00 and adds 23:00. Two nights may well have the same count.
+test "a count that's entered in either tab is kept, and one that she corrects stays corrected" {
+  set_time_limit(120s)
+  tab = open_with(with_counts("22:00, 6"))
+  tab.click("Edit counts")
+  tab.type("Counts", "22:00, 7\n23:00, 9")
+  (theirs, entered) = each(
+    ("22:00, 6\n00:00, 2", "00:00, 2"),
+    ("22:00, 6\n22:00, 6\n23:00, 9", "22:00, 6\n23:00, 9"),
+    ("22:00, 5", "22:00, 5"),
+    ("", ""),
+  )
+
+  is_heard = each(true, false)
+  tab.store(:local, storage_key, json.encode(with_counts(theirs)), is_heard: is_heard)
+  if not is_heard { tab.click("Use these counts") }
+  expect tab.has_text(css(".feedback"), "another tab") == (entered != "")
+  tab.click("Use these counts")
+  expect tab.stored(:local, storage_key)
+    == json.encode(with_counts("22:00, 7\n23:00, 9\n{entered}"))
 }
