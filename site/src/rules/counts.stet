@@ -63,6 +63,21 @@ pub fn gaps(known: [Reading], night: Night) -> List<(Int, Int)> {
   found
 }
 
+// The counts that a list has gained. Two nights may have the same count, so a repeat is a gain too.
+pub fn gained(before: [Count], after: [Count]) -> List<Count> {
+  claim every count: Count {
+    result.count(it => it == count)
+      == max(after.count(it => it == count) - before.count(it => it == count), 0)
+  }
+
+  var rest: List<Count> = after
+  for known in before {
+    if rest.find(known) is some(index) { _ = rest.remove(index) }
+  }
+
+  rest
+}
+
 pub fn write(counts: [Count]) -> Text {
   lines = counts.map(count => {
     minutes = count.minutes.map(tenths => ", {curve.show_tenths(tenths)}") else ""

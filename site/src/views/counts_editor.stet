@@ -23,6 +23,8 @@ view Editor(on.close) {
   var text = counts.write(state.own_counts)
   var chosen_stretch: counts.Stretch? = none
   var file_problem = ""
+  var seen = state.own_counts
+  var from_other_tabs = 0
 
   live stretch = @chosen_stretch else counts.likely_stretch(@text)
   live reading = counts.read(@text, stretch: @stretch)
@@ -35,6 +37,20 @@ view Editor(on.close) {
     if state.change(it => it.counts = kept) { on.close() }
   }
 
+  fn add_lines(lines: Str) {
+    @text = if @text.is_blank() { lines } else { "{@text.trim()}\n{lines}" }
+  }
+
+  // Saving replaces all the counts, so any that another tab adds meanwhile have to be in the text.
+  task follow_other_tabs {
+    restart on state.own_counts
+
+    gained = counts.gained(@seen, state.own_counts)
+    @seen = state.own_counts
+    @from_other_tabs += gained.size
+    if not gained.is_empty() { add_lines(counts.write(gained)) }
+  }
+
   action add_file(file: File) {
     queue if running
 
@@ -42,7 +58,7 @@ view Editor(on.close) {
     if Files.size(file) > largest_file_bytes { return }
     contents = await Files.read_text(file) else return
     @file_problem = ""
-    @text = if @text.is_blank() { contents } else { "{@text.trim()}\n{contents}" }
+    add_lines(contents)
   }
 
   <dialog.AlertDialog aria-label="Your counts" on.close={on.close()}>
@@ -69,6 +85,9 @@ view Editor(on.close) {
           <p class="danger">"Line {problem.line}: {problem.message}"</p>
         }
         if @problems.is_empty() { <p class="muted">{summary(@found)}</p> }
+        if @from_other_tabs > 0 {
+          <p>"Added {@from_other_tabs.with_noun("count", "counts")} from another tab."</p>
+        }
         if not @file_problem.is_empty() { <p class="danger">{@file_problem}</p> }
       </div>
       <footer>
