@@ -116,3 +116,12 @@ test "however she adds to the example, a count that's drawn without the notice i
   if entry == :nothing and tab.has_text(css(".summary"), "made-up") { return }
   expect tab.count(css(".tone-calls .mark")) == if entry == :nothing { 0 } else { 1 }
 }
+
+test "a slip onto Escape doesn't throw away the counts that she has typed" {
+  tab = open_short_night()
+  type_counts(tab, "22:00, 6")
+  tab.press("escape")
+  expect tab.is_visible("Discard these changes to your counts?")
+  tab.click("Keep editing")
+  expect tab.value("Counts") == "22:00, 6"
+}
