@@ -125,3 +125,40 @@ test "a slip onto Escape doesn't throw away the counts that she has typed" {
   tab.click("Keep editing")
   expect tab.value("Counts") == "22:00, 6"
 }
+
+type Exit = escape | escape_again_and_again | reload
+
+test "leaving the dialog without its buttons asks first, just when there's something to lose" {
+  set_time_limit(120s)
+  tab = open_short_night()
+  type_counts(tab, "22:00, 6")
+  tab.click("Use these counts")
+  tab.click("Edit counts")
+
+  // Text with a mistake in it is work too.
+  addition = each("", "23:00, 9", "23:00, lots")
+  if addition != "" { add_from_file(tab, addition) }
+  text = tab.value("Counts")
+  match each(Exit.all) {
+    :escape => {
+      tab.press("escape")
+      if addition != "" { tab.click("Discard") }
+      expect tab.count(css("dialog")) == 0
+    }
+    :escape_again_and_again => {
+      for _ in 0..6 { tab.press("escape") }
+
+      expect if addition == "" {
+        tab.count(css("dialog")) == 0
+      } else {
+        tab.value("Counts") == text
+      }
+    }
+    :reload => {
+      tab.reload()
+      expect tab.browser_messages().has("Leave site?") == (addition != "")
+    }
+  }
+
+  expect tab.count(css(".tone-calls .mark")) == 1
+}
