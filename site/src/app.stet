@@ -1,5 +1,6 @@
 // Night Call Coverage: from a helpline's expected calls to the counselors and shifts that it needs.
 import icons { Icon }
+import widgets/dialog
 import widgets/shortcuts
 import widgets/toasts
 import widgets/tooltips
@@ -55,6 +56,7 @@ view Page() {
     </main>
     <NightTable/>
     <Method/>
+    <dialog.ConfirmDialog/>
     <toasts.ToastList/>
     <tooltips.Tooltips/>
   </div>

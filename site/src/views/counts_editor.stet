@@ -1,10 +1,12 @@
 // Where the counts are typed, pasted or read from a file.
 import icons { Icon }
+import router
 import uploads
 import widgets/dialog
 import ../rules/counts
 import ../state
 
+const discard_question = "Discard these changes to your counts?"
 const most_problems_listed = 3
 const largest_file_bytes = 200_000
 
@@ -30,11 +32,28 @@ view Editor(on.close) {
   live reading = counts.read(@text, stretch: @stretch)
   live found = @reading.0
   live problems = @reading.1
+  live has_changes = @text != counts.write(state.own_counts)
 
   fn save() {
     if not @problems.is_empty() { return }
     kept = @found
     if state.change(it => it.counts = kept) { on.close() }
+  }
+
+  // Undo can't bring back what was never saved, so a slip onto Escape or Reload mustn't lose it.
+  action dismiss() {
+    skip if running
+
+    if not @has_changes
+        or await dialog.confirm(discard_question, accept: "Discard", decline: "Keep editing", is_destructive: true) {
+      await on.close()
+    }
+  }
+
+  task ask_before_reloading {
+    run while @has_changes
+
+    await router.ask_before_leaving(discard_question)
   }
 
   fn add_lines(lines: Str) {
@@ -61,7 +80,7 @@ view Editor(on.close) {
     add_lines(contents)
   }
 
-  <dialog.AlertDialog aria-label="Your counts" on.close={on.close()}>
+  <dialog.AlertDialog aria-label="Your counts" on.close={dismiss()}>
     <form class="editor" on.submit={save()}>
       <h2>"Your counts"</h2>
       <p>
