@@ -100,3 +100,13 @@ test "the chosen half hour stays inside a night that's shortened" {
   tab.type("The line closes at", "23:00")
   expect title(tab) == "22:30–23:00"
 }
+
+test "a figure that's typed is kept when a finger taps another half hour on a curve" {
+  tab = open_short_night()
+  tab.type("calls per hour", "1.5")
+  plot = css(".tone-minutes .surface")
+  box = tab.bounding_box(plot)
+  tab.finger_down(plot, box.width * 4.5 / 6.0, box.height * 0.9)
+  tab.finger_up()
+  expect needs(tab) == "0 3 2 4 2 1" and title(tab) == "00:00–00:30"
+}
