@@ -7,10 +7,11 @@ var chosen: Int? = none
 var pointed: Int? = none
 var is_typing = false
 
+live dragged = if @is_typing { none } else { state.dragging?.half_hour() }
+
 // The half hour that's shown up close. Until one is chosen, it's the one that needs the most.
-pub live half_hour: HalfHour = state.night.nearest(
-  state.dragging?.half_hour() else @pointed else @chosen else state.covered.peak().at
-)
+pub live half_hour: HalfHour =
+  state.night.nearest(@dragged else @pointed else @chosen else state.covered.peak().at)
 
 pub fn choose(at: Int) { (@chosen, @pointed, @is_typing) = (at, none, false) }
 
@@ -18,7 +19,8 @@ pub fn point_at(at: Int?) {
   if not @is_typing { @pointed = at }
 }
 
-// While a half hour's figure is being typed, a stray pointer mustn't swap it for another's.
+// While a half hour's figure is being typed, no pointer or drag may swap it for another's, which
+// would take the field away with what's in it.
 pub fn begin_typing() {
   choose(@half_hour)
   @is_typing = true

@@ -47,10 +47,13 @@ fn update(step: fn(edit Plan)) -> ignorable Bool {
   cancel_drag()
   var next = copy @saved.value
 
-  // A tab that was frozen hasn't heard of other tabs' saves, and this step is meant for an old plan.
+  // A tab that was frozen hasn't heard of other tabs' saves, and this step is meant for an old
+  // plan.
   @saved.read_again()
   if next != @saved.value {
-    toasts.show("Another tab had changed the plan. This one has caught up, so please try that again.")
+    toasts.show(
+      "Another tab had changed the plan. This one has caught up, so please try that again."
+    )
     return false
   }
 

@@ -45,7 +45,12 @@ view Editor(on.close) {
     skip if running
 
     if not @has_changes
-        or await dialog.confirm(discard_question, accept: "Discard", decline: "Keep editing", is_destructive: true) {
+        or await dialog.confirm(
+          discard_question,
+          accept: "Discard",
+          decline: "Keep editing",
+          is_destructive: true,
+        ) {
       await on.close()
     }
   }

@@ -1,4 +1,5 @@
 // The chart of calls an hour, or of minutes a call.
+import browser
 import icons { Icon }
 import ../focus
 import ../rules/axis
@@ -39,6 +40,10 @@ pub view CurveBand(measure: Measure) {
 
   fn press(event: PointerEvent) {
     if event.button != 0 { return }
+
+    // A mouse's press ends an entry by itself, but a finger's doesn't. Saving it abandons this
+    // drag.
+    if document.active_element?.as<HTMLInputElement>() is some(field) { field.blur() }
     frame = Frame { width: event.width, height: event.height, night: state.night, axis: @scale }
     state.begin_drag(event.id, Drag(@shape, frame, Spot { x: event.x, y: event.y }))
   }
