@@ -126,6 +126,15 @@ test "a finger taps a half hour, and drags the ring there to add a point" {
   expect tab.attribute("Typical call length at 00:00", "aria-valuenow") == "5"
 }
 
+test "a tap that slides a little doesn't pull the curve down to the finger" {
+  tab = open_short_night()
+  (x, y) = place(tab, 2, 3.0)
+  tab.finger_down(calls_plot, x, y)
+  tab.finger_move(calls_plot, x, y + 6.0)
+  tab.finger_up()
+  expect needs(tab) == "0 3 7 4 2 1"
+}
+
 test "the keys move and remove a point" {
   tab = open_short_night()
   tab.press_in("Calls per hour at 23:00", "down")
