@@ -135,6 +135,31 @@ test "a tap that slides a little doesn't pull the curve down to the finger" {
   expect needs(tab) == "0 3 7 4 2 1"
 }
 
+// Chromium takes a touch for a tap until it has slid 15 pixels.
+test "a touch that the browser takes for a tap changes nothing, on a point or off it" {
+  set_time_limit(120s)
+  tab = open_short_night()
+  for calls_an_hour in [12.0, 3.0] {
+    (x, y) = place(tab, 2, calls_an_hour)
+    for (across, down) in [(5.0, 0.0), (-14.0, 0.0), (0.0, 14.0), (0.0, -9.0), (10.0, -10.0)] {
+      tab.finger_down(calls_plot, x, y)
+      tab.finger_move(calls_plot, x + across, y + down)
+      tab.finger_up()
+      expect calls(tab) == "0 3 12 6 1.5 0.5" and tab.is_disabled("Undo")
+    }
+  }
+}
+
+test "a finger that has begun a drag can still settle a point just beside where it was" {
+  tab = open_short_night()
+  (x, y) = place(tab, 2, 12.0)
+  tab.finger_down(calls_plot, x, y)
+  tab.finger_move(calls_plot, x, y + 30.0)
+  tab.finger_move(calls_plot, x, place(tab, 2, 11.5).1)
+  tab.finger_up()
+  expect calls(tab) == "0 3 11.5 6 1.5 0.5"
+}
+
 test "the keys move and remove a point" {
   tab = open_short_night()
   tab.press_in("Calls per hour at 23:00", "down")
