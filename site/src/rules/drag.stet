@@ -5,9 +5,10 @@ import ./curve { Curve, Point }
 import ./erlang
 import ./plan { Plan }
 
-// These are in pixels.
+// These are in pixels. A finger may slide 15 of them, and the browser still takes it for a tap.
 const grab_radius = 16.0
 const click_slack = 4.0
+const tap_slack = 16.0
 
 // A place in a plot, in pixels from its top left corner.
 pub data Spot { x: F64, y: F64 }
@@ -49,6 +50,7 @@ pub type Drag {
   index: Size,
   pressed: Spot,
   grip: Spot,
+  slack: F64,
   has_moved: Bool = false,
 }
   // The point that's held never leaves the night, where it couldn't be seen or planned with.
@@ -56,7 +58,7 @@ pub type Drag {
 
 // A press on a point takes hold of it just where it was pressed. A press anywhere else pulls the
 // curve to the pointer, by a new point if that half hour has none.
-pub fn Drag.new(take shape: Curve, frame: Frame, pressed: Spot) -> Drag {
+pub fn Drag.new(take shape: Curve, frame: Frame, pressed: Spot, is_touch: Bool = false) -> Drag {
   claim not result.has_moved
     and result.frame.night == frame.night
     and result.shape.measure == (old shape).measure
@@ -80,6 +82,7 @@ pub fn Drag.new(take shape: Curve, frame: Frame, pressed: Spot) -> Drag {
     index,
     pressed,
     grip: Spot { x: center.x - pressed.x, y: center.y - pressed.y },
+    slack: if is_touch { tap_slack } else { click_slack },
   }
 }
 
@@ -93,7 +96,7 @@ pub fn Drag.move_to(edit self, pointer: Spot) {
   claim @index == old @index and @shape.measure == (old @shape).measure
   claim @shape.points == (old @shape).points.with_item_at(@index, @shape.points[@index])
 
-  if not @has_moved and gap(pointer, @pressed) < click_slack { return }
+  if not @has_moved and gap(pointer, @pressed) < @slack { return }
   @has_moved = true
   target = @frame.point_at(Spot { x: pointer.x + @grip.x, y: pointer.y + @grip.y })
   @shape.move(@index, target.at, target.tenths)
