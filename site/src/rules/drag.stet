@@ -66,6 +66,10 @@ pub fn Drag.new(take shape: Curve, frame: Frame, pressed: Spot, is_touch: Bool =
     point.at == result.half_hour() or result.shape.points.has(point)
   }
 
+  claim every point in result.shape.points {
+    point.at == result.half_hour() or (old shape).points.has(point)
+  }
+
   grabbed = shape.points
     .filter(
       point => frame.night.has(point.at) and gap(frame.spot_of(point), pressed) <= grab_radius
@@ -87,10 +91,18 @@ pub fn Drag.new(take shape: Curve, frame: Frame, pressed: Spot, is_touch: Bool =
 }
 
 pub fn Drag.move_to(edit self, pointer: Spot) {
-  // The held point takes the value under the pointer, and no other point moves.
+  // A press becomes a drag just when the pointer has gone far enough, and then stays one.
+  claim @has_moved == (old @has_moved or not (gap(pointer, @pressed) < @slack))
+  claim identical(self, Drag { ..old self, shape: @shape, has_moved: @has_moved })
+
+  // The held point takes the value under the pointer, and its half hour too unless a neighbor is in
+  // the way. No other point moves.
   claim if @has_moved {
     spec under = @frame.point_at(Spot { x: pointer.x + @grip.x, y: pointer.y + @grip.y })
+    spec is_clear = (@index == 0 or @shape.points[@index - 1].at < under.at)
+      and (@index + 1 == @shape.points.size or under.at < @shape.points[@index + 1].at)
     @shape.points[@index].tenths == @shape.measure.nearest(under.tenths)
+      and (@shape.points[@index].at == under.at or not is_clear)
   }
 
   claim @index == old @index and @shape.measure == (old @shape).measure

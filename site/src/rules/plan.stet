@@ -59,9 +59,13 @@ pub fn Plan.set_figure(edit self, measure: Measure, at: HalfHour, tenths: Int) {
     @traffic_at(at).minutes == tenths and self == Plan { ..old self, minutes: @minutes }
   }
 
-  // So is each figure that was given to another half hour.
+  // So is each figure that was given to another half hour, and no other half hour is given one.
   claim every point in (old self).curve(measure).points {
     point.at == at or @curve(measure).points.has(point)
+  }
+
+  claim every point in @curve(measure).points {
+    point.at == at or (old self).curve(measure).points.has(point)
   }
 
   @change_curve(measure, shape => shape.set(at, tenths))
