@@ -1,5 +1,6 @@
 import test_tabs { css }
 import ./pages { enter, needs, open_short_night, open_with, shifts_shown }
+import ./rules/clock { Night }
 import ./rules/plan { Plan }
 import ./rules/samples
 import ./rules/starters
@@ -58,4 +59,14 @@ test "a minimum that makes no sense changes nothing" {
   tab = open_short_night()
   enter(tab, minimum, each("-1", "100", "1.5", "two", ""))
   expect tab.is_disabled("Undo")
+}
+
+test "on a phone, a short shift's start and its people are both shown whole" {
+  var plan = Plan { ..samples.short_night(), night: Night { opens: 4, closes: 22 } }
+  plan.minimum_on_duty = 12
+  plan.allow_length(2, false)
+  tab = open_with(plan)
+  tab.resize(390, 800)
+  expect not tab.overflows_horizontally(css(".bar"))
+  expect shifts_shown(tab).first() == "16:00×12"
 }
