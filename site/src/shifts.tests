@@ -1,8 +1,10 @@
 import test_tabs { css }
 import ./pages { enter, needs, open_short_night, open_with, shifts_shown }
 import ./rules/clock { Night }
+import ./rules/coverage
 import ./rules/plan { Plan }
 import ./rules/samples
+import ./rules/shifts { ShiftRules }
 import ./rules/starters
 
 with test_tabs
@@ -69,4 +71,30 @@ test "on a phone, a short shift's start and its people are both shown whole" {
   tab.resize(390, 800)
   expect not tab.overflows_horizontally(css(".bar"))
   expect shifts_shown(tab).first() == "16:00×12"
+}
+
+// This has bars of one length, from one person to hundreds, across the longest night.
+test "every bar shows its start and its people whole, on any screen and on paper" {
+  set_time_limit(120s)
+  plan = Plan {
+    ..samples.short_night(),
+    night: Night { opens: 0, closes: 24 },
+    calls: starters.curve_through(:calls, [(6, 1), (24, 3000), (40, 10)]),
+    shift_rules: ShiftRules { hours: [each(1, 3, 8)], starts_on_the_hour: false },
+  }
+
+  tab = open_with(plan)
+  for (width, is_printing) in [
+    (340, false), (390, false), (600, false), (760, true), (1280, false), (1600, false),
+  ] {
+    tab.resize(width, 800)
+    tab.set_printing(is_printing)
+    expect not tab.overflows_horizontally(css(".bar"))
+    (shown, proposed) = (shifts_shown(tab), coverage.of(plan).shifts)
+    expect shown.size == proposed.size
+    for index, shift in proposed {
+      expect shown[index].starts_with(clock.time_of(shift.start))
+      expect shift.people == 1 or shown[index].ends_with("×{shift.people}")
+    }
+  }
 }
