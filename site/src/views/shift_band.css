@@ -4,6 +4,7 @@
   display: grid;
   grid-template-columns: repeat(var(--columns), minmax(0, 1fr));
   grid-auto-flow: dense;
+  align-items: center;
   row-gap: 3px;
   margin: 0;
   padding: 0;
@@ -14,10 +15,11 @@ li { margin: 0 1px; container-type: inline-size; }
 
 .bar {
   display: flex;
+  flex-wrap: wrap;
   align-items: center;
   width: 100%;
-  height: 1.25rem;
-  min-height: 0;
+  height: auto;
+  min-height: 1.25rem;
   gap: 0;
   justify-content: start;
   padding: 0 0.35rem;
@@ -26,6 +28,7 @@ li { margin: 0 1px; container-type: inline-size; }
   border-radius: 3px 10px 10px 3px;
   background: color-mix(in srgb, var(--shift) 22%, var(--card));
   font-size: 0.75rem;
+  line-height: 1.25;
   white-space: nowrap;
 }
 
@@ -50,14 +53,23 @@ li { margin: 0 1px; container-type: inline-size; }
   .people { margin-left: 0.15rem; padding: 0 0.15rem; }
 }
 
-/* How many people matters more than the start, which the bar's place already shows. */
 @container (max-width: 4rem) {
-  .bar:has(.people) b { display: none; }
-  .people { margin-left: 0; padding: 0; background: none; color: var(--shift); }
+  .people { padding: 0; background: none; color: var(--shift); }
 }
 
-@container (max-width: 2.4rem) {
-  .bar b { display: none; }
+/* A count that's cut short reads as fewer people, so a bar's words wrap, or else stand on end. */
+@container (max-width: 2.6rem) {
+  .bar {
+    flex-flow: column-reverse;
+    justify-content: end;
+    gap: 0.2rem;
+    padding: 0.2rem 0;
+    border-left-width: 1px;
+    border-radius: 3px;
+    font-size: min(0.66rem, 100cqi - 1px);
+  }
+
+  .bar b, .people { margin: 0; writing-mode: vertical-rl; rotate: 180deg; line-height: 1; }
 }
 
 .lengths { display: grid; grid-template-columns: repeat(6, 1fr); gap: 3px; }
