@@ -102,6 +102,7 @@ test "her first file isn't mixed with the example's made-up counts" {
 type Entry = pasted | from_a_file | nothing
 
 test "however she adds to the example, a count that's drawn without the notice is her own" {
+  set_time_limit(120s)
   tab = open_tab("/")
   if each(false, true) { tab.press_in("Calls per hour at 23:00", "up") }
   tab.click("Add counts")

@@ -73,7 +73,7 @@ test "on a phone, a short shift's start and its people are both shown whole" {
   expect shifts_shown(tab).first() == "16:00×12"
 }
 
-// This has bars of one length, from one person to hundreds, across the longest night.
+// This has bars of one length, from one person to over a hundred, across the longest night.
 test "every bar shows its start and its people whole, on any screen and on paper" {
   set_time_limit(120s)
   plan = Plan {

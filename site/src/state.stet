@@ -45,20 +45,20 @@ pub fn redo_change() { update(current => @history.redo(edit current)) }
 
 fn update(step: fn(edit Plan)) -> ignorable Bool {
   cancel_drag()
-  var next = copy @saved.value
 
-  // A tab that was frozen hasn't heard of other tabs' saves, and this step is meant for an old
-  // plan.
+  // A frozen tab misses other tabs' saves, and a step that's meant for an old plan would undo them.
+  shown = copy @saved.value
   @saved.read_again()
-  if next != @saved.value {
+  if @saved.value != shown {
     toasts.show(
       "Another tab had changed the plan. This one has caught up, so please try that again."
     )
     return false
   }
 
+  var next = copy shown
   step(edit next)
-  if next != @saved.value { @saved.set(next) }
+  if next != shown { @saved.set(next) }
   true
 }
 

@@ -41,8 +41,7 @@ pub view CurveBand(measure: Measure) {
   fn press(event: PointerEvent) {
     if event.button != 0 { return }
 
-    // A mouse's press ends an entry by itself, but a finger's doesn't. Saving it abandons this
-    // drag.
+    // Unlike a mouse's press, a finger's doesn't end an entry. Saving the entry cancels this drag.
     if document.active_element?.as<HTMLInputElement>() is some(field) { field.blur() }
     frame = Frame { width: event.width, height: event.height, night: state.night, axis: @scale }
     pressed = Spot { x: event.x, y: event.y }
