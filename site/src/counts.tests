@@ -1,7 +1,13 @@
+import json
 import test_tabs { BrowserTab, css, open_tab }
-import ./pages { needs, open_short_night }
+import ./pages { needs, open_file, open_short_night, saved_plan }
+import ./rules/counts { Count }
+import ./rules/plan { Plan }
+import ./rules/starters
 
 with test_tabs
+
+const too_long = "A count can last twelve hours at most. Midnight is 00:00 or 12am."
 
 fn type_counts(tab: BrowserTab, text: Str) {
   tab.click("Add counts")
@@ -42,6 +48,30 @@ test "counts with a mistake can't be used until it's mended" {
   tab.reload()
   tab.click("Edit counts")
   expect tab.value("Counts") == "23:00-00:00, 9"
+}
+
+test "a slip at midnight is refused, and isn't taken for a count of thirteen hours" {
+  tab = open_tab("/")
+  type_counts(tab, "11pm-12pm, 18\n23:00-12:00, 9\n19:30-08:00, 84")
+  expect tab.texts(css(".feedback p")) == [1, 2, 3].map(line => "Line {line}: {too_long}")
+  expect tab.is_disabled("Use these counts")
+  tab.type("Counts", "10pm-11, 6")
+  expect tab.texts(css(".feedback p")) == ["Line 1: Give am or pm for both times."]
+  tab.type("Counts", "20:00-08:00, 84\n11pm-12am, 18\n23:00-24:00, 18")
+  tab.click("Use these counts")
+  expect tab.count(css(".tone-calls .mark")) == 3
+}
+
+test "a plan with a longer count still opens, and the dialog marks that line" {
+  tab = open_tab("/")
+  plan = Plan { ..starters.example(), counts: [Count { start: 14, size: 26, calls: 84 }] }
+  open_file(tab, json.encode(plan))
+  expect tab.count(css("dialog")) == 0 and tab.count(css(".tone-calls .mark")) == 1
+  tab.click("Edit counts")
+  expect tab.value("Counts") == "19:00-08:00, 84" and tab.is_visible("Line 1: {too_long}")
+  tab.click("Cancel")
+  tab.reload()
+  expect saved_plan(tab) == plan and tab.count(css(".tone-calls .mark")) == 1
 }
 
 test "Cancel drops what was typed" {

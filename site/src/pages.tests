@@ -15,6 +15,15 @@ pub fn open_with(plan: Plan) -> BrowserTab {
 
 pub fn open_short_night() -> BrowserTab { open_with(samples.short_night()) }
 
+pub fn open_file(tab: BrowserTab, text: Str) {
+  tab.add_file("plan.json", "application/json", text.bytes)
+  tab.type(css("header input[type=file]"), "plan.json")
+}
+
+pub fn saved_plan(tab: BrowserTab) -> Plan {
+  json.decode<Plan>(tab.stored(:local, storage_key) else "")
+}
+
 pub fn needs(tab: BrowserTab) -> Text { tab.texts(css(".stair b")).join(" ") }
 
 pub fn shifts_shown(tab: BrowserTab) -> List<Text> {
