@@ -99,6 +99,9 @@ pub fn likely_stretch(text: Str) -> Stretch {
 
 // Reads a count from each line, and says what's wrong with each line that isn't one.
 pub fn read(text: Str, stretch: Stretch = :hour) -> (List<Count>, List<Problem>) {
+  // However a line is written, it never gives a count of over twelve hours.
+  claim every count in result.0 { count.size <= 24 }
+
   var counts = List<Count>(), problems = List<Problem>()
   for index, line in text.lines() {
     cells = cells_of(line)

@@ -1,3 +1,5 @@
+const too_long = "A count can last twelve hours at most. Midnight is 00:00 or 12am."
+
 fn problem_with(line: Str) -> Text {
   (counts, problems) = read("\n{line}")
   if not counts.is_empty() { return "It was read." }
@@ -46,12 +48,18 @@ test "an hour that has am or pm on just one of its times isn't taken for thirtee
     == "2: Give am or pm for both times."
 }
 
+test "a line that's too long and has another mistake is told of the other" {
+  expect problem_with("11pm-12pm, lots") == "2: “lots” isn't a whole number of calls."
+  expect problem_with("11pm-12pm, 3901") == "2: That's more than 300 calls an hour."
+  expect problem_with("11pm-12pm, 3, 900").starts_with("2: “900” isn't a call length")
+}
+
 test "there's a limit to how many are kept" {
   expect read("22:00, 1\n".repeat(most_counts)).1.is_empty()
   expect read("22:00, 1\n".repeat(most_counts + 5)).1.map(problem => problem.line) == [1001]
 }
 
-test "what's written is read back" (
+test "what's written is read back, or marked if it lasts over twelve hours" (
   start: HalfHour,
   length: u8,
   calls: u8,
@@ -59,7 +67,12 @@ test "what's written is read back" (
 ) {
   size = 1 + Int(length) % (half_hours_a_day - start)
   count = Count { start, size, calls: 1 + u16(calls) % 150, minutes }
-  expect read(write([count, count])).0 == [count, count]
+  (counts, problems) = read(write([count, count]))
+  if size <= 24 {
+    expect counts == [count, count]
+  } else {
+    expect counts.is_empty() and problems == [1, 2].map(line => Problem { line, message: too_long })
+  }
 }
 
 // The ways of writing a time: "22:30", "10:30 pm" and "10:30".
@@ -74,7 +87,7 @@ fn spelled(half_hour: Int, spelling: Spelling) -> Text {
   }
 }
 
-test "a span is read as it was meant, and may be refused only if it leaves out an am or a pm" {
+test "a span is read as it was meant, unless it's over twelve hours or leaves out an am or a pm" {
   other = each(Spelling.all)
   (from, to) = each((Spelling.am_or_pm, other), (other, Spelling.am_or_pm))
   for start in 0..half_hours_a_day {
@@ -84,12 +97,13 @@ test "a span is read as it was meant, and may be refused only if it leaves out a
       if other == :clock_face and is_long { continue }
       (first, last) = (spelled(start, from), spelled(end, to))
       (counts, problems) = read("{first}-{last}, 5")
-      if counts == [Count { start, size: end - start, calls: 5 }] { continue }
+      if not is_long and counts == [Count { start, size: end - start, calls: 5 }] { continue }
+      expect counts.is_empty() and problems.size == 1
 
       // From "10:00" to "12:30", a time looks the same on either clock.
       looks_the_same = [first, last].any(time => time.size == 5 and "10:00" <= time <= "12:30")
       is_unclear = other == :clock_face or (other == :all_day and is_long and looks_the_same)
-      expect is_unclear and counts.is_empty() and problems.size == 1
+      expect is_unclear or (is_long and problems[0].message == too_long)
     }
   }
 }
