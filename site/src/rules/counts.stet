@@ -7,6 +7,9 @@ import ./erlang { MinuteTenths }
 
 pub const most_counts = 1000
 
+// In half hours. It limits what's typed, and not a Count, since a saved plan may have a longer one.
+const longest_count = 24
+
 // Some calls that were counted over `size` half hours, and perhaps how long they lasted on average.
 pub data Count { start: HalfHour, size: Int, calls: u16, minutes: MinuteTenths? = none }
   where 1 <= size <= half_hours_a_day - start
@@ -149,7 +152,12 @@ fn read_count(cells: [Text], stretch: Stretch) -> Count {
 
   // A log may well give 0 minutes for a stretch that had no calls.
   has_minutes = cells.size == 3 and calls > 0
-  Count { start, size, calls, minutes: if has_minutes { read_minutes(cells[2]) } else { none } }
+  minutes: MinuteTenths? = if has_minutes { read_minutes(cells[2]) } else { none }
+  if size > longest_count {
+    fail Unreadable { message: "A count can last twelve hours at most. Midnight is 00:00 or 12am." }
+  }
+
+  Count { start, size, calls, minutes }
 }
 
 fn read_minutes(text: Str) -> MinuteTenths {
@@ -170,7 +178,7 @@ fn read_span(text: Str, stretch: Stretch) -> (HalfHour, Int) {
   times = [from, to else ""]
   if times.any(clock.has_am_or_pm)
       and times.any(clock.lacks_am_or_pm)
-      and not (start < end <= start + half_hours_a_day / 2) {
+      and not (start < end <= start + longest_count) {
     fail Unreadable { message: "Give am or pm for both times." }
   }
 
