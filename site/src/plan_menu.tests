@@ -1,6 +1,9 @@
 import csv
+import json
 import test_tabs { BrowserTab, css, open_blank_tab, open_tab }
-import ./pages { enter, needs, open_short_night, storage_key }
+import ./pages { enter, needs, open_file, open_short_night, saved_plan, storage_key }
+import ./rules/samples
+import ./rules/starters
 
 with test_tabs
 
@@ -9,6 +12,15 @@ const file_field = css("header input[type=file]")
 fn export_by(tab: BrowserTab, item: Str) {
   tab.click("Export")
   tab.click(item)
+}
+
+fn start_over(tab: BrowserTab, item: Str) {
+  tab.click("Start over")
+  tab.click(item)
+}
+
+fn is_asking(tab: BrowserTab) -> Bool {
+  tab.count(css("dialog"), showing: "curves, counts and settings will be replaced") == 1
 }
 
 test "the shifts are copied as lines of text" {
@@ -59,6 +71,47 @@ test "starting over can be undone" {
   expect tab.count(css(".stair")) == 24
   tab.click("Undo")
   expect needs(tab) == "0 3 7 4 2 1"
+}
+
+test "Start over asks before it takes her counts" {
+  tab = open_tab("/")
+  tab.click("Add counts")
+  tab.paste("Counts", "22:00, 14, 18")
+  tab.click("Use these counts")
+  start_over(tab, "With a blank night")
+  expect is_asking(tab)
+  tab.click("Keep my plan")
+  tab.reload()
+  expect tab.count(css(".tone-calls .mark")) == 1
+
+  start_over(tab, "With a blank night")
+  tab.click("Replace")
+  expect saved_plan(tab) == starters.blank()
+  tab.click("Undo")
+  expect tab.count(css(".tone-calls .mark")) == 1
+}
+
+test "a starter is replaced at once, but one changed figure is asked about each time" {
+  tab = open_tab("/")
+  tab.click("Start your own night")
+  expect saved_plan(tab) == starters.blank()
+  start_over(tab, "With the example")
+  expect saved_plan(tab) == starters.example()
+
+  enter(tab, "calls per hour", "20")
+  tab.click("Start your own night")
+  expect is_asking(tab)
+  tab.press("escape")
+  open_file(tab, "hello")
+  expect tab.is_visible("That file isn't a plan that was saved from this page.")
+  for _ in 0..2 {
+    expect not is_asking(tab)
+    open_file(tab, json.encode(samples.short_night()))
+    expect is_asking(tab)
+    tab.click("Keep my plan")
+  }
+
+  expect tab.attribute("Calls per hour at 23:00", "aria-valuenow") == "20"
 }
 
 test "a saved plan that can't be read is reported" {
