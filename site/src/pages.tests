@@ -20,6 +20,15 @@ pub fn open_file(tab: BrowserTab, text: Str) {
   tab.type(css("header input[type=file]"), "plan.json")
 }
 
+pub fn start_over(tab: BrowserTab, item: Str) {
+  tab.click("Start over")
+  tab.click(item)
+}
+
+pub fn is_asking(tab: BrowserTab) -> Bool {
+  tab.count(css("dialog"), showing: "curves, counts and settings will be replaced") == 1
+}
+
 pub fn saved_plan(tab: BrowserTab) -> Plan {
   json.decode<Plan>(tab.stored(:local, storage_key) else "")
 }

@@ -1,7 +1,7 @@
 import csv
 import json
 import test_tabs { BrowserTab, css, open_blank_tab, open_tab }
-import ./pages { enter, needs, open_file, open_short_night, saved_plan, storage_key }
+import ./pages { enter, is_asking, needs, open_file, open_short_night, saved_plan, start_over, storage_key }
 import ./rules/samples
 import ./rules/starters
 
@@ -12,15 +12,6 @@ const file_field = css("header input[type=file]")
 fn export_by(tab: BrowserTab, item: Str) {
   tab.click("Export")
   tab.click(item)
-}
-
-fn start_over(tab: BrowserTab, item: Str) {
-  tab.click("Start over")
-  tab.click(item)
-}
-
-fn is_asking(tab: BrowserTab) -> Bool {
-  tab.count(css("dialog"), showing: "curves, counts and settings will be replaced") == 1
 }
 
 test "the shifts are copied as lines of text" {
