@@ -4,6 +4,7 @@ import widgets/dialog
 import widgets/shortcuts
 import widgets/toasts
 import widgets/tooltips
+import ./rules/starters
 import ./state
 import ./views/absence_band { AbsenceBand }
 import ./views/curve_band { CurveBand }
@@ -16,9 +17,14 @@ import ./views/plan_menu { PlanNotice }
 import ./views/shift_band { ShiftBand }
 import ./views/toolbar { Toolbar }
 
+// Her work is never replaced unless she agrees.
+claim before plan_menu.replace_plan(offer) {
+  dialog.confirm returned true or starters.would_lose_work(_, offer.next) returned false
+}
+
 type Command = undo | redo | cancel_drag
 
-const commands: List<shortcuts.Command<Command>> = [
+live commands: List<shortcuts.Command<Command>> = [
   shortcuts.Command { id: Command.undo, label: "Undo", keys: "mod+z" },
   shortcuts.Command { id: Command.redo, label: "Redo", keys: "mod+shift+z" },
   shortcuts.Command { id: Command.cancel_drag, label: "Cancel a drag", keys: "escape" },
@@ -35,7 +41,7 @@ fn run(command: Command) {
 view Page() {
   var listener = shortcuts.Listener()
 
-  <div class="app dark" on.keydown={if @listener.press(event, commands) is some(id) { run(id) }}>
+  <div class="app dark" on.keydown={if @listener.press(event, @commands) is some(id) { run(id) }}>
     <header class="masthead">
       <hgroup>
         <h1><Icon name={icons.moon_star}/>"Night Call Coverage"</h1>

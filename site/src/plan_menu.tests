@@ -1,7 +1,9 @@
 import csv
 import json
 import test_tabs { BrowserTab, css, open_blank_tab, open_tab }
-import ./pages { enter, is_asking, needs, open_file, open_short_night, saved_plan, start_over, storage_key }
+import ./pages {
+  enter, is_asking, needs, open_file, open_short_night, saved_plan, start_over, storage_key,
+}
 import ./rules/samples
 import ./rules/starters
 
@@ -57,8 +59,8 @@ test "the example says that it's made up, until it's replaced" {
 
 test "starting over can be undone" {
   tab = open_short_night()
-  tab.click("Start over")
-  tab.click(each("With a blank night", "With the example"))
+  start_over(tab, each("With a blank night", "With the example"))
+  tab.click("Replace")
   expect tab.count(css(".stair")) == 24
   tab.click("Undo")
   expect needs(tab) == "0 3 7 4 2 1"

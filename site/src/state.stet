@@ -45,21 +45,21 @@ pub fn redo_change() { update(current => @history.redo(edit current)) }
 
 fn update(step: fn(edit Plan)) -> ignorable Bool {
   cancel_drag()
+  if not was_up_to_date() { return false }
+  var next = copy @saved.value
+  step(edit next)
+  if next != @saved.value { @saved.set(next) }
+  true
+}
 
-  // A frozen tab misses other tabs' saves, and a step that's meant for an old plan would undo them.
+// A frozen tab misses other tabs' saves, and a step that's meant for an old plan would undo them.
+// Such a tab catches up here, and tells her so.
+pub fn was_up_to_date() -> Bool {
   shown = copy @saved.value
   @saved.read_again()
-  if @saved.value != shown {
-    toasts.show(
-      "Another tab had changed the plan. This one has caught up, so please try that again."
-    )
-    return false
-  }
-
-  var next = copy shown
-  step(edit next)
-  if next != shown { @saved.set(next) }
-  true
+  if @saved.value == shown { return true }
+  toasts.show("Another tab had changed the plan. This one has caught up, so please try that again.")
+  false
 }
 
 // Once another tab has changed the plan, an undo here would erase its work.

@@ -51,6 +51,11 @@ pub fn example() -> Plan {
   }
 }
 
+// Whether putting `next` in the place of `current` would lose anything that she has done.
+pub fn would_lose_work(current: Plan, next: Plan) -> Bool {
+  current != next and current != example() and current != blank()
+}
+
 pub fn curve_through(measure: Measure, points: [(HalfHour, Int)]) -> Curve {
   require not points.is_empty()
 

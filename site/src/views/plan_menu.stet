@@ -2,6 +2,7 @@
 import icons { Icon }
 import json
 import uploads
+import widgets/dialog
 import widgets/menus
 import widgets/toasts
 import ../rules/plan { Plan }
@@ -10,6 +11,11 @@ import ../rules/starters
 import ../state
 
 const largest_file_bytes = 200_000
+
+// A plan to take the place of hers, and what she's told once it has.
+data Offer { next: Plan, news: Text }
+
+var in_question: Offer? = none
 
 pub view PlanMenu() {
   <uploads.FileButton
@@ -22,7 +28,7 @@ pub view PlanMenu() {
   <menus.Menu>
     view label() { "Start over"<Icon name={icons.chevron_down}/> }
     <menus.MenuItem on.click={start_blank()}>"With a blank night"</menus.MenuItem>
-    <menus.MenuItem on.click={replace_plan(starters.example(), "This is the example.")}>
+    <menus.MenuItem on.click={offer_plan(starters.example(), "This is the example.")}>
       "With the example"
     </menus.MenuItem>
   </menus.Menu>
@@ -49,10 +55,39 @@ pub view PlanNotice() {
   }
 }
 
-fn start_blank() { replace_plan(starters.blank(), "This is a blank night.") }
+fn start_blank() { offer_plan(starters.blank(), "This is a blank night.") }
 
-fn replace_plan(next: Plan, news: Str) {
-  if state.change(it => it = next) { toasts.show("{news} Undo brings back what you had.") }
+// Undo doesn't outlast a reload, so she's asked before any of her work is replaced.
+fn offer_plan(next: Plan, news: Str) {
+  if not state.was_up_to_date() { return }
+  offer = Offer { next, news }
+  if starters.would_lose_work(state.plan, next) {
+    @in_question = offer
+  } else {
+    replace_plan(offer)
+  }
+}
+
+// A question that open_plan asked itself could be withdrawn, since FileButton renews its field.
+task ask_before_replacing {
+  restart on @in_question
+
+  offer = copy @in_question else return
+  is_agreed = await dialog.confirm(
+    "Replace your plan?",
+    detail: "Your curves, counts and settings will be replaced.",
+    accept: "Replace",
+    decline: "Keep my plan",
+    is_destructive: true,
+  )
+  if is_agreed { replace_plan(offer) }
+  @in_question = none
+}
+
+fn replace_plan(offer: Offer) {
+  if state.change(it => it = offer.next) {
+    toasts.show("{offer.news} Undo brings back what you had.")
+  }
 }
 
 action open_plan(file: File) {
@@ -61,7 +96,7 @@ action open_plan(file: File) {
   if Files.size(file) <= largest_file_bytes
       and await Files.read_text(file) is some(text)
       and json.try_decode<Plan>(text) is some(opened) {
-    replace_plan(opened, "Opened {Files.name(file)}.")
+    offer_plan(opened, "Opened {Files.name(file)}.")
   } else {
     toasts.show("That file isn't a plan that was saved from this page.", kind: :error)
   }
