@@ -2,6 +2,7 @@
 import ./clock { Night }
 import ./counts { Reading }
 import ./curve { Curve, Measure, Point }
+import ./plan { Plan }
 
 // Pooling two hours evens out chance, and leaves few enough points to drag.
 const pooled_half_hours = 4
@@ -24,6 +25,25 @@ pub fn curve_for(readings: [Reading], measure: Measure, night: Night) -> Curve? 
   for point in points { fitted.set(point.at, point.tenths) }
 
   fitted
+}
+
+// Redraws one of a plan's curves from its counts, if there are any to go on.
+pub fn redraw(edit plan: Plan, measure: Measure) {
+  // Outside the opening hours, no point is changed, removed or added.
+  claim every point: Point {
+    plan.night.has(point.at)
+      or plan.curve(measure).points.has(point) == (old plan).curve(measure).points.has(point)
+  }
+
+  // The other curve, the counts and the settings are kept too.
+  claim if measure == :calls {
+    plan == Plan { ..old plan, calls: plan.calls }
+  } else {
+    plan == Plan { ..old plan, minutes: plan.minutes }
+  }
+
+  readings = counts.readings(plan.counts, measure, plan.night)
+  plan.set_curve(curve_for(readings, measure, plan.night) else return)
 }
 
 fn average_of(pool: [Reading], measure: Measure, night: Night) -> Point? {

@@ -58,7 +58,7 @@ pub view CurveBand(measure: Measure) {
       <p class="muted">{hint(measure, not @readings.is_empty())}</p>
       <div class="row actions">
         if measure == :calls { <CountsButton/> }
-        <FitButton measure={measure} fitted={fit.curve_for(@readings, measure, state.night)}/>
+        <FitButton measure={measure} can_fit={fit.curve_for(@readings, measure, state.night) is not none}/>
       </div>
     }
     <Plot>
@@ -93,13 +93,13 @@ pub view CurveBand(measure: Measure) {
   </Band>
 }
 
-view FitButton(measure: Measure, fitted: Curve?) {
+view FitButton(measure: Measure, can_fit: Bool) {
   <button
     class="small"
     aria-label="Fit {measure.name} to the counts"
     data-tip="Redraw the curve through the average of each two hours of counts"
-    disabled={fitted is none}
-    on.click={if fitted is some(shape) { state.change(it => it.set_curve(shape)) }}
+    disabled={not can_fit}
+    on.click={state.change(it => fit.redraw(edit it, measure))}
   >
     <Icon name={icons.chart_spline}/>
     "Fit"
