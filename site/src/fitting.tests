@@ -1,5 +1,5 @@
 import test_tabs { BrowserTab, css, open_tab }
-import ./pages { saved_plan }
+import ./pages { enter, saved_plan }
 import ./rules/starters
 
 with test_tabs
@@ -57,4 +57,22 @@ test "Fit keeps what she drew before opening time" {
   }
 
   expect shown(tab, :minutes, "20:00 23:30") == "14 18"
+}
+
+// The fit ends at 22:30, with the mean of 11, 12 and 17, and would lean toward her 16 at 23:00.
+test "a fit that ends in the last half hour isn't bent, even after a reload or a nudge" {
+  tab = open_example()
+  tab.type("The line closes at", "23:00")
+  tab.click("Fit calls to the counts")
+  tab.reload()
+  tab.click("Every half hour as a table")
+  expect tab.texts(css(".tone-calls .handle")) == ["9.3", "13.3"]
+  expect shown(tab, :calls, "21:00 21:30 22:00 22:30") == "9.3 10.3 12.3 13.3"
+
+  fitted = saved_plan(tab)
+  for key in ["up", "down", "right"] { tab.press_in("Calls per hour at 22:30", key) }
+
+  for figure in ["15", "13.3"] { enter(tab, "calls per hour", figure) }
+
+  expect saved_plan(tab) == fitted
 }

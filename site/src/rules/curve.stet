@@ -26,7 +26,9 @@ pub fn Measure.tenths_in(self, typed: F64) -> Int? {
   (typed * 10.0).round().to_int(@lowest, @highest)
 }
 
-pub data Point { at: HalfHour, tenths: Int }
+// A point's slope follows from its neighbors, unless it has one of its own. Only then is it saved.
+pub type Slope = | level
+pub data Point { at: HalfHour, tenths: Int, slope: Slope? = none }
 
 // However it's dragged, a curve keeps a point, stays within its limits, and never doubles back.
 pub type Curve { pub readonly measure: Measure, pub readonly points: List<Point> }
@@ -37,7 +39,7 @@ pub type Curve { pub readonly measure: Measure, pub readonly points: List<Point>
 pub Curve is Json
 
 pub fn Curve.flat(measure: Measure, point: Point) -> Curve {
-  Curve { measure, points: [Point { at: point.at, tenths: measure.nearest(point.tenths) }] }
+  Curve { measure, points: [Point { ..point, tenths: measure.nearest(point.tenths) }] }
 }
 
 pub fn Curve.point_index(self, at: HalfHour) -> Size? {
@@ -47,13 +49,23 @@ pub fn Curve.point_index(self, at: HalfHour) -> Size? {
 // Makes the curve pass through this value, by a new point if the half hour has none.
 pub fn Curve.set(edit self, at: HalfHour, tenths: Int) {
   claim @measure == old @measure
-  claim @points.has(Point { at, tenths: @measure.nearest(tenths) })
+  claim any point in @points { point.at == at and point.tenths == @measure.nearest(tenths) }
   claim every other in old @points { other.at == at or @points.has(other) }
   claim every other in @points { other.at == at or (old @points).has(other) }
 
-  point = Point { at, tenths: @measure.nearest(tenths) }
-  match @points.find_where(other => other.at >= at) {
-    some(index) if @points[index].at == at => @points[index] = point
+  slope = if @point_index(at) is some(index) { @points[index].slope } else { none }
+  @put(Point { at, tenths: @measure.nearest(tenths), slope })
+}
+
+fn Curve.put(edit self, point: Point) {
+  require @measure.lowest <= point.tenths <= @measure.highest
+
+  claim @measure == old @measure and @points.has(point)
+  claim every other in old @points { other.at == point.at or @points.has(other) }
+  claim every other in @points { other == point or (old @points).has(other) }
+
+  match @points.find_where(other => other.at >= point.at) {
+    some(index) if @points[index].at == point.at => @points[index] = point
     some(index) => @points.insert(index, point)
     none => @points.push(point)
   }
@@ -78,7 +90,7 @@ pub fn Curve.move(edit self, index: Size, at: HalfHour, tenths: Int) {
   var allowed = at
   if index > 0 { allowed = max(allowed, @points[index - 1].at + 1) }
   if index + 1 < @points.size { allowed = min(allowed, @points[index + 1].at - 1) }
-  @points[index] = Point { at: allowed, tenths: @measure.nearest(tenths) }
+  @points[index] = Point { ..@points[index], at: allowed, tenths: @measure.nearest(tenths) }
 }
 
 pub fn Curve.can_remove(self, at: HalfHour) -> Bool {
@@ -95,6 +107,41 @@ pub fn Curve.remove(edit self, at: HalfHour) {
     }
 
   if @points.size > 1 and @point_index(at) is some(index) { _ = @points.remove(index) }
+}
+
+// Takes another curve's figures for the opening hours, and keeps its own points outside them.
+pub fn Curve.replace_in(edit self, night: clock.Night, inside: Curve) {
+  require inside.measure == @measure and inside.points.all(point => night.has(point.at))
+
+  claim @measure == old @measure
+  claim every point: Point {
+    night.has(point.at) or @points.has(point) == (old @points).has(point)
+  }
+
+  var joined = inside
+  for index, point in @points {
+    invariant joined.measure == @measure
+    invariant every other in joined.points { night.has(other.at) or @points.has(other) }
+    invariant every other in @points[..index] { night.has(other.at) or joined.points.has(other) }
+
+    if night.has(point.at) { continue }
+
+    // A curve is level from each end outward, and has to stay so as far as the edge of the night.
+    edge = night.nearest(point.at)
+    joined.set(edge, inside.tenths_at(edge))
+    prove every other in @points[..index] { other.at < point.at }
+    joined.put(point)
+  }
+
+  self = joined
+
+  // An end that's in the first or last half hour has no level stretch to shield it.
+  @level_at(night.first())
+  @level_at(night.last())
+}
+
+fn Curve.level_at(edit self, at: HalfHour) {
+  if @point_index(at) is some(index) and @slope_at(index) != 0.0 { @points[index].slope = :level }
 }
 
 // The value that a half hour is planned with.
@@ -148,7 +195,7 @@ pub fn Curve.height_at(self, position: F64) -> F64 {
 
 // The harmonic mean of the slopes on either side, or level at a peak, a trough or an end.
 fn Curve.slope_at(self, index: Int) -> F64 {
-  if index == 0 or index == @points.size - 1 { return 0.0 }
+  if index == 0 or index == @points.size - 1 or @points[index].slope == :level { return 0.0 }
   before = slope_between(@points[index - 1], @points[index])
   after = slope_between(@points[index], @points[index + 1])
   if before * after <= 0.0 { 0.0 } else { 2.0 * before * after / (before + after) }

@@ -86,6 +86,12 @@ test "the last point can't be removed" {
   expect curve.points == [Point { at: 14, tenths: 80 }] and not curve.can_remove(14)
 }
 
+test "a point with no slope of its own is saved and read as it always was" {
+  text = `{"measure":"calls","points":[{"at":10,"tenths":50},{"at":14,"tenths":80}]}`
+  expect json.encode(calls_through([(10, 50), (14, 80)])) == text
+  expect json.try_decode<Curve>(text) == calls_through([(10, 50), (14, 80)])
+}
+
 test "a saved curve that doubles back isn't read" {
   text = json.encode(calls_through([(10, 50), (14, 80)]))
   expect json.try_decode<Curve>(text) is not none

@@ -43,7 +43,10 @@ pub fn redraw(edit plan: Plan, measure: Measure) {
   }
 
   readings = counts.readings(plan.counts, measure, plan.night)
-  plan.set_curve(curve_for(readings, measure, plan.night) else return)
+  fitted = curve_for(readings, measure, plan.night) else return
+  var shape = plan.curve(measure)
+  shape.replace_in(plan.night, fitted)
+  plan.set_curve(shape)
 }
 
 fn average_of(pool: [Reading], measure: Measure, night: Night) -> Point? {

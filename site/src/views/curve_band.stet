@@ -58,7 +58,10 @@ pub view CurveBand(measure: Measure) {
       <p class="muted">{hint(measure, not @readings.is_empty())}</p>
       <div class="row actions">
         if measure == :calls { <CountsButton/> }
-        <FitButton measure={measure} can_fit={fit.curve_for(@readings, measure, state.night) is not none}/>
+        <FitButton
+          measure={measure}
+          can_fit={fit.curve_for(@readings, measure, state.night) is not none}
+        />
       </div>
     }
     <Plot>
