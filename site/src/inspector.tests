@@ -1,5 +1,5 @@
-import test_tabs { BrowserTab, css }
-import ./pages { enter, needs, open_short_night }
+import test_tabs { BrowserTab, css, open_tab }
+import ./pages { enter, needs, open_short_night, saved_plan }
 
 with test_tabs
 
@@ -72,6 +72,16 @@ test "typing a figure adds a point, which can be removed" {
   expect tab.texts(css(".tone-minutes .handle")) == ["20", "10"]
   tab.click("Remove this point from minutes per call")
   expect tab.texts(css(".tone-minutes .handle")) == ["20"]
+}
+
+test "the panel stays on the peak's half hour when its point is removed" {
+  tab = open_tab("/")
+  tab.click("Remove this point from calls per hour")
+  expect title(tab) == "23:00–23:30" and tab.value("calls per hour") == "7.9"
+  expect tab.texts(css(".is-need .count")) == ["5"]
+  enter(tab, "calls per hour", "12")
+  expect tab.texts(css(".is-need .count")) == ["6"]
+  expect [22, 26].map(at => saved_plan(tab).traffic_at(at).calls) == [120, 94]
 }
 
 test "figures that are typed are planned with to a tenth, and are kept" {
