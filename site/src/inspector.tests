@@ -1,5 +1,8 @@
 import test_tabs { BrowserTab, css, open_tab }
-import ./pages { enter, needs, open_short_night, saved_plan }
+import ./pages { enter, needs, open_short_night, open_with, saved_plan }
+import ./rules/plan { Plan }
+import ./rules/samples
+import ./rules/starters
 
 with test_tabs
 
@@ -82,6 +85,41 @@ test "the panel stays on the peak's half hour when its point is removed" {
   enter(tab, "calls per hour", "12")
   expect tab.texts(css(".is-need .count")) == ["6"]
   expect [22, 26].map(at => saved_plan(tab).traffic_at(at).calls) == [120, 94]
+}
+
+// This counts the controls beside each figure, so that one which is added later isn't left untried.
+test "after any change in the panel, it stays until she points at or chooses another half hour" {
+  set_time_limit(120s)
+
+  // Either curve's point at 23:00 makes that the peak, which is at 00:00 without it.
+  tab = open_with(Plan {
+    ..samples.short_night(),
+    calls: starters.curve_through(:calls, [(21, 10), (22, 120), (23, 10), (24, 100)]),
+    minutes: starters.curve_through(:minutes, [(21, 10), (22, 200), (23, 10), (24, 150)]),
+  })
+
+  field = ".inspector .tone-{each("calls", "minutes")}"
+  expect tab.count(css("{field} :is(input, button, select)")) == 2
+  is_pointing = each(false, true)
+  if is_pointing { point_at_column(tab, 3) }
+  shown = title(tab)
+  if each(true, false) {
+    tab.press_in(css("{field} button"), "enter")
+  } else {
+    enter(tab, css("{field} input"), "0.5")
+  }
+
+  tab.hover(css("h1"))
+  expect tab.is_enabled("Undo") and title(tab) == shown
+  for control in ["Undo", "Redo", "3-hour shifts"] {
+    tab.click(control)
+    expect title(tab) == shown
+  }
+
+  point_at_column(tab, 0)
+  expect title(tab) == "22:00–22:30"
+  tab.click("Later half hour")
+  expect title(tab) == if is_pointing { "00:00–00:30" } else { "23:30–00:00" }
 }
 
 test "figures that are typed are planned with to a tenth, and are kept" {
