@@ -56,6 +56,12 @@ view CurveField(measure: Measure, at: clock.HalfHour) {
     state.change(it => it.set_figure(measure, at, tenths))
   }
 
+  // Otherwise the panel would follow the peak, and her next figure would go to another half hour.
+  fn remove_point() {
+    focus.choose(at)
+    state.change(it => it.change_curve(measure, changed => changed.remove(at)))
+  }
+
   <div class="field tone-{measure.name}">
     <label class="inline">
       <input
@@ -73,7 +79,7 @@ view CurveField(measure: Measure, at: clock.HalfHour) {
         class="ghost icon small"
         aria-label="Remove this point from {unit(measure)}"
         data-tip="Remove this point from the curve"
-        on.click={state.change(it => it.change_curve(measure, changed => changed.remove(at)))}
+        on.click={remove_point()}
       >
         <Icon name={icons.trash_2}/>
       </button>
