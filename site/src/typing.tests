@@ -1,7 +1,7 @@
 // A field takes effect when it's left, which a mouse and a finger do in different ways.
 import json
-import test_tabs { css }
-import ./pages { open_short_night, storage_key }
+import test_tabs { BrowserTab, css, open_tab, wait }
+import ./pages { enter, open_short_night, storage_key }
 import ./rules/plan { Plan }
 
 with test_tabs
@@ -21,6 +21,32 @@ fn planned(plan: Plan, field: Field) -> Int {
     :percent => plan.target.percent
     :seconds => plan.target.seconds
     :minimum => plan.minimum_on_duty
+  }
+}
+
+table refusal(field: Field) -> Str {
+  :calls   => "Choose from 0 to 300 calls per hour."
+  :minutes => "Choose from 0.5 to 120 minutes per call."
+  :percent => "Choose from 50 to 99 percent, as a whole number."
+  :seconds => "Choose from 0 to 900 seconds, as a whole number."
+  :minimum => "Choose from 0 to 99 people, as a whole number."
+}
+
+// This takes in Stet's own notices, as well as the page's.
+fn notices(tab: BrowserTab) -> List<Text> {
+  tab.texts(css(".toast, #notices > *")).map(text => text.replace(" ×", ""))
+}
+
+test "a refused entry is told what would do" {
+  tab = open_tab("/")
+  for (field, entry, value) in [
+    (Field.percent, "100", "80"), (Field.seconds, "1.5", "60"), (Field.minimum, "abc", "1"),
+    (Field.calls, "abc", "16"), (Field.minutes, "abc", "17.2"),
+  ] {
+    enter(tab, field.label, entry)
+    expect notices(tab) == [refusal(field)]
+    expect tab.value(field.label) == value and tab.is_disabled("Undo")
+    wait(6s)
   }
 }
 
