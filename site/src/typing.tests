@@ -1,8 +1,9 @@
 // A field takes effect when it's left, which a mouse and a finger do in different ways.
 import json
-import test_tabs { BrowserTab, css, open_tab, wait }
-import ./pages { enter, open_short_night, storage_key }
+import test_tabs { BrowserTab, css, open_blank_tab, open_tab, wait }
+import ./pages { enter, open_short_night, saved_plan, storage_key }
 import ./rules/plan { Plan }
+import ./rules/samples
 
 with test_tabs
 
@@ -48,6 +49,65 @@ test "a refused entry is told what would do" {
     expect tab.value(field.label) == value and tab.is_disabled("Undo")
     wait(6s)
   }
+}
+
+// The lowest and the highest that a field takes, and some numbers that it doesn't.
+table edges(field: Field) -> (Str, Str) {
+  :calls   => ("0 300", "-0.1 300.1")
+  :minutes => ("0.5 120", "0.4 120.1")
+  :percent => ("50 99", "49 100 80.5")
+  :seconds => ("0 900", "-1 901 0.5")
+  :minimum => ("0 99", "-1 100 1.5")
+}
+
+test "every field takes just what its notice names, and refuses the rest with that one notice" {
+  set_time_limit(120s)
+  field = each(Field.all)
+  tab = open_short_night()
+  expect tab.count(css("input[inputmode]")) == Field.all.size
+  (taken, refused) = edges(field)
+  before = tab.value(field.label)
+  for entry in "{refused} abc  1,000 7% NaN 1e999 99999999999999999999".split(' ') {
+    for key in ["enter", "tab"] {
+      tab.type(field.label, entry)
+      tab.press(key)
+      expect tab.value(field.label) == before
+      tab.focus("Export")
+      expect notices(tab) == [refusal(field)] and tab.is_disabled("Undo")
+      wait(6s)
+    }
+  }
+
+  for entry in taken.words() {
+    enter(tab, field.label, entry)
+    expect tab.value(field.label) == entry and notices(tab).is_empty()
+  }
+
+  for _ in 0..2 {
+    if tab.is_enabled("Undo") { tab.click("Undo") }
+  }
+
+  expect tab.value(field.label) == before and saved_plan(tab) == samples.short_night()
+}
+
+test "a number can be written as it is in the browser's language" {
+  tab = open_blank_tab()
+  tab.set_language("de")
+  tab.visit("/")
+  enter(tab, Field.calls.label, "7,5")
+  enter(tab, Field.seconds.label, " ٢٠ ")
+  expect saved_plan(tab).traffic_at(22).calls == 75 and saved_plan(tab).target.seconds == 20
+}
+
+test "an entry that's under way outlasts another tab's change to its field, but not a reload" {
+  tab = open_short_night()
+  tab.type(Field.minimum.label, "3")
+  tab.store(:local, storage_key, json.encode(Plan { ..samples.short_night(), minimum_on_duty: 5 }))
+  tab.press("enter")
+  expect saved_plan(tab).minimum_on_duty == 3
+  tab.type(Field.minimum.label, "4")
+  tab.reload()
+  expect tab.value(Field.minimum.label) == "{saved_plan(tab).minimum_on_duty}"
 }
 
 type Gesture = mouse_drag | finger_tap | finger_drag
