@@ -1,6 +1,6 @@
 // A field takes effect when it's left, which a mouse and a finger do in different ways.
 import json
-import test_tabs { BrowserTab, css, open_blank_tab, open_tab, wait }
+import test_tabs { BrowserTab, css, open_blank_tab, open_tab }
 import ./pages { enter, open_short_night, saved_plan, storage_key }
 import ./rules/plan { Plan }
 import ./rules/samples
@@ -47,7 +47,7 @@ test "a refused entry is told what would do" {
     enter(tab, field.label, entry)
     expect notices(tab) == [refusal(field)]
     expect tab.value(field.label) == value and tab.is_disabled("Undo")
-    wait(6s)
+    tab.click("Dismiss")
   }
 }
 
@@ -74,7 +74,7 @@ test "every field takes just what its notice names, and refuses the rest with th
       expect tab.value(field.label) == before
       tab.focus("Export")
       expect notices(tab) == [refusal(field)] and tab.is_disabled("Undo")
-      wait(6s)
+      tab.click("Dismiss")
     }
   }
 
@@ -97,6 +97,13 @@ test "a number can be written as it is in the browser's language" {
   enter(tab, Field.calls.label, "7,5")
   enter(tab, Field.seconds.label, " ٢٠ ")
   expect saved_plan(tab).traffic_at(22).calls == 75 and saved_plan(tab).target.seconds == 20
+
+  // There this could be one or a thousand.
+  for field in [Field.calls, Field.seconds] {
+    enter(tab, field.label, "1.000")
+    expect notices(tab) == [refusal(field)]
+    tab.click("Dismiss")
+  }
 }
 
 test "an entry that's under way outlasts another tab's change to its field, but not a reload" {

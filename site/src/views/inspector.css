@@ -4,8 +4,8 @@ header, .field { display: flex; align-items: center; min-height: 1.9rem; }
 h2 { flex: 1; margin: 0; font-size: 1.1rem; }
 
 .field { justify-content: space-between; color: var(--tone); }
-.field label.inline { color: inherit; gap: 0.5rem; }
-.field label.inline input { width: 3.6rem; }
+.field :global(label.inline) { color: inherit; gap: 0.5rem; }
+.field :global(label.inline input) { width: 3.6rem; }
 
 .key {
   display: flex;

@@ -1,6 +1,5 @@
 // One half hour up close: its figures to type in, and why it needs as many as it does.
 import icons { Icon }
-import widgets/toasts
 import ../focus
 import ../rules/clock
 import ../rules/coverage { Period }
@@ -8,6 +7,7 @@ import ../rules/curve { Measure }
 import ../rules/erlang
 import ../rules/wording
 import ../state
+import ./number_field { FigureField }
 
 pub view Inspector() {
   live period = state.covered.periods[focus.half_hour - state.night.first()]
@@ -45,16 +45,6 @@ table unit(measure: Measure) -> Str {
 
 view CurveField(measure: Measure, at: clock.HalfHour) {
   live shape = state.plan.curve(measure)
-  live limits = "{curve.show_tenths(measure.lowest)} to {curve.show_tenths(measure.highest)}"
-
-  fn set(typed: F64) {
-    tenths = measure.tenths_in(typed) else {
-      toasts.show("Choose from {@limits} {unit(measure)}.", kind: :error)
-      return
-    }
-
-    state.change(it => it.set_figure(measure, at, tenths))
-  }
 
   // Otherwise the panel would follow the peak, and her next figure would go to another half hour.
   fn remove_point() {
@@ -63,17 +53,15 @@ view CurveField(measure: Measure, at: clock.HalfHour) {
   }
 
   <div class="field tone-{measure.name}">
-    <label class="inline">
-      <input
-        inputmode="decimal"
-        key={at}
-        value={F64(@shape.tenths_at(at)) / 10.0}
-        on.focus={focus.begin_typing()}
-        on.blur={focus.end_typing()}
-        on.change={set(value)}
-      />
-      {unit(measure)}
-    </label>
+    <FigureField
+      key={at}
+      tenths={@shape.tenths_at(at)}
+      measure={measure}
+      unit={unit(measure)}
+      on.focus={focus.begin_typing()}
+      on.blur={focus.end_typing()}
+      on.enter={state.change(it => it.set_figure(measure, at, value))}
+    />
     if @shape.can_remove(at) {
       <button
         class="ghost icon small"

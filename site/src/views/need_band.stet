@@ -3,6 +3,7 @@ import ../rules/axis { Axis }
 import ../rules/clock
 import ../rules/coverage { Period }
 import ../state
+import ./number_field { WholeField }
 import ./timeline { Band, Gridlines, Hours, Plot }
 
 pub view NeedBand() {
@@ -37,26 +38,26 @@ pub view NeedBand() {
 }
 
 view TargetSettings() {
-  <label class="inline">
-    "The fewest to answer"
-    <input
-      inputmode="numeric"
-      aria-label="Percent of calls to answer in time"
-      value={state.plan.target.percent}
-      on.change={state.change(it => it.target.percent = value)}
-    />
-    "%"
-  </label>
-  <label class="inline">
-    "of calls within"
-    <input
-      inputmode="numeric"
-      aria-label="Seconds to answer within"
-      value={state.plan.target.seconds}
-      on.change={state.change(it => it.target.seconds = value)}
-    />
-    "seconds"
-  </label>
+  <WholeField
+    before="The fewest to answer"
+    after="%"
+    aria-label="Percent of calls to answer in time"
+    number={state.plan.target.percent}
+    lowest={50}
+    highest={99}
+    unit="percent"
+    on.enter={state.change(it => it.target.percent = value)}
+  />
+  <WholeField
+    before="of calls within"
+    after="seconds"
+    aria-label="Seconds to answer within"
+    number={state.plan.target.seconds}
+    lowest={0}
+    highest={900}
+    unit="seconds"
+    on.enter={state.change(it => it.target.seconds = value)}
+  />
 }
 
 view Stair(period: Period, scale: Axis) {

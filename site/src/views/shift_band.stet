@@ -3,6 +3,7 @@ import ../focus
 import ../rules/clock
 import ../rules/shifts { Shift, ShiftHours }
 import ../state
+import ./number_field { WholeField }
 import ./timeline { Band, Hours, Plot }
 
 pub view ShiftBand() {
@@ -63,16 +64,16 @@ view ShiftSettings() {
       </button>
     }
   </div>
-  <label class="inline">
-    "Never fewer than"
-    <input
-      inputmode="numeric"
-      aria-label="Never fewer than this many on duty"
-      value={state.plan.minimum_on_duty}
-      on.change={state.change(it => it.minimum_on_duty = value)}
-    />
-    "on duty"
-  </label>
+  <WholeField
+    before="Never fewer than"
+    after="on duty"
+    aria-label="Never fewer than this many on duty"
+    number={state.plan.minimum_on_duty}
+    lowest={0}
+    highest={99}
+    unit="people"
+    on.enter={state.change(it => it.minimum_on_duty = value)}
+  />
   <label class="inline">
     <input
       type="checkbox"
