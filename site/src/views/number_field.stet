@@ -6,7 +6,16 @@ import widgets/toasts
 import ../rules/curve { Measure }
 
 // This stands in a sentence, between the words `before` and `after`.
-pub view WholeField(before: Str, after: Str, number: Int, lowest: Int, highest: Int, unit: Str, on.enter: Int, ...input) {
+pub view WholeField(
+  before: Str,
+  after: Str,
+  number: Int,
+  lowest: Int,
+  highest: Int,
+  unit: Str,
+  on.enter: Int,
+  ...input,
+) {
   var entry: Int? = number
 
   live typing = entering(number, on.show: @entry = number)
