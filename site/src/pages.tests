@@ -26,7 +26,7 @@ pub fn start_over(tab: BrowserTab, item: Str) {
 }
 
 pub fn is_asking(tab: BrowserTab) -> Bool {
-  tab.count(css("dialog"), showing: "curves, counts and settings will be replaced") == 1
+  tab.count(css("dialog"), showing: "bookings, curves, counts and settings will be replaced") == 1
 }
 
 pub fn saved_plan(tab: BrowserTab) -> Plan {

@@ -50,6 +50,22 @@ test "a file that isn't a sound plan changes nothing" {
   expect needs(tab) == "0 3 7 4 2 1" and tab.is_disabled("Undo")
 }
 
+test "a file keeps its bookings, unless they overlap, and an older file opens with none" {
+  tab = open_tab("/")
+  text = json.encode(samples.booked_example())
+  open_file(tab, text.replace(`"Flo","start":28,"end":40`, `"Ann","start":27,"end":30`))
+  expect tab.is_visible("That file isn't a plan that was saved from this page.")
+  expect tab.is_disabled("Undo")
+  open_file(tab, text)
+  expect saved_plan(tab) == samples.booked_example()
+  export_by(tab, "Save the plan as a file")
+  expect tab.downloads()[0].text() == text
+
+  open_file(tab, text.cut_text(`,"bookings"`).0 + "}")
+  tab.click("Replace")
+  expect saved_plan(tab) == starters.example()
+}
+
 test "the example says that it's made up, until it's replaced" {
   tab = open_tab("/")
   expect tab.count(css(".tone-calls .mark")) == 18

@@ -39,6 +39,7 @@ type Part =
   | starts
   | minimum
   | spare
+  | bookings
 
 fn changed_in(part: Part, take plan: Plan) -> Plan {
   match part {
@@ -52,6 +53,7 @@ fn changed_in(part: Part, take plan: Plan) -> Plan {
     :starts => plan.shift_rules.starts_on_the_hour = true
     :minimum => plan.minimum_on_duty = 2
     :spare => plan.keeps_a_spare = true
+    :bookings => plan.bookings = samples.roster(["Gil 13:00 14:00"])
   }
 
   plan

@@ -1,5 +1,6 @@
 // Everything that the coordinator decides. The rest of the page is worked out from this.
 import json { Json }
+import ./bookings { Roster }
 import ./clock { HalfHour, Night }
 import ./counts { Count }
 import ./curve { Curve, Measure }
@@ -17,6 +18,7 @@ pub data Plan {
   shift_rules: ShiftRules,
   minimum_on_duty: Minimum,
   keeps_a_spare: Bool,
+  bookings: Roster = bookings.nobody,
 } where calls.measure == :calls and minutes.measure == :minutes
 
 pub Plan is Json

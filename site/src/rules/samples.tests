@@ -1,5 +1,6 @@
 // Plans for tests to share.
 import random
+import ./bookings { Booking, Roster }
 import ./clock { Night }
 import ./curve { Curve, Measure }
 import ./erlang { Target }
@@ -18,6 +19,32 @@ pub fn short_night() -> Plan {
     minimum_on_duty: 0,
   }
 }
+
+// Reads a booking such as "Cy 20:00 00:00".
+pub fn booking(text: Str) -> Booking {
+  [name, from, to] = text.words().list() else panic("“{text}” isn't a booking")
+  start = clock.read_time(from) else panic("“{from}” isn't a time")
+  end = clock.read_time(to) else panic("“{to}” isn't a time")
+  Booking { name, start, end: if end == 0 { 48 } else { end } }
+}
+
+pub fn roster(lines: [Str]) -> Roster {
+  var made = bookings.nobody
+  for line in lines {
+    _ = made.add(booking(line)) catch refusal { panic("{refusal.reason()}") }
+  }
+
+  made
+}
+
+pub fn six_volunteers() -> Roster {
+  roster([
+    "Ann 20:00 02:00", "Ben 20:00 02:00", "Cy 20:00 00:00", "Dee 21:00 04:00", "Eli 22:00 06:00",
+    "Flo 02:00 08:00",
+  ])
+}
+
+pub fn booked_example() -> Plan { Plan { ..starters.example(), bookings: six_volunteers() } }
 
 // A plan with every choice drawn from the seed. Most are the size of a small helpline, where one
 // person makes a difference, and some are as large as the page allows.

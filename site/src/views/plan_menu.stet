@@ -75,7 +75,7 @@ task ask_before_replacing {
   offer = copy @in_question else return
   is_agreed = await dialog.confirm(
     "Replace your plan?",
-    detail: "Your curves, counts and settings will be replaced.",
+    detail: "Your bookings, curves, counts and settings will be replaced.",
     accept: "Replace",
     decline: "Keep my plan",
     is_destructive: true,
