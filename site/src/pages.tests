@@ -15,6 +15,8 @@ pub fn open_with(plan: Plan) -> BrowserTab {
 
 pub fn open_short_night() -> BrowserTab { open_with(samples.short_night()) }
 
+pub fn open_booked_example() -> BrowserTab { open_with(samples.booked_example()) }
+
 pub fn open_file(tab: BrowserTab, text: Str) {
   tab.add_file("plan.json", "application/json", text.bytes)
   tab.type(css("header input[type=file]"), "plan.json")
@@ -22,6 +24,11 @@ pub fn open_file(tab: BrowserTab, text: Str) {
 
 pub fn start_over(tab: BrowserTab, item: Str) {
   tab.click("Start over")
+  tab.click(item)
+}
+
+pub fn export_by(tab: BrowserTab, item: Str) {
+  tab.click("Export")
   tab.click(item)
 }
 
@@ -34,6 +41,8 @@ pub fn saved_plan(tab: BrowserTab) -> Plan {
 }
 
 pub fn needs(tab: BrowserTab) -> Text { tab.texts(css(".stair b")).join(" ") }
+
+pub fn figures(tab: BrowserTab) -> List<Text> { tab.texts(css(".figures > div")) }
 
 pub fn shifts_shown(tab: BrowserTab) -> List<Text> {
   tab.texts(css(".bar")).map(text => text.replace(" ", ""))

@@ -1,8 +1,9 @@
 import csv
 import json
-import test_tabs { BrowserTab, css, open_blank_tab, open_tab }
+import test_tabs { css, open_blank_tab, open_tab }
 import ./pages {
-  enter, is_asking, needs, open_file, open_short_night, saved_plan, start_over, storage_key,
+  enter, export_by, is_asking, needs, open_file, open_short_night, saved_plan, start_over,
+  storage_key,
 }
 import ./rules/samples
 import ./rules/starters
@@ -10,11 +11,6 @@ import ./rules/starters
 with test_tabs
 
 const file_field = css("header input[type=file]")
-
-fn export_by(tab: BrowserTab, item: Str) {
-  tab.click("Export")
-  tab.click(item)
-}
 
 test "the shifts are copied as lines of text" {
   tab = open_short_night()

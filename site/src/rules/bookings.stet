@@ -2,7 +2,7 @@
 // booking doesn't depend on the opening hours.
 import json { Json }
 import unicode
-import ./clock { half_hours_a_day }
+import ./clock { Night, half_hours_a_day }
 
 pub const most_bookings = 100
 pub const longest_name = 40
@@ -53,6 +53,10 @@ pub fn Booking.person(self) -> Text { unicode.name_key(@name) }
 
 pub fn Booking.span(self) -> Text { clock.span_of(@start, @end) }
 
+pub fn Booking.covers(self, at: Int) -> Bool { @start <= at < @end }
+
+pub fn Booking.is_in(self, night: Night) -> Bool { @start <= night.last() and night.first() < @end }
+
 fn Booking.clashes_with(self, other: Booking) -> Bool {
   // Two bookings clash just when they'd put one person on duty twice in some half hour.
   claim result == (@person() == other.person() and max(@start, other.start) < min(@end, other.end))
@@ -71,6 +75,28 @@ pub type Roster { pub readonly all: List<Booking> }
 pub Roster is Json
 
 pub const nobody = Roster { all: [] }
+
+// The claims count people with this, so that they don't rest on the code that they check.
+pub spec fn people_at(roster: Roster, at: Int) -> Int {
+  roster.all.count(booking => booking.start <= at and at < booking.end)
+}
+
+pub fn Roster.on_duty(self, at: Int) -> Int {
+  claim result == people_at(self, at)
+
+  @all.count(booking => booking.covers(at))
+}
+
+// So to count a half hour's bookings is to count its people.
+pub proof fn nobody_is_counted_twice(roster: Roster, at: Int) {
+  claim every index, one in roster.all {
+    every other_index, other in roster.all {
+      if index != other_index and one.start <= at < one.end and other.start <= at < other.end {
+        unicode.name_key(one.name) != unicode.name_key(other.name)
+      }
+    }
+  }
+}
 
 pub fn Roster.add(edit self, booking: Booking) {
   spec before = old @all

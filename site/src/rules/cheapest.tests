@@ -1,5 +1,6 @@
 import random
-import ./samples { drawn_plan }
+import ./plan { Plan }
+import ./samples { drawn_booked_plan, drawn_plan, heads_at }
 import ./shifts { ShiftHours, make_sound, on_duty }
 import ./textbook
 import ./coverage
@@ -132,15 +133,26 @@ test "on the longest and busiest nights, the hours, people and starts equal a lo
 }
 
 test "a whole plan gets the cheapest shifts for its needs, its minimum and its spare" (seed: u32) {
-  plan = drawn_plan(seed)
+  check_cheapest(drawn_plan(seed))
+}
+
+test "a plan with bookings gets the cheapest shifts for what they leave" (seed: u32) {
+  check_cheapest(drawn_booked_plan(seed))
+}
+
+fn check_cheapest(plan: Plan) {
   covered = coverage.of(plan)
   needs = covered.periods.map(period => textbook.need(period.traffic, plan.target))
   expect covered.periods.map(period => period.need) == needs
   if not covered.can_be_covered { return }
 
-  demand = needs.map(need => {
+  asked = needs.map(need => {
     wanted = if plan.keeps_a_spare and need != 0 { need + 1 } else { need }
     if wanted < plan.minimum_on_duty { Int(plan.minimum_on_duty) } else { wanted }
+  })
+
+  demand = List.filled_by(asked.size, index => {
+    max(asked[index] - heads_at(plan, plan.night.first() + index), 0)
   })
 
   expect lower_bound(demand, plan.shift_rules, covered.shifts) == cost_of(covered.shifts)

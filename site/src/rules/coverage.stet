@@ -1,5 +1,6 @@
 // Puts a plan through the formula and the shifts. The page draws just what this returns, so the
 // rules of the brief are claimed here, from the curves to the people on duty.
+import ./bookings
 import ./cheapest
 import ./clock { HalfHour }
 import ./erlang { Target, Traffic }
@@ -38,7 +39,8 @@ pub fn of(plan: Plan) -> Coverage {
       })
   }
 
-  // Shifts are proposed whenever an allowed length fits, and they never fall below the need.
+  // Shifts are proposed whenever an allowed length fits, and with the bookings, they never fall
+  // below the need.
   claim result.can_be_covered == plan.shift_rules.hours.any(hours => hours * 2 <= plan.night.size())
   claim every shift in result.shifts {
     shift.people >= 1
@@ -49,7 +51,8 @@ pub fn of(plan: Plan) -> Coverage {
   }
 
   claim every index, period in result.periods {
-    period.on_duty == shifts.people_at(result.shifts, index)
+    period.on_duty
+      == bookings.people_at(plan.bookings, period.at) + shifts.people_at(result.shifts, index)
   }
 
   claim if result.can_be_covered {
@@ -81,21 +84,21 @@ pub fn of(plan: Plan) -> Coverage {
     }
   }
 
-  unstaffed =
-    List.filled_by(plan.night.size(), index => period_at(plan, plan.night.first() + index))
-  demand = unstaffed.map(period => plan.demand_for(period.need))
+  booked = List.filled_by(plan.night.size(), index => period_at(plan, plan.night.first() + index))
+  demand = booked.map(period => max(plan.demand_for(period.need) - period.on_duty, 0))
   proposal = cheapest.shifts_for(demand, plan.shift_rules)
   sound = shifts.make_sound(proposal, demand, plan.shift_rules)
-    else return Coverage { periods: unstaffed, shifts: [], can_be_covered: false }
+    else return Coverage { periods: booked, shifts: [], can_be_covered: false }
 
-  periods = List.filled_by(unstaffed.size, index => {
-    Period { ..unstaffed[index], on_duty: shifts.on_duty(sound, index) }
+  periods = List.filled_by(booked.size, index => {
+    Period { ..booked[index], on_duty: booked[index].on_duty + shifts.on_duty(sound, index) }
   })
 
   Coverage { periods, shifts: sound, can_be_covered: true }
 }
 
-// Counts only guide the eye, and the minimum, the spare and the lengths only affect the shifts.
+// Counts only guide the eye. The bookings, the minimum, the spare and the lengths only affect the
+// shifts.
 pub proof fn only_the_curves_and_the_target_set_the_need(one: Plan, other: Plan) {
   require one.night == other.night and one.target == other.target
   require one.calls == other.calls and one.minutes == other.minutes
@@ -109,7 +112,12 @@ pub proof fn only_the_curves_and_the_target_set_the_need(one: Plan, other: Plan)
 
 fn period_at(plan: Plan, at: HalfHour) -> Period {
   traffic = plan.traffic_at(at)
-  Period { at, traffic, need: erlang.need(traffic, plan.target), on_duty: 0 }
+  Period {
+    at,
+    traffic,
+    need: erlang.need(traffic, plan.target),
+    on_duty: plan.bookings.on_duty(at),
+  }
 }
 
 pub fn Coverage.people(self) -> Int { @shifts.sum(shift => shift.people) }

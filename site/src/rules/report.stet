@@ -1,6 +1,7 @@
 // The night as rows and as text, for the table, a spreadsheet or a message.
 import csv
 import fields
+import extra/text_order
 import ./absence
 import ./clock
 import ./coverage { Coverage }
@@ -125,8 +126,14 @@ pub fn spreadsheet(table_rows: [Row]) -> Text {
   out.take_text()
 }
 
+// The bookings that touch the opening hours, and then the proposed shifts.
 pub fn shift_list(plan: Plan, covered: Coverage) -> Text {
-  covered.shifts
-    .map(shift => "{shift.span(plan.night)}: {shift.people.with_noun("person", "people")}")
-    .join("\n")
+  booked = plan.bookings.all
+    .filter(booking => booking.is_in(plan.night))
+    .sorted_by(booking => (booking.start, booking.end, text_order.sort_key(booking.name)))
+    .map(booking => "{booking.span()}: {booking.name}")
+  proposed = covered.shifts.map(
+    shift => "{shift.span(plan.night)}: {shift.people.with_noun("person", "people")}"
+  )
+  (booked + proposed).join("\n")
 }

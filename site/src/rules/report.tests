@@ -51,3 +51,17 @@ test "the shifts that are copied as text put the same people on duty" (seed: u32
   expect covered.periods.all(period => on_duty[period.at] == period.on_duty)
   expect on_duty.sum() == covered.half_hours_on_duty()
 }
+
+test "bookings are copied whole, by start, end and name, if they touch the opening hours" {
+  var plan = short_night()
+  plan.shift_rules.hours.clear()
+  plan.bookings = samples.roster([
+    "Zoe 23:00 00:00", "Émile 23:00 00:00", "ann 23:00 00:00", "Al 23:00 03:00", "Bo 20:00 22:30",
+    "Early 20:00 22:00", "Late 01:00 02:00", "Bo 00:30 01:00",
+  ])
+
+  expect shift_list(plan, coverage.of(plan)).lines() == [
+    "20:00–22:30: Bo", "23:00–00:00: ann", "23:00–00:00: Émile", "23:00–00:00: Zoe",
+    "23:00–03:00: Al", "00:30–01:00: Bo",
+  ]
+}

@@ -69,6 +69,25 @@ pub fn drawn_plan(seed: u32) -> Plan {
   }
 }
 
+// The same plan with bookings at any time of day. The names recur, in both cases.
+pub fn drawn_booked_plan(seed: u32) -> Plan {
+  var rng = random.new(seed), plan = drawn_plan(seed)
+  for _ in 0..[3, 12, 40, 200][seed % 4] {
+    name = "{["p", "P"][rng.below(2)]}{rng.below(30)}"
+    start = Int(rng.below(48))
+    end = min(start + 1 + rng.below(24), 48)
+    _ = plan.bookings.add(Booking { name, start, end }) catch _ { continue }
+  }
+
+  plan
+}
+
+// How many different people are booked in a half hour, for names that are in ASCII.
+pub fn heads_at(plan: Plan, at: Int) -> Int {
+  present = plan.bookings.all.filter(it => it.start <= at and at < it.end)
+  Set.of(present.map(it => it.name.lower_ascii())).size
+}
+
 // A quarter of the points are at the lowest value, so that some stretches have no calls.
 fn drawn_curve(edit rng: random.Rng, measure: Measure, most: Int) -> Curve {
   points = List.filled_by(1 + rng.below(16), _ => {
