@@ -7,6 +7,7 @@ import widgets/tooltips
 import ./rules/starters
 import ./state
 import ./views/absence_band { AbsenceBand }
+import ./views/booking_editor { BookingDialog }
 import ./views/curve_band { CurveBand }
 import ./views/figures { Figures }
 import ./views/inspector { Inspector }
@@ -62,6 +63,7 @@ view Page() {
     </main>
     <NightTable/>
     <Method/>
+    <BookingDialog/>
     <dialog.ConfirmDialog/>
     <toasts.ToastList/>
     <tooltips.Tooltips/>

@@ -1,9 +1,17 @@
-import test_tabs { css, open_tab }
+import json
+import test_tabs { BrowserTab, css, open_tab }
 import ./pages {
-  export_by, figures, is_asking, needs, open_booked_example, shifts_shown, start_over,
+  enter, export_by, figures, is_asking, needs, open_booked_example, open_with, save_booking,
+  saved_plan, shifts_shown, start_over, storage_key,
 }
+import ./rules/clock
+import ./rules/samples { booked_example, booking }
 
 with test_tabs
+
+fn listed(tab: BrowserTab) -> List<Text> { tab.texts(css(".booking-list li")) }
+
+fn refusal(tab: BrowserTab) -> Text { tab.texts(css(".refusal")).join("") }
 
 test "the proposed shifts fill what six volunteers leave" {
   example_needs = needs(open_tab("/", browser: "laptop"))
@@ -26,4 +34,133 @@ test "the proposed shifts fill what six volunteers leave" {
 
   start_over(tab, "With the example")
   expect is_asking(tab)
+}
+
+test "bookings that she adds are kept after a reload, and show in another tab" {
+  (tab, other) = (open_tab("/"), open_tab("/"))
+  for it in samples.six_volunteers().all {
+    tab.click("Add a booking")
+    save_booking(tab, it.name, clock.time_of(it.start), clock.time_of(it.end))
+  }
+
+  tab.reload()
+  expect saved_plan(tab) == booked_example() and listed(other) == listed(tab)
+  expect listed(tab) == [
+    "Ann 20:00–02:00", "Ben 20:00–02:00", "Cy 20:00–00:00", "Dee 21:00–04:00", "Eli 22:00–06:00",
+    "Flo 02:00–08:00",
+  ]
+}
+
+test "Book starts a booking with a shift's times, and each is one step to undo" {
+  tab = open_booked_example()
+  tab.click("Book 22:30–06:30")
+  enter(tab, "Name", "Gil")
+  expect listed(tab).last() == "Gil 22:30–06:30"
+  expect shifts_shown(tab) == ["20:00–02:00", "23:00–03:00"]
+  expect figures(tab)[2] == "Hours on duty 55 2 spare"
+  for (span, name) in [("20:00–02:00", "Hal"), ("23:00–03:00", "Ida")] {
+    tab.click("Book {span}")
+    enter(tab, "Name", name)
+  }
+
+  expect figures(tab)[1] == "Shifts to fill 0"
+  for _ in 0..3 { tab.click("Undo") }
+
+  expect saved_plan(tab) == booked_example() and tab.is_disabled("Undo")
+}
+
+test "a refusal says why, and adds no step to undo" {
+  tab = open_booked_example()
+  tab.click("Add a booking")
+  for (name, start, end, reason) in [
+    (Text(" cy "), "23:30", "03:00", "Cy is already booked for 20:00–00:00."),
+    (" ", "20:00", "22:00", "Give a name."),
+    ("a".repeat(41), "20:00", "22:00", "A name can have 40 characters at most."),
+    ("Gil", "19:30", "08:00", "A booking can last twelve hours at most."),
+    ("Gil", "22:00", "22:00", "A booking has to end after it starts, and by noon."),
+  ] {
+    save_booking(tab, name, start, end)
+    expect refusal(tab) == reason and saved_plan(tab) == booked_example()
+  }
+
+  save_booking(tab, "cy", "00:00", "00:30")
+  expect listed(tab).last() == "cy 00:00–00:30"
+  tab.click("Undo")
+  expect saved_plan(tab) == booked_example() and tab.is_disabled("Undo")
+}
+
+test "a booking is added, edited and removed by the keyboard" {
+  tab = open_booked_example()
+  tab.press_in("Add a booking", "enter")
+  expect tab.is_focused("Name")
+  enter(tab, "Name", "Gil")
+  expect tab.is_focused("Add a booking")
+  tab.press_in("Edit Gil, 20:00–00:00", "enter")
+  expect tab.value("Name") == "Gil"
+  tab.type("End", "12:00")
+  tab.type("Start", "00:00")
+  enter(tab, "Name", "Gill")
+  expect tab.is_focused("Edit Gill, 00:00–12:00")
+  tab.press("enter")
+  tab.press_in("Remove", "enter")
+  expect saved_plan(tab) == booked_example() and tab.is_focused(css(".booking-list"))
+}
+
+test "leaving the dialog, or saving it unchanged, changes nothing" {
+  tab = open_booked_example()
+  tab.click("Edit Cy, 20:00–00:00")
+  tab.click("Save")
+  tab.click("Edit Cy, 20:00–00:00")
+  tab.type("Name", "Cyd")
+  if each(true, false) { tab.click("Cancel") } else { tab.press("escape") }
+  expect tab.count(css("dialog")) == 0 and tab.is_disabled("Undo")
+}
+
+test "no change to the curves, the hours or the settings changes a booking" {
+  tab = open_booked_example()
+  tab.type("The line opens at", "23:00")
+  tab.type("The line closes at", "01:00")
+  tab.press_in("Calls per hour at 23:00", "up")
+  for control in [
+    "Fit calls to the counts", "Fit minutes to the counts", "4-hour shifts", "1-hour shifts",
+    "Start only on the hour", "Keep one spare on duty",
+  ] {
+    tab.click(control)
+  }
+
+  for field in [
+    "calls per hour", "minutes per call", "Percent of calls to answer in time",
+    "Seconds to answer within", "Never fewer than this many on duty",
+  ] {
+    enter(tab, field, "55")
+  }
+
+  expect saved_plan(tab).minimum_on_duty == 55
+  expect saved_plan(tab).bookings == samples.six_volunteers()
+}
+
+test "a dialog that was left open changes its own booking, and keeps another tab's" {
+  tab = open_booked_example()
+  tab.click("Edit Cy, 20:00–00:00")
+  var newer = booked_example()
+  newer.bookings.remove(booking("Ann 20:00 02:00"))
+  newer.bookings.add(booking("Cy 01:00 03:00"))
+  is_heard = each(true, false)
+  tab.store(:local, storage_key, json.encode(newer), is_heard: is_heard)
+  if not is_heard { tab.click("Save") }
+  save_booking(tab, "Cy", "20:00", "01:30")
+  expect refusal(tab) == "Cy is already booked for 01:00–03:00." and saved_plan(tab) == newer
+  save_booking(tab, "Cy", "20:00", "01:00")
+  newer.bookings.change(booking("Cy 20:00 00:00"), booking("Cy 20:00 01:00"))
+  expect saved_plan(tab) == newer
+}
+
+test "a booking that another tab has removed isn't brought back, and no other goes in its place" {
+  (tab, other) = (open_booked_example(), open_tab("/"))
+  for it in [tab, other] { it.click("Edit Cy, 20:00–00:00") }
+
+  other.click("Remove")
+  tab.click(each("Save", "Remove"))
+  expect refusal(tab) == "Another tab has changed or removed this booking."
+  expect saved_plan(tab).bookings.all.size == 5
 }

@@ -32,6 +32,14 @@ pub fn export_by(tab: BrowserTab, item: Str) {
   tab.click(item)
 }
 
+// Fills in the booking dialog, and presses Save.
+pub fn save_booking(tab: BrowserTab, name: Str, start: Str, end: Str) {
+  tab.type("Name", name)
+  tab.type("Start", start)
+  tab.type("End", end)
+  tab.click("Save")
+}
+
 pub fn is_asking(tab: BrowserTab) -> Bool {
   tab.count(css("dialog"), showing: "bookings, curves, counts and settings will be replaced") == 1
 }

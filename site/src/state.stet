@@ -3,6 +3,7 @@
 import storage
 import extra/undo
 import widgets/toasts
+import ./rules/bookings { Refusal, Roster }
 import ./rules/counts { Count }
 import ./rules/coverage
 import ./rules/drag { Drag, Spot }
@@ -36,6 +37,14 @@ fn with_drag(take base: Plan, held: Drag?) -> Plan {
 // Returns false, having told her why, if the change couldn't be made.
 pub fn change(make_change: fn(edit Plan)) -> ignorable Bool {
   update(current => @history.change(edit current, make_change))
+}
+
+// The step is tried on the newest plan. If it's refused, there's nothing to save or to undo.
+pub fn change_bookings(step: fn(edit Roster) fails Refusal) -> Bool {
+  if not was_up_to_date() { return false }
+  var changed = @saved.value.bookings
+  step(edit changed)
+  change(it => it.bookings = changed)
 }
 
 pub fn undo_change() {

@@ -11,7 +11,7 @@
   list-style: none;
 }
 
-li { margin: 0 1px; container-type: inline-size; }
+li { position: relative; margin: 0 1px; container-type: inline-size; }
 
 .bar {
   display: flex;
@@ -47,6 +47,31 @@ li { margin: 0 1px; container-type: inline-size; }
   line-height: 1.25;
 }
 
+/* This is under a short bar, and at the end of a long one. */
+.book {
+  display: block;
+  width: 100%;
+  height: auto;
+  min-height: 1.25rem;
+  padding: 0;
+  border-radius: 10px;
+  font-size: 0.72rem;
+  font-weight: 600;
+  line-height: 1.25;
+  text-align: center;
+  color: var(--tone);
+  box-shadow: inset 0 0 0 1px color-mix(in srgb, var(--tone) 55%, transparent);
+}
+
+.book:hover { background: var(--tone); color: var(--card); }
+
+@media screen {
+  @container (min-width: 7.6rem) {
+    .bar { padding-right: 2.8rem; }
+    .book { position: absolute; inset: 0 0 0 auto; width: 2.7rem; }
+  }
+}
+
 @container (max-width: 7.5rem) {
   .until { display: none; }
   .bar { padding: 0 0.1rem; font-size: 0.66rem; }
@@ -70,6 +95,15 @@ li { margin: 0 1px; container-type: inline-size; }
   }
 
   .bar b, .people { margin: 0; writing-mode: vertical-rl; rotate: 180deg; line-height: 1; }
+
+  .book {
+    padding: 0.2rem 0;
+    border-radius: 3px;
+    writing-mode: vertical-rl;
+    rotate: 180deg;
+    font-size: min(0.66rem, 100cqi - 1px);
+    line-height: 1;
+  }
 }
 
 .lengths { display: grid; grid-template-columns: repeat(6, 1fr); gap: 3px; }
@@ -91,4 +125,8 @@ li { margin: 0 1px; container-type: inline-size; }
 
 @media (pointer: coarse) {
   .lengths button { min-height: 2.25rem; }
+}
+
+@media print {
+  .book { display: none; }
 }

@@ -3,12 +3,16 @@ import ../focus
 import ../rules/clock
 import ../rules/shifts { Shift, ShiftHours }
 import ../state
+import ./booking_editor { AddBookingButton, BookingList }
 import ./number_field { WholeField }
 import ./timeline { Band, Hours, Plot }
 
 pub view ShiftBand() {
   <Band title="Shifts" class="tone-shift">
-    view controls() { <ShiftSettings/> }
+    view controls() {
+      <ShiftSettings/>
+      <div class="row actions"><AddBookingButton/></div>
+    }
     <Plot>
       if not state.covered.can_be_covered {
         <p class="plot-note" role="alert">{why_not_covered()}</p>
@@ -21,6 +25,7 @@ pub view ShiftBand() {
       }
     </Plot>
     <Hours/>
+    <BookingList/>
   </Band>
 }
 
@@ -32,6 +37,7 @@ fn why_not_covered() -> Text {
 
 view Bar(shift: Shift) {
   live span = shift.span(state.night)
+  live opening = state.night.first()
   live is_absent = focus.absent == shift
 
   <li style.grid-column-start={shift.start + 1} style.grid-column-end={shift.end + 1}>
@@ -42,9 +48,16 @@ view Bar(shift: Shift) {
       data-tip="{@span}, {shift.people.with_noun("person", "people")}. Click to try an absence."
       on.click={focus.choose_absent(if @is_absent { "" } else { @span })}
     >
-      <b>{clock.time_of(state.night.first() + shift.start)}</b>
-      <span class="until">"–{clock.time_of(state.night.first() + shift.end)}"</span>
+      <b>{clock.time_of(@opening + shift.start)}</b>
+      <span class="until">"–{clock.time_of(@opening + shift.end)}"</span>
       if shift.people > 1 { <span class="people">" ×{shift.people}"</span> }
+    </button>
+    <button
+      class="plain book"
+      aria-label="Book {@span}"
+      on.click={booking_editor.begin_booking(@opening + shift.start, @opening + shift.end)}
+    >
+      "Book"
     </button>
   </li>
 }
