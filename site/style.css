@@ -21,6 +21,7 @@
   --minutes: light-dark(#7048c9, #bda4ff);
   --need: light-dark(#9a6200, #ffc857);
   --shift: light-dark(#18794e, #6fdcab);
+  --booked: light-dark(#3b4cc0, #9db0ff);
   --late: light-dark(#b4500f, #ff9f68);
   --overloaded: light-dark(#c2255c, #ff6b8b);
   font-variant-numeric: tabular-nums;

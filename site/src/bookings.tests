@@ -5,9 +5,13 @@ import ./pages {
   saved_plan, shifts_shown, start_over, storage_key,
 }
 import ./rules/clock
+import ./rules/plan { Plan }
 import ./rules/samples { booked_example, booking }
+import ./rules/starters
 
 with test_tabs
+
+const enough = "The bookings are enough. There are no shifts to fill."
 
 fn listed(tab: BrowserTab) -> List<Text> { tab.texts(css(".booking-list li")) }
 
@@ -58,12 +62,13 @@ test "Book starts a booking with a shift's times, and each is one step to undo" 
   expect listed(tab).last() == "Gil 22:30–06:30"
   expect shifts_shown(tab) == ["20:00–02:00", "23:00–03:00"]
   expect figures(tab)[2] == "Hours on duty 55 2 spare"
+  expect not tab.is_visible(enough)
   for (span, name) in [("20:00–02:00", "Hal"), ("23:00–03:00", "Ida")] {
     tab.click("Book {span}")
     enter(tab, "Name", name)
   }
 
-  expect figures(tab)[1] == "Shifts to fill 0"
+  expect figures(tab)[1] == "Shifts to fill 0" and tab.is_visible(enough)
   for _ in 0..3 { tab.click("Undo") }
 
   expect saved_plan(tab) == booked_example() and tab.is_disabled("Undo")
@@ -163,4 +168,63 @@ test "a booking that another tab has removed isn't brought back, and no other go
   tab.click(each("Save", "Remove"))
   expect refusal(tab) == "Another tab has changed or removed this booking."
   expect saved_plan(tab).bookings.all.size == 5
+}
+
+test "a booking's part inside the opening hours is drawn, in its person's lane" {
+  tab = open_with(Plan {
+    ..samples.short_night(),
+    bookings: samples.roster([
+      "Ann 20:00 23:00", "Bo 13:00 22:00", "Cy 22:30 00:00", "ann 00:30 04:00",
+    ]),
+  })
+
+  expect tab.texts(css(".booking b")) == ["Ann", "Cy", "ann"]
+  (columns, bars) = (tab.bounding_boxes(css(".stair")), tab.bounding_boxes(css(".booking")))
+  for index, (first, count) in [(0, 2.0), (1, 3.0), (5, 1.0)] {
+    expect bars[index].x.is_near(columns[first].x, 2.0)
+    expect bars[index].width.is_near(columns[first].width * count, 3.0)
+  }
+
+  expect bars[0].y == bars[2].y and bars[1].y > bars[0].y + bars[0].height
+}
+
+test "closing early hides a booking, which is kept whole and can still be edited" {
+  tab = open_booked_example()
+  before = figures(tab)
+  tab.type("The line closes at", "02:00")
+  expect figures(tab)[1] == "Shifts to fill 3 from 20:00"
+  expect figures(tab)[2].starts_with("Hours on duty 39 ")
+  expect tab.texts(css(".booking b")) == ["Ann", "Ben", "Cy", "Dee", "Eli"]
+  export_by(tab, "Copy the shifts")
+  copied = tab.copied() else ""
+  expect copied.contains("21:00–04:00: Dee") and not copied.contains("Flo")
+
+  tab.click("Edit Flo, 02:00–08:00")
+  save_booking(tab, "Flo", "03:00", "09:00")
+  expect listed(tab).last() == "Flo 03:00–09:00, while the line is closed"
+  tab.click("Undo")
+  tab.reload()
+  tab.type("The line closes at", "08:00")
+  expect saved_plan(tab) == booked_example() and figures(tab) == before
+}
+
+test "the bookings are enough just when they also meet the minimum and any spare" {
+  tab = open_with(Plan {
+    ..samples.short_night(),
+    calls: starters.curve_through(:calls, [(20, 5)]),
+    bookings: samples.roster(["Ann 22:00 01:00"]),
+  })
+
+  if each(false, true) {
+    for control in ["1-hour shifts", "2-hour shifts"] { tab.click(control) }
+  }
+
+  expect tab.is_visible(enough)
+  export_by(tab, "Copy the shifts")
+  expect tab.copied() == "22:00–01:00: Ann"
+  tab.click("Keep one spare on duty")
+  expect not tab.is_visible(enough)
+  tab.click("Undo")
+  enter(tab, "Never fewer than this many on duty", "2")
+  expect not tab.is_visible(enough)
 }

@@ -22,7 +22,7 @@ var dragging_pointer = 0
 pub live plan = with_drag(@saved.value, @dragging)
 pub live night = @plan.night
 pub live covered = coverage.of(@plan)
-pub live has_booked_hours = @plan.bookings.all.any(booking => booking.is_in(@night))
+pub live booked_people = @plan.bookings.people_in(@night)
 pub live has_example_counts = @plan.counts == starters.example().counts
 pub live own_counts: List<Count> = if @has_example_counts { [] } else { @plan.counts }
 pub live is_unreadable = @saved.is_unreadable

@@ -141,3 +141,34 @@ pub fn Roster.remove(edit self, booking: Booking) {
 
   _ = @all.remove(@all.find(booking) else fail Refusal.gone)
 }
+
+// Someone who's booked, under the name on their first booking that touches the opening hours.
+pub data Person { key id: Text, name: Text, bookings: List<Booking> }
+
+// The people who are booked in the opening hours, once each, and with all of their bookings.
+pub fn Roster.people_in(self, night: Night) -> List<Person> {
+  claim every later in 0..result.size {
+    every earlier in 0..later { result[earlier].id != result[later].id }
+  }
+
+  claim every booking in @all {
+    not booking.is_in(night) or any person in result { person.id == booking.person() }
+  }
+
+  claim every person in result {
+    person.bookings == @all.filter(booking => booking.person() == person.id)
+      and any booking in @all {
+        booking.is_in(night) and booking.person() == person.id and booking.name == person.name
+      }
+  }
+
+  var people = List<Person>()
+  for booking in @all {
+    id = booking.person()
+    if not booking.is_in(night) or people.any(person => person.id == id) { continue }
+    theirs = @all.filter(other => other.person() == id)
+    people.push(Person { id, name: booking.name, bookings: theirs })
+  }
+
+  people
+}

@@ -80,3 +80,12 @@ test "saved bookings that break a rule aren't read" {
 
   expect json.try_decode<Roster>(text.replace(flo, broken)) is none
 }
+
+test "people are listed once each, if they're booked in the opening hours" {
+  roster = samples.roster([
+    "CY 18:00 20:00", "Ann 07:30 09:00", "Cy 20:00 20:30", "Bo 08:00 09:00", "cy 01:00 03:00",
+  ])
+
+  people = roster.people_in(Night { opens: 8, closes: 20 })
+  expect people.map(person => (person.name, person.bookings.size)) == [("Ann", 1), ("Cy", 3)]
+}

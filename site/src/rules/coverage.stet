@@ -120,6 +120,16 @@ fn period_at(plan: Plan, at: HalfHour) -> Period {
   }
 }
 
+// Whether the bookings alone meet the need, the minimum and any spare.
+pub fn Coverage.is_fully_booked(self, plan: Plan) -> Bool {
+  claim result == every period in @periods {
+    spec spare = if plan.keeps_a_spare and period.need > 0 { 1 } else { 0 }
+    bookings.people_at(plan.bookings, period.at) >= max(period.need + spare, plan.minimum_on_duty)
+  }
+
+  @periods.all(period => plan.bookings.on_duty(period.at) >= plan.demand_for(period.need))
+}
+
 pub fn Coverage.people(self) -> Int { @shifts.sum(shift => shift.people) }
 
 pub fn Coverage.half_hours_needed(self) -> Int { @periods.sum(period => period.need) }

@@ -106,6 +106,15 @@ li { position: relative; margin: 0 1px; container-type: inline-size; }
   }
 }
 
+.plot-note.under-bars { position: relative; padding: 0.5rem 1rem; }
+
+.swatch.booked { background: var(--booked); }
+
+.swatch.proposed {
+  border-left: 3px solid var(--shift);
+  background: color-mix(in srgb, var(--shift) 22%, var(--card));
+}
+
 .lengths { display: grid; grid-template-columns: repeat(6, 1fr); gap: 3px; }
 
 .lengths button {

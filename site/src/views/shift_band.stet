@@ -1,23 +1,36 @@
-// The proposed shifts, and the rules that they follow.
+// The bookings, the shifts that are proposed to fill what they leave, and the rules for those.
 import ../focus
 import ../rules/clock
 import ../rules/shifts { Shift, ShiftHours }
 import ../state
+import ./booking_bars { BookingBars }
 import ./booking_editor { AddBookingButton, BookingList }
 import ./number_field { WholeField }
 import ./timeline { Band, Hours, Plot }
 
 pub view ShiftBand() {
+  live has_bars = not state.booked_people.is_empty()
+
   <Band title="Shifts" class="tone-shift">
     view controls() {
       <ShiftSettings/>
       <div class="row actions"><AddBookingButton/></div>
+      <p class="legend">
+        <span><i class="swatch booked"></i>"Booked"</span>
+        <span><i class="swatch proposed"></i>"Proposed"</span>
+      </p>
     }
     <Plot>
+      if @has_bars { <BookingBars/> }
+      if @has_bars and state.covered.is_fully_booked(state.plan) {
+        <p class="plot-note under-bars">"The bookings are enough. There are no shifts to fill."</p>
+      }
       if not state.covered.can_be_covered {
-        <p class="plot-note" role="alert">{why_not_covered()}</p>
+        <p class="plot-note" class.under-bars={@has_bars} role="alert">{why_not_covered()}</p>
       } else if state.covered.shifts.is_empty() {
-        <p class="plot-note">"No calls are expected, so nobody has to come in."</p>
+        if not @has_bars {
+          <p class="plot-note">"No calls are expected, so nobody has to come in."</p>
+        }
       } else {
         <ul class="lanes">
           for index, shift in state.covered.shifts key index { <Bar shift={shift}/> }
