@@ -1,5 +1,5 @@
 import test_tabs { BrowserTab, css }
-import ./pages { needs, open_short_night, open_with }
+import ./pages { needs, open_booked_example, open_short_night, open_with, shifts_shown }
 import ./rules/plan { Plan }
 import ./rules/samples
 import ./rules/starters
@@ -7,6 +7,8 @@ import ./rules/starters
 with test_tabs
 
 fn columns(tab: BrowserTab) -> Text { tab.texts(css(".strain b, .strain .overloaded")).join(" ") }
+
+fn choices(tab: BrowserTab) -> List<Text> { tab.texts(css(".tone-absence option")) }
 
 // The shares and the waits here were worked out separately, with 60-digit decimals.
 test "each half hour is shown one short, and the worst are ranked" {
@@ -74,4 +76,39 @@ test "with no shifts, no absence is made up" {
   tab.click("1-hour shifts")
   tab.click("2-hour shifts")
   expect tab.is_visible("There are no shifts to be absent from.") and columns(tab) == ""
+}
+
+test "a booked person's absence is shown, and the proposed shifts stay as they are" {
+  tab = open_booked_example()
+  if each(true, false) { tab.click("Flo, 02:00–08:00") } else { tab.type("Who is absent", "Flo") }
+  expect tab.is_visible("The target is missed in 10 of 12 half hours. The hardest hit:")
+  expect tab.texts(css(".worst h3"))
+    == ["1 06:30–07:00", "2 07:00–07:30", "3 07:30–08:00", "4 02:00–02:30"]
+  expect tab.texts(css(".worst b")) == ["Overloaded", "Overloaded", "Overloaded", "55%"]
+  expect tab.count(css(".worst li"), showing: "Nobody is left to answer") == 3
+  expect tab.texts(css(".booking[aria-pressed=true] b")) == ["Flo"]
+  expect shifts_shown(tab) == ["20:00–02:00", "22:30–06:30", "23:00–03:00"]
+  expect tab.is_disabled("Undo")
+}
+
+test "only those who are booked in the opening hours can be absent" {
+  tab = open_booked_example()
+  expect choices(tab) == [
+    "Anyone who's on duty", "Ann", "Ben", "Cy", "Dee", "Eli", "Flo", "One from 20:00–02:00",
+    "One from 22:30–06:30", "One from 23:00–03:00",
+  ]
+
+  tab.click("Flo, 02:00–08:00")
+  tab.type("The line closes at", "02:00")
+  expect not choices(tab).has("Flo") and tab.value("Who is absent") == ""
+  expect tab.count(css(".strain.unaffected")) == 0
+}
+
+test "the chosen person stays chosen when someone else is removed" {
+  tab = open_booked_example()
+  tab.type("Who is absent", "Cy")
+  tab.click("Edit Ann, 20:00–02:00")
+  tab.click("Remove")
+  expect tab.texts(css(".tone-absence option:checked")) == ["Cy"]
+  expect tab.texts(css(".booking[aria-pressed=true] b")) == ["Cy"]
 }

@@ -1,6 +1,6 @@
 // What the person is looking at. None of this is saved, or is a step to undo.
+import ./rules/absence { Absent }
 import ./rules/clock { HalfHour }
-import ./rules/shifts { Shift }
 import ./state
 
 var chosen: Int? = none
@@ -29,10 +29,25 @@ pub fn begin_typing() {
 pub fn end_typing() { @is_typing = false }
 
 // A shift is remembered by its times, since the shifts are proposed afresh at every change.
-var absent_span = ""
+var absent_choice = ""
 
-// The shift whose absence is shown, or none for anyone's.
-pub live absent: Shift? =
-  state.covered.shifts.first_where(shift => { shift.span(state.night) == @absent_span })
+pub fn choice_of(who: Absent) -> Text {
+  match who {
+    :anyone => ""
+    :one_from(shift) => shift.span(state.night)
+    :person(person) => "booked {person.id}"
+  }
+}
 
-pub fn choose_absent(span: Str) { @absent_span = span }
+pub live possible_absences: List<Absent> = [Absent.anyone]
+  + state.booked_people.map(person => Absent.person(person))
+  + state.covered.shifts.map(shift => Absent.one_from(shift))
+
+// Whose absence is shown. It's anyone's while the one that she chose isn't on duty.
+pub live absent: Absent =
+  @possible_absences.first_where(who => choice_of(who) == @absent_choice) else :anyone
+
+pub fn choose_absent(choice: Str) { @absent_choice = choice }
+
+// A second click on a bar goes back to anyone's absence.
+pub fn toggle_absent(who: Absent) { choose_absent(if @absent == who { "" } else { choice_of(who) }) }

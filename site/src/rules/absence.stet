@@ -1,4 +1,5 @@
 // What happens to each half hour if one person doesn't come in.
+import ./bookings { Person }
 import ./clock { HalfHour }
 import ./coverage { Period }
 import ./erlang { Service, Target }
@@ -14,12 +15,19 @@ pub data Strain {
   service: Service,
 }
 
-// With no `absent` shift, each half hour loses one of whoever is on duty in it.
-pub fn strains(periods: [Period], target: Target, absent: Shift?) -> List<Strain> {
+// With `anyone`, each half hour loses one of whoever is on duty in it.
+pub type Absent = anyone | one_from(Shift) | person(Person)
+
+pub fn strains(periods: [Period], target: Target, absent: Absent) -> List<Strain> {
   claim result.size == periods.size
   claim every index, strain in result {
     spec period = periods[index]
-    spec is_theirs = if absent is some(shift) { shift.start <= index < shift.end } else { true }
+    spec is_theirs = match absent {
+      :anyone => true
+      :one_from(shift) => shift.start <= index < shift.end
+      :person(person) => any booking in person.bookings { booking.start <= period.at < booking.end }
+    }
+
     strain.at == period.at
       and strain.calls == period.traffic.calls
       and identical(strain.planned, erlang.service(period.traffic, period.on_duty, target))
@@ -37,7 +45,13 @@ pub fn strains(periods: [Period], target: Target, absent: Shift?) -> List<Strain
   }
 
   List.filled_by(periods.size, index => {
-    strain_on(periods[index], target, absent.map(shift => shift.covers(index)) else true)
+    is_theirs = match absent {
+      :anyone => true
+      :one_from(shift) => shift.covers(index)
+      :person(person) => person.bookings.any(booking => booking.covers(periods[index].at))
+    }
+
+    strain_on(periods[index], target, is_theirs)
   })
 }
 
@@ -54,12 +68,18 @@ fn strain_on(period: Period, target: Target, is_theirs: Bool) -> Strain {
   }
 }
 
-// The half hours that miss the target, with those that suffer most first.
+// The half hours that the absence touches and that miss the target, with those that suffer most
+// first.
 pub fn worst_first(all: [Strain], target: Target) -> List<Strain> {
-  claim is_permutation(result, all.filter(strain => not strain.service.meets(target)))
+  claim is_permutation(
+    result,
+    all.filter(strain => strain.is_affected and not strain.service.meets(target)),
+  )
   claim every index in 1..result.size { suffers_at_least_as_much(result[index - 1], result[index]) }
 
-  all.filter(strain => not strain.service.meets(target)).sorted_by(strain => strain.rank())
+  all
+    .filter(strain => strain.is_affected and not strain.service.meets(target))
+    .sorted_by(strain => strain.rank())
 }
 
 spec fn suffers_at_least_as_much(first: Strain, second: Strain) -> Bool {

@@ -89,7 +89,7 @@ pub fn rows(plan: Plan, covered: Coverage) -> List<Row> {
     }
   }
 
-  strains = absence.strains(covered.periods, plan.target, none)
+  strains = absence.strains(covered.periods, plan.target, :anyone)
   List.filled_by(strains.size, index => {
     (period, strain) = (covered.periods[index], strains[index])
     row = Row {

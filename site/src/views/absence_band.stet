@@ -1,6 +1,6 @@
 // Which half hours suffer most if one person is absent.
 import ../focus
-import ../rules/absence { Strain }
+import ../rules/absence { Absent, Strain }
 import ../rules/axis { Axis }
 import ../rules/clock
 import ../rules/erlang
@@ -17,7 +17,7 @@ live worst: List<Strain> = @missed[..min(@missed.size, most_listed)]
 pub view AbsenceBand() {
   <Band title="If one person is absent" class="tone-absence">
     view controls() { <AbsenceSettings/> }
-    if state.covered.shifts.is_empty() {
+    if state.covered.half_hours_on_duty() == 0 {
       <Plot><p class="plot-note">"There are no shifts to be absent from."</p></Plot>
     } else {
       <Plot>
@@ -37,12 +37,11 @@ view AbsenceSettings() {
   <p class="muted">"The percent of calls that are still answered in time."</p>
   <select
     aria-label="Who is absent"
-    value={focus.absent?.span(state.night) else ""}
+    value={focus.choice_of(focus.absent)}
     on.change={focus.choose_absent(value)}
   >
-    <option value="">"Anyone who's on duty"</option>
-    for index, shift in state.covered.shifts key index {
-      <option value={shift.span(state.night)}>"One from {shift.span(state.night)}"</option>
+    for index, who in focus.possible_absences key index {
+      <option value={focus.choice_of(who)}>{label(who)}</option>
     }
   </select>
   <label class="inline">
@@ -58,6 +57,14 @@ view AbsenceSettings() {
     <span><i class="swatch misses"></i>"Misses it"</span>
     <span><i class="swatch overloaded"></i>"Overloaded: the queue grows without end"</span>
   </p>
+}
+
+fn label(who: Absent) -> Text {
+  match who {
+    :anyone => "Anyone who's on duty"
+    :one_from(shift) => "One from {shift.span(state.night)}"
+    :person(person) => person.name
+  }
 }
 
 view Column(strain: Strain) {

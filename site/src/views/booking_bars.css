@@ -31,6 +31,7 @@ li { margin: 0 1px; container-type: inline-size; }
 }
 
 .booking:hover { background: color-mix(in srgb, var(--booked) 80%, var(--foreground)); }
+.booking[aria-pressed="true"] { --booked: var(--late); }
 .booking b { overflow: hidden; text-overflow: ellipsis; }
 
 /* An end that's cut off by the opening hours is square and dashed. */

@@ -51,7 +51,7 @@ fn why_not_covered() -> Text {
 view Bar(shift: Shift) {
   live span = shift.span(state.night)
   live opening = state.night.first()
-  live is_absent = focus.absent == shift
+  live is_absent = focus.absent == :one_from(shift)
 
   <li style.grid-column-start={shift.start + 1} style.grid-column-end={shift.end + 1}>
     <button
@@ -59,7 +59,7 @@ view Bar(shift: Shift) {
       aria-label="{@span}, {shift.people.with_noun("person", "people")}"
       aria-pressed={@is_absent}
       data-tip="{@span}, {shift.people.with_noun("person", "people")}. Click to try an absence."
-      on.click={focus.choose_absent(if @is_absent { "" } else { @span })}
+      on.click={focus.toggle_absent(:one_from(shift))}
     >
       <b>{clock.time_of(@opening + shift.start)}</b>
       <span class="until">"–{clock.time_of(@opening + shift.end)}"</span>
