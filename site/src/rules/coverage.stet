@@ -7,10 +7,16 @@ import ./erlang { Target, Traffic }
 import ./plan { Plan }
 import ./shifts { Shift }
 
-pub data Period { key at: HalfHour, traffic: Traffic, need: Int, on_duty: Int }
+// Only the night that `as_shown` gives for Booked only has half hours that are `short`.
+pub data Period { key at: HalfHour, traffic: Traffic, need: Int, on_duty: Int, short: Int = 0 }
 
 // `periods` has each half hour of the night in order, and a shift's times are positions in it.
-pub data Coverage { periods: List<Period>, shifts: List<Shift>, can_be_covered: Bool }
+pub data Coverage {
+  periods: List<Period>,
+  shifts: List<Shift>,
+  can_be_covered: Bool,
+  is_booked_only: Bool = false,
+}
 
 spec fn is_smallest_need(period: Period, target: Target) -> Bool {
   erlang.is_enough(period.traffic, period.need, target)
@@ -19,6 +25,7 @@ spec fn is_smallest_need(period: Period, target: Target) -> Bool {
 
 pub fn of(plan: Plan) -> Coverage {
   claim terminates
+  claim not result.is_booked_only and every period in result.periods { period.short == 0 }
   claim result.periods.size == (plan.night.closes - plan.night.opens) * 2
   claim every index, period in result.periods {
     period.at == plan.night.opens * 2 + index
@@ -42,6 +49,7 @@ pub fn of(plan: Plan) -> Coverage {
   // Shifts are proposed whenever an allowed length fits, and with the bookings, they never fall
   // below the need.
   claim result.can_be_covered == plan.shift_rules.hours.any(hours => hours * 2 <= plan.night.size())
+  claim result.can_be_covered or result.shifts.is_empty()
   claim every shift in result.shifts {
     shift.people >= 1
       and 0 <= shift.start
@@ -120,6 +128,46 @@ fn period_at(plan: Plan, at: HalfHour) -> Period {
   }
 }
 
+// The night as the page shows it. Under Booked only, the proposed shifts put nobody on duty.
+pub fn Coverage.as_shown(self, plan: Plan, is_switched_on: Bool) -> Coverage {
+  spec is_booked_only = is_switched_on or (not @can_be_covered and plan.bookings.all.size > 0)
+  claim if not is_booked_only { result == self }
+  claim if is_booked_only {
+    result == Coverage { ..self, periods: result.periods, is_booked_only: true }
+      and result.periods.size == @periods.size
+      and every index, period in result.periods {
+        period == Period { ..@periods[index], on_duty: period.on_duty, short: period.short }
+          and period.on_duty == bookings.people_at(plan.bookings, period.at)
+          and period.short
+            == max(max(period.need - period.on_duty, plan.minimum_on_duty - period.on_duty), 0)
+      }
+  }
+
+  if not is_switched_on and (@can_be_covered or plan.bookings.all.is_empty()) { return self }
+  periods = @periods.map(period => {
+    on_duty = plan.bookings.on_duty(period.at)
+    Period { ..period, on_duty, short: max(max(period.need, plan.minimum_on_duty) - on_duty, 0) }
+  })
+
+  Coverage { ..self, periods, is_booked_only: true }
+}
+
+// However the night is shown, too few on duty never passes for enough, and nobody is made up.
+pub proof fn no_shortfall_is_hidden(plan: Plan, is_switched_on: Bool) {
+  claim if of(plan) returns covered {
+    spec shown = covered.as_shown(plan, is_switched_on)
+    every period in shown.periods {
+      (not shown.has_staffing()
+          or (period.short > 0)
+            == (period.on_duty < period.need or period.on_duty < plan.minimum_on_duty))
+        and (not is_switched_on or period.on_duty <= plan.bookings.all.size)
+    }
+  }
+}
+
+// Whether there's anything to say about who's on duty.
+pub fn Coverage.has_staffing(self) -> Bool { @can_be_covered or @is_booked_only }
+
 // Whether the bookings alone meet the need, the minimum and any spare.
 pub fn Coverage.is_fully_booked(self, plan: Plan) -> Bool {
   claim result == every period in @periods {
@@ -132,7 +180,18 @@ pub fn Coverage.is_fully_booked(self, plan: Plan) -> Bool {
 
 pub fn Coverage.people(self) -> Int { @shifts.sum(shift => shift.people) }
 
-pub fn Coverage.half_hours_needed(self) -> Int { @periods.sum(period => period.need) }
+// Those on duty beyond the need. Nobody is spare in a half hour that's short of the minimum.
+pub fn Period.spare(self) -> Int {
+  if @short > 0 { 0 } else { max(@on_duty - @need, 0) }
+}
+
+pub fn Coverage.half_hours_spare(self) -> Int { @periods.sum(period => period.spare()) }
+
+pub fn Coverage.half_hours_short(self) -> Int { @periods.sum(period => period.short) }
+
+pub fn Coverage.half_hours_overloaded(self, target: Target) -> Int {
+  @periods.count(period => erlang.service(period.traffic, period.on_duty, target) is :overloaded)
+}
 
 pub fn Coverage.half_hours_on_duty(self) -> Int { @periods.sum(period => period.on_duty) }
 
@@ -150,10 +209,27 @@ pub fn Coverage.share_in_time(self, target: Target) -> erlang.Share? {
   var calls = 0, weighted = 0
   for period in @periods {
     calls += period.traffic.calls
-    if erlang.service(period.traffic, period.on_duty, target) is :steady(wait) {
-      weighted += period.traffic.calls * wait.in_time
-    }
+    weighted += weighted_in_time(period.traffic, period.on_duty, target)
   }
 
   if calls == 0 { none } else { weighted / calls }
+}
+
+// How many more calls would be answered in time with one more person on this shift, in tenths.
+pub fn Coverage.tenths_gained_by(self, shift: Shift, target: Target) -> Int {
+  gained = @periods[shift.start..shift.end].sum(period => {
+    weighted_in_time(period.traffic, period.on_duty + 1, target)
+      - weighted_in_time(period.traffic, period.on_duty, target)
+  })
+
+  // A half hour has half of an hour's calls, and this rounds to the nearest.
+  (gained + erlang.whole_share) / (2 * erlang.whole_share)
+}
+
+// The tenths of calls an hour, times their share in time. None of an overloaded line's calls count.
+fn weighted_in_time(traffic: Traffic, people: Int, target: Target) -> Int {
+  claim if traffic.calls * traffic.minutes >= people * 60 * 10 * 10 { result == 0 }
+
+  :steady(wait) = erlang.service(traffic, people, target) else return 0
+  traffic.calls * wait.in_time
 }

@@ -1,5 +1,5 @@
 import ./clock { Night }
-import ./samples { drawn_plan, short_night }
+import ./samples { drawn_booked_plan, drawn_plan, heads_at, short_night }
 import ./starters { curve_through }
 import ./textbook
 
@@ -10,7 +10,7 @@ test "a short night gets its needs, and shifts with one spare half hour" {
   found = of(short_night())
   expect found.periods.map(period => period.need) == [0, 3, 7, 4, 2, 1]
   expect staffing(short_night()) == [0, 3, 7, 4, 2, 2]
-  expect (found.people(), found.half_hours_needed(), found.half_hours_on_duty()) == (7, 17, 18)
+  expect (found.people(), found.half_hours_spare(), found.half_hours_on_duty()) == (7, 1, 18)
   expect found.peak().at == 22
   expect found.expected_calls() == 11.5
 }
@@ -95,4 +95,61 @@ test "the night's totals add up its half hours" (seed: u32) {
     some(share) => expect (F64(share) / 1e9).is_near(in_time / calls, 2e-9)
     none => expect calls == 0.0
   }
+}
+
+// By the textbook, how many of a half hour's calls this many people answer in time.
+fn calls_in_time(traffic: Traffic, people: Int, target: Target) -> F64 {
+  if traffic.calls == 0 or people < textbook.fewest_to_keep_up(traffic) { return 0.0 }
+  F64(traffic.calls) / 20.0 * textbook.share_in_time(traffic, people, target.seconds)
+}
+
+test "Booked only adds up the booked people by the textbook, and keeps the need and the shifts" (
+  seed: u32,
+) {
+  plan = drawn_booked_plan(seed)
+  shown = of(plan).as_shown(plan, true)
+  expect shown.shifts == of(plan).shifts
+
+  var on_duty = 0, short = 0, spare = 0, overloaded = 0, in_time = 0.0
+  for period in shown.periods {
+    (heads, need) = (heads_at(plan, period.at), textbook.need(period.traffic, plan.target))
+    expect (period.on_duty, period.need) == (heads, need)
+    var enough = heads
+    while enough < need or enough < plan.minimum_on_duty { enough += 1 }
+
+    on_duty += heads
+    if enough > heads { short += enough - heads } else { spare += heads - need }
+    if need > 0 and heads < textbook.fewest_to_keep_up(period.traffic) { overloaded += 1 }
+    in_time += calls_in_time(period.traffic, heads, plan.target)
+  }
+
+  expect (shown.half_hours_on_duty(), shown.half_hours_short(), shown.half_hours_spare())
+    == (on_duty, short, spare)
+  expect shown.half_hours_overloaded(plan.target) == overloaded
+  if shown.share_in_time(plan.target) is some(share) {
+    expect (F64(share) / 1e9).is_near(in_time / shown.expected_calls(), 2e-9)
+  }
+}
+
+test "a shift's gain is what booking one person on it brings, to the nearest tenth" (seed: u32) {
+  plan = drawn_booked_plan(seed)
+  shown = of(plan).as_shown(plan, true)
+  for shift in shown.shifts {
+    var gained = 0.0
+    for at in plan.night.first() + shift.start..plan.night.first() + shift.end {
+      (traffic, heads) = (plan.traffic_at(at), heads_at(plan, at))
+      gained += calls_in_time(traffic, heads + 1, plan.target)
+        - calls_in_time(traffic, heads, plan.target)
+    }
+
+    expect (F64(shown.tenths_gained_by(shift, plan.target)) / 10.0).is_near(gained, 0.050_01)
+  }
+}
+
+test "with no length that fits, any booking makes it Booked only, even one outside the hours" {
+  var plan = short_night()
+  plan.shift_rules.hours.clear()
+  expect not of(plan).as_shown(plan, false).has_staffing()
+  plan.bookings = samples.roster(["Ann 13:00 14:00"])
+  expect of(plan).as_shown(plan, false).periods.map(period => period.short) == [0, 3, 7, 4, 2, 1]
 }

@@ -9,7 +9,7 @@ import ./erlang { Target, Traffic }
 import ./plan { Plan }
 import ./wording
 
-// The figures that depend on the shifts are blank if there can't be any.
+// The figures that depend on the shifts are blank if there can't be any, and nobody is booked.
 pub data Row {
   at: Int,
   calls: F64,
@@ -69,7 +69,7 @@ pub fn rows(plan: Plan, covered: Coverage) -> List<Row> {
   }
 
   // An overloaded half hour says so and has no wait, both as planned and with one absent.
-  claim if covered.can_be_covered {
+  claim if covered.can_be_covered or covered.is_booked_only {
     every index, row in result {
       spec period = covered.periods[index]
       spec left = if period.on_duty > 0 { period.on_duty - 1 } else { period.on_duty }
@@ -79,7 +79,7 @@ pub fn rows(plan: Plan, covered: Coverage) -> List<Row> {
     }
   }
 
-  claim if not covered.can_be_covered {
+  claim if not covered.can_be_covered and not covered.is_booked_only {
     every row in result {
       row.on_duty is none
         and row.in_time == ""
@@ -99,7 +99,7 @@ pub fn rows(plan: Plan, covered: Coverage) -> List<Row> {
       need: period.need,
     }
 
-    if not covered.can_be_covered { return row }
+    if not covered.has_staffing() { return row }
     Row {
       ..row,
       on_duty: period.on_duty,

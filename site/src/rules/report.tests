@@ -1,9 +1,20 @@
 import ./readback
-import ./samples { drawn_plan, short_night }
+import ./samples { drawn_booked_plan, drawn_plan, short_night }
 
 test "each cell of the spreadsheet is true, and is under its own heading" (seed: u32) {
   plan = drawn_plan(seed)
-  covered = coverage.of(plan)
+  check_spreadsheet(plan, coverage.of(plan))
+}
+
+test "so is each cell for a plan with bookings, whether or not it's Booked only" (
+  seed: u32,
+  is_switched_on: Bool,
+) {
+  plan = drawn_booked_plan(seed)
+  check_spreadsheet(plan, coverage.of(plan).as_shown(plan, is_switched_on))
+}
+
+fn check_spreadsheet(plan: Plan, covered: Coverage) {
   lines = csv.rows(spreadsheet(rows(plan, covered)), ',')
   expect lines.size == 1 + plan.night.size()
   expect lines[0] == [
@@ -17,7 +28,7 @@ test "each cell of the spreadsheet is true, and is under its own heading" (seed:
     expect cells[1].to_float() == F64(traffic.calls) / 10.0
     expect cells[2].to_float() == F64(traffic.minutes) / 10.0
     expect cells[3].to_int() == period.need
-    if covered.can_be_covered {
+    if covered.can_be_covered or covered.is_booked_only {
       expect cells[4].to_int() == period.on_duty
       expect readback.is_service(cells[5], cells[6], traffic, period.on_duty, plan.target)
       expect readback.is_service(cells[7], cells[8], traffic, period.on_duty - 1, plan.target)

@@ -6,7 +6,6 @@ import ../state
 pub view Figures() {
   live covered = state.covered
   live peak = @covered.peak()
-  live spare = @covered.half_hours_on_duty() - @covered.half_hours_needed()
 
   <dl class="figures" aria-label="The night in figures">
     <Figure name="Most needed" class="tone-need" value="{@peak.need}">
@@ -23,7 +22,7 @@ pub view Figures() {
         class="tone-shift"
         value={hours_in(@covered.half_hours_on_duty())}
       >
-        "{hours_in(@spare)} spare"
+        "{hours_in(@covered.half_hours_spare())} spare"
       </Figure>
       if @covered.share_in_time(state.plan.target) is some(share) {
         <Figure name="Answered in time" class="tone-calls" value="{erlang.whole_percent(share)}%">
