@@ -62,6 +62,7 @@ p { margin: 0; }
 .tone-need { --tone: var(--need); --plot-height: clamp(7.5rem, 15vh, 12rem); }
 .tone-shift { --tone: var(--shift); --plot-height: 8.5rem; }
 .tone-absence { --tone: var(--late); --plot-height: 7rem; }
+.tone-overloaded { --tone: var(--overloaded); }
 
 /* A field that stands in a sentence. */
 label.inline {

@@ -1,6 +1,7 @@
 // What the person is looking at. None of this is saved, or is a step to undo.
 import ./rules/absence { Absent }
 import ./rules/clock { HalfHour }
+import ./rules/shifts { Shift }
 import ./state
 
 var chosen: Int? = none
@@ -39,9 +40,11 @@ pub fn choice_of(who: Absent) -> Text {
   }
 }
 
+live shifts_on_duty: List<Shift> = if state.covered.is_booked_only { [] } else { state.covered.shifts }
+
 pub live possible_absences: List<Absent> = [Absent.anyone]
   + state.booked_people.map(person => Absent.person(person))
-  + state.covered.shifts.map(shift => Absent.one_from(shift))
+  + @shifts_on_duty.map(shift => Absent.one_from(shift))
 
 // Whose absence is shown. It's anyone's while the one that she chose isn't on duty.
 pub live absent: Absent =

@@ -19,9 +19,14 @@ var history = undo.History<Plan>.new(max_steps: 200)
 pub var dragging: Drag? = none
 var dragging_pointer = 0
 
+// This is only a way of looking at the plan, so it isn't saved, and isn't a step to undo.
+var wants_booked_only = false
+
 pub live plan = with_drag(@saved.value, @dragging)
 pub live night = @plan.night
-pub live covered = coverage.of(@plan)
+live filled = coverage.of(@plan)
+pub live covered = @filled.as_shown(@plan, @wants_booked_only)
+pub live must_be_booked_only = @filled.as_shown(@plan, false).is_booked_only
 pub live booked_people = @plan.bookings.people_in(@night)
 pub live has_example_counts = @plan.counts == starters.example().counts
 pub live own_counts: List<Count> = if @has_example_counts { [] } else { @plan.counts }
@@ -33,6 +38,8 @@ fn with_drag(take base: Plan, held: Drag?) -> Plan {
   if held is some(under_way) { under_way.apply_to(edit base) }
   base
 }
+
+pub fn show_booked_only(is_on: Bool) { @wants_booked_only = is_on }
 
 // Returns false, having told her why, if the change couldn't be made.
 pub fn change(make_change: fn(edit Plan)) -> ignorable Bool {

@@ -18,7 +18,15 @@ pub view AbsenceBand() {
   <Band title="If one person is absent" class="tone-absence">
     view controls() { <AbsenceSettings/> }
     if state.covered.half_hours_on_duty() == 0 {
-      <Plot><p class="plot-note">"There are no shifts to be absent from."</p></Plot>
+      <Plot>
+        <p class="plot-note">
+          if state.covered.is_booked_only {
+            "Nobody is booked in the opening hours."
+          } else {
+            "There are no shifts to be absent from."
+          }
+        </p>
+      </Plot>
     } else {
       <Plot>
         <Gridlines axis={Axis { top: 100, step: 50 }} per_unit={1}/>
@@ -93,8 +101,10 @@ view Column(strain: Strain) {
 view Ranking() {
   live affected = @strains.count(strain => strain.is_affected)
 
-  if @missed.is_empty() {
+  if @strains.all(strain => strain.service.meets(state.plan.target)) {
     <p class="verdict">"Every half hour still meets the target."</p>
+  } else if @missed.is_empty() {
+    <p class="verdict">"The half hours that this absence touches still meet the target."</p>
   } else {
     <p class="verdict">
       "The target is missed in {@missed.size} of {@affected.with_noun("half hour", "half hours")}. The hardest hit:"

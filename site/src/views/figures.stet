@@ -1,4 +1,4 @@
-// The night in four figures.
+// The night in a few figures.
 import ../rules/clock
 import ../rules/erlang
 import ../state
@@ -7,6 +7,7 @@ pub view Figures() {
   live covered = state.covered
   live peak = @covered.peak()
 
+  if @covered.is_booked_only { <p class="notice">"This is the night if nobody else comes."</p> }
   <dl class="figures" aria-label="The night in figures">
     <Figure name="Most needed" class="tone-need" value="{@peak.need}">
       if @peak.need == 0 { "no calls" } else { "first at {clock.time_of(@peak.at)}" }
@@ -17,6 +18,8 @@ pub view Figures() {
           "from {clock.time_of(state.night.first() + first.start)}"
         }
       </Figure>
+    }
+    if @covered.has_staffing() {
       <Figure
         name="Hours on duty"
         class="tone-shift"
@@ -29,6 +32,15 @@ pub view Figures() {
           "of {about_calls(@covered.expected_calls())}"
         </Figure>
       }
+    }
+    if @covered.is_booked_only {
+      overloaded = @covered.half_hours_overloaded(state.plan.target)
+      <Figure name="Hours short" class="tone-overloaded" value={hours_in(@covered.half_hours_short())}>
+        "of the need or the minimum"
+      </Figure>
+      <Figure name="Overloaded" class="tone-overloaded" value="{overloaded}">
+        if overloaded == 1 { "half hour" } else { "half hours" }
+      </Figure>
     }
   </dl>
 }

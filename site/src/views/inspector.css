@@ -7,6 +7,8 @@ h2 { flex: 1; margin: 0; font-size: 1.1rem; }
 .field :global(label.inline) { color: inherit; gap: 0.5rem; }
 .field :global(label.inline input) { width: 3.6rem; }
 
+.shortfall { font-weight: 600; color: var(--overloaded); }
+
 .key {
   display: flex;
   justify-content: space-between;

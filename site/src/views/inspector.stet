@@ -34,6 +34,9 @@ pub view Inspector() {
     </header>
     for measure in Measure.all { <CurveField measure={measure} at={@period.at}/> }
     <p class="reason">{reason(@period)}</p>
+    if @period.short > 0 {
+      <p class="shortfall">"With {@period.on_duty} on duty, it's {@period.short} short."</p>
+    }
     if @period.need > 0 { <Ladder period={@period}/> }
   </aside>
 }
@@ -88,7 +91,7 @@ view Ladder(period: Period) {
 
   <p class="key"><span>"Counselors"</span><span>"Answered within {@target.seconds} s"</span></p>
   <ol class="ladder">
-    for counselors in rungs(period) {
+    for counselors in rungs(period, state.covered.has_staffing()) {
       service = erlang.service(period.traffic, counselors, @target)
       <li class.is-need={counselors == period.need} class.is-met={service.meets(@target)}>
         <b class="count">"{counselors}"</b>
@@ -96,7 +99,7 @@ view Ladder(period: Period) {
           <p class="share">
             <b class.is-overloaded={service is :overloaded}>{wording.in_time(service)}</b>
             if counselors == period.need { " "<span class="tag need">"needed"</span> }
-            if counselors == period.on_duty and state.covered.can_be_covered {
+            if counselors == period.on_duty and state.covered.has_staffing() {
               " "<span class="tag">"on duty"</span>
             }
           </p>
@@ -120,8 +123,9 @@ view Ladder(period: Period) {
   </ol>
 }
 
-fn rungs(period: Period) -> List<Int> {
+fn rungs(period: Period, has_staffing: Bool) -> List<Int> {
   var counts = List<Int>()
+  if has_staffing and period.on_duty < period.need - 3 { counts.push(period.on_duty) }
   for count in max(period.need - 3, 0)..=period.need { counts.push(count) }
 
   counts + [max(period.need + 1, period.on_duty)]

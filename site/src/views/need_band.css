@@ -28,7 +28,32 @@
   );
 }
 
+.short {
+  background: repeating-linear-gradient(
+    45deg,
+    color-mix(in srgb, var(--overloaded) 75%, transparent) 0 1.5px,
+    color-mix(in srgb, var(--overloaded) 22%, transparent) 1.5px 5px
+  );
+}
+
+.shortfall {
+  position: absolute;
+  bottom: 0;
+  left: 50%;
+  translate: -50%;
+  padding: 0 2px;
+  border-radius: 3px;
+  background: var(--card);
+  font-size: 0.72rem;
+  font-style: normal;
+  font-weight: 700;
+  line-height: 1;
+  color: var(--overloaded);
+}
+
 @container (max-width: 1.3rem) {
+  .shortfall { padding: 0; font-size: 0.58rem; }
+  .shortfall.long { writing-mode: vertical-rl; rotate: 180deg; }
   .stair b { font-size: 0.62rem; }
   .stair b.long { writing-mode: vertical-rl; rotate: 180deg; translate: -50% -3px; }
 }

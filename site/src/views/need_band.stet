@@ -1,4 +1,4 @@
-// The staircase of counselors needed, with any spare people from the shifts on top of it.
+// The staircase of counselors needed, with any spare people on top of it, and any that it's short of.
 import ../rules/axis { Axis }
 import ../rules/clock
 import ../rules/coverage { Period }
@@ -9,7 +9,7 @@ import ./timeline { Band, Gridlines, Hours, Plot }
 pub view NeedBand() {
   live periods = state.covered.periods
   live scale =
-    axis.reaching(@periods.map(period => max(period.need, period.on_duty)).max() else 0, 1)
+    axis.reaching(@periods.map(period => max(period.need, period.on_duty + period.short)).max() else 0, 1)
 
   <Band title="Counselors needed" class="tone-need">
     view controls() {
@@ -17,6 +17,7 @@ pub view NeedBand() {
       <p class="legend">
         <span><i class="swatch needed"></i>"Needed"</span>
         <span><i class="swatch spare"></i>"Spare on shift"</span>
+        if state.covered.is_booked_only { <span><i class="swatch short"></i>"Short"</span> }
       </p>
     }
     <Plot>
@@ -61,16 +62,22 @@ view TargetSettings() {
 }
 
 view Stair(period: Period, scale: Axis) {
-  live spare = max(period.on_duty - period.need, 0)
+  live shortfall = if period.short > 0 { ", {period.short} short" } else { "" }
 
   <div
     class="stair"
     role="img"
-    aria-label="{clock.time_of(period.at)}: {period.need} needed, {period.on_duty} on duty"
+    aria-label="{clock.time_of(period.at)}: {period.need} needed, {period.on_duty} on duty{@shortfall}"
   >
     <b class.long={period.need > 9} style.bottom="{scale.percent(period.need)}%">"{period.need}"</b>
-    <div class="spare" style.height="{scale.percent(@spare)}%"></div>
-    <div class="needed" style.height="{scale.percent(period.need)}%"></div>
+    if period.short > 0 {
+      <div class="short" style.height="{scale.percent(period.short)}%"></div>
+      <div class="needed" style.height="{scale.percent(period.on_duty)}%"></div>
+      <i class="shortfall" class.long={period.short > 9}>"−{period.short}"</i>
+    } else {
+      <div class="spare" style.height="{scale.percent(period.spare())}%"></div>
+      <div class="needed" style.height="{scale.percent(period.need)}%"></div>
+    }
   </div>
 }
 

@@ -35,7 +35,15 @@ li { position: relative; margin: 0 1px; container-type: inline-size; }
 .bar:hover { background: color-mix(in srgb, var(--shift) 34%, var(--card)); }
 .bar[aria-pressed="true"] { --shift: var(--late); outline: 1px dashed var(--late); }
 
+.bar.faint {
+  border-left-color: color-mix(in srgb, var(--shift) 35%, transparent);
+  background: color-mix(in srgb, var(--shift) 7%, var(--card));
+  color: var(--muted-foreground);
+}
+
 .until { opacity: 0.75; }
+.gain { margin-left: 0.45rem; font-weight: 600; color: var(--shift); }
+.gain-note { font-size: 0.75rem; }
 
 .people {
   margin-left: 0.45rem;
@@ -75,6 +83,7 @@ li { position: relative; margin: 0 1px; container-type: inline-size; }
 @container (max-width: 7.5rem) {
   .until { display: none; }
   .bar { padding: 0 0.1rem; font-size: 0.66rem; }
+  .gain { margin-left: 0.15rem; }
   .people { margin-left: 0.15rem; padding: 0 0.15rem; }
 }
 
@@ -94,7 +103,7 @@ li { position: relative; margin: 0 1px; container-type: inline-size; }
     font-size: min(0.66rem, 100cqi - 1px);
   }
 
-  .bar b, .people { margin: 0; writing-mode: vertical-rl; rotate: 180deg; line-height: 1; }
+  .bar b, .people, .gain { margin: 0; writing-mode: vertical-rl; rotate: 180deg; line-height: 1; }
 
   .book {
     padding: 0.2rem 0;

@@ -15,6 +15,16 @@ pub view ShiftBand() {
     view controls() {
       <ShiftSettings/>
       <div class="row actions"><AddBookingButton/></div>
+      <label class="inline">
+        <input
+          type="checkbox"
+          role="switch"
+          checked={state.covered.is_booked_only}
+          disabled={state.must_be_booked_only}
+          on.change={state.show_booked_only(checked)}
+        />
+        "Booked only"
+      </label>
       <p class="legend">
         <span><i class="swatch booked"></i>"Booked"</span>
         <span><i class="swatch proposed"></i>"Proposed"</span>
@@ -38,6 +48,11 @@ pub view ShiftBand() {
       }
     </Plot>
     <Hours/>
+    if state.covered.is_booked_only and not state.covered.shifts.is_empty() {
+      <p class="muted gain-note">
+        "Each faint shift shows how many more calls would be answered in time with one person booked on it."
+      </p>
+    }
     <BookingList/>
   </Band>
 }
@@ -51,20 +66,27 @@ fn why_not_covered() -> Text {
 view Bar(shift: Shift) {
   live span = shift.span(state.night)
   live opening = state.night.first()
-  live is_absent = focus.absent == :one_from(shift)
+  live label = "{@span}, {shift.people.with_noun("person", "people")}"
 
   <li style.grid-column-start={shift.start + 1} style.grid-column-end={shift.end + 1}>
-    <button
-      class="plain bar"
-      aria-label="{@span}, {shift.people.with_noun("person", "people")}"
-      aria-pressed={@is_absent}
-      data-tip="{@span}, {shift.people.with_noun("person", "people")}. Click to try an absence."
-      on.click={focus.toggle_absent(:one_from(shift))}
-    >
-      <b>{clock.time_of(@opening + shift.start)}</b>
-      <span class="until">"–{clock.time_of(@opening + shift.end)}"</span>
-      if shift.people > 1 { <span class="people">" ×{shift.people}"</span> }
-    </button>
+    if state.covered.is_booked_only {
+      gain = (F64(state.covered.tenths_gained_by(shift, state.plan.target)) / 10.0).to_fixed(1)
+      described = "{@label}. Booking one would get {gain} more calls answered in time."
+      <div class="bar faint" role="img" aria-label={described} data-tip={described}>
+        <BarWords shift={shift}/>
+        <span class="gain">" +{gain}"<span class="until">" calls"</span></span>
+      </div>
+    } else {
+      <button
+        class="plain bar"
+        aria-label={@label}
+        aria-pressed={focus.absent == :one_from(shift)}
+        data-tip="{@label}. Click to try an absence."
+        on.click={focus.toggle_absent(:one_from(shift))}
+      >
+        <BarWords shift={shift}/>
+      </button>
+    }
     <button
       class="plain book"
       aria-label="Book {@span}"
@@ -73,6 +95,12 @@ view Bar(shift: Shift) {
       "Book"
     </button>
   </li>
+}
+
+view BarWords(shift: Shift) {
+  <b>{clock.time_of(state.night.first() + shift.start)}</b>
+  <span class="until">"–{clock.time_of(state.night.first() + shift.end)}"</span>
+  if shift.people > 1 { <span class="people">" ×{shift.people}"</span> }
 }
 
 view ShiftSettings() {
