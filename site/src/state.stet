@@ -8,6 +8,7 @@ import ./rules/counts { Count }
 import ./rules/coverage
 import ./rules/drag { Drag, Spot }
 import ./rules/plan { Plan }
+import ./rules/slide { Slide }
 import ./rules/starters
 
 live saved =
@@ -15,14 +16,19 @@ live saved =
 
 var history = undo.History<Plan>.new(max_steps: 200)
 
+pub type Held = point(Drag) | bar(Slide)
+
 // A drag shows on the page as it goes, but isn't saved until it ends.
-pub var dragging: Drag? = none
+var held: Held? = none
 var dragging_pointer = 0
+
+pub live dragging: Drag? = if @held is some(:point(under_way)) { under_way } else { none }
+pub live is_sliding = @held is some(:bar(under_way)) and under_way.has_moved
 
 // This is only a way of looking at the plan, so it isn't saved, and isn't a step to undo.
 var wants_booked_only = false
 
-pub live plan = with_drag(@saved.value, @dragging)
+pub live plan = with_drag(@saved.value, @held)
 pub live night = @plan.night
 live filled = coverage.of(@plan)
 pub live covered = @filled.as_shown(@plan, @wants_booked_only)
@@ -34,8 +40,13 @@ pub live is_unreadable = @saved.is_unreadable
 pub live can_undo = @history.can_undo()
 pub live can_redo = @history.can_redo()
 
-fn with_drag(take base: Plan, held: Drag?) -> Plan {
-  if held is some(under_way) { under_way.apply_to(edit base) }
+fn with_drag(take base: Plan, dragged: Held?) -> Plan {
+  match dragged {
+    some(:point(under_way)) => under_way.apply_to(edit base)
+    some(:bar(under_way)) => under_way.apply_to(edit base)
+    none => {}
+  }
+
   base
 }
 
@@ -55,13 +66,17 @@ pub fn change_bookings(step: fn(edit Roster) fails Refusal) -> Bool {
 }
 
 pub fn undo_change() {
-  if @dragging is none { update(current => @history.undo(edit current)) } else { cancel_drag() }
+  if @held is none { update(current => @history.undo(edit current)) } else { cancel_drag() }
 }
 
-pub fn redo_change() { update(current => @history.redo(edit current)) }
+pub fn redo_change() {
+  cancel_drag()
+  update(current => @history.redo(edit current))
+}
 
 fn update(step: fn(edit Plan)) -> ignorable Bool {
-  cancel_drag()
+  // A bar's drag has no copy of the plan, so it outlasts the entry that its press ends in a field.
+  if @held is some(:point(_)) { cancel_drag() }
   if not was_up_to_date() { return false }
   var next = copy @saved.value
   step(edit next)
@@ -86,23 +101,27 @@ fn forget_history() {
 }
 
 // A second finger is ignored while the first is dragging.
-pub fn begin_drag(pointer: Int, take begun: Drag) {
-  if @dragging is none or pointer == @dragging_pointer {
-    (@dragging, @dragging_pointer) = (begun, pointer)
+pub fn begin_drag(pointer: Int, take begun: Held) {
+  if @held is none or pointer == @dragging_pointer {
+    (@held, @dragging_pointer) = (begun, pointer)
   }
 }
 
 pub fn move_drag(pointer: Int, spot: Spot) {
-  if pointer == @dragging_pointer and edit @dragging is some(held) { held.move_to(spot) }
+  if pointer == @dragging_pointer and edit @held is some(:point(under_way)) { under_way.move_to(spot) }
+}
+
+pub fn move_slide(pointer: Int, x: F64) {
+  if pointer == @dragging_pointer and edit @held is some(:bar(under_way)) { under_way.move_to(x) }
 }
 
 pub fn end_drag(pointer: Int) {
   if pointer != @dragging_pointer { return }
-  finished = @dragging.take() else return
-  change(it => finished.apply_to(edit it))
+  finished = @held.take() else return
+  change(it => it = with_drag(it, finished))
 }
 
-pub fn cancel_drag() { @dragging = none }
+pub fn cancel_drag() { @held = none }
 
 // A button that's let go in another window may never be reported.
 task cancel_drag_on_leaving {

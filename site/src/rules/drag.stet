@@ -10,6 +10,9 @@ const grab_radius = 16.0
 const click_slack = 4.0
 const tap_slack = 16.0
 
+// How far a press has to go to become a drag.
+pub fn slack_for(is_touch: Bool) -> F64 { if is_touch { tap_slack } else { click_slack } }
+
 // A place in a plot, in pixels from its top left corner.
 pub data Spot { x: F64, y: F64 }
 
@@ -86,7 +89,7 @@ pub fn Drag.new(take shape: Curve, frame: Frame, pressed: Spot, is_touch: Bool =
     index,
     pressed,
     grip: Spot { x: center.x - pressed.x, y: center.y - pressed.y },
-    slack: if is_touch { tap_slack } else { click_slack },
+    slack: slack_for(is_touch),
   }
 }
 

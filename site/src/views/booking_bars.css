@@ -28,7 +28,23 @@ li { margin: 0 1px; container-type: inline-size; }
   font-size: 0.75rem;
   line-height: 1.25;
   white-space: nowrap;
+  cursor: grab;
+  touch-action: pan-y;
 }
+
+/* These mark the ends that can be dragged. slide.stet has the same width. */
+.booking::before, .booking::after {
+  content: "";
+  position: absolute;
+  inset-block: 0;
+  width: min(10px, 30%);
+  background: linear-gradient(var(--card) 0 0) center / 2px 50% no-repeat;
+  opacity: 0.5;
+  cursor: ew-resize;
+}
+
+.booking::before { left: 0; }
+.booking::after { right: 0; }
 
 .booking:hover { background: color-mix(in srgb, var(--booked) 80%, var(--foreground)); }
 .booking[aria-pressed="true"] { --booked: var(--late); }
@@ -44,6 +60,7 @@ li { margin: 0 1px; container-type: inline-size; }
 
 @container (max-width: 4rem) {
   .booking { justify-content: center; padding: 0 0.1rem; font-size: 0.66rem; }
+  .booking::before, .booking::after { background: none; }
 }
 
 @container (max-width: 1.6rem) {

@@ -1,6 +1,9 @@
-// The bookings as bars, with a lane for each person.
+// The bookings as bars, with a lane for each person. A bar can be dragged, and so can its ends.
+import page
 import ../focus
 import ../rules/bookings { Booking, Person }
+import ../rules/drag
+import ../rules/slide { Slide }
 import ../state
 
 pub view BookingBars() {
@@ -14,8 +17,29 @@ pub view BookingBars() {
 }
 
 view Bar(booking: Booking, person: Person, lane: Int) {
+  // The browser ends a drag with a click, even one that Escape has abandoned.
+  var was_dragged = false
+
   live start = booking.start - state.night.first()
   live end = booking.end - state.night.first()
+
+  fn press(event: PointerEvent) {
+    if event.button != 0 { return }
+    @was_dragged = false
+    lanes = page.rect(".roster") else panic("the bar is in the roster")
+    state.begin_drag(event.id, :bar(Slide {
+      booking,
+      part: slide.part_at(event.x, event.width),
+      pressed_x: event.client_x,
+      half_hour_width: lanes.width / F64(state.night.size()),
+      slack: drag.slack_for(event.touch or event.pen),
+    }))
+  }
+
+  fn move(event: PointerEvent) {
+    state.move_slide(event.id, event.client_x)
+    if state.is_sliding { @was_dragged = true }
+  }
 
   <li
     style.grid-row-start={lane + 1}
@@ -28,8 +52,12 @@ view Bar(booking: Booking, person: Person, lane: Int) {
       class.ends-later={@end > state.night.size()}
       aria-label="{booking.name}, {booking.span()}"
       aria-pressed={focus.absent == :person(person)}
-      data-tip="{booking.name}, {booking.span()}. Click to try an absence."
-      on.click={focus.toggle_absent(:person(person))}
+      data-tip="{booking.name}, {booking.span()}. Drag to move it, or click to try an absence."
+      on.pointerdown={press(event)}
+      on.pointermove={move(event)}
+      on.pointerup={state.end_drag(event.id)}
+      on.pointercancel={state.cancel_drag()}
+      on.click={if event.click_count == 0 or not @was_dragged { focus.toggle_absent(:person(person)) }}
     >
       <b><bdi>{booking.name}</bdi></b>
       <span class="hours-booked">" {booking.span()}"</span>

@@ -45,7 +45,8 @@ pub view CurveBand(measure: Measure) {
     if document.active_element?.as<HTMLInputElement>() is some(field) { field.blur() }
     frame = Frame { width: event.width, height: event.height, night: state.night, axis: @scale }
     pressed = Spot { x: event.x, y: event.y }
-    state.begin_drag(event.id, Drag(@shape, frame, pressed, is_touch: event.touch or event.pen))
+    begun = Drag(@shape, frame, pressed, is_touch: event.touch or event.pen)
+    state.begin_drag(event.id, :point(begun))
   }
 
   fn release(event: PointerEvent) {

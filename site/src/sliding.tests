@@ -1,0 +1,127 @@
+// Dragging a booking's bar.
+import json
+import test_tabs { BrowserTab, css }
+import ./pages { figures, open_booked_example, open_with, saved_plan, shifts_shown, storage_key }
+import ./rules/plan { Plan }
+import ./rules/samples { booked_example }
+
+with test_tabs
+
+const plot = css(".tone-shift .plot")
+
+// A place in a person's lane, `across` half hours after 20:00.
+fn place(tab: BrowserTab, lane: Int, across: F64) -> (F64, F64) {
+  (box, bar) = (tab.bounding_box(plot), tab.bounding_boxes(css(".booking"))[lane])
+  (across / 24.0 * box.width, bar.y + bar.height / 2.0 - box.y)
+}
+
+fn point_at(tab: BrowserTab, lane: Int, across: F64) {
+  (x, y) = place(tab, lane, across)
+  tab.point_at(plot, x, y)
+}
+
+fn pull(tab: BrowserTab, lane: Int, from: F64, to: F64) {
+  point_at(tab, lane, from)
+  tab.pointer_down()
+  point_at(tab, lane, (from + to) / 2.0)
+  point_at(tab, lane, to)
+}
+
+fn spans(tab: BrowserTab) -> List<Text> { saved_plan(tab).bookings.all.map(it => it.span()) }
+
+fn is_untouched(tab: BrowserTab) -> Bool {
+  saved_plan(tab) == booked_example()
+    and tab.is_disabled("Undo")
+    and tab.is_visible("Cy, 20:00–00:00")
+    and tab.value("Who is absent") == ""
+}
+
+test "the page follows a bar's drag, which is saved at its end, and undone in one step" {
+  tab = open_booked_example()
+  pull(tab, 2, 4.0, 8.0)
+  expect shifts_shown(tab) == ["20:00–00:00", "20:00–04:00", "23:00–07:00"]
+  expect figures(tab)[2].starts_with("Hours on duty 57 ") and saved_plan(tab) == booked_example()
+  tab.pointer_up()
+  expect spans(tab)[2] == "22:00–02:00"
+  tab.click("Undo")
+  expect is_untouched(tab)
+}
+
+test "Escape or Undo abandons a bar's drag" {
+  tab = open_booked_example()
+  pull(tab, 2, 4.0, 8.0)
+  tab.press(each("escape", "ctrl+z"))
+  point_at(tab, 2, 6.0)
+  tab.pointer_up()
+  expect is_untouched(tab)
+
+  // The next click is a click again.
+  tab.click("Cy, 20:00–00:00")
+  expect tab.texts(css(".booking[aria-pressed=true] b")) == ["Cy"] and tab.is_disabled("Undo")
+}
+
+test "either end can be dragged, but not to the other or past it" {
+  tab = open_booked_example()
+  (from, to, span) = each(
+    (4.15, 2.15, "21:00–06:00"),
+    (19.85, 22.85, "22:00–07:30"),
+    (4.15, 20.15, "05:30–06:00"),
+    (4.15, 23.0, "05:30–06:00"),
+    (19.85, 1.0, "22:00–22:30"),
+  )
+
+  pull(tab, 4, from, to)
+  tab.pointer_up()
+  expect spans(tab)[4] == span
+}
+
+test "a bar stays held as it passes over its person's other booking" {
+  tab = open_with(Plan {
+    ..booked_example(),
+    bookings: samples.roster(["Cy 20:00 22:00", "cy 23:00 00:00"]),
+  })
+
+  pull(tab, 0, 2.0, 8.0)
+  expect tab.is_visible("Cy, 21:00–23:00")
+  point_at(tab, 0, 14.0)
+  tab.pointer_up()
+  expect spans(tab) == ["02:00–04:00", "23:00–00:00"]
+}
+
+test "a finger's shaky tap chooses a person, and its drag moves the bar unless it's interrupted" {
+  tab = open_booked_example()
+  tab.resize(390, 800)
+  (x, y) = place(tab, 2, 4.0)
+  tab.finger_down(plot, x, y)
+  tab.finger_move(plot, x + 40.0, y)
+  tab.cancel_touch()
+  expect is_untouched(tab)
+
+  tab.finger_down(plot, x, y)
+  tab.finger_move(plot, x + 12.0, y)
+  tab.finger_up()
+  expect tab.texts(css(".booking[aria-pressed=true] b")) == ["Cy"] and tab.is_disabled("Undo")
+
+  tab.finger_down(plot, x, y)
+  tab.finger_move(plot, place(tab, 2, 8.0).0, y)
+  tab.finger_up()
+  expect spans(tab)[2] == "22:00–02:00"
+}
+
+test "an entry that's under way is kept, and so is the drag that ends it" {
+  tab = open_booked_example()
+  tab.type("Never fewer than this many on duty", "2")
+  pull(tab, 2, 4.0, 8.0)
+  tab.pointer_up()
+  expect saved_plan(tab).minimum_on_duty == 2 and spans(tab)[2] == "22:00–02:00"
+}
+
+test "another tab's change ends a bar's drag, and is kept" {
+  tab = open_booked_example()
+  pull(tab, 2, 4.0, 8.0)
+  var newer = booked_example()
+  newer.bookings.add(samples.booking("Cy 01:00 03:00"))
+  tab.store(:local, storage_key, json.encode(newer), is_heard: each(true, false))
+  tab.pointer_up()
+  expect saved_plan(tab) == newer and tab.is_visible("Cy, 20:00–00:00")
+}
