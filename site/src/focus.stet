@@ -40,7 +40,11 @@ pub fn choice_of(who: Absent) -> Text {
   }
 }
 
-live shifts_on_duty: List<Shift> = if state.covered.is_booked_only { [] } else { state.covered.shifts }
+live shifts_on_duty: List<Shift> = if state.covered.is_booked_only {
+  []
+} else {
+  state.covered.shifts
+}
 
 pub live possible_absences: List<Absent> = [Absent.anyone]
   + state.booked_people.map(person => Absent.person(person))
@@ -53,4 +57,6 @@ pub live absent: Absent =
 pub fn choose_absent(choice: Str) { @absent_choice = choice }
 
 // A second click on a bar goes back to anyone's absence.
-pub fn toggle_absent(who: Absent) { choose_absent(if @absent == who { "" } else { choice_of(who) }) }
+pub fn toggle_absent(who: Absent) {
+  choose_absent(if @absent == who { "" } else { choice_of(who) })
+}

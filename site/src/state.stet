@@ -102,13 +102,13 @@ fn forget_history() {
 
 // A second finger is ignored while the first is dragging.
 pub fn begin_drag(pointer: Int, take begun: Held) {
-  if @held is none or pointer == @dragging_pointer {
-    (@held, @dragging_pointer) = (begun, pointer)
-  }
+  if @held is none or pointer == @dragging_pointer { (@held, @dragging_pointer) = (begun, pointer) }
 }
 
 pub fn move_drag(pointer: Int, spot: Spot) {
-  if pointer == @dragging_pointer and edit @held is some(:point(under_way)) { under_way.move_to(spot) }
+  if pointer == @dragging_pointer and edit @held is some(:point(under_way)) {
+    under_way.move_to(spot)
+  }
 }
 
 pub fn move_slide(pointer: Int, x: F64) {
@@ -118,7 +118,7 @@ pub fn move_slide(pointer: Int, x: F64) {
 pub fn end_drag(pointer: Int) {
   if pointer != @dragging_pointer { return }
   finished = @held.take() else return
-  change(it => it = with_drag(it, finished))
+  change(it => it = with_drag(it, copy finished))
 }
 
 pub fn cancel_drag() { @held = none }

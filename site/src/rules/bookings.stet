@@ -55,9 +55,16 @@ pub fn Booking.span(self) -> Text { clock.span_of(@start, @end) }
 
 pub fn Booking.covers(self, at: Int) -> Bool { @start <= at < @end }
 
-pub fn Booking.is_in(self, night: Night) -> Bool { @start <= night.last() and night.first() < @end }
+pub fn Booking.is_in(self, night: Night) -> Bool {
+  claim result == (max(@start, night.opens * 2) < min(@end, night.closes * 2))
+
+  @start <= night.last() and night.first() < @end
+}
 
 fn Booking.clashes_with(self, other: Booking) -> Bool {
+  claim never panics
+  claim terminates
+
   // Two bookings clash just when they'd put one person on duty twice in some half hour.
   claim result == (@person() == other.person() and max(@start, other.start) < min(@end, other.end))
 
@@ -67,12 +74,23 @@ fn Booking.clashes_with(self, other: Booking) -> Bool {
 // A plan's bookings, in the order that they were added. Nobody is booked twice at once.
 pub type Roster { pub readonly all: List<Booking> }
   claim @all.size <= most_bookings
-  // allow(slow-guard): the claim above keeps it to a hundred.
   claim every later in 0..@all.size {
     every earlier in 0..later { not @all[earlier].clashes_with(@all[later]) }
   }
 
-pub Roster is Json
+// It's saved as a plain list, and each booking is read by the same rules as one that she adds.
+pub Roster is StandIn {
+  fn stand_in(self) -> List<Booking> { copy @all }
+
+  fn from_stand_in(take listed: List<Booking>) -> Roster? {
+    var roster = nobody
+    for booking in listed {
+      roster.add(booking) catch _ { return none }
+    }
+
+    roster
+  }
+}
 
 pub const nobody = Roster { all: [] }
 
@@ -139,7 +157,8 @@ pub fn Roster.remove(edit self, booking: Booking) {
     @all.has(other) == (other != booking and (old @all).has(other))
   }
 
-  _ = @all.remove(@all.find(booking) else fail Refusal.gone)
+  if not @all.has(booking) { fail Refusal.gone }
+  @all.retain(other => other != booking)
 }
 
 // Someone who's booked, under the name on their first booking that touches the opening hours.

@@ -11,7 +11,9 @@ const click_slack = 4.0
 const tap_slack = 16.0
 
 // How far a press has to go to become a drag.
-pub fn slack_for(is_touch: Bool) -> F64 { if is_touch { tap_slack } else { click_slack } }
+pub fn slack_for(is_touch: Bool) -> F64 {
+  if is_touch { tap_slack } else { click_slack }
+}
 
 // A place in a plot, in pixels from its top left corner.
 pub data Spot { x: F64, y: F64 }

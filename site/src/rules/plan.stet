@@ -45,6 +45,8 @@ pub fn Plan.set_curve(edit self, take changed: Curve) {
 }
 
 pub fn Plan.change_curve(edit self, measure: Measure, make_change: fn(edit Curve)) {
+  claim @bookings == old @bookings
+
   var changed = @curve(measure)
   make_change(edit changed)
   @set_curve(changed)
@@ -84,6 +86,8 @@ pub fn Plan.demand_for(self, need: Int) -> Int {
 }
 
 pub fn Plan.allow_length(edit self, hours: ShiftHours, is_allowed: Bool) {
+  claim @bookings == old @bookings
+
   @shift_rules.hours.retain(other => other != hours)
   if is_allowed { @shift_rules.hours.push(hours) }
   @shift_rules.hours.sort()

@@ -11,7 +11,9 @@ pub view BookingBars() {
     for index, booking in state.plan.bookings.all key index {
       id = booking.person()
       lane = state.booked_people.find_where(person => person.id == id) else continue
-      if booking.is_in(state.night) { <Bar booking={booking} person={state.booked_people[lane]} lane={lane}/> }
+      if booking.is_in(state.night) {
+        <Bar booking={booking} person={state.booked_people[lane]} lane={lane}/>
+      }
     }
   </ul>
 }
@@ -57,7 +59,9 @@ view Bar(booking: Booking, person: Person, lane: Int) {
       on.pointermove={move(event)}
       on.pointerup={state.end_drag(event.id)}
       on.pointercancel={state.cancel_drag()}
-      on.click={if event.click_count == 0 or not @was_dragged { focus.toggle_absent(:person(person)) }}
+      on.click={
+        if event.click_count == 0 or not @was_dragged { focus.toggle_absent(:person(person)) }
+      }
     >
       <b><bdi>{booking.name}</bdi></b>
       <span class="hours-booked">" {booking.span()}"</span>

@@ -7,7 +7,9 @@ pub view Figures() {
   live covered = state.covered
   live peak = @covered.peak()
 
-  if @covered.is_booked_only { <p class="notice">"This is the night if nobody else comes."</p> }
+  if @covered.is_booked_only {
+    <p class="notice">"This is the night if nobody else comes."</p>
+  }
   <dl class="figures" aria-label="The night in figures">
     <Figure name="Most needed" class="tone-need" value="{@peak.need}">
       if @peak.need == 0 { "no calls" } else { "first at {clock.time_of(@peak.at)}" }
@@ -35,7 +37,11 @@ pub view Figures() {
     }
     if @covered.is_booked_only {
       overloaded = @covered.half_hours_overloaded(state.plan.target)
-      <Figure name="Hours short" class="tone-overloaded" value={hours_in(@covered.half_hours_short())}>
+      <Figure
+        name="Hours short"
+        class="tone-overloaded"
+        value={hours_in(@covered.half_hours_short())}
+      >
         "of the need or the minimum"
       </Figure>
       <Figure name="Overloaded" class="tone-overloaded" value="{overloaded}">

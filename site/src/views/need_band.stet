@@ -1,4 +1,5 @@
-// The staircase of counselors needed, with any spare people on top of it, and any that it's short of.
+// The staircase of counselors needed, with any spare people on top of it, and any that it's short
+// of.
 import ../rules/axis { Axis }
 import ../rules/clock
 import ../rules/coverage { Period }
@@ -8,8 +9,10 @@ import ./timeline { Band, Gridlines, Hours, Plot }
 
 pub view NeedBand() {
   live periods = state.covered.periods
-  live scale =
-    axis.reaching(@periods.map(period => max(period.need, period.on_duty + period.short)).max() else 0, 1)
+  live scale = axis.reaching(
+    @periods.map(period => max(period.need, period.on_duty + period.short)).max() else 0,
+    1,
+  )
 
   <Band title="Counselors needed" class="tone-need">
     view controls() {

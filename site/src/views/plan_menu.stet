@@ -34,7 +34,10 @@ pub view PlanMenu() {
   </menus.Menu>
   <menus.Menu class="primary">
     view label() { "Export"<Icon name={icons.chevron_down}/> }
-    <menus.MenuItem disabled={state.covered.shifts.is_empty() and state.booked_people.is_empty()} on.click={copy_shifts()}>
+    <menus.MenuItem
+      disabled={state.covered.shifts.is_empty() and state.booked_people.is_empty()}
+      on.click={copy_shifts()}
+    >
       "Copy the shifts"
     </menus.MenuItem>
     <menus.MenuItem on.click={download_table()}>"Download the table (CSV)"</menus.MenuItem>
