@@ -1,5 +1,5 @@
 import test_tabs { css, open_tab }
-import ./pages { enter, needs, open_short_night }
+import ./pages { enter, needs, open_booked_example, open_short_night }
 
 with test_tabs
 
@@ -75,4 +75,9 @@ test "the page fits a phone, with its table open" {
 test "clicking and typing at random breaks nothing" {
   set_time_limit(120s)
   open_tab("/").run_random_steps(80)
+}
+
+test "nor does it with bookings" {
+  set_time_limit(120s)
+  open_booked_example().run_random_steps(80)
 }

@@ -111,7 +111,9 @@ test "the half hour panel shows the booked people, however few they are" {
 test "the switch isn't a step to undo, and is off after a reload" {
   tab = open_booked_only()
   expect tab.is_checked("Booked only") and tab.is_disabled("Undo")
+  chart = tab.bounding_box(css(".tone-need .chart"))
   if each(true, false) { tab.reload() } else { tab.click("Booked only") }
+  expect tab.bounding_box(css(".tone-need .chart")).height.is_near(chart.height, 1.0)
   expect not tab.is_checked("Booked only") and figures(tab)[2] == "Hours on duty 55 2 spare"
   expect figures(tab).size == 4 and tab.count(css(".faint, .short, .shortfall")) == 0
 }
@@ -168,4 +170,12 @@ test "with no length that fits, it shows as Booked only until one does" {
   expect tab.is_visible("The target is missed in 14 of 14 half hours. The hardest hit:")
   tab.click("Undo")
   expect not tab.is_checked("Booked only") and tab.is_enabled("Booked only")
+}
+
+test "a half hour with no calls can be short of the minimum, and shows both figures" {
+  tab = open_with(Plan { ..samples.short_night(), minimum_on_duty: 2 })
+  tab.click("Booked only")
+  expect stair(tab, 0) == "22:00: 0 needed, 0 on duty, 2 short"
+  need = tab.bounding_box(css(".stair:first-child b"))
+  expect tab.bounding_box(css(".stair:first-child .shortfall")).y >= need.y + need.height
 }

@@ -1,10 +1,12 @@
 import json
 import test_tabs { BrowserTab, css, open_tab }
 import ./pages {
-  enter, export_by, figures, is_asking, needs, open_booked_example, open_with, save_booking,
-  saved_plan, shifts_shown, start_over, storage_key,
+  enter, export_by, figures, is_asking, needs, open_booked_example, open_file, open_with,
+  save_booking, saved_plan, shifts_shown, start_over, storage_key,
 }
+import ./rules/bookings { Booking }
 import ./rules/clock
+import ./rules/counts
 import ./rules/plan { Plan }
 import ./rules/samples { booked_example, booking }
 import ./rules/starters
@@ -227,4 +229,43 @@ test "the bookings are enough just when they also meet the minimum and any spare
   tab.click("Undo")
   enter(tab, "Never fewer than this many on duty", "2")
   expect not tab.is_visible(enough)
+}
+
+// The longest and busiest night, with the most counts, and the most bookings with the longest
+// names.
+fn largest_plan() -> Plan {
+  var plan = Plan {
+    ..starters.blank(),
+    night: clock.Night { opens: 0, closes: 24 },
+    calls: starters.curve_through(:calls, [(0, 0), (20, 3000), (30, 3000), (47, 10)]),
+    minutes: starters.curve_through(:minutes, [(0, 1200)]),
+    counts: counts.read("22:00-10:00, 3000, 120\n".repeat(1000)).0,
+  }
+
+  for hours in 1..=12 { plan.allow_length(hours, true) }
+
+  for number in 0..100 {
+    (name, start) = ("{"🌙".repeat(38)}{number.zero_pad(2)}", number % 24)
+    _ = plan.bookings.add(Booking { name, start, end: start + 1 + number / 5 }) catch _ { break }
+  }
+
+  plan
+}
+
+test "the largest plan opens from its file, fits a phone, and has room for no more bookings" {
+  set_time_limit(120s)
+  tab = open_tab("/")
+  open_file(tab, json.encode(largest_plan()))
+  expect tab.count(css(".booking")) == 100
+  tab.click("Booked only")
+  for width in [340, 830, 1280] {
+    tab.resize(width, 800)
+    expect not tab.overflows_horizontally(css("html"))
+      and not tab.overflows_horizontally(css(".bar"))
+  }
+
+  tab.click("Add a booking")
+  enter(tab, "Name", "Gil")
+  expect refusal(tab) == "A plan can hold 100 bookings at most."
+  expect saved_plan(tab) == largest_plan()
 }

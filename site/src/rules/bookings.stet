@@ -181,11 +181,25 @@ pub fn Roster.people_in(self, night: Night) -> List<Person> {
       }
   }
 
+  // Folding a name's case is slow, and this runs at each step of a drag.
+  ids = @all.map(booking => booking.person())
   var people = List<Person>()
-  for booking in @all {
-    id = booking.person()
+  for index, booking in @all {
+    invariant every person in people {
+      person.bookings == @all.filter(it => it.person() == person.id) and any it in @all {
+        it.is_in(night) and it.person() == person.id and it.name == person.name
+      }
+    }
+
+    id = ids[index]
     if not booking.is_in(night) or people.any(person => person.id == id) { continue }
-    theirs = @all.filter(other => other.person() == id)
+    var theirs = List<Booking>()
+    for other_index, other in @all {
+      invariant theirs == @all[..other_index].filter(it => it.person() == id)
+
+      if ids[other_index] == id { theirs.push(other) }
+    }
+
     people.push(Person { id, name: booking.name, bookings: theirs })
   }
 

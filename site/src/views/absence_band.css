@@ -3,6 +3,7 @@ select { min-height: 1.8rem; padding-block: 0; font-size: inherit; }
 .strain { position: relative; display: flex; flex-direction: column; justify-content: end; }
 .strain > div { margin-left: 1px; }
 .strain b { position: absolute; inset: auto 0 0; text-align: center; font-size: 0.72rem; }
+.strain b { text-shadow: 0 0 2px var(--card), 0 0 2px var(--card), 0 0 3px var(--card); }
 .unaffected { opacity: 0.5; }
 
 .meets {

@@ -36,14 +36,17 @@
   );
 }
 
+/* These stand under the plot, where they can't cover a low need's figure. */
+.shortfall-room { height: 1.1rem; }
+
+/* The plot gives up that room, so that the switch below doesn't move from under the pointer. */
+:global(.tone-need .chart:has(.shortfall-room) .plot) { min-height: calc(var(--plot-height) - 1.1rem); }
+
 .shortfall {
   position: absolute;
-  bottom: 0;
+  top: calc(100% + 3px);
   left: 50%;
   translate: -50%;
-  padding: 0 2px;
-  border-radius: 3px;
-  background: var(--card);
   font-size: 0.72rem;
   font-style: normal;
   font-weight: 700;
@@ -52,8 +55,7 @@
 }
 
 @container (max-width: 1.3rem) {
-  .shortfall { padding: 0; font-size: 0.58rem; }
-  .shortfall.long { writing-mode: vertical-rl; rotate: 180deg; }
+  .shortfall { font-size: 0.58rem; writing-mode: vertical-rl; rotate: 180deg; }
   .stair b { font-size: 0.62rem; }
   .stair b.long { writing-mode: vertical-rl; rotate: 180deg; translate: -50% -3px; }
 }

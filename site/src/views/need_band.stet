@@ -37,6 +37,7 @@ pub view NeedBand() {
         <polyline class="line" points={staircase(@periods)}/>
       </svg>
     </Plot>
+    if state.covered.is_booked_only { <div class="shortfall-room"></div> }
     <Hours/>
   </Band>
 }
@@ -76,7 +77,7 @@ view Stair(period: Period, scale: Axis) {
     if period.short > 0 {
       <div class="short" style.height="{scale.percent(period.short)}%"></div>
       <div class="needed" style.height="{scale.percent(period.on_duty)}%"></div>
-      <i class="shortfall" class.long={period.short > 9}>"−{period.short}"</i>
+      <i class="shortfall">"−{period.short}"</i>
     } else {
       <div class="spare" style.height="{scale.percent(period.spare())}%"></div>
       <div class="needed" style.height="{scale.percent(period.need)}%"></div>
