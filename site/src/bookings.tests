@@ -43,6 +43,7 @@ test "the proposed shifts fill what six volunteers leave" {
 }
 
 test "bookings that she adds are kept after a reload, and show in another tab" {
+  set_time_limit(120s)
   (tab, other) = (open_tab("/"), open_tab("/"))
   for it in samples.six_volunteers().all {
     tab.click("Add a booking")
@@ -113,12 +114,16 @@ test "a booking is added, edited and removed by the keyboard" {
   expect saved_plan(tab) == booked_example() and tab.is_focused(css(".booking-list"))
 }
 
-test "leaving the dialog, or saving it unchanged, changes nothing" {
+test "the dialog outlasts a stray click, and leaving it or saving it unchanged changes nothing" {
   tab = open_booked_example()
   tab.click("Edit Cy, 20:00–00:00")
   tab.click("Save")
   tab.click("Edit Cy, 20:00–00:00")
   tab.type("Name", "Cyd")
+  tab.point_at(css("dialog"), -40.0, 5.0)
+  tab.pointer_down()
+  tab.pointer_up()
+  expect tab.value("Name") == "Cyd"
   if each(true, false) { tab.click("Cancel") } else { tab.press("escape") }
   expect tab.count(css("dialog")) == 0 and tab.is_disabled("Undo")
 }

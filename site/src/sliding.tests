@@ -1,6 +1,6 @@
 // Dragging a booking's bar.
 import json
-import test_tabs { BrowserTab, css }
+import test_tabs { BrowserTab, css, wait }
 import ./pages { figures, open_booked_example, open_with, saved_plan, shifts_shown, storage_key }
 import ./rules/plan { Plan }
 import ./rules/samples { booked_example }
@@ -49,7 +49,12 @@ test "the page follows a bar's drag, which is saved at its end, and undone in on
 
 test "Escape or Undo abandons a bar's drag" {
   tab = open_booked_example()
+
+  // The bar's tooltip has time to show, and mustn't take the key.
+  point_at(tab, 2, 4.0)
+  wait(2s)
   pull(tab, 2, 4.0, 8.0)
+  wait(2s)
   tab.press(each("escape", "ctrl+z"))
   point_at(tab, 2, 6.0)
   tab.pointer_up()

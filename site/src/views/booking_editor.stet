@@ -86,7 +86,7 @@ view Editor(first: Draft, on.close) {
     })
   }
 
-  <dialog.Dialog aria-label={@title} on.close={on.close()}>
+  <dialog.AlertDialog aria-label={@title} on.close={on.close()}>
     <form class="editor" on.submit={save()} on.input={@refusal = none}>
       <h2>{@title}</h2>
       <label>"Name" <input autofocus autocomplete="off" value={edit @name}/></label>
@@ -120,5 +120,5 @@ view Editor(first: Draft, on.close) {
         <button class="primary">"Save"</button>
       </footer>
     </form>
-  </dialog.Dialog>
+  </dialog.AlertDialog>
 }
