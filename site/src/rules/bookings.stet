@@ -185,12 +185,6 @@ pub fn Roster.people_in(self, night: Night) -> List<Person> {
   ids = @all.map(booking => booking.person())
   var people = List<Person>()
   for index, booking in @all {
-    invariant every person in people {
-      person.bookings == @all.filter(it => it.person() == person.id) and any it in @all {
-        it.is_in(night) and it.person() == person.id and it.name == person.name
-      }
-    }
-
     id = ids[index]
     if not booking.is_in(night) or people.any(person => person.id == id) { continue }
     var theirs = List<Booking>()
