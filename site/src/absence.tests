@@ -112,3 +112,29 @@ test "the chosen person stays chosen when someone else is removed" {
   expect tab.texts(css(".tone-absence option:checked")) == ["Cy"]
   expect tab.texts(css(".booking[aria-pressed=true] b")) == ["Cy"]
 }
+
+test "a half hour that's overloaded with everyone there is already overloaded" {
+  tab = open_booked_example()
+  tab.click("Booked only")
+  worst = tab.texts(css(".worst li"))
+  expect worst[0] == "1 23:00–23:30 21% → Overloaded 4 left can't keep up"
+  expect worst[3] == "4 00:00–00:30 Already overloaded 3 left can't keep up"
+}
+
+test "no bar's top edge runs through its figure, and nor does the target or a gridline" {
+  tab = open_booked_example()
+  tab.click("Booked only")
+  shown = tab.texts(css(".strain"))
+  expect (shown[1], shown[3]) == ("15", "8")
+  for width in [340, 600, 1280] {
+    tab.resize(width, 800)
+    lines = tab.bounding_boxes(css(".tone-absence :is(.gridline, .target)"))
+    bars = tab.bounding_boxes(css(".strain :is(.meets, .misses)"))
+    for index, figure in tab.bounding_boxes(css(".strain b")) {
+      // The edge is two pixels thick, and may just touch the figure's box. So may the baseline.
+      for y in [bars[index].y + 1.0] + lines.map(line => line.y + line.height) {
+        expect y <= figure.y - 1.0 or y >= figure.y + figure.height - 0.1
+      }
+    }
+  }
+}

@@ -109,7 +109,8 @@ select { min-height: 1.8rem; padding-block: 0; font-size: inherit; }
 
 @container (max-width: 0.7rem) {
   .strain b {
-    inset: auto auto 3px 50%;
+    inset: auto auto 0 50%;
+    margin-bottom: 3px;
     translate: -50%;
     writing-mode: vertical-rl;
     rotate: 180deg;

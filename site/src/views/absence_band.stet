@@ -10,6 +10,9 @@ import ./timeline { Band, Gridlines, Hours, Plot }
 
 const most_listed = 4
 
+// A bar below this percent has no room for its figure, which goes above it.
+const lowest_with_room = 25
+
 live strains = absence.strains(state.covered.periods, state.plan.target, focus.absent)
 live missed = absence.worst_first(@strains, state.plan.target)
 live worst: List<Strain> = @missed[..min(@missed.size, most_listed)]
@@ -89,7 +92,7 @@ view Column(strain: Strain) {
         percent = erlang.whole_percent(wait.in_time)
         is_met = strain.service.meets(state.plan.target)
         <div class={if is_met { "meets" } else { "misses" }} style.height="{percent}%"></div>
-        <b>"{percent}"</b>
+        <b style.bottom="{if percent < lowest_with_room { percent } else { 0 }}%">"{percent}"</b>
       }
     }
     if @worst.find_where(other => other.at == strain.at) is some(rank) {
@@ -114,7 +117,11 @@ view Ranking() {
         <li class.is-overloaded={strain.service is :overloaded}>
           <h3><i class="rank">"{rank + 1}"</i>" {clock.span_of(strain.at, strain.at + 1)}"</h3>
           <p class="drop">
-            "{wording.in_time(strain.planned)} → "<b>{wording.in_time(strain.service)}</b>
+            if strain.planned is :overloaded {
+              <b>"Already overloaded"</b>
+            } else {
+              "{wording.in_time(strain.planned)} → "<b>{wording.in_time(strain.service)}</b>
+            }
           </p>
           <p class="muted">{consequence(strain)}</p>
         </li>
