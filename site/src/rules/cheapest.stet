@@ -6,6 +6,7 @@
 // moves back a half hour for free, which stands for being spare in it.
 //
 // Nothing here is trusted for coverage. `shifts.make_sound` has the last word on that.
+import ./clock { Night }
 import ./shifts { Shift, ShiftRules }
 
 // Hours matter most, then how many people come in, and then how many start on a half hour. Each
@@ -19,8 +20,8 @@ data Arc { from: Int, to: Int, cost: Int, flow: Int = 0 }
 data Step { arc: Int, from: Int, is_forward: Bool }
 data Route { cost: Int, last_step: Step? }
 
-pub fn shifts_for(demand: [Int], rules: ShiftRules) -> List<Shift> {
-  var arcs = network(demand.size, rules)
+pub fn shifts_for(demand: [Int], rules: ShiftRules, night: Night) -> List<Shift> {
+  var arcs = network(night, rules)
   var waiting = changes_in(demand)
 
   // Each round moves at least one person.
@@ -49,19 +50,19 @@ fn changes_in(demand: [Int]) -> List<Int> {
   changes
 }
 
-fn network(night_size: Int, rules: ShiftRules) -> List<Arc> {
+fn network(night: Night, rules: ShiftRules) -> List<Arc> {
   var arcs = List<Arc>()
-  for start in 0..night_size {
+  for start in 0..night.size() {
     for hours in 1..=shifts.longest_shift_hours {
       end = start + hours * 2
-      if rules.allow(Shift { start, end, people: 1 }, night_size) {
+      if rules.allow(Shift { start, end, people: 1 }, night) {
         cost = (end - start) * half_hour_cost + person_cost + start % 2
         arcs.push(Arc { from: start, to: end, cost })
       }
     }
   }
 
-  for node in reverse 0..night_size { arcs.push(Arc { from: node + 1, to: node, cost: 0 }) }
+  for node in reverse 0..night.size() { arcs.push(Arc { from: node + 1, to: node, cost: 0 }) }
 
   arcs
 }

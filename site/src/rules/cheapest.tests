@@ -1,7 +1,8 @@
 import random
+import ./clock { Night }
 import ./plan { Plan }
-import ./samples { drawn_booked_plan, drawn_plan, heads_at }
-import ./shifts { ShiftHours, make_sound, on_duty }
+import ./samples { drawn_booked_plan, drawn_plan, heads_at, night_of }
+import ./shifts { NoChangeovers, ShiftHours, make_sound, on_duty }
 import ./textbook
 import ./coverage
 
@@ -25,15 +26,15 @@ fn cost_of(found: [Shift]) -> Cost {
 }
 
 // Tries every way to cover the first half hour that's short, and returns the lowest cost.
-fn best_by_trying_all(demand: [Int], rules: ShiftRules) -> Cost? {
+fn best_by_trying_all(demand: [Int], rules: ShiftRules, night: Night) -> Cost? {
   short = demand.find_where(people => people > 0) else return free
   var results = List<Cost>()
   for start in 0..=short {
     for hours in rules.hours {
       shift = Shift { start, end: start + Int(hours) * 2, people: 1 }
-      if not (shift.covers(short) and rules.allow(shift, demand.size)) { continue }
+      if not (shift.covers(short) and rules.allow(shift, night)) { continue }
       rest = List.filled_by(demand.size, at => demand[at] - on_duty([shift], at))
-      results.push(plus(try best_by_trying_all(rest, rules), cost_of_one(shift)))
+      results.push(plus(try best_by_trying_all(rest, rules, night), cost_of_one(shift)))
     }
   }
 
@@ -43,7 +44,7 @@ fn best_by_trying_all(demand: [Int], rules: ShiftRules) -> Cost? {
 // Whether shifts are the cheapest can be checked without searching. Give each boundary a running
 // price that never falls, so that no allowed shift spans more than its cost. Then no cover can
 // cost less than the demand is worth. This finds such prices for the shifts that were proposed.
-fn lower_bound(demand: [Int], rules: ShiftRules, found: [Shift]) -> Cost? {
+fn lower_bound(demand: [Int], rules: ShiftRules, night: Night, found: [Shift]) -> Cost? {
   // Each of these says that price[to] <= price[from] + gap.
   var limits = List<(Int, Int, Cost)>()
   for at, wanted in demand {
@@ -51,7 +52,7 @@ fn lower_bound(demand: [Int], rules: ShiftRules, found: [Shift]) -> Cost? {
     if on_duty(found, at) > wanted { limits.push((at, at + 1, free)) }
     for hours in rules.hours {
       shift = Shift { start: at, end: at + Int(hours) * 2, people: 1 }
-      if rules.allow(shift, demand.size) { limits.push((at, shift.end, cost_of_one(shift))) }
+      if rules.allow(shift, night) { limits.push((at, shift.end, cost_of_one(shift))) }
     }
   }
 
@@ -75,16 +76,17 @@ fn lower_bound(demand: [Int], rules: ShiftRules, found: [Shift]) -> Cost? {
 
 test "a peak gets a short shift on top of a long one" {
   rules = ShiftRules { hours: [1, 3], starts_on_the_hour: false }
-  expect shifts_for([1, 2, 2, 1, 1, 1], rules)
+  expect shifts_for([1, 2, 2, 1, 1, 1], rules, night_of(6))
     == [Shift { start: 0, end: 6, people: 1 }, Shift { start: 1, end: 3, people: 1 }]
 }
 
 test "no demand gets no shifts" {
-  expect shifts_for([0, 0, 0, 0], ShiftRules { hours: [1], starts_on_the_hour: false }).is_empty()
+  expect shifts_for([0, 0, 0, 0], ShiftRules { hours: [1], starts_on_the_hour: false }, night_of(4))
+    .is_empty()
 }
 
 test "of two starts that do as well, the one on the hour is chosen" {
-  expect shifts_for([0, 0, 1, 0], ShiftRules { hours: [1], starts_on_the_hour: false })
+  expect shifts_for([0, 0, 1, 0], ShiftRules { hours: [1], starts_on_the_hour: false }, night_of(4))
     == [Shift { start: 2, end: 4, people: 1 }]
 }
 
@@ -92,8 +94,8 @@ test "of two starts that do as well, the one on the hour is chosen" {
 test "lengths that are out of order or repeated make the same search" {
   tidy = ShiftRules { hours: [1, 3], starts_on_the_hour: false }
   untidy = ShiftRules { ..tidy, hours: [3, 1, 3, 1] }
-  expect network(6, untidy) == network(6, tidy)
-  expect shifts_for([2, 2, 1, 1, 1, 1], untidy)
+  expect network(night_of(6), untidy) == network(night_of(6), tidy)
+  expect shifts_for([2, 2, 1, 1, 1, 1], untidy, night_of(6))
     == [Shift { start: 0, end: 2, people: 1 }, Shift { start: 0, end: 6, people: 1 }]
 }
 
@@ -104,18 +106,41 @@ test "on a short night, nothing has fewer hours, then people, then starts at hal
   var rng = random.new(seed)
   demand = List.filled_by(8, _ => Int(rng.below(3)))
   rules = ShiftRules { hours: [1 + rng.below(2), 3 + rng.below(2)], starts_on_the_hour }
-  found = shifts_for(demand, rules)
-  expect make_sound(found, demand, rules) == found
-  expect best_by_trying_all(demand, rules) == cost_of(found)
-  expect lower_bound(demand, rules, found) == cost_of(found)
+  night = night_of(demand.size)
+  found = shifts_for(demand, rules, night)
+  expect make_sound(found, demand, rules, night) == found
+  expect best_by_trying_all(demand, rules, night) == cost_of(found)
+  expect lower_bound(demand, rules, night, found) == cost_of(found)
+}
+
+test "with no changeovers, shifts are found just when trying everything finds some, and as cheap" (
+  seed: u32,
+  starts_on_the_hour: Bool,
+) {
+  var rng = random.new(seed)
+  night = Night { opens: 1, closes: 5 }
+  demand = List.filled_by(8, _ => Int(rng.below(3)))
+  from = Int(rng.below(10))
+  rules = ShiftRules {
+    hours: [1 + rng.below(2), 2 + rng.below(3)],
+    starts_on_the_hour,
+    no_changeovers: NoChangeovers { is_on: true, from, to: from + 1 + rng.below(6) },
+  }
+
+  found = shifts_for(demand, rules, night)
+  sound = make_sound(found, demand, rules, night)
+  expect sound is none or sound == found
+  expect best_by_trying_all(demand, rules, night) == sound.map(cover => cost_of(cover))
 }
 
 test "no lower bound is found for shifts that waste an hour, a person or a start on the hour" {
   rules = ShiftRules { hours: [1, 2], starts_on_the_hour: false }
-  expect lower_bound([1, 1, 0, 0], rules, [Shift { start: 0, end: 4, people: 1 }]) is none
-  expect lower_bound([0, 0, 1, 0], rules, [Shift { start: 1, end: 3, people: 1 }]) is none
+  expect lower_bound([1, 1, 0, 0], rules, night_of(4), [Shift { start: 0, end: 4, people: 1 }])
+    is none
+  expect lower_bound([0, 0, 1, 0], rules, night_of(4), [Shift { start: 1, end: 3, people: 1 }])
+    is none
   halves = [Shift { start: 0, end: 2, people: 1 }, Shift { start: 2, end: 4, people: 1 }]
-  expect lower_bound([1, 1, 1, 1], rules, halves) is none
+  expect lower_bound([1, 1, 1, 1], rules, night_of(4), halves) is none
 }
 
 test "on the longest and busiest nights, the hours, people and starts equal a lower bound" (
@@ -127,9 +152,10 @@ test "on the longest and busiest nights, the hours, people and starts equal a lo
   most = 2 + rng.below(700)
   demand = List.filled_by(48, _ => Int(rng.below(most)))
   rules = ShiftRules { hours, starts_on_the_hour }
-  found = shifts_for(demand, rules)
-  expect make_sound(found, demand, rules) == found
-  expect lower_bound(demand, rules, found) == cost_of(found)
+  night = night_of(demand.size)
+  found = shifts_for(demand, rules, night)
+  expect make_sound(found, demand, rules, night) == found
+  expect lower_bound(demand, rules, night, found) == cost_of(found)
 }
 
 test "a whole plan gets the cheapest shifts for its needs, its minimum and its spare" (seed: u32) {
@@ -138,6 +164,10 @@ test "a whole plan gets the cheapest shifts for its needs, its minimum and its s
 
 test "a plan with bookings gets the cheapest shifts for what they leave" (seed: u32) {
   check_cheapest(drawn_booked_plan(seed))
+}
+
+test "a plan with no changeovers gets the cheapest of the shifts that are left" (seed: u32) {
+  check_cheapest(samples.drawn_plan_without_changeovers(seed))
 }
 
 fn check_cheapest(plan: Plan) {
@@ -155,7 +185,8 @@ fn check_cheapest(plan: Plan) {
     max(asked[index] - heads_at(plan, plan.night.first() + index), 0)
   })
 
-  expect lower_bound(demand, plan.shift_rules, covered.shifts) == cost_of(covered.shifts)
+  expect lower_bound(demand, plan.shift_rules, plan.night, covered.shifts)
+    == cost_of(covered.shifts)
 
   // The page lists them in this order, and tells them apart by their times.
   for index in 1..covered.shifts.size {

@@ -46,9 +46,18 @@ pub fn of(plan: Plan) -> Coverage {
       })
   }
 
-  // Shifts are proposed whenever an allowed length fits, and with the bookings, they never fall
-  // below the need.
-  claim result.can_be_covered == plan.shift_rules.hours.any(hours => hours * 2 <= plan.night.size())
+  // Shifts are proposed whenever an allowed length fits, unless No changeovers leaves no way to
+  // cover a half hour that lacks someone. With the bookings, they never fall below the need.
+  spec stretch = plan.shift_rules.no_changeovers
+  spec has_a_length = plan.shift_rules.hours.any(hours => hours * 2 <= plan.night.size())
+  claim stretch.is_on or result.can_be_covered == has_a_length
+  claim result.can_be_covered
+    == (has_a_length and every index, period in result.periods {
+      spec spare = if plan.keeps_a_spare and period.need > 0 { 1 } else { 0 }
+      bookings.people_at(plan.bookings, period.at) >= max(period.need + spare, plan.minimum_on_duty)
+        or shifts.can_cover(index, plan.shift_rules, plan.night)
+    })
+
   claim result.can_be_covered or result.shifts.is_empty()
   claim every shift in result.shifts {
     shift.people >= 1
@@ -56,6 +65,15 @@ pub fn of(plan: Plan) -> Coverage {
       and shift.end <= plan.night.size()
       and plan.shift_rules.hours.any(hours => shift.end - shift.start == hours * 2)
       and (shift.start % 2 == 0 or not plan.shift_rules.starts_on_the_hour)
+  }
+
+  // Nobody is asked to travel while the buses aren't running.
+  claim if stretch.is_on {
+    every shift in result.shifts {
+      every time in stretch.from + 1..stretch.to {
+        plan.night.opens * 2 + shift.start != time and plan.night.opens * 2 + shift.end != time
+      }
+    }
   }
 
   claim every index, period in result.periods {
@@ -94,8 +112,8 @@ pub fn of(plan: Plan) -> Coverage {
 
   booked = List.filled_by(plan.night.size(), index => period_at(plan, plan.night.first() + index))
   demand = booked.map(period => max(plan.demand_for(period.need) - period.on_duty, 0))
-  proposal = cheapest.shifts_for(demand, plan.shift_rules)
-  sound = shifts.make_sound(proposal, demand, plan.shift_rules)
+  proposal = cheapest.shifts_for(demand, plan.shift_rules, plan.night)
+  sound = shifts.make_sound(proposal, demand, plan.shift_rules, plan.night)
     else return Coverage { periods: booked, shifts: [], can_be_covered: false }
 
   periods = List.filled_by(booked.size, index => {
@@ -105,8 +123,8 @@ pub fn of(plan: Plan) -> Coverage {
   Coverage { periods, shifts: sound, can_be_covered: true }
 }
 
-// Counts only guide the eye. The bookings, the minimum, the spare and the lengths only affect the
-// shifts.
+// Counts only guide the eye. The bookings, the minimum, the spare, the lengths and No changeovers
+// only affect the shifts.
 pub proof fn only_the_curves_and_the_target_set_the_need(one: Plan, other: Plan) {
   require one.night == other.night and one.target == other.target
   require one.calls == other.calls and one.minutes == other.minutes

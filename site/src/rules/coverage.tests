@@ -1,5 +1,5 @@
 import ./clock { Night }
-import ./samples { drawn_booked_plan, drawn_plan, heads_at, short_night }
+import ./samples { drawn_booked_plan, drawn_plan, heads_at, short_night, without_changeovers }
 import ./starters { curve_through }
 import ./textbook
 
@@ -152,4 +152,42 @@ test "with no length that fits, any booking makes it Booked only, even one outsi
   expect not of(plan).as_shown(plan, false).has_staffing()
   plan.bookings = samples.roster(["Ann 13:00 14:00"])
   expect of(plan).as_shown(plan, false).periods.map(period => period.short) == [0, 3, 7, 4, 2, 1]
+}
+
+// The proposed shifts, and the hours on duty, the hours spare and the share in time.
+fn outline(plan: Plan) -> Text {
+  found = of(plan)
+  spans = found.shifts.map(shift => "{shift.span(plan.night)}×{shift.people}").join(" ")
+  (on_duty, spare) = (F64(found.half_hours_on_duty()) / 2.0, F64(found.half_hours_spare()) / 2.0)
+  share = found.share_in_time(plan.target) else panic("there are calls")
+  "{spans}: {on_duty}, {spare}, {erlang.whole_percent(share)}%"
+}
+
+test "with no changeovers, the shifts take more hours" {
+  expect outline(without_changeovers(starters.example(), "00:00", "06:00"))
+    == "20:00–00:00×5 22:00–06:00×2 23:00–07:00×1 00:00–06:00×3 00:00–08:00×1: 70, 17, 91%"
+
+  six = samples.booked_example()
+  expect outline(without_changeovers(six, "02:00", "05:00"))
+    == "20:00–02:00×1 22:30–06:30×1 23:00–05:00×1: 57, 4, 88%"
+  expect outline(without_changeovers(six, "02:00", "05:30"))
+    == "20:00–02:00×1 22:00–06:00×1 23:00–07:00×1: 59, 6, 89%"
+  expect outline(without_changeovers(Plan { ..six, keeps_a_spare: true }, "00:30", "05:30"))
+    == "20:00–00:00×2 22:00–06:00×1 23:00–07:00×1 00:00–06:00×1 00:00–08:00×1: 75, 22, 96%"
+}
+
+test "No changeovers does nothing if it's off, or has no time between its two" (seed: u32) {
+  var plan = samples.drawn_plan_without_changeovers(seed)
+  edit stretch = plan.shift_rules.no_changeovers
+  if each(true, false) { stretch.is_on = false } else { stretch.to = stretch.from + 1 }
+  expect of(plan) == of(drawn_booked_plan(seed))
+}
+
+test "a half hour that no shift can cover stops the proposal only while it lacks someone" {
+  var plan = without_changeovers(short_night(), "00:00", "06:00")
+  expect not of(plan).can_be_covered
+  plan.bookings = samples.roster(["Ann 00:00 01:00", "Ben 00:00 00:30"])
+  expect staffing(plan) == [0, 3, 7, 4, 2, 1]
+  expect not of(Plan { ..plan, keeps_a_spare: true }).can_be_covered
+  expect not of(Plan { ..plan, minimum_on_duty: 2 }).can_be_covered
 }

@@ -5,7 +5,7 @@ import ./clock { Night }
 import ./curve { Curve, Measure }
 import ./erlang { Target }
 import ./plan { Plan }
-import ./shifts { ShiftRules }
+import ./shifts { NoChangeovers, ShiftRules }
 import ./starters { curve_through }
 
 // From 22:00 to 01:00, with 20-minute calls at 0, 3, 12, 6, 1.5 and 0.5 an hour.
@@ -19,6 +19,9 @@ pub fn short_night() -> Plan {
     minimum_on_duty: 0,
   }
 }
+
+// A night of this many half hours.
+pub fn night_of(size: Int) -> Night { Night { opens: 0, closes: size / 2 } }
 
 // Reads a booking such as "Cy 20:00 00:00".
 pub fn booking(text: Str) -> Booking {
@@ -45,6 +48,16 @@ pub fn six_volunteers() -> Roster {
 }
 
 pub fn booked_example() -> Plan { Plan { ..starters.example(), bookings: six_volunteers() } }
+
+pub fn without_changeovers(take plan: Plan, from: Str, to: Str) -> Plan {
+  plan.shift_rules.no_changeovers = NoChangeovers {
+    is_on: true,
+    from: clock.read_time(from) else panic("“{from}” isn't a time"),
+    to: clock.read_time(to) else panic("“{to}” isn't a time"),
+  }
+
+  plan
+}
 
 // A plan with every choice drawn from the seed. Most are the size of a small helpline, where one
 // person makes a difference, and some are as large as the page allows.
@@ -79,6 +92,15 @@ pub fn drawn_booked_plan(seed: u32) -> Plan {
     _ = plan.bookings.add(Booking { name, start, end }) catch _ { continue }
   }
 
+  plan
+}
+
+// The same plan again, with no changeovers for up to eight hours, from near or in its night.
+pub fn drawn_plan_without_changeovers(seed: u32) -> Plan {
+  var rng = random.new(seed +% 1), plan = drawn_booked_plan(seed)
+  from = max(plan.night.first() - 2 + rng.below(plan.night.size() + 2), 0)
+  to = min(from + 1 + rng.below(16), 48)
+  plan.shift_rules.no_changeovers = NoChangeovers { is_on: true, from, to }
   plan
 }
 

@@ -1,11 +1,22 @@
-// Shifts, and the rule that they never leave a half hour short. Times here count half hours from
-// the start of the night, which is a whole number of hours long.
-import ./clock { Night }
+// Shifts, and the rule that they never leave a half hour short. A shift's times count half hours
+// from the start of the night, which is a whole number of hours long.
+import ./clock { Night, half_hours_a_day }
 
 pub const longest_shift_hours = 12
 
 pub type ShiftHours = Int where 1 <= it <= longest_shift_hours
-pub data ShiftRules { hours: List<ShiftHours>, starts_on_the_hour: Bool }
+
+// When no shift may start or end. These times count half hours from noon, so they don't depend on
+// the opening hours.
+pub data NoChangeovers { is_on: Bool, from: Int, to: Int } where 0 <= from < to <= half_hours_a_day
+
+fn NoChangeovers.forbids(self, time: Int) -> Bool { @is_on and @from < time < @to }
+
+pub data ShiftRules {
+  hours: List<ShiftHours>,
+  starts_on_the_hour: Bool,
+  no_changeovers: NoChangeovers = NoChangeovers { is_on: false, from: 24, to: 36 },
+}
 
 // Everyone who works from `start` to `end` shares one Shift.
 pub data Shift { start: Int, end: Int, people: Int }
@@ -31,11 +42,49 @@ pub fn on_duty(shifts: [Shift], half_hour: Int) -> Int {
   shifts.sum(shift => if shift.covers(half_hour) { shift.people } else { 0 })
 }
 
-pub fn ShiftRules.allow(self, shift: Shift, night_size: Int) -> Bool {
+pub fn ShiftRules.allow(self, shift: Shift, night: Night) -> Bool {
   shift.people >= 1
-    and 0 <= shift.start < shift.end <= night_size
+    and 0 <= shift.start < shift.end <= night.size()
     and @hours.any(hours => shift.end - shift.start == hours * 2)
     and (not @starts_on_the_hour or shift.start % 2 == 0)
+    and not @no_changeovers.forbids(night.first() + shift.start)
+    and not @no_changeovers.forbids(night.first() + shift.end)
+}
+
+pub fn ShiftRules.have_a_length_for(self, night: Night) -> Bool {
+  @hours.any(hours => hours * 2 <= night.size())
+}
+
+// The rules again, for the claims, so that they don't rest on `allow`.
+spec fn keeps_the_rules(start: Int, end: Int, rules: ShiftRules, night: Night) -> Bool {
+  (opening, stretch) = (night.opens * 2, rules.no_changeovers)
+  end <= (night.closes - night.opens) * 2
+    and (start % 2 == 0 or not rules.starts_on_the_hour)
+    and (not stretch.is_on or opening + start <= stretch.from or opening + start >= stretch.to)
+    and (not stretch.is_on or opening + end <= stretch.from or opening + end >= stretch.to)
+}
+
+pub spec fn can_cover(half_hour: Int, rules: ShiftRules, night: Night) -> Bool {
+  any start in 0..=half_hour {
+    any hours in rules.hours {
+      half_hour < start + hours * 2 and keeps_the_rules(start, start + hours * 2, rules, night)
+    }
+  }
+}
+
+// An allowed shift for one person that covers this half hour, starting as late as it can.
+fn shift_over(half_hour: Size, rules: ShiftRules, night: Night) -> Shift? {
+  claim (result is not none) == can_cover(half_hour, rules, night)
+  claim if result is some(shift) { shift.covers(half_hour) and rules.allow(shift, night) }
+
+  for start in reverse 0..=half_hour {
+    for hours in rules.hours {
+      shift = Shift { start, end: start + hours * 2, people: 1 }
+      if shift.covers(half_hour) and rules.allow(shift, night) { return shift }
+    }
+  }
+
+  none
 }
 
 // Whether some half hour of this shift has nobody to spare, so that none of its people can go.
@@ -47,33 +96,40 @@ spec fn is_all_wanted(shift: Shift, shifts: [Shift], demand: [Int]) -> Bool {
 
 // Turns any proposal into shifts that can be relied on. It drops those that break the rules, adds
 // to any half hour that's short, and then sends home anyone who isn't wanted. It returns none if no
-// allowed length fits in the night.
-pub fn make_sound(proposal: [Shift], demand: [Int], rules: ShiftRules) -> List<Shift>? {
-  require demand.size % 2 == 0
+// allowed length fits in the night, or if someone is wanted where no allowed shift can be.
+pub fn make_sound(
+  proposal: [Shift],
+  demand: [Int],
+  rules: ShiftRules,
+  night: Night,
+) -> List<Shift>? {
+  require demand.size == night.size()
 
-  claim (result is none) == rules.hours.all(hours => hours * 2 > demand.size)
+  claim (result is none)
+    == (rules.hours.all(hours => hours * 2 > demand.size)
+      or any half_hour, wanted in demand { wanted > 0 and not can_cover(half_hour, rules, night) })
   claim if result is some(shifts) {
     every half_hour in 0..demand.size { people_at(shifts, half_hour) >= demand[half_hour] }
   }
 
   claim if result is some(shifts) {
-    every shift in shifts { rules.allow(shift, demand.size) }
+    every shift in shifts { rules.allow(shift, night) }
   }
 
   claim if result is some(shifts) {
     every shift in shifts { is_all_wanted(shift, shifts, demand) }
   }
 
-  length = 2 * Int(try rules.hours.first_where(hours => hours * 2 <= demand.size))
-  var shifts = proposal.filter(shift => rules.allow(shift, demand.size))
+  if not rules.have_a_length_for(night) { return none }
+  var shifts = proposal.filter(shift => rules.allow(shift, night))
   for half_hour, wanted in demand {
     // Shifts are only ever added, so a half hour that has been covered stays covered.
     invariant every earlier in 0..half_hour { people_at(shifts, earlier) >= demand[earlier] }
 
     missing = wanted - on_duty(shifts, half_hour)
     if missing > 0 {
-      start = min(half_hour - half_hour % 2, demand.size - length)
-      shifts.push(Shift { start, end: start + length, people: missing })
+      shift = try shift_over(half_hour, rules, night)
+      shifts.push(Shift { ..shift, people: missing })
     }
   }
 

@@ -1,3 +1,5 @@
+import ./samples { night_of }
+
 const two_hours = ShiftRules { hours: [2], starts_on_the_hour: true }
 
 test "someone is on duty from their start until just before their end" {
@@ -6,31 +8,55 @@ test "someone is on duty from their start until just before their end" {
 }
 
 test "the rules refuse a wrong length, a wrong start, an overhang and an empty shift" {
-  expect two_hours.allow(Shift { start: 2, end: 6, people: 1 }, 6)
-  expect not two_hours.allow(Shift { start: 0, end: 6, people: 1 }, 6)
-  expect not two_hours.allow(Shift { start: 1, end: 5, people: 1 }, 6)
-  expect not two_hours.allow(Shift { start: 4, end: 8, people: 1 }, 6)
-  expect not two_hours.allow(Shift { start: 2, end: 6, people: 0 }, 6)
+  expect two_hours.allow(Shift { start: 2, end: 6, people: 1 }, night_of(6))
+  expect not two_hours.allow(Shift { start: 0, end: 6, people: 1 }, night_of(6))
+  expect not two_hours.allow(Shift { start: 1, end: 5, people: 1 }, night_of(6))
+  expect not two_hours.allow(Shift { start: 4, end: 8, people: 1 }, night_of(6))
+  expect not two_hours.allow(Shift { start: 2, end: 6, people: 0 }, night_of(6))
 }
 
 test "a sound proposal is left as it is" {
   proposal: List<Shift> = [Shift { start: 2, end: 6, people: 2 }]
-  expect make_sound(proposal, [0, 0, 1, 2, 2, 1], two_hours) == proposal
+  expect make_sound(proposal, [0, 0, 1, 2, 2, 1], two_hours, night_of(6)) == proposal
 }
 
 test "a bad proposal is mended" {
   too_long = Shift { start: 0, end: 6, people: 9 }
-  mended = make_sound([too_long], [0, 1, 1, 1, 0, 3], two_hours) else panic("two hours fit")
+  mended =
+    make_sound([too_long], [0, 1, 1, 1, 0, 3], two_hours, night_of(6)) else panic("two hours fit")
   expect mended == [Shift { start: 0, end: 4, people: 1 }, Shift { start: 2, end: 6, people: 3 }]
 }
 
 test "those who aren't wanted are sent home, and so is a whole shift" {
   proposal = [Shift { start: 0, end: 4, people: 2 }, Shift { start: 2, end: 6, people: 5 }]
-  expect make_sound(proposal, [0, 0, 3, 2, 1, 1], two_hours)
+  expect make_sound(proposal, [0, 0, 3, 2, 1, 1], two_hours, night_of(6))
     == [Shift { start: 2, end: 6, people: 3 }]
 }
 
 test "there are no shifts if no length fits in the night" {
-  expect make_sound([], [1, 1], two_hours) is none
-  expect make_sound([], [1, 1], ShiftRules { hours: [], starts_on_the_hour: false }) is none
+  expect make_sound([], [1, 1], two_hours, night_of(2)) is none
+  expect make_sound([], [1, 1], ShiftRules { hours: [], starts_on_the_hour: false }, night_of(2))
+    is none
+}
+
+// From 22:00 to 03:00, with no changeovers between 23:30 and 01:00.
+const late_night = Night { opens: 10, closes: 15 }
+
+fn without_changeovers(hours: List<ShiftHours>) -> ShiftRules {
+  no_changeovers = NoChangeovers { is_on: true, from: 23, to: 26 }
+  ShiftRules { hours, starts_on_the_hour: false, no_changeovers }
+}
+
+test "a shift may start or end at either time, or run through both, but not change over between" {
+  rules = without_changeovers([2])
+  starts = [0, 1, 2, 3, 4, 5, 6]
+  expect starts.filter(start => rules.allow(Shift { start, end: start + 4, people: 1 }, late_night))
+    == [2, 3, 6]
+}
+
+test "a proposal that changes over too late is mended, if a length is long enough" {
+  (proposal, demand) = ([Shift { start: 4, end: 6, people: 2 }], [0, 0, 0, 0, 2, 0, 0, 0, 0, 0])
+  expect make_sound(proposal, demand, without_changeovers([1, 2]), late_night)
+    == [Shift { start: 3, end: 7, people: 2 }]
+  expect make_sound(proposal, demand, without_changeovers([1]), late_night) is none
 }
