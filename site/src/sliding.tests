@@ -80,6 +80,13 @@ test "either end can be dragged, but not to the other or past it" {
   expect spans(tab)[4] == span
 }
 
+test "an end can be dragged to a time when there are no changeovers" {
+  tab = open_with(samples.without_changeovers(booked_example(), "02:00", "05:00"))
+  pull(tab, 3, 15.85, 14.85)
+  tab.pointer_up()
+  expect spans(tab)[3] == "21:00–03:30"
+}
+
 test "a bar stays held as it passes over its person's other booking" {
   tab = open_with(Plan {
     ..booked_example(),

@@ -22,11 +22,22 @@ test "a tab that slept through another's change doesn't put its old plan back" {
   expect tab.value("Never fewer than this many on duty") == "5"
 }
 
-type Step = setting | opening_hours | figure | arrow_key | drag | counts | start_over | undo | redo
+type Step =
+  | setting
+  | no_changeovers
+  | opening_hours
+  | figure
+  | arrow_key
+  | drag
+  | counts
+  | start_over
+  | undo
+  | redo
 
 fn take_step(tab: BrowserTab, step: Step) {
   match step {
     :setting => tab.click("3-hour shifts")
+    :no_changeovers => tab.click("No changeovers between")
     :opening_hours => tab.type("The line opens at", "00:00")
     :figure => enter(tab, "calls per hour", "9")
     :arrow_key => tab.press_in("Calls per hour at 23:00", "up")

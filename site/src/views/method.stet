@@ -5,7 +5,7 @@ pub view Method() {
     <section>
       <h2>"Where the need comes from"</h2>
       <p>
-        "Each half hour goes through the Erlang C waiting formula, with the value of each curve at its middle. The need is the smallest number of counselors that meets your target. The proposed shifts cover what your bookings leave of it, in as few hours as your lengths allow."
+        "Each half hour goes through the Erlang C waiting formula, with the value of each curve at its middle. The need is the smallest number of counselors that meets your target. The proposed shifts cover what your bookings leave of it, in as few hours as your shift settings allow."
       </p>
     </section>
     <section>

@@ -5,6 +5,7 @@ import ../rules/shifts { Shift, ShiftHours }
 import ../state
 import ./booking_bars { BookingBars }
 import ./booking_editor { AddBookingButton, BookingList }
+import ./no_changeovers { NoChangeoversLegend, NoChangeoversSetting, NoChangeoversShade }
 import ./number_field { WholeField }
 import ./timeline { Band, Hours, Plot }
 
@@ -14,6 +15,7 @@ pub view ShiftBand() {
   <Band title="Shifts" class="tone-shift">
     view controls() {
       <ShiftSettings/>
+      <NoChangeoversSetting/>
       <div class="row actions"><AddBookingButton/></div>
       <label class="inline">
         <input
@@ -28,9 +30,11 @@ pub view ShiftBand() {
       <p class="legend">
         <span><i class="swatch booked"></i>"Booked"</span>
         <span><i class="swatch proposed"></i>"Proposed"</span>
+        <NoChangeoversLegend/>
       </p>
     }
     <Plot>
+      <NoChangeoversShade/>
       if @has_bars { <BookingBars/> }
       if @has_bars and state.covered.is_fully_booked(state.plan) {
         <p class="plot-note under-bars">"The bookings are enough. There are no shifts to fill."</p>

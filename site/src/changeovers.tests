@@ -1,0 +1,149 @@
+// The No changeovers setting.
+import json
+import test_tabs { BrowserTab, css, open_blank_tab, open_tab }
+import ./pages {
+  export_by, figures, is_asking, needs, open_booked_example, open_file, open_with, save_booking,
+  saved_plan, shifts_shown, start_over, storage_key,
+}
+import ./rules/samples { booked_example, without_changeovers }
+import ./rules/starters
+
+with test_tabs
+
+const setting = "No changeovers between"
+const first_time = "No changeovers after"
+const second_time = "No changeovers before"
+const shade = css(".no-changeovers")
+
+fn open_six(from: Str, to: Str) -> BrowserTab {
+  open_with(without_changeovers(booked_example(), from, to))
+}
+
+fn times(tab: BrowserTab) -> List<Text> { tab.texts(css(".tone-shift option:checked")) }
+
+fn choices(tab: BrowserTab, list: Str) -> Text {
+  offered = tab.texts(css("[aria-label='{list}'] option"))
+  "{offered.size} from {offered[0]} to {offered[offered.size - 1]}"
+}
+
+fn check_the_twelve(tab: BrowserTab) {
+  expect tab.is_checked(setting) and times(tab) == ["00:00", "06:00"] and tab.count(shade) == 1
+  expect shifts_shown(tab)
+    == ["20:00–00:00×5", "22:00–06:00×2", "23:00–07:00", "00:00–06:00×3", "00:00–08:00"]
+  expect figures(tab)[1..] == [
+    "Shifts to fill 12 from 20:00",
+    "Hours on duty 70 17 spare",
+    "Answered in time 91% of about 87 calls",
+  ]
+}
+
+test "it changes the shifts and not the needs, and turning it off is one step to undo" {
+  tab = open_tab("/")
+  needs_before = needs(tab)
+  expect not tab.is_checked(setting) and tab.is_disabled(first_time)
+  tab.click(setting)
+  check_the_twelve(tab)
+  expect needs(tab) == needs_before
+
+  tab.click(setting)
+  expect figures(tab)[1..3] == ["Shifts to fill 9 from 20:00", "Hours on duty 54 1 spare"]
+  expect tab.count(shade) == 0 and saved_plan(tab) == starters.example()
+  tab.click("Undo")
+  check_the_twelve(tab)
+}
+
+test "another tab, a reload and a file all have it, and Start over asks first" {
+  (tab, other) = (open_tab("/"), open_tab("/"))
+  tab.click(setting)
+  check_the_twelve(other)
+  tab.reload()
+  check_the_twelve(tab)
+  export_by(tab, "Save the plan as a file")
+  file = tab.downloads()[0].text()
+
+  start_over(tab, "With a blank night")
+  expect is_asking(tab)
+  tab.click("Replace")
+  expect not tab.is_checked(setting)
+  open_file(tab, file)
+  check_the_twelve(tab)
+}
+
+test "bookings still start and end at any half hour" {
+  tab = open_six("02:00", "05:00")
+  expect shifts_shown(tab) == ["20:00–02:00", "22:30–06:30", "23:00–05:00"]
+  expect tab.is_visible("Dee, 21:00–04:00")
+  tab.click("Booked only")
+  expect figures(tab)[2] == "Hours on duty 37 0 spare"
+  expect figures(tab)[4] == "Hours short 16 of the need or the minimum"
+  expect tab.texts(css(".faint .gain")) == ["+21.3 calls", "+21.1 calls", "+18.5 calls"]
+  tab.click("Add a booking")
+  save_booking(tab, "Gil", "03:00", "04:30")
+  expect tab.is_visible("Gil, 03:00–04:30")
+}
+
+test "each time is a step to undo, and stays while it's off and when the opening hours change" {
+  tab = open_booked_example()
+  tab.click(setting)
+  tab.type(first_time, "02:00")
+  tab.type(second_time, "05:30")
+  expect saved_plan(tab) == without_changeovers(booked_example(), "02:00", "05:30")
+  expect shifts_shown(tab) == ["20:00–02:00", "22:00–06:00", "23:00–07:00"]
+  tab.type("The line opens at", "19:00")
+  for _ in 0..2 { tab.click(setting) }
+
+  expect times(tab) == ["02:00", "05:30"]
+  for _ in 0..4 { tab.click("Undo") }
+
+  expect times(tab) == ["02:00", "06:00"]
+  tab.click("Undo")
+  expect times(tab) == ["00:00", "06:00"] and tab.is_checked(setting)
+}
+
+test "the part of the stretch that's in the opening hours is shaded" {
+  (from, to, first, last) =
+    each(("00:00", "06:00", 8, 19), ("13:00", "20:30", 0, 0), ("05:30", "11:00", 19, 23))
+  tab = open_six(from, to)
+  (shaded, columns) = (tab.bounding_box(shade), tab.bounding_boxes(css(".stair")))
+  expect shaded.x.is_near(columns[first].x, 1.0)
+  expect (shaded.x + shaded.width).is_near(columns[last].x + columns[last].width, 1.0)
+}
+
+test "a stretch outside the opening hours shades nothing, and changes no shift" {
+  (from, to) = each(("13:00", "18:00"), ("13:00", "20:00"), ("08:00", "11:00"))
+  tab = open_six(from, to)
+  expect tab.count(shade) == 0
+  expect shifts_shown(tab) == ["20:00–02:00", "22:30–06:30", "23:00–03:00"]
+}
+
+test "the lists run from noon to noon, and offer no times that are out of order" {
+  tab = open_six("02:00", "05:00")
+  expect choices(tab, first_time) == "34 from 12:00 to 04:30"
+  expect choices(tab, second_time) == "20 from 02:30 to 12:00"
+  for list in [first_time, second_time] { tab.type(list, "12:00") }
+
+  stretch = saved_plan(tab).shift_rules.no_changeovers
+  expect (stretch.from, stretch.to) == (0, 48)
+}
+
+test "a file whose times are out of order or past noon is refused, even if it's off" {
+  tab = open_tab("/")
+  (from, to) = each((34, 28), (28, 28), (-1, 28), (28, 49))
+  text = json.encode(without_changeovers(starters.example(), "02:00", "05:00"))
+  damage = "{each(true, false)},\"from\":{from},\"to\":{to}"
+  open_file(tab, text.replace(`true,"from":28,"to":34`, damage))
+  expect tab.is_visible("That file isn't a plan that was saved from this page.")
+  expect tab.is_disabled("Undo") and not tab.is_checked(setting)
+}
+
+test "an older plan opens with it off, from the browser or a file" {
+  older =
+    json.encode(booked_example()).replace(`,"no_changeovers":{"is_on":false,"from":24,"to":36}`, "")
+  expect not older.contains("changeovers")
+  tab = open_blank_tab()
+  is_file = each(true, false)
+  if not is_file { tab.store(:local, storage_key, older) }
+  tab.visit("/")
+  if is_file { open_file(tab, older) }
+  expect not tab.is_checked(setting) and figures(tab)[2] == "Hours on duty 55 2 spare"
+}
