@@ -196,6 +196,19 @@ pub fn Coverage.is_fully_booked(self, plan: Plan) -> Bool {
   @periods.all(period => plan.bookings.on_duty(period.at) >= plan.demand_for(period.need))
 }
 
+// The half hours that lack someone, and that no allowed shift can cover.
+pub fn Coverage.out_of_reach(self, plan: Plan) -> List<HalfHour> {
+  var found = List<HalfHour>()
+  for index, period in @periods {
+    if plan.bookings.on_duty(period.at) < plan.demand_for(period.need)
+        and shifts.shift_over(index, plan.shift_rules, plan.night) is none {
+      found.push(period.at)
+    }
+  }
+
+  found
+}
+
 pub fn Coverage.people(self) -> Int { @shifts.sum(shift => shift.people) }
 
 // Those on duty beyond the need. Nobody is spare in a half hour that's short of the minimum.

@@ -191,3 +191,29 @@ test "a half hour that no shift can cover stops the proposal only while it lacks
   expect not of(Plan { ..plan, keeps_a_spare: true }).can_be_covered
   expect not of(Plan { ..plan, minimum_on_duty: 2 }).can_be_covered
 }
+
+test "shifts are proposed just when no half hour is out of reach, by listing every shift" (
+  seed: u32,
+) {
+  plan = samples.drawn_plan_without_changeovers(seed)
+  (rules, found) = (plan.shift_rules, of(plan))
+  var reached = Set<Int>()
+  for hours in rules.hours {
+    for start in plan.night.opens * 2..=(plan.night.closes - hours) * 2 {
+      end = start + hours * 2
+      if rules.starts_on_the_hour and start % 2 == 1 { continue }
+      if [start, end].any(at => rules.no_changeovers.from < at < rules.no_changeovers.to) {
+        continue
+      }
+
+      for at in start..end { _ = reached.add(at) }
+    }
+  }
+
+  expected = found.periods
+    .filter(it => heads_at(plan, it.at) < plan.demand_for(it.need) and not reached.has(it.at))
+    .map(it => it.at)
+  expect found.as_shown(plan, false).out_of_reach(plan) == expected
+  expect found.can_be_covered
+    == (expected.is_empty() and of(drawn_booked_plan(seed)).can_be_covered)
+}

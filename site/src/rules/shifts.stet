@@ -73,7 +73,7 @@ pub spec fn can_cover(half_hour: Int, rules: ShiftRules, night: Night) -> Bool {
 }
 
 // An allowed shift for one person that covers this half hour, starting as late as it can.
-fn shift_over(half_hour: Size, rules: ShiftRules, night: Night) -> Shift? {
+pub fn shift_over(half_hour: Size, rules: ShiftRules, night: Night) -> Shift? {
   claim (result is not none) == can_cover(half_hour, rules, night)
   claim if result is some(shift) { shift.covers(half_hour) and rules.allow(shift, night) }
 

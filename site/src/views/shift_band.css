@@ -115,7 +115,9 @@ li { position: relative; margin: 0 1px; container-type: inline-size; }
   }
 }
 
-.plot-note.under-bars { position: relative; padding: 0.5rem 1rem; }
+/* A long note makes the plot taller. */
+p.plot-note { position: relative; min-height: var(--plot-height); }
+.plot-note.under-bars { min-height: 0; padding: 0.5rem 1rem; }
 
 .swatch.booked { background: var(--booked); }
 
