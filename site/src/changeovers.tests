@@ -179,3 +179,18 @@ test "it shows as Booked only until bookings fill what no shift can" {
   expect tab.count(alert) == 0 and not tab.is_checked("Booked only")
   expect shifts_shown(tab) == ["22:30–23:30×3", "23:00–00:00×4"]
 }
+
+test "a curve stays under the pointer when its drag leaves no shifts to propose" {
+  tab = open_closing_in_the_stretch(["Ann 00:00 01:00", "Ben 00:00 00:30"])
+  tab.resize(each(390, 1000, 1280), 1000)
+  plot = css(".tone-calls .plot")
+  box = tab.bounding_box(plot)
+  tab.hover("Calls per hour at 00:00")
+  tab.pointer_down()
+  tab.point_at(plot, box.width * 0.75, box.height * 0.6)
+  expect tab.count(alert) == 1 and tab.bounding_box(plot).y.is_near(box.y, 1.0)
+  tab.pointer_up()
+  expect saved_plan(tab).calls.tenths_at(24) == 60
+  (panel, last) = (tab.bounding_box(css(".summary")), tab.bounding_box(css(".figures")))
+  expect last.y + last.height < panel.y + panel.height
+}
