@@ -110,6 +110,12 @@ pub fn of(plan: Plan) -> Coverage {
     }
   }
 
+  prove every index in 0..plan.night.size() {
+    stretch.is_on or not has_a_length or shifts.can_cover(index, plan.shift_rules, plan.night)
+  } by {
+    shifts.any_length_will_do(index, plan.shift_rules, plan.night)
+  }
+
   booked = List.filled_by(plan.night.size(), index => period_at(plan, plan.night.first() + index))
   demand = booked.map(period => max(plan.demand_for(period.need) - period.on_duty, 0))
   proposal = cheapest.shifts_for(demand, plan.shift_rules, plan.night)

@@ -72,6 +72,32 @@ pub spec fn can_cover(half_hour: Int, rules: ShiftRules, night: Night) -> Bool {
   }
 }
 
+// With No changeovers off, a length that fits can cover any half hour.
+pub proof fn any_length_will_do(half_hour: Int, rules: ShiftRules, night: Night) {
+  require 0 <= half_hour < night.size()
+
+  claim rules.no_changeovers.is_on
+    or rules.hours.all(hours => hours * 2 > night.size())
+    or can_cover(half_hour, rules, night)
+
+  if rules.hours.first_where(it => it * 2 <= night.size()) is some(hours) {
+    start = min(half_hour - half_hour % 2, night.size() - hours * 2)
+    prove rules.no_changeovers.is_on or keeps_the_rules(start, start + hours * 2, rules, night)
+  }
+}
+
+// Allowed shifts put nobody on duty in a half hour that can't be covered.
+proof fn nobody_is_out_of_reach(shifts: [Shift], half_hour: Int, rules: ShiftRules, night: Night) {
+  require every shift in shifts { rules.allow(shift, night) }
+
+  claim people_at(shifts, half_hour) == 0 or can_cover(half_hour, rules, night)
+
+  if shifts.first_where(it => it.covers(half_hour)) is some(shift) {
+    prove keeps_the_rules(shift.start, shift.end, rules, night)
+    prove can_cover(half_hour, rules, night)
+  }
+}
+
 // An allowed shift for one person that covers this half hour, starting as late as it can.
 pub fn shift_over(half_hour: Size, rules: ShiftRules, night: Night) -> Shift? {
   claim (result is not none) == can_cover(half_hour, rules, night)
@@ -125,7 +151,11 @@ pub fn make_sound(
   for half_hour, wanted in demand {
     // Shifts are only ever added, so a half hour that has been covered stays covered.
     invariant every earlier in 0..half_hour { people_at(shifts, earlier) >= demand[earlier] }
+    invariant every earlier in 0..half_hour {
+      demand[earlier] <= 0 or can_cover(earlier, rules, night)
+    }
 
+    proof nobody_is_out_of_reach(shifts, half_hour, rules, night)
     missing = wanted - on_duty(shifts, half_hour)
     if missing > 0 {
       shift = try shift_over(half_hour, rules, night)
