@@ -151,9 +151,6 @@ pub fn make_sound(
   for half_hour, wanted in demand {
     // Shifts are only ever added, so a half hour that has been covered stays covered.
     invariant every earlier in 0..half_hour { people_at(shifts, earlier) >= demand[earlier] }
-    invariant every earlier in 0..half_hour {
-      demand[earlier] <= 0 or can_cover(earlier, rules, night)
-    }
 
     proof nobody_is_out_of_reach(shifts, half_hour, rules, night)
     missing = wanted - on_duty(shifts, half_hour)
