@@ -274,3 +274,11 @@ test "the largest plan opens from its file, fits a phone, and has room for no mo
   expect refusal(tab) == "A plan can hold 100 bookings at most."
   expect saved_plan(tab) == largest_plan()
 }
+
+test "the largest plan gets shifts with no changeovers" {
+  set_time_limit(120s)
+  tab = open_with(largest_plan())
+  tab.click("No changeovers between")
+  starts = tab.texts(css(".bar b"))
+  expect starts.has("00:00") and not starts.any(start => "00:00" < start and start < "06:00")
+}
