@@ -61,3 +61,66 @@ I saw each of these. They look deliberate or are known gaps, but could hurt some
   After Replace and 200 nudges of a point, the replaced plan can't be had back.
 - **The spare is on top of the need, and not the minimum.** With a minimum of 2 and a spare, one
   absence leaves someone alone at 07:00 in the example, under "Every half hour still meets the target."
+
+## 2027-01-09, a second look, at 3357cab
+
+The code is as it was above, so I left the arithmetic alone, and drove the built page in Chromium. I
+tried Ctrl+Z in each kind of control, the keys after the mouse, Fit on uneven counts, eight browser
+languages, high contrast, right-to-left names, double taps, a frozen tab, the Back button, and plans
+and counts files that were cut short, doubled or over the limits. I also made about 1,150 random
+changes in two tabs, and both always showed the plan that a fresh tab did. I didn't retry the bugs above.
+
+### Bugs
+
+1. **After Ctrl+Z in a dialog, the page can show one target and staff for another.**
+   - Input: in the example, type `95` over the 80 in "The fewest to answer", and press Enter. Press Add
+     a booking, then Ctrl+Z in the empty name, then Cancel, and then the Undo button.
+   - Right: the field says 80, as it does without the Ctrl+Z. SPEC.md says that the need shown meets
+     the target, and 95% takes 9 at the peak, with 11 shifts and 70 hours.
+   - Seen: it still says "The fewest to answer 95 %", beside the needs and shifts for 80%: 8 at the
+     peak, 9 shifts and 54 hours. Nothing warns her. The field stays wrong through Start over and
+     Enter, and comes right when she goes into it and leaves it. The counts dialog does the same, as
+     does one Ctrl+Z too many after typing in either. It catches the field that was last typed in, so
+     the seconds, the minimum and a half hour's calls go wrong too.
+2. **Ctrl+Z twice in a number field undoes the earlier change, and keeps the later one.**
+   - Input: in the example, type `95` for the percent and press Enter. Type `20` for the seconds and
+     press Enter. Press Ctrl+Z twice, and click the page's title.
+   - Right: 80% within 60 seconds, with both undone. If the key only edits the field that she's in,
+     it's 95% within 60.
+   - Seen: the first press shows 60 seconds. The second shows 80%, and puts the seconds back to 20. The
+     saved plan has 80% within 20 seconds, a target that she never had.
+3. **Click a point and press Delete, and its neighbor is removed.**
+   - Input: in a window 1,366 pixels wide, open the example's line from 12:00 to 12:00. Choose 23:30,
+     and type `16` for its calls. Click the middle of the calls point at 23:00, and press Delete.
+   - Right: the point at 23:00 goes, since it's the one that was clicked, and the panel shows it.
+   - Seen: the point at 23:30 goes, and the one at 23:00 stays. Likewise, a drag moves the point at
+     23:00, and Down then moves the one at 23:30. It also happens with the example's own hours in a
+     window 390 pixels wide. Undo brings the point back.
+4. **A booking's tooltip has its times backward if the name is Arabic or Hebrew.** This is minor, since
+   the bar and the list are right.
+   - Input: book `مريم` for 22:00–06:00, and rest the pointer on her bar.
+   - Right: "22:00–06:00", as the bar says just above it.
+   - Seen: the tooltip, which is otherwise in English, begins "06:00–22:00".
+
+### For the owner to decide
+
+I saw each of these. They look deliberate or are known gaps, but could hurt someone.
+
+- **Fit can erase a peak, depending on the opening hour.** On the blank night, take counts of 4, 30, 30
+  and 4 calls for the hours from 22:00. They fit to a flat 17 an hour, with a need of 7. Open at 21:00,
+  and the same counts fit to a peak of 30, with a need of 11.
+- **Fit puts all of a long count into the two hours at its middle.** `22:00, 30, 18` and `23:00, 30, 18`
+  fit to 30 an hour and a need of 11. Add `20:00-02:00, 90, 18`, which agrees with them, and they fit
+  to 18.8 all night and a need of 8.
+- **The example's call lengths stay, and its notice goes.** In the example, add counts with no minutes,
+  and press Fit. Her needs then rest on the made-up 12 to 24 minutes, and nothing says so.
+- **A spreadsheet's empty row is refused,** though the dialog says "Gaps are fine". One line such as
+  `23:00,,` blocks all the counts until it's deleted. `10:30 PM` is refused too if its space is the
+  narrow no-break one, with a message that it isn't on the half hour.
+- **Some gestures do nothing.** A mouse's drag on a curve is ignored if it ends an entry in a field,
+  which README.md only says of a touch. The keys don't reach a point that a drag has just added. A
+  bar's tooltip covers the bar below, and takes the first click or drag that's meant for it.
+- **With high contrast (forced colors), the counts' dots and the No changeovers shade aren't drawn.**
+  The page still says "The dots are your counts."
+- **Clearing the site's data empties an open tab at once,** with nothing to undo, so the plan that was
+  on the screen can't be saved as a file.
