@@ -194,3 +194,18 @@ test "a curve stays under the pointer when its drag leaves no shifts to propose"
   (panel, last) = (tab.bounding_box(css(".summary")), tab.bounding_box(css(".figures")))
   expect last.y + last.height < panel.y + panel.height
 }
+
+test "closing inside the stretch still gets shifts, figures, an absence chart and a table" {
+  tab = open_tab("/")
+  tab.click(setting)
+  tab.type("The line closes at", "02:00")
+  expect shifts_shown(tab) == ["20:00–00:00", "20:00–02:00×3", "21:00–01:00", "22:00–02:00×3"]
+  expect figures(tab)[1..3] == ["Shifts to fill 8 from 20:00", "Hours on duty 38 1.5 spare"]
+  expect figures(tab)[3].starts_with("Answered in time 89% ")
+  expect tab.count(css(".strain")) == 12
+  tab.click("Every half hour as a table")
+  expect tab.count(css("tbody tr"), showing: "%") == 12
+
+  tab.type("The line closes at", "08:00")
+  check_the_twelve(tab)
+}
