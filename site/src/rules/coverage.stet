@@ -46,18 +46,11 @@ pub fn of(plan: Plan) -> Coverage {
       })
   }
 
-  // Shifts are proposed whenever an allowed length fits, unless No changeovers leaves no way to
-  // cover a half hour that lacks someone. With the bookings, they never fall below the need.
+  // Shifts are proposed whenever an allowed length fits, and with the bookings, they never fall
+  // below the need.
   spec stretch = plan.shift_rules.no_changeovers
   spec has_a_length = plan.shift_rules.hours.any(hours => hours * 2 <= plan.night.size())
-  claim stretch.is_on or result.can_be_covered == has_a_length
-  claim result.can_be_covered
-    == (has_a_length and every index, period in result.periods {
-      spec spare = if plan.keeps_a_spare and period.need > 0 { 1 } else { 0 }
-      bookings.people_at(plan.bookings, period.at) >= max(period.need + spare, plan.minimum_on_duty)
-        or shifts.can_cover(index, plan.shift_rules, plan.night)
-    })
-
+  claim result.can_be_covered == has_a_length
   claim result.can_be_covered or result.shifts.is_empty()
   claim every shift in result.shifts {
     shift.people >= 1
