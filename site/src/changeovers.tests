@@ -13,7 +13,6 @@ with test_tabs
 const setting = "No changeovers between"
 const first_time = "No changeovers after"
 const second_time = "No changeovers before"
-const alert = css(".tone-shift [role=alert]")
 const shade = css(".no-changeovers")
 
 fn open_six(from: Str, to: Str) -> BrowserTab {
@@ -147,52 +146,6 @@ test "an older plan opens with it off, from the browser or a file" {
   tab.visit("/")
   if is_file { open_file(tab, older) }
   expect not tab.is_checked(setting) and figures(tab)[2] == "Hours on duty 55 2 spare"
-}
-
-test "if no shift can get across the stretch, none is proposed, and the page says where" {
-  tab = open_tab("/")
-  needs_before = needs(tab)
-  tab.click(setting)
-  tab.type(first_time, "21:30")
-  expect tab.has_text(alert, "No allowed shift can cover 20:00–08:00 without a changeover")
-  tab.click("2-hour shifts")
-  expect tab.has_text(alert, "cover 20:00–06:00 without")
-  expect shifts_shown(tab).is_empty() and figures(tab).size == 1 and needs(tab) == needs_before
-  tab.click("10-hour shifts")
-  expect tab.count(alert) == 0 and not shifts_shown(tab).is_empty()
-}
-
-// The line closes at 01:00, and only bookings can cover its last hour, which needs two and then
-// one.
-fn open_closing_in_the_stretch(booked: [Str]) -> BrowserTab {
-  var plan = without_changeovers(samples.short_night(), "00:00", "06:00")
-  plan.bookings = samples.roster(booked)
-  open_with(plan)
-}
-
-test "it shows as Booked only until bookings fill what no shift can" {
-  tab = open_closing_in_the_stretch(["Ann 00:00 01:00"])
-  expect tab.has_text(alert, "cover 00:00–00:30 without") and shifts_shown(tab).is_empty()
-  expect tab.is_checked("Booked only") and tab.is_disabled("Booked only")
-  tab.click("Add a booking")
-  save_booking(tab, "Ben", "00:00", "00:30")
-  expect tab.count(alert) == 0 and not tab.is_checked("Booked only")
-  expect shifts_shown(tab) == ["22:30–23:30×3", "23:00–00:00×4"]
-}
-
-test "a curve stays under the pointer when its drag leaves no shifts to propose" {
-  tab = open_closing_in_the_stretch(["Ann 00:00 01:00", "Ben 00:00 00:30"])
-  tab.resize(each(390, 1000, 1280), 1000)
-  plot = css(".tone-calls .plot")
-  box = tab.bounding_box(plot)
-  tab.hover("Calls per hour at 00:00")
-  tab.pointer_down()
-  tab.point_at(plot, box.width * 0.75, box.height * 0.6)
-  expect tab.count(alert) == 1 and tab.bounding_box(plot).y.is_near(box.y, 1.0)
-  tab.pointer_up()
-  expect saved_plan(tab).calls.tenths_at(24) == 60
-  (panel, last) = (tab.bounding_box(css(".summary")), tab.bounding_box(css(".figures")))
-  expect last.y + last.height < panel.y + panel.height
 }
 
 test "closing inside the stretch still gets shifts, figures, an absence chart and a table" {

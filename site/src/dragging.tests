@@ -1,5 +1,8 @@
 import test_tabs { BrowserTab, css, open_tab }
-import ./pages { needs, open_short_night }
+import ./pages { figures, needs, open_short_night, open_with, saved_plan }
+import ./rules/plan { Plan }
+import ./rules/samples
+import ./rules/starters
 
 with test_tabs
 
@@ -195,4 +198,23 @@ test "the page still works when the browser can't save" {
   tab.press_in("Calls per hour at 23:00", "up")
   tab.press("up")
   expect calls(tab) == "0 3 13 6 1.5 0.5"
+}
+
+test "a curve stays under the pointer when its drag leaves no calls to answer" {
+  tab = open_with(Plan {
+    ..samples.short_night(),
+    calls: starters.curve_through(:calls, [(24, 60)]),
+  })
+
+  tab.resize(each(390, 1000, 1280), 1000)
+  plot = css(".tone-calls .plot")
+  box = tab.bounding_box(plot)
+  tab.hover("Calls per hour at 00:00")
+  tab.pointer_down()
+  tab.point_at(plot, box.width * 0.75, box.height + 5.0)
+  expect figures(tab).size == 3 and tab.bounding_box(plot).y.is_near(box.y, 1.0)
+  tab.pointer_up()
+  expect saved_plan(tab).calls.tenths_at(24) == 0
+  (panel, last) = (tab.bounding_box(css(".summary")), tab.bounding_box(css(".figures")))
+  expect last.y + last.height < panel.y + panel.height
 }

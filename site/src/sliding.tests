@@ -87,10 +87,11 @@ test "an end can be dragged to a time when there are no changeovers" {
   expect spans(tab)[3] == "21:00–03:30"
 }
 
-test "a bar stays held while its drag leaves no shifts to propose" {
+test "a bar stays held while its drag makes a changeover unavoidable" {
   tab = open_with(samples.without_changeovers(booked_example(), "07:00", "09:00"))
   pull(tab, 5, 18.0, 16.0)
-  expect shifts_shown(tab).is_empty() and tab.is_checked("Booked only")
+  expect shifts_shown(tab).any(shift => shift.contains("–08:00"))
+    and not tab.is_checked("Booked only")
   point_at(tab, 5, 19.0)
   tab.pointer_up()
   expect spans(tab)[5] == "02:30–08:30" and not tab.is_checked("Booked only")

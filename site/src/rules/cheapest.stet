@@ -1,4 +1,4 @@
-// Finds the shifts that cover a demand in the fewest hours.
+// Finds the shifts that cover a demand with the fewest changeovers, and then in the fewest hours.
 //
 // Since a shift is one unbroken stretch, this is a minimum-cost flow, which has an exact answer.
 // Each boundary between half hours is a node. Where the demand rises, that many people enter, and
@@ -9,10 +9,12 @@
 import ./clock { Night }
 import ./shifts { Shift, ShiftRules }
 
-// Hours matter most, then how many people come in, and then how many start on a half hour. Each
-// weight is more than the lesser ones can add up to in the busiest night.
-const person_cost = 100_000
-const half_hour_cost = person_cost * 100_000
+// Changeovers matter most, then hours, then how many people come in, and then how many start on a
+// half hour. The search only compares two routes at a time, of up to 48 shifts each, and each
+// weight is more than the lesser ones can add up to along those.
+const person_cost = 1_000
+const half_hour_cost = person_cost * 1_000
+const changeover_cost = half_hour_cost * 10_000
 
 data Arc { from: Int, to: Int, cost: Int, flow: Int = 0 }
 
@@ -21,7 +23,7 @@ data Step { arc: Int, from: Int, is_forward: Bool }
 data Route { cost: Int, last_step: Step? }
 
 pub fn shifts_for(demand: [Int], rules: ShiftRules, night: Night) -> List<Shift> {
-  var arcs = network(night, rules)
+  var arcs = network(demand, rules, night)
   var waiting = changes_in(demand)
 
   // Each round moves at least one person.
@@ -50,13 +52,18 @@ fn changes_in(demand: [Int]) -> List<Int> {
   changes
 }
 
-fn network(night: Night, rules: ShiftRules) -> List<Arc> {
+fn network(demand: [Int], rules: ShiftRules, night: Night) -> List<Arc> {
+  eased = rules.eased_for(demand, night)
   var arcs = List<Arc>()
   for start in 0..night.size() {
     for hours in 1..=shifts.longest_shift_hours {
       end = start + hours * 2
-      if rules.allow(Shift { start, end, people: 1 }, night) {
-        cost = (end - start) * half_hour_cost + person_cost + start % 2
+      shift = Shift { start, end, people: 1 }
+      if eased.allow(shift, night) {
+        cost = rules.changeovers_of(shift, night).size * changeover_cost
+          + (end - start) * half_hour_cost
+          + person_cost
+          + start % 2
         arcs.push(Arc { from: start, to: end, cost })
       }
     }

@@ -6,23 +6,36 @@ import ./shifts { NoChangeovers, ShiftHours, make_sound, on_duty }
 import ./textbook
 import ./coverage
 
-// The half hours worked, the people who work them, and how many of those start at half past. Tuples
-// compare part by part, so these tests don't rest on the weights that the search uses.
-type Cost = (Int, Int, Int)
+// The changeovers, the half hours worked, the people who work them, and how many of those start at
+// half past. Tuples compare part by part, so these tests don't rest on the search's weights.
+type Cost = (Int, Int, Int, Int)
 
-const free: Cost = (0, 0, 0)
+const free: Cost = (0, 0, 0, 0)
 
 fn plus(a: Cost, b: Cost, times: Int = 1) -> Cost {
-  (a.0 + b.0 * times, a.1 + b.1 * times, a.2 + b.2 * times)
+  (a.0 + b.0 * times, a.1 + b.1 * times, a.2 + b.2 * times, a.3 + b.3 * times)
 }
 
-fn cost_of_one(shift: Shift) -> Cost { (shift.end - shift.start, 1, shift.start % 2) }
+fn cost_of_one(shift: Shift, rules: ShiftRules, night: Night) -> Cost {
+  stretch = rules.no_changeovers
+  changeovers = [shift.start, shift.end].count(
+    time => stretch.is_on and stretch.from < night.opens * 2 + time < stretch.to
+  )
+  (changeovers, shift.end - shift.start, 1, shift.start % 2)
+}
 
-fn cost_of(found: [Shift]) -> Cost {
+fn cost_of(found: [Shift], rules: ShiftRules, night: Night) -> Cost {
   var total = free
-  for shift in found { total = plus(total, cost_of_one(shift), times: shift.people) }
+  for shift in found {
+    total = plus(total, cost_of_one(shift, rules, night), times: shift.people)
+  }
 
   total
+}
+
+// A shift of an allowed length may have changeovers, but nothing else gives way.
+fn fits(shift: Shift, rules: ShiftRules, night: Night) -> Bool {
+  shift.end <= night.size() and (shift.start % 2 == 0 or not rules.starts_on_the_hour)
 }
 
 // Tries every way to cover the first half hour that's short, and returns the lowest cost.
@@ -32,9 +45,11 @@ fn best_by_trying_all(demand: [Int], rules: ShiftRules, night: Night) -> Cost? {
   for start in 0..=short {
     for hours in rules.hours {
       shift = Shift { start, end: start + Int(hours) * 2, people: 1 }
-      if not (shift.covers(short) and rules.allow(shift, night)) { continue }
+      if not (shift.covers(short) and fits(shift, rules, night)) { continue }
       rest = List.filled_by(demand.size, at => demand[at] - on_duty([shift], at))
-      results.push(plus(try best_by_trying_all(rest, rules, night), cost_of_one(shift)))
+      results.push(
+        plus(try best_by_trying_all(rest, rules, night), cost_of_one(shift, rules, night))
+      )
     }
   }
 
@@ -52,12 +67,14 @@ fn lower_bound(demand: [Int], rules: ShiftRules, night: Night, found: [Shift]) -
     if on_duty(found, at) > wanted { limits.push((at, at + 1, free)) }
     for hours in rules.hours {
       shift = Shift { start: at, end: at + Int(hours) * 2, people: 1 }
-      if rules.allow(shift, night) { limits.push((at, shift.end, cost_of_one(shift))) }
+      if fits(shift, rules, night) {
+        limits.push((at, shift.end, cost_of_one(shift, rules, night)))
+      }
     }
   }
 
   for shift in found {
-    limits.push((shift.end, shift.start, plus(free, cost_of_one(shift), times: -1)))
+    limits.push((shift.end, shift.start, plus(free, cost_of_one(shift, rules, night), times: -1)))
   }
 
   var price = List.filled(demand.size + 1, free)
@@ -94,7 +111,7 @@ test "of two starts that do as well, the one on the hour is chosen" {
 test "lengths that are out of order or repeated make the same search" {
   tidy = ShiftRules { hours: [1, 3], starts_on_the_hour: false }
   untidy = ShiftRules { ..tidy, hours: [3, 1, 3, 1] }
-  expect network(night_of(6), untidy) == network(night_of(6), tidy)
+  expect network([], untidy, night_of(6)) == network([], tidy, night_of(6))
   expect shifts_for([2, 2, 1, 1, 1, 1], untidy, night_of(6))
     == [Shift { start: 0, end: 2, people: 1 }, Shift { start: 0, end: 6, people: 1 }]
 }
@@ -109,11 +126,11 @@ test "on a short night, nothing has fewer hours, then people, then starts at hal
   night = night_of(demand.size)
   found = shifts_for(demand, rules, night)
   expect make_sound(found, demand, rules, night) == found
-  expect best_by_trying_all(demand, rules, night) == cost_of(found)
-  expect lower_bound(demand, rules, night, found) == cost_of(found)
+  expect best_by_trying_all(demand, rules, night) == cost_of(found, rules, night)
+  expect lower_bound(demand, rules, night, found) == cost_of(found, rules, night)
 }
 
-test "with no changeovers, shifts are found just when trying everything finds some, and as cheap" (
+test "with No changeovers on, nothing has fewer changeovers, then hours, people and starts" (
   seed: u32,
   starts_on_the_hour: Bool,
 ) {
@@ -128,9 +145,8 @@ test "with no changeovers, shifts are found just when trying everything finds so
   }
 
   found = shifts_for(demand, rules, night)
-  sound = make_sound(found, demand, rules, night)
-  expect sound is none or sound == found
-  expect best_by_trying_all(demand, rules, night) == sound.map(cover => cost_of(cover))
+  expect make_sound(found, demand, rules, night) == found
+  expect best_by_trying_all(demand, rules, night) == cost_of(found, rules, night)
 }
 
 test "no lower bound is found for shifts that waste an hour, a person or a start on the hour" {
@@ -155,7 +171,22 @@ test "on the longest and busiest nights, the hours, people and starts equal a lo
   night = night_of(demand.size)
   found = shifts_for(demand, rules, night)
   expect make_sound(found, demand, rules, night) == found
-  expect lower_bound(demand, rules, night, found) == cost_of(found)
+  expect lower_bound(demand, rules, night, found) == cost_of(found, rules, night)
+}
+
+test "so do the changeovers on those nights, wherever the stretch is" (
+  seed: u32,
+  hours: [ShiftHours; 3],
+  starts_on_the_hour: Bool,
+) {
+  var rng = random.new(seed)
+  (most, from) = (2 + rng.below(700), Int(rng.below(48)))
+  demand = List.filled_by(48, _ => Int(rng.below(most)))
+  no_changeovers = NoChangeovers { is_on: true, from, to: from + 1 + rng.below(48 - from) }
+  (rules, night) = (ShiftRules { hours, starts_on_the_hour, no_changeovers }, night_of(48))
+  found = shifts_for(demand, rules, night)
+  expect make_sound(found, demand, rules, night) == found
+  expect lower_bound(demand, rules, night, found) == cost_of(found, rules, night)
 }
 
 test "a whole plan gets the cheapest shifts for its needs, its minimum and its spare" (seed: u32) {
@@ -166,7 +197,9 @@ test "a plan with bookings gets the cheapest shifts for what they leave" (seed: 
   check_cheapest(drawn_booked_plan(seed))
 }
 
-test "a plan with no changeovers gets the cheapest of the shifts that are left" (seed: u32) {
+test "a plan with No changeovers on gets the cheapest of the covers that have the fewest" (
+  seed: u32,
+) {
   check_cheapest(samples.drawn_plan_without_changeovers(seed))
 }
 
@@ -186,7 +219,7 @@ fn check_cheapest(plan: Plan) {
   })
 
   expect lower_bound(demand, plan.shift_rules, plan.night, covered.shifts)
-    == cost_of(covered.shifts)
+    == cost_of(covered.shifts, plan.shift_rules, plan.night)
 
   // The page lists them in this order, and tells them apart by their times.
   for index in 1..covered.shifts.size {

@@ -24,20 +24,6 @@ pub fn time_of(half_hour: Int) -> Text {
 
 pub fn span_of(start: Int, end: Int) -> Text { "{time_of(start)}–{time_of(end)}" }
 
-// Joins each run of neighboring half hours into one span.
-pub fn spans_of(half_hours: [HalfHour]) -> List<Text> {
-  var runs = List<(Int, Int)>()
-  for at in half_hours {
-    if runs.last() is some((_, end)) and end == at {
-      runs[runs.size - 1].1 += 1
-    } else {
-      runs.push((at, at + 1))
-    }
-  }
-
-  runs.map(((start, end)) => span_of(start, end))
-}
-
 // Reads a time on the hour or the half hour, such as "22:30", "22:30:00", "7" or "10:30 pm".
 pub fn read_time(text: Str) -> HalfHour? {
   plain = text.lower_ascii().replace(" ", "")
@@ -77,4 +63,3 @@ expect ["12am", "12:30 PM", "10:30pm", "7", "24:00", "22:30:00"].map(read_time)
 expect ["", "22:15", "25:00", "13pm", "0am", "-1", "noon"].all(text => read_time(text) is none)
 expect [0, 23, 24, 25, 48].map(time_of) == ["12:00", "23:30", "00:00", "00:30", "12:00"]
 expect span_of(23, 26) == "23:30–01:00"
-expect spans_of([23, 24, 25, 47]) == ["23:30–01:00", "11:30–12:00"]

@@ -48,9 +48,7 @@ pub fn of(plan: Plan) -> Coverage {
 
   // Shifts are proposed whenever an allowed length fits, and with the bookings, they never fall
   // below the need.
-  spec stretch = plan.shift_rules.no_changeovers
-  spec has_a_length = plan.shift_rules.hours.any(hours => hours * 2 <= plan.night.size())
-  claim result.can_be_covered == has_a_length
+  claim result.can_be_covered == plan.shift_rules.hours.any(hours => hours * 2 <= plan.night.size())
   claim result.can_be_covered or result.shifts.is_empty()
   claim every shift in result.shifts {
     shift.people >= 1
@@ -60,8 +58,16 @@ pub fn of(plan: Plan) -> Coverage {
       and (shift.start % 2 == 0 or not plan.shift_rules.starts_on_the_hour)
   }
 
-  // Nobody is asked to travel while the buses aren't running.
-  claim if stretch.is_on {
+  // Nobody is asked to travel while the buses aren't running, unless a half hour that lacks someone
+  // can't be covered otherwise.
+  spec stretch = plan.shift_rules.no_changeovers
+  spec is_avoidable = every index, period in result.periods {
+    spec spare = if plan.keeps_a_spare and period.need > 0 { 1 } else { 0 }
+    bookings.people_at(plan.bookings, period.at) >= max(period.need + spare, plan.minimum_on_duty)
+      or shifts.can_cover(index, plan.shift_rules, plan.night)
+  }
+
+  claim if stretch.is_on and is_avoidable {
     every shift in result.shifts {
       every time in stretch.from + 1..stretch.to {
         plan.night.opens * 2 + shift.start != time and plan.night.opens * 2 + shift.end != time
@@ -101,12 +107,6 @@ pub fn of(plan: Plan) -> Coverage {
       period.traffic.calls == 0
         or (period.on_duty - absent) * 60 * 10 * 10 > period.traffic.calls * period.traffic.minutes
     }
-  }
-
-  prove every index in 0..plan.night.size() {
-    stretch.is_on or not has_a_length or shifts.can_cover(index, plan.shift_rules, plan.night)
-  } by {
-    shifts.any_length_will_do(index, plan.shift_rules, plan.night)
   }
 
   booked = List.filled_by(plan.night.size(), index => period_at(plan, plan.night.first() + index))
@@ -193,19 +193,6 @@ pub fn Coverage.is_fully_booked(self, plan: Plan) -> Bool {
   }
 
   @periods.all(period => plan.bookings.on_duty(period.at) >= plan.demand_for(period.need))
-}
-
-// The half hours that lack someone, and that no allowed shift can cover.
-pub fn Coverage.out_of_reach(self, plan: Plan) -> List<HalfHour> {
-  var found = List<HalfHour>()
-  for index, period in @periods {
-    if plan.bookings.on_duty(period.at) < plan.demand_for(period.need)
-        and shifts.shift_over(index, plan.shift_rules, plan.night) is none {
-      found.push(period.at)
-    }
-  }
-
-  found
 }
 
 pub fn Coverage.people(self) -> Int { @shifts.sum(shift => shift.people) }

@@ -183,16 +183,20 @@ test "No changeovers does nothing if it's off, or has no time between its two" (
   expect of(plan) == of(drawn_booked_plan(seed))
 }
 
-test "a half hour that no shift can cover stops the proposal only while it lacks someone" {
-  var plan = without_changeovers(short_night(), "00:00", "06:00")
-  expect not of(plan).can_be_covered
-  plan.bookings = samples.roster(["Ann 00:00 01:00", "Ben 00:00 00:30"])
-  expect staffing(plan) == [0, 3, 7, 4, 2, 1]
-  expect not of(Plan { ..plan, keeps_a_spare: true }).can_be_covered
-  expect not of(Plan { ..plan, minimum_on_duty: 2 }).can_be_covered
+fn has_a_changeover(plan: Plan) -> Bool {
+  of(plan).shifts.any(shift => not plan.shift_rules.changeovers_of(shift, plan.night).is_empty())
 }
 
-test "shifts are proposed just when no half hour is out of reach, by listing every shift" (
+test "a half hour that takes a changeover to cover gets one only while it lacks someone" {
+  var plan = without_changeovers(short_night(), "00:00", "06:00")
+  expect has_a_changeover(plan)
+  plan.bookings = samples.roster(["Ann 00:00 01:00", "Ben 00:00 00:30"])
+  expect staffing(plan) == [0, 3, 7, 4, 2, 1] and not has_a_changeover(plan)
+  expect has_a_changeover(Plan { ..plan, keeps_a_spare: true })
+  expect has_a_changeover(Plan { ..plan, minimum_on_duty: 2 })
+}
+
+test "there's a changeover just when a half hour is out of reach without, by listing every shift" (
   seed: u32,
 ) {
   plan = samples.drawn_plan_without_changeovers(seed)
@@ -210,10 +214,9 @@ test "shifts are proposed just when no half hour is out of reach, by listing eve
     }
   }
 
-  expected = found.periods
-    .filter(it => heads_at(plan, it.at) < plan.demand_for(it.need) and not reached.has(it.at))
-    .map(it => it.at)
-  expect found.as_shown(plan, false).out_of_reach(plan) == expected
-  expect found.can_be_covered
-    == (expected.is_empty() and of(drawn_booked_plan(seed)).can_be_covered)
+  is_out_of_reach = found.periods.any(
+    it => heads_at(plan, it.at) < plan.demand_for(it.need) and not reached.has(it.at)
+  )
+  expect found.can_be_covered == of(drawn_booked_plan(seed)).can_be_covered
+  expect has_a_changeover(plan) == (is_out_of_reach and found.can_be_covered)
 }

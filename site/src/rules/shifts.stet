@@ -6,8 +6,8 @@ pub const longest_shift_hours = 12
 
 pub type ShiftHours = Int where 1 <= it <= longest_shift_hours
 
-// When no shift may start or end. These times count half hours from noon, so they don't depend on
-// the opening hours.
+// When shifts avoid starting or ending. These times count half hours from noon, so they don't
+// depend on the opening hours.
 pub data NoChangeovers { is_on: Bool, from: Int, to: Int } where 0 <= from < to <= half_hours_a_day
 
 fn NoChangeovers.forbids(self, time: Int) -> Bool { @is_on and @from < time < @to }
@@ -51,7 +51,34 @@ pub fn ShiftRules.allow(self, shift: Shift, night: Night) -> Bool {
     and not @no_changeovers.forbids(night.first() + shift.end)
 }
 
-pub fn ShiftRules.have_a_length_for(self, night: Night) -> Bool {
+// The times between the two at which this shift starts or ends, in half hours from noon.
+pub fn ShiftRules.changeovers_of(self, shift: Shift, night: Night) -> List<Int> {
+  [night.first() + shift.start, night.first() + shift.end].filter(at => @no_changeovers.forbids(at))
+}
+
+// The rules that a cover of this demand can keep. No changeovers is the only one that gives way,
+// and only if someone is wanted where no shift could be otherwise.
+pub fn ShiftRules.eased_for(self, demand: [Int], night: Night) -> ShiftRules {
+  claim if every half_hour, wanted in demand { wanted <= 0 or can_cover(half_hour, self, night) } {
+    result == self
+  } else {
+    result
+      == ShiftRules { ..self, no_changeovers: NoChangeovers { ..@no_changeovers, is_on: false } }
+  }
+
+  for half_hour, wanted in demand {
+    if wanted > 0 and shift_over(half_hour, self, night) is none {
+      return ShiftRules {
+        ..self,
+        no_changeovers: NoChangeovers { ..@no_changeovers, is_on: false },
+      }
+    }
+  }
+
+  self
+}
+
+fn ShiftRules.have_a_length_for(self, night: Night) -> Bool {
   @hours.any(hours => hours * 2 <= night.size())
 }
 
@@ -73,7 +100,7 @@ pub spec fn can_cover(half_hour: Int, rules: ShiftRules, night: Night) -> Bool {
 }
 
 // With No changeovers off, a length that fits can cover any half hour.
-pub proof fn any_length_will_do(half_hour: Int, rules: ShiftRules, night: Night) {
+proof fn any_length_will_do(half_hour: Int, rules: ShiftRules, night: Night) {
   require 0 <= half_hour < night.size()
 
   claim rules.no_changeovers.is_on
@@ -86,20 +113,8 @@ pub proof fn any_length_will_do(half_hour: Int, rules: ShiftRules, night: Night)
   }
 }
 
-// Allowed shifts put nobody on duty in a half hour that can't be covered.
-proof fn nobody_is_out_of_reach(shifts: [Shift], half_hour: Int, rules: ShiftRules, night: Night) {
-  require every shift in shifts { rules.allow(shift, night) }
-
-  claim people_at(shifts, half_hour) == 0 or can_cover(half_hour, rules, night)
-
-  if shifts.first_where(it => it.covers(half_hour)) is some(shift) {
-    prove keeps_the_rules(shift.start, shift.end, rules, night)
-    prove can_cover(half_hour, rules, night)
-  }
-}
-
 // An allowed shift for one person that covers this half hour, starting as late as it can.
-pub fn shift_over(half_hour: Size, rules: ShiftRules, night: Night) -> Shift? {
+fn shift_over(half_hour: Size, rules: ShiftRules, night: Night) -> Shift? {
   claim (result is not none) == can_cover(half_hour, rules, night)
   claim if result is some(shift) { shift.covers(half_hour) and rules.allow(shift, night) }
 
@@ -122,7 +137,7 @@ spec fn is_all_wanted(shift: Shift, shifts: [Shift], demand: [Int]) -> Bool {
 
 // Turns any proposal into shifts that can be relied on. It drops those that break the rules, adds
 // to any half hour that's short, and then sends home anyone who isn't wanted. It returns none if no
-// allowed length fits in the night, or if someone is wanted where no allowed shift can be.
+// allowed length fits in the night.
 pub fn make_sound(
   proposal: [Shift],
   demand: [Int],
@@ -131,15 +146,13 @@ pub fn make_sound(
 ) -> List<Shift>? {
   require demand.size == night.size()
 
-  claim (result is none)
-    == (rules.hours.all(hours => hours * 2 > demand.size)
-      or any half_hour, wanted in demand { wanted > 0 and not can_cover(half_hour, rules, night) })
+  claim (result is none) == rules.hours.all(hours => hours * 2 > demand.size)
   claim if result is some(shifts) {
     every half_hour in 0..demand.size { people_at(shifts, half_hour) >= demand[half_hour] }
   }
 
   claim if result is some(shifts) {
-    every shift in shifts { rules.allow(shift, night) }
+    every shift in shifts { rules.eased_for(demand, night).allow(shift, night) }
   }
 
   claim if result is some(shifts) {
@@ -147,15 +160,16 @@ pub fn make_sound(
   }
 
   if not rules.have_a_length_for(night) { return none }
-  var shifts = proposal.filter(shift => rules.allow(shift, night))
+  eased = rules.eased_for(demand, night)
+  var shifts = proposal.filter(shift => eased.allow(shift, night))
   for half_hour, wanted in demand {
     // Shifts are only ever added, so a half hour that has been covered stays covered.
     invariant every earlier in 0..half_hour { people_at(shifts, earlier) >= demand[earlier] }
 
-    proof nobody_is_out_of_reach(shifts, half_hour, rules, night)
     missing = wanted - on_duty(shifts, half_hour)
     if missing > 0 {
-      shift = try shift_over(half_hour, rules, night)
+      proof any_length_will_do(half_hour, eased, night)
+      shift = try shift_over(half_hour, eased, night)
       shifts.push(Shift { ..shift, people: missing })
     }
   }

@@ -54,9 +54,9 @@ test "a shift may start or end at either time, or run through both, but not chan
     == [2, 3, 6]
 }
 
-test "a proposal that changes over too late is mended, if a length is long enough" {
+test "a proposal that changes over too late is mended, unless no length is long enough" {
   (proposal, demand) = ([Shift { start: 4, end: 6, people: 2 }], [0, 0, 0, 0, 2, 0, 0, 0, 0, 0])
   expect make_sound(proposal, demand, without_changeovers([1, 2]), late_night)
     == [Shift { start: 3, end: 7, people: 2 }]
-  expect make_sound(proposal, demand, without_changeovers([1]), late_night) is none
+  expect make_sound(proposal, demand, without_changeovers([1]), late_night) == proposal[..].list()
 }

@@ -1,4 +1,4 @@
-// The stretch in which no proposed shift starts or ends: its setting, and its shade on the chart.
+// The stretch in which proposed shifts avoid changing over: its setting, and its shade.
 import ../rules/clock { half_hours_a_day }
 import ../state
 import ./timeline { percent_along }

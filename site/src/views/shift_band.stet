@@ -63,11 +63,6 @@ pub view ShiftBand() {
 
 fn why_not_covered() -> Text {
   if state.plan.shift_rules.hours.is_empty() { return "Choose at least one shift length." }
-  if state.plan.shift_rules.have_a_length_for(state.night) {
-    spans = clock.spans_of(state.covered.out_of_reach(state.plan)).join(" or ")
-    return "No allowed shift can cover {spans} without a changeover in the shaded hours. Change those hours or the other shift settings, or book people for that time."
-  }
-
   hours = state.night.size() / 2
   "The line is open for {hours.with_noun("hour", "hours")}, so allow a shift that's no longer."
 }
