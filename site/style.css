@@ -49,13 +49,11 @@ p { margin: 0; }
 }
 
 .summary { padding: 0.8rem 1rem; }
-.summary.held { height: var(--held-height); overflow: hidden; }
 .workspace { display: grid; grid-template-columns: minmax(0, 1fr); gap: 0.75rem; }
 
 @media screen and (min-width: 1121px) {
   .workspace { grid-template: auto 1fr / minmax(0, 1fr) 16.5rem; align-items: start; }
   .timeline { grid-area: 1 / 1 / 3; }
-  .summary.held { height: auto; }
 }
 
 /* Each chart has a color and a height of its own. */

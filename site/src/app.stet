@@ -1,6 +1,5 @@
 // Night Call Coverage: from a helpline's expected calls to the counselors and shifts that it needs.
 import icons { Icon }
-import page
 import widgets/dialog
 import widgets/shortcuts
 import widgets/toasts
@@ -52,7 +51,7 @@ view Page() {
       <Toolbar/>
     </header>
     <main class="workspace">
-      <Summary/>
+      <div class="panel summary"><PlanNotice/><Figures/></div>
       <div class="panel timeline">
         <CurveBand measure={:calls}/>
         <CurveBand measure={:minutes}/>
@@ -68,28 +67,5 @@ view Page() {
     <dialog.ConfirmDialog/>
     <toasts.ToastList/>
     <tooltips.Tooltips/>
-  </div>
-}
-
-// Dragging a curve can leave no shifts to propose, which changes the figures that are shown. On a
-// narrow screen they're above the curves, so they keep their height until the drag ends.
-view Summary() {
-  var held_height: F64? = none
-
-  live is_dragging = state.dragging is not none
-
-  task hold_height {
-    restart on @is_dragging
-
-    @held_height = if @is_dragging { page.rect(".summary")?.height } else { none }
-  }
-
-  <div
-    class="panel summary"
-    class.held={@held_height is not none}
-    style.--held-height="{@held_height else 0.0}px"
-  >
-    <PlanNotice/>
-    <Figures/>
   </div>
 }
