@@ -5,6 +5,7 @@ import ./pages {
   export_by, figures, is_asking, needs, open_booked_example, open_file, open_with, save_booking,
   saved_plan, shifts_shown, start_over, storage_key,
 }
+import ./rules/clock { Night }
 import ./rules/samples { booked_example, without_changeovers }
 import ./rules/starters
 
@@ -13,6 +14,7 @@ with test_tabs
 const setting = "No changeovers between"
 const first_time = "No changeovers after"
 const second_time = "No changeovers before"
+const alert = css(".tone-shift [role=alert]")
 const shade = css(".no-changeovers")
 
 fn open_six(from: Str, to: Str) -> BrowserTab {
@@ -26,8 +28,11 @@ fn choices(tab: BrowserTab, list: Str) -> Text {
   "{offered.size} from {offered[0]} to {offered[offered.size - 1]}"
 }
 
+fn marks(tab: BrowserTab) -> Int { tab.count(css(".bar .changeover svg")) }
+
 fn check_the_twelve(tab: BrowserTab) {
   expect tab.is_checked(setting) and times(tab) == ["00:00", "06:00"] and tab.count(shade) == 1
+  expect tab.count(alert) == 0 and marks(tab) == 0
   expect shifts_shown(tab)
     == ["20:00–00:00×5", "22:00–06:00×2", "23:00–07:00", "00:00–06:00×3", "00:00–08:00"]
   expect figures(tab)[1..] == [
@@ -161,4 +166,89 @@ test "closing inside the stretch still gets shifts, figures, an absence chart an
 
   tab.type("The line closes at", "08:00")
   check_the_twelve(tab)
+}
+
+fn open_closing_at_two() -> BrowserTab {
+  var plan = without_changeovers(starters.example(), "00:00", "06:00")
+  plan.night.closes = 14
+  open_with(plan)
+}
+
+fn copied_shifts(tab: BrowserTab) -> List<Text> {
+  export_by(tab, "Copy the shifts")
+  (tab.copied() else "").lines().map(line => Text(line))
+}
+
+// The changeovers that the page owns up to, the shifts to fill and the hours on duty.
+fn totals(tab: BrowserTab) -> Text {
+  said = tab.texts(alert).map(text => Text(text.cut_text(" couldn't be avoided.").0))
+  (said + tab.texts(css(".figures .tone-shift b"))).join(", ")
+}
+
+test "a shift with a changeover is marked on the chart, for a screen reader and when it's copied" {
+  tab = open_closing_at_two()
+  if each(false, true) { tab.click("Booked only") }
+  lines = copied_shifts(tab)
+  expect lines == [
+    "20:00–00:00: 1 person",
+    "20:00–02:00: 3 people, changeover at 02:00",
+    "21:00–01:00: 1 person, changeover at 01:00",
+    "22:00–02:00: 3 people, changeover at 02:00",
+  ]
+  expect tab.has_text(alert, "7 changeovers couldn't be avoided.")
+  for index, line in lines {
+    bar = ".lanes li:nth-child({index + 1}) .bar"
+    expect tab.name_of(css(bar)).cut('.').0 == line.replace(": ", ", ")
+    expect tab.count(css("{bar} .changeover svg")) == min(index, 1)
+  }
+}
+
+test "a marked shift can be booked like any other, and then doesn't count" {
+  tab = open_closing_at_two()
+  tab.click("Book 21:00–01:00")
+  pages.enter(tab, "Name", "Ann")
+  expect totals(tab) == "6 changeovers, 7, 38" and copied_shifts(tab)[0] == "21:00–01:00: Ann"
+}
+
+test "the lengths never bend, and a shift that starts and ends in the stretch counts twice" {
+  var plan = without_changeovers(starters.example(), "00:00", "06:00")
+  plan.shift_rules.hours = [4]
+  tab = open_with(plan)
+  expect totals(tab) == "10 changeovers, 14, 56"
+  tab.type(first_time, "19:00")
+  tab.type(second_time, "09:00")
+  expect totals(tab) == "28 changeovers, 14, 56" and marks(tab) == shifts_shown(tab).size
+  expect copied_shifts(tab)[0] == "20:00–00:00: 4 people, changeovers at 20:00 and 00:00"
+  tab.click("4-hour shifts")
+  expect tab.texts(alert) == ["Choose at least one shift length."] and shifts_shown(tab).is_empty()
+}
+
+test "a start at opening time counts, until bookings take its place" {
+  tab = open_with(without_changeovers(starters.example(), "19:00", "21:00"))
+  expect totals(tab) == "4 changeovers, 9, 54"
+  for name in ["Ann", "Ben", "Cy"] {
+    tab.click("Add a booking")
+    save_booking(tab, name, "20:00", "21:00")
+  }
+
+  expect totals(tab) == "1 changeover, 9, 55" and marks(tab) == 1
+  expect not tab.is_checked("Booked only")
+  tab.click("Add a booking")
+  save_booking(tab, "Dee", "20:00", "21:00")
+  expect totals(tab) == "9, 56" and marks(tab) == 0
+}
+
+test "the mark is whole on the narrowest bars, and on paper" {
+  set_time_limit(120s)
+  var plan = without_changeovers(starters.example(), "12:00", "11:30")
+  plan.night = Night { opens: 0, closes: 24 }
+  plan.shift_rules.hours = [each(1, 3, 8)]
+  tab = open_with(plan)
+  for (width, is_printing) in [(340, false), (760, true), (1280, false)] {
+    tab.resize(width, 800)
+    tab.set_printing(is_printing)
+    expect not tab.overflows_horizontally(css(".bar"))
+    drawn = tab.bounding_boxes(css(".bar .changeover svg"))
+    expect drawn.size == shifts_shown(tab).size and drawn.all(mark => mark.width >= 6.0)
+  }
 }

@@ -90,8 +90,7 @@ test "an end can be dragged to a time when there are no changeovers" {
 test "a bar stays held while its drag makes a changeover unavoidable" {
   tab = open_with(samples.without_changeovers(booked_example(), "07:00", "09:00"))
   pull(tab, 5, 18.0, 16.0)
-  expect shifts_shown(tab).any(shift => shift.contains("–08:00"))
-    and not tab.is_checked("Booked only")
+  expect tab.has_text(css(".tone-shift [role=alert]"), "couldn't be avoided")
   point_at(tab, 5, 19.0)
   tab.pointer_up()
   expect spans(tab)[5] == "02:30–08:30" and not tab.is_checked("Booked only")

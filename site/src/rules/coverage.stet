@@ -197,6 +197,11 @@ pub fn Coverage.is_fully_booked(self, plan: Plan) -> Bool {
 
 pub fn Coverage.people(self) -> Int { @shifts.sum(shift => shift.people) }
 
+// Each person's proposed start or end between the two times counts once.
+pub fn Coverage.changeovers(self, plan: Plan) -> Int {
+  @shifts.sum(shift => shift.people * plan.shift_rules.changeovers_of(shift, plan.night).size)
+}
+
 // Those on duty beyond the need. Nobody is spare in a half hour that's short of the minimum.
 pub fn Period.spare(self) -> Int {
   if @short > 0 { 0 } else { max(@on_duty - @need, 0) }

@@ -7,6 +7,7 @@ import ./clock
 import ./coverage { Coverage }
 import ./erlang { Target, Traffic }
 import ./plan { Plan }
+import ./shifts { Shift }
 import ./wording
 
 // The figures that depend on the shifts are blank if there can't be any, and nobody is booked.
@@ -132,8 +133,16 @@ pub fn shift_list(plan: Plan, covered: Coverage) -> Text {
     .filter(booking => booking.is_in(plan.night))
     .sorted_by(booking => (booking.start, booking.end, text_order.sort_key(booking.name)))
     .map(booking => "{booking.span()}: {booking.name}")
-  proposed = covered.shifts.map(
-    shift => "{shift.span(plan.night)}: {shift.people.with_noun("person", "people")}"
-  )
+  proposed = covered.shifts.map(shift => "{shift.span(plan.night)}: {who_works(shift, plan)}")
   (booked + proposed).join("\n")
+}
+
+// A proposed shift's people and any changeovers, as in "3 people, changeover at 02:00".
+pub fn who_works(shift: Shift, plan: Plan) -> Text {
+  people = shift.people.with_noun("person", "people")
+  match plan.shift_rules.changeovers_of(shift, plan.night).map(clock.time_of) {
+    [] => people
+    [time] => "{people}, changeover at {time}"
+    times => "{people}, changeovers at {times.join(" and ")}"
+  }
 }

@@ -53,6 +53,13 @@ pub fn ShiftRules.allow(self, shift: Shift, night: Night) -> Bool {
 
 // The times between the two at which this shift starts or ends, in half hours from noon.
 pub fn ShiftRules.changeovers_of(self, shift: Shift, night: Night) -> List<Int> {
+  claim every at: Int {
+    result.has(at)
+      == (@no_changeovers.is_on
+        and @no_changeovers.from < at < @no_changeovers.to
+        and (at == night.opens * 2 + shift.start or at == night.opens * 2 + shift.end))
+  }
+
   [night.first() + shift.start, night.first() + shift.end].filter(at => @no_changeovers.forbids(at))
 }
 

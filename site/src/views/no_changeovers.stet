@@ -1,4 +1,6 @@
-// The stretch in which proposed shifts avoid changing over: its setting, and its shade.
+// The stretch in which proposed shifts avoid changing over: its setting, its shade, and the mark
+// on those that can't avoid it.
+import icons { Icon }
 import ../rules/clock { half_hours_a_day }
 import ../state
 import ./timeline { percent_along }
@@ -59,4 +61,20 @@ pub view NoChangeoversShade() {
 
 pub view NoChangeoversLegend() {
   if @is_shaded { <span><i class="swatch"></i>"No changeovers"</span> }
+}
+
+// This is for the eye. A bar's label says the same in words.
+pub view ChangeoverMark() {
+  <span class="changeover" aria-hidden="true"><Icon name={icons.triangle_alert}/></span>
+}
+
+pub view UnavoidedChangeovers() {
+  live count = state.covered.changeovers(state.plan)
+
+  if @count > 0 {
+    <p class="unavoided" role="alert">
+      <ChangeoverMark/>
+      "{@count.with_noun("changeover", "changeovers")} couldn't be avoided. Each marked shift starts or ends in the shaded hours."
+    </p>
+  }
 }

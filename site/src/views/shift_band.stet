@@ -1,11 +1,12 @@
 // The bookings, the shifts that are proposed to fill what they leave, and the rules for those.
 import ../focus
 import ../rules/clock
+import ../rules/report
 import ../rules/shifts { Shift, ShiftHours }
 import ../state
 import ./booking_bars { BookingBars }
 import ./booking_editor { AddBookingButton, BookingList }
-import ./no_changeovers { NoChangeoversLegend, NoChangeoversSetting, NoChangeoversShade }
+import ./no_changeovers { ChangeoverMark, NoChangeoversLegend, NoChangeoversSetting, NoChangeoversShade, UnavoidedChangeovers }
 import ./number_field { WholeField }
 import ./timeline { Band, Hours, Plot }
 
@@ -52,6 +53,7 @@ pub view ShiftBand() {
       }
     </Plot>
     <Hours/>
+    <UnavoidedChangeovers/>
     if state.covered.is_booked_only and not state.covered.shifts.is_empty() {
       <p class="muted gain-note">
         "Each faint shift shows how many more calls would be answered in time with one person booked on it."
@@ -70,7 +72,7 @@ fn why_not_covered() -> Text {
 view Bar(shift: Shift) {
   live span = shift.span(state.night)
   live opening = state.night.first()
-  live label = "{@span}, {shift.people.with_noun("person", "people")}"
+  live label = "{@span}, {report.who_works(shift, state.plan)}"
 
   <li style.grid-column-start={shift.start + 1} style.grid-column-end={shift.end + 1}>
     if state.covered.is_booked_only {
@@ -102,6 +104,7 @@ view Bar(shift: Shift) {
 }
 
 view BarWords(shift: Shift) {
+  if not state.plan.shift_rules.changeovers_of(shift, state.night).is_empty() { <ChangeoverMark/> }
   <b>{clock.time_of(state.night.first() + shift.start)}</b>
   <span class="until">"–{clock.time_of(state.night.first() + shift.end)}"</span>
   if shift.people > 1 { <span class="people">" ×{shift.people}"</span> }
