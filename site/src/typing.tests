@@ -7,7 +7,7 @@ import ./rules/samples
 
 with test_tabs
 
-table Field | label: Str                           | entry: Int {
+pub table Field | label: Str                           | entry: Int {
   calls     | "calls per hour"                     | 9
   minutes   | "minutes per call"                   | 10
   percent   | "Percent of calls to answer in time" | 95
@@ -15,7 +15,7 @@ table Field | label: Str                           | entry: Int {
   minimum   | "Never fewer than this many on duty" | 3
 }
 
-fn planned(plan: Plan, field: Field) -> Int {
+pub fn planned(plan: Plan, field: Field) -> Int {
   match field {
     :calls => plan.traffic_at(22).calls / 10
     :minutes => plan.traffic_at(22).minutes / 10

@@ -1,15 +1,16 @@
 // Ctrl+Z in the fields and the dialogs. The browser has one undo history for all of a page's
 // fields, which the simulated one doesn't, so these tests measure something to be run in Chromium.
+import random
 import test_tabs { BrowserTab, css, open_tab }
-import ./pages { enter, saved_plan }
+import ./pages { enter, open_short_night, saved_plan }
+import ./typing { Field, planned }
 
 with test_tabs
 
 const percent = "Percent of calls to answer in time"
 const seconds = "Seconds to answer within"
 
-fn open_in_chromium() -> BrowserTab {
-  tab = open_tab("/")
+fn in_chromium(tab: BrowserTab) -> BrowserTab {
   _ = tab.bounding_box(css("h1"))
   tab
 }
@@ -25,7 +26,7 @@ fn target(tab: BrowserTab) -> Text {
 fn outcome(tab: BrowserTab) -> Text { tab.texts(css(".figures b"))[..3].join(" ") }
 
 test "Ctrl+Z in a dialog leaves the percent alone, and Undo then shows the old one" {
-  tab = open_in_chromium()
+  tab = in_chromium(open_tab("/"))
   enter(tab, percent, "95")
   tab.click(each("Add a booking", "Add counts"))
   tab.press("ctrl+z")
@@ -36,7 +37,7 @@ test "Ctrl+Z in a dialog leaves the percent alone, and Undo then shows the old o
 }
 
 test "in a number field, Ctrl+Z drops an entry or else undoes, and Ctrl+Shift+Z redoes" {
-  tab = open_in_chromium()
+  tab = in_chromium(open_tab("/"))
   modifier = each("ctrl", "meta")
   enter(tab, percent, "95")
   enter(tab, seconds, "20")
@@ -54,4 +55,85 @@ test "in a number field, Ctrl+Z drops an entry or else undoes, and Ctrl+Shift+Z 
   expect target(tab) == "95% in 60" and tab.is_enabled("Redo")
   tab.reload()
   expect target(tab) == "95% in 60"
+}
+
+// The figures that she has had, with one for each Field, and what she's typing.
+data Model { had: List<List<Int>>, now: Int = 0, entry: (Field, Int?)? = none }
+
+fn Model.end_entry(edit self) {
+  (field, some(number)) = @entry.take() else return
+  var next = @had[@now]
+  next[Int(field)] = number
+  if next == @had[@now] { return }
+  @had.truncate(@now + 1)
+  @had.push(next)
+  @now += 1
+}
+
+type Step = enter | enter_the_same | type | type_nonsense | undo | redo | ctrl_y | leave | dialog
+
+// `number` is one that no field has had.
+fn take_step(tab: BrowserTab, edit model: Model, step: Step, field: Field, number: Int) {
+  if step is :enter | :enter_the_same | :type | :type_nonsense | :leave | :dialog {
+    tab.click(css("h1"))
+    model.end_entry()
+  }
+
+  match step {
+    :enter | :type => {
+      tab.type(field.label, "{number}")
+      model.entry = (field, number)
+      if step == :enter {
+        tab.press("enter")
+        model.end_entry()
+      }
+    }
+    :enter_the_same => {
+      // In the short night, entering the same minutes would add a point.
+      same = if field == :minutes { Field.calls } else { field }
+      enter(tab, same.label, tab.value(same.label))
+    }
+    :type_nonsense => {
+      tab.type(field.label, "x")
+      model.entry = (field, none)
+    }
+    :undo => {
+      tab.press("ctrl+z")
+      if model.entry.take() is none and model.now > 0 { model.now -= 1 }
+    }
+    :redo => {
+      tab.press("ctrl+shift+z")
+      if model.entry is none and model.now + 1 < model.had.size { model.now += 1 }
+    }
+    :ctrl_y => tab.press("ctrl+y")
+    :leave => {}
+    :dialog => {
+      (button, text_field) = [("Add a booking", "Name"), ("Add counts", "Counts")][number % 2]
+      tab.click(button)
+      tab.type(text_field, "A")
+      for _ in 0..3 { tab.press("ctrl+z") }
+
+      expect tab.value(text_field) == ""
+      tab.press_in("Cancel", "ctrl+z")
+      tab.click("Cancel")
+    }
+  }
+}
+
+test "whatever she types, undoes and redoes, the plan is one that she had, and the fields show it" {
+  set_time_limit(120s)
+  var rng = random.new(each(0..6))
+  tab = in_chromium(open_short_night())
+  var model = Model { had: [Field.all.map(field => planned(saved_plan(tab), field))] }
+  steps = Step.all[..] + [Step.enter, :undo, :undo, :redo]
+  for number in 51..=79 {
+    if number == 60 { continue }
+    (step, field) = (steps[rng.below(steps.size)], Field.all[rng.below(Field.all.size)])
+    take_step(tab, edit model, step, field, number)
+    plan = saved_plan(tab)
+    expect Field.all.map(it => planned(plan, it)) == model.had[model.now]
+    for other in Field.all {
+      expect model.entry?.0 == other or tab.value(other.label) == "{planned(plan, other)}"
+    }
+  }
 }
