@@ -29,6 +29,13 @@ pub fn begin_typing() {
 
 pub fn end_typing() { @is_typing = false }
 
+// An undo can put that half hour outside the opening hours, and its field then goes with no blur.
+task end_typing_with_its_field {
+  restart on @half_hour
+
+  if @chosen != @half_hour { end_typing() }
+}
+
 // A shift is remembered by its times, since the shifts are proposed afresh at every change.
 var absent_choice = ""
 

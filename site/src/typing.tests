@@ -8,11 +8,11 @@ import ./rules/samples
 with test_tabs
 
 pub table Field | label: Str                           | entry: Int {
-  calls     | "calls per hour"                     | 9
-  minutes   | "minutes per call"                   | 10
-  percent   | "Percent of calls to answer in time" | 95
-  seconds   | "Seconds to answer within"           | 20
-  minimum   | "Never fewer than this many on duty" | 3
+  calls         | "calls per hour"                     | 9
+  minutes       | "minutes per call"                   | 10
+  percent       | "Percent of calls to answer in time" | 95
+  seconds       | "Seconds to answer within"           | 20
+  minimum       | "Never fewer than this many on duty" | 3
 }
 
 pub fn planned(plan: Plan, field: Field) -> Int {

@@ -3,6 +3,7 @@
 import random
 import test_tabs { BrowserTab, css, open_tab }
 import ./pages { enter, open_short_night, saved_plan }
+import ./rules/starters
 import ./typing { Field, planned }
 
 with test_tabs
@@ -57,6 +58,31 @@ test "in a number field, Ctrl+Z drops an entry or else undoes, and Ctrl+Shift+Z 
   expect target(tab) == "95% in 60"
 }
 
+test "after a dropped entry and an undo, leaving changes nothing, and the undone figure can be typed" {
+  tab = in_chromium(open_tab("/"))
+  field = Field.minutes.label
+  enter(tab, field, "10")
+  tab.type(field, "12")
+  for _ in 0..2 { tab.press("ctrl+z") }
+
+  is_typed_again = each(false, true)
+  if is_typed_again { tab.type(field, "10") }
+  tab.press(each("enter", "tab"))
+  expect tab.value(field) == if is_typed_again { "10" } else { "17.2" }
+  expect (saved_plan(tab) == starters.example()) == not is_typed_again
+}
+
+test "the panel follows the pointer again when an undo takes away the field that she's in" {
+  tab = open_short_night()
+  tab.type("The line closes at", "02:00")
+  for _ in 0..5 { tab.click("Later half hour") }
+
+  tab.press_in(Field.calls.label, "ctrl+z")
+  expect tab.texts(css(".inspector h2")) == ["00:30–01:00"]
+  tab.point_at(css(".tone-need .plot"), 5.0, 20.0)
+  expect tab.texts(css(".inspector h2")) == ["22:00–22:30"]
+}
+
 // The figures that she has had, with one for each Field, and what she's typing.
 data Model { had: List<List<Int>>, now: Int = 0, entry: (Field, Int?)? = none }
 
@@ -88,11 +114,7 @@ fn take_step(tab: BrowserTab, edit model: Model, step: Step, field: Field, numbe
         model.end_entry()
       }
     }
-    :enter_the_same => {
-      // In the short night, entering the same minutes would add a point.
-      same = if field == :minutes { Field.calls } else { field }
-      enter(tab, same.label, tab.value(same.label))
-    }
+    :enter_the_same => enter(tab, field.label, tab.value(field.label))
     :type_nonsense => {
       tab.type(field.label, "x")
       model.entry = (field, none)

@@ -2,8 +2,11 @@
 //
 // Stet reads each entry, in her own language. It shows a notice of its own for one that doesn't
 // read, unless the field is both tied to an optional and in a form, as these are.
+import browser
+import widgets/shortcuts
 import widgets/toasts
 import ../rules/curve { Measure }
+import ../state
 
 // This stands in a sentence, between the words `before` and `after`.
 pub view WholeField(
@@ -18,27 +21,27 @@ pub view WholeField(
 ) {
   var entry: Int? = number
 
-  live typing = entering(number, on.show: @entry = number)
+  live typing = entering(number, on.show: @entry = number, on.send: send())
 
-  fn finish() {
+  fn send() {
     if @entry is some(whole) and lowest <= whole <= highest {
       on.enter(whole)
     } else {
       toasts.show("Choose from {lowest} to {highest} {unit}, as a whole number.", kind: :error)
     }
-
-    @typing.end()
   }
 
-  <form on.submit={}>
+  <form on.submit={@typing.finish()}>
     <label class="inline">
       {before}
       <input
         inputmode="numeric"
         value={edit @entry}
         on.input={@typing.begin()}
-        on.change={finish()}
-        on.blur={@typing.end()}
+        on.change={@typing.finish()}
+        on.blur={@typing.finish()}
+        on.keydown={@typing.press_key(event)}
+        on.beforeinput={@typing.refuse_history(event.handle)}
         ...
       />
       {after}
@@ -50,27 +53,29 @@ pub view WholeField(
 pub view FigureField(tenths: Int, measure: Measure, unit: Str, on.enter: Int, ...input) {
   var entry: F64? = F64(tenths) / 10.0
 
-  live typing = entering(tenths, on.show: @entry = F64(tenths) / 10.0)
+  live typing = entering(tenths, on.show: @entry = F64(tenths) / 10.0, on.send: send())
   live limits = "{curve.show_tenths(measure.lowest)} to {curve.show_tenths(measure.highest)}"
 
-  fn finish() {
+  fn send() {
+    // Sending the figure that's there would add a point to the curve.
+    if @entry == F64(tenths) / 10.0 { return }
     if @entry is some(typed) and measure.tenths_in(typed) is some(figure) {
       on.enter(figure)
     } else {
       toasts.show("Choose from {@limits} {unit}.", kind: :error)
     }
-
-    @typing.end()
   }
 
-  <form on.submit={}>
+  <form on.submit={@typing.finish()}>
     <label class="inline">
       <input
         inputmode="decimal"
         value={edit @entry}
         on.input={@typing.begin()}
-        on.change={finish()}
-        on.blur={@typing.end()}
+        on.change={@typing.finish()}
+        on.blur={@typing.finish()}
+        on.keydown={@typing.press_key(event)}
+        on.beforeinput={@typing.refuse_history(event.handle)}
         ...
       />
       {unit}
@@ -79,11 +84,34 @@ pub view FigureField(tenths: Int, measure: Measure, unit: Str, on.enter: Int, ..
 }
 
 // Has a field show the plan's number, except while she's typing in it.
-helper entering(number: Int, on.show) {
+helper entering(number: Int, on.show, on.send) {
   var is_under_way = false
 
   pub fn begin() { @is_under_way = true }
-  pub fn end() { @is_under_way = false }
+
+  // Enter and leaving call this too, since after a dropped entry the browser may report no change.
+  pub fn finish() {
+    if @is_under_way { on.send() }
+    @is_under_way = false
+  }
+
+  pub fn press_key(event: KeyEvent) {
+    match shortcuts.keys_of(event) else "" {
+      "mod+z" => if @is_under_way { @is_under_way = false } else { state.undo_change() }
+      "mod+shift+z" => if not @is_under_way { state.redo_change() }
+      else => return
+    }
+
+    event.prevent_default()
+  }
+
+  // The browser keeps one undo history for all of the page's fields. So its own Undo and Redo can
+  // reach this one from another, or from a dialog. All that they may do is drop an entry.
+  pub fn refuse_history(handle: EventHandle) {
+    event = browser.event_of(handle)?.as<InputEvent>() else return
+    if event.input_type.starts_with("history") { event.prevent_default() }
+    if event.input_type == "historyUndo" { @is_under_way = false }
+  }
 
   task show_number {
     run while not @is_under_way
