@@ -49,8 +49,11 @@ class Tab:
         return f"""[...document.querySelectorAll("button")]
           .find(it => (it.ariaLabel ?? it.textContent.trim()) == {label!r})"""
 
+    def is_disabled(self, label):
+        return self.run(f"{self.button(label)}?.disabled")
+
     def click(self, label):
-        expect(lambda: self.run(f"{self.button(label)}?.disabled"), False)
+        expect(lambda: self.is_disabled(label), False)
         self.run(f"{self.button(label)}.click()")
 
     def choose_files(self, selector, paths):
