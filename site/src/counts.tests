@@ -91,7 +91,10 @@ test "a file's counts join those that are there, and a picture is refused" {
   tab.type(css("dialog input[type=file]"), "log.csv")
   expect tab.is_visible("3 counts.")
   tab.type(css("dialog input[type=file]"), "photo.txt")
-  expect tab.is_visible("That file isn't a short text or CSV file.") and tab.is_visible("3 counts.")
+  left_out = "photo.txt was left out. It isn't a short text or CSV file in UTF-8."
+  expect tab.texts(css(".feedback p")) == ["3 counts.", left_out]
+  tab.type("Counts", "22:00, 6")
+  expect tab.texts(css(".feedback p")) == ["1 count.", left_out]
 }
 
 test "Fit redraws only the curve that has counts" {

@@ -24,7 +24,7 @@ view Editor(on.close) {
   // The example's counts are left out, so that hers take their place.
   var text = counts.write(state.own_counts)
   var chosen_stretch: counts.Stretch? = none
-  var file_problem = ""
+  var files_left_out: List<Text> = []
   var seen = state.own_counts
   var from_other_tabs = 0
 
@@ -34,8 +34,11 @@ view Editor(on.close) {
   live problems = @reading.1
   live has_changes = @text != counts.write(state.own_counts)
 
+  // Saving closes the dialog, which would leave out a file that's still being read.
+  live can_save = @problems.is_empty() and not add_file.running
+
   fn save() {
-    if not @problems.is_empty() { return }
+    if not @can_save { return }
     kept = @found
     if state.change(it => it.counts = kept) { on.close() }
   }
@@ -75,14 +78,19 @@ view Editor(on.close) {
     if not gained.is_empty() { add_lines(counts.write(gained)) }
   }
 
+  fn choose_files(files: [File]) {
+    @files_left_out.clear()
+    for file in files { add_file(file) }
+  }
+
   action add_file(file: File) {
     queue if running
 
-    @file_problem = "That file isn't a short text or CSV file."
-    if Files.size(file) > largest_file_bytes { return }
-    contents = await Files.read_text(file) else return
-    @file_problem = ""
-    add_lines(contents)
+    if Files.size(file) <= largest_file_bytes and await Files.read_text(file) is some(contents) {
+      add_lines(contents)
+    } else {
+      @files_left_out.push(Files.name(file))
+    }
   }
 
   <dialog.AlertDialog aria-label="Your counts" on.close={dismiss()}>
@@ -112,19 +120,21 @@ view Editor(on.close) {
         if @from_other_tabs > 0 {
           <p>"Added {@from_other_tabs.with_noun("count", "counts")} from another tab."</p>
         }
-        if not @file_problem.is_empty() { <p class="danger">{@file_problem}</p> }
+        for index, name in @files_left_out key index {
+          <p class="danger"><bdi>{name}</bdi>" was left out. It isn't a short text or CSV file in UTF-8."</p>
+        }
       </div>
       <footer>
         <uploads.FileButton
           class="ghost from-file"
           accept=".csv,.tsv,.txt"
-          on.files={for file in value { add_file(file) }}
+          on.files={choose_files(value)}
         >
           <Icon name={icons.file_up}/>
           "Add from a file"
         </uploads.FileButton>
         <button type="button" on.click={on.close()}>"Cancel"</button>
-        <button class="primary" disabled={not @problems.is_empty()}>"Use these counts"</button>
+        <button class="primary" disabled={not @can_save}>"Use these counts"</button>
       </footer>
     </form>
   </dialog.AlertDialog>
