@@ -87,7 +87,7 @@ test "a touch that's interrupted changes nothing" {
   expect needs(tab) == "0 3 7 4 2 1" and tab.is_disabled("Undo")
 }
 
-test "a second finger doesn't take over a drag" {
+test "a second finger doesn't take over a drag, and the first doesn't go on with it" {
   tab = open_short_night()
   (x, y) = place(tab, 2, 12.0)
   (other_x, other_y) = place(tab, 3, 6.0)
@@ -97,7 +97,7 @@ test "a second finger doesn't take over a drag" {
   tab.finger_up(finger: 2)
   tab.finger_move(calls_plot, x, other_y)
   tab.finger_up()
-  expect calls(tab) == "0 3 6 6 1.5 0.5"
+  expect calls(tab) == "0 3 12 6 1.5 0.5" and tab.is_disabled("Undo")
 }
 
 test "a click on a chart leaves its curve alone, and a drag there adds a point" {

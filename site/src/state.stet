@@ -1,5 +1,6 @@
 // The plan, which is saved in the browser, and what follows from it. Every change goes through
 // this file, and is one step that can be undone.
+import browser
 import storage
 import extra/undo
 import widgets/toasts
@@ -21,6 +22,10 @@ pub type Held = point(Drag) | bar(Slide)
 // A drag shows on the page as it goes, but isn't saved until it ends.
 var held: Held? = none
 var dragging_pointer = 0
+
+// A pinch lasts from when a second finger lands until every finger has lifted.
+var fingers = Set<Int>()
+var is_pinching = false
 
 pub live dragging: Drag? = if @held is some(:point(under_way)) { under_way } else { none }
 pub live is_sliding = @held is some(:bar(under_way)) and under_way.has_moved
@@ -100,8 +105,9 @@ fn forget_history() {
   @history.clear()
 }
 
-// A second finger is ignored while the first is dragging.
+// No drag begins during a pinch, or while another pointer has one.
 pub fn begin_drag(pointer: Int, take begun: Held) {
+  if @is_pinching { return }
   if @held is none or pointer == @dragging_pointer { (@held, @dragging_pointer) = (begun, pointer) }
 }
 
@@ -129,4 +135,25 @@ task cancel_drag_on_leaving {
     await Window.wait_for(["blur"])
     cancel_drag()
   }
+}
+
+// These hear a finger wherever it lands, and before whatever it lands on does.
+task watch_fingers {
+  window.on_pointerdown(event => land(event), capture: true)
+  window.on_pointerup(event => lift(event), capture: true)
+  window.on_pointercancel(event => lift(event), capture: true)
+  await until false
+}
+
+// The browser calls a finger primary if it's the only one, so a lift that was missed does no harm.
+fn land(event: browser.PointerEvent) {
+  if event.pointer_type != "touch" { return }
+  @is_pinching = not event.is_primary
+  if @is_pinching { cancel_drag() } else { @fingers.clear() }
+  _ = @fingers.add(event.pointer_id)
+}
+
+fn lift(event: browser.PointerEvent) {
+  _ = @fingers.swap_remove(event.pointer_id)
+  if @fingers.is_empty() { @is_pinching = false }
 }
