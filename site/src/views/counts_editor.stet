@@ -121,7 +121,9 @@ view Editor(on.close) {
           <p>"Added {@from_other_tabs.with_noun("count", "counts")} from another tab."</p>
         }
         for index, name in @files_left_out key index {
-          <p class="danger"><bdi>{name}</bdi>" was left out. It isn't a short text or CSV file in UTF-8."</p>
+          <p class="danger">
+            <bdi>{name}</bdi>" was left out. It isn't a short text or CSV file in UTF-8."
+          </p>
         }
       </div>
       <footer>

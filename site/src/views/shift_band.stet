@@ -6,7 +6,10 @@ import ../rules/shifts { Shift, ShiftHours }
 import ../state
 import ./booking_bars { BookingBars }
 import ./booking_editor { AddBookingButton, BookingList }
-import ./no_changeovers { ChangeoverMark, NoChangeoversLegend, NoChangeoversSetting, NoChangeoversShade, UnavoidedChangeovers }
+import ./no_changeovers {
+  ChangeoverMark, NoChangeoversLegend, NoChangeoversSetting, NoChangeoversShade,
+  UnavoidedChangeovers,
+}
 import ./number_field { WholeField }
 import ./timeline { Band, Hours, Plot }
 
