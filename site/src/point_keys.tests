@@ -149,3 +149,20 @@ test "the keys stay with that point as the curve changes, and never pass to anot
 
   check_keys_act_on(tab, expected)
 }
+
+test "the keys stay with the last point when an undo takes away an earlier one" {
+  tab = open_crowded(1366)
+  pull_down(tab, bare_place(tab), 20.0)
+  pull_down(tab, middle_of(tab, 39), 0.0)
+  tab.press("ctrl+z")
+  check_keys_act_on(tab, 39)
+}
+
+test "the keys act on the point whose click ends an entry that adds an earlier one" {
+  tab = open_crowded(1366)
+  tab.click("Earlier half hour")
+  tab.type("calls per hour", "3")
+  pull_down(tab, middle_of(tab, 27), 0.0)
+  expect times(tab) == "20:00 22:30 23:00 23:30 01:30 04:30 07:30"
+  check_keys_act_on(tab, 27)
+}

@@ -93,6 +93,25 @@ pub fn Curve.move(edit self, index: Size, at: HalfHour, tenths: Int) {
   @points[index] = Point { ..@points[index], at: allowed, tenths: @measure.nearest(tenths) }
 }
 
+// Where the point at this half hour is in `later`. It's only taken to have moved if no other point
+// has changed, so one that's removed is never mistaken for its neighbor.
+pub fn Curve.follow(self, at: HalfHour, later: Curve) -> HalfHour {
+  claim result == at or @points.all(point => point.at != result)
+  claim if later.points.any(point => point.at == at) { result == at }
+  claim every index, point in @points {
+    point.at != at
+      or later.points.size != @points.size
+      or later.points != @points.with_item_at(index, later.points[index])
+      or result == later.points[index].at
+  }
+
+  index = @point_index(at) else return at
+  has_moved = later.points.size == @points.size
+    and later.points[..index] == @points[..index]
+    and later.points[index + 1..] == @points[index + 1..]
+  if has_moved { later.points[index].at } else { at }
+}
+
 pub fn Curve.can_remove(self, at: HalfHour) -> Bool {
   @points.size > 1 and @point_index(at) is not none
 }

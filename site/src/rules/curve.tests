@@ -120,3 +120,11 @@ test "each figure that's shown can be typed back, and none beyond the limits can
 }
 
 expect [0, 5, 120, 125].map(show_tenths) == ["0", "0.5", "12", "12.5"]
+
+test "a point is followed when it alone moves, and isn't mistaken for another" {
+  before = calls_through([(10, 100), (14, 260), (20, 50)])
+  expect before.follow(14, calls_through([(10, 100), (16, 90), (20, 50)])) == 16
+  expect before.follow(14, calls_through([(14, 260), (20, 50)])) == 14
+  expect before.follow(14, calls_through([(10, 100), (20, 50)])) == 14
+  expect before.follow(14, calls_through([(11, 70), (16, 90), (20, 50)])) == 14
+}

@@ -56,6 +56,7 @@ pub type Drag {
   pressed: Spot,
   grip: Spot,
   slack: F64,
+  is_on_a_point: Bool,
   has_moved: Bool = false,
 }
   // The point that's held never leaves the night, where it couldn't be seen or planned with.
@@ -92,6 +93,7 @@ pub fn Drag.new(take shape: Curve, frame: Frame, pressed: Spot, is_touch: Bool =
     pressed,
     grip: Spot { x: center.x - pressed.x, y: center.y - pressed.y },
     slack: slack_for(is_touch),
+    is_on_a_point: grabbed is not none,
   }
 }
 
@@ -129,6 +131,11 @@ pub fn Drag.axis(self) -> Axis {
 }
 
 pub fn Drag.half_hour(self) -> clock.HalfHour { @shape.points[@index].at }
+
+// The half hour of the point that she has hold of. A click away from the points holds none.
+pub fn Drag.held_point(self) -> clock.HalfHour? {
+  if @is_on_a_point or @has_moved { @half_hour() } else { none }
+}
 
 // The curve as it's been dragged, or none if this has only been a click so far.
 fn Drag.result(self) -> Curve? {

@@ -11,7 +11,7 @@ import ../rules/fit
 import ../state
 import ./count_marks { CountMarks }
 import ./counts_editor { CountsButton }
-import ./handles { Handle, Suggestion }
+import ./handles { Handle, Suggestion, point_focus }
 import ./timeline { Band, Gridlines, Hours, Plot }
 
 const samples_per_half_hour = 8
@@ -31,6 +31,7 @@ pub view CurveBand(measure: Measure) {
   live shape = state.plan.curve(measure)
   live readings = counts.readings(state.plan.counts, measure, state.night)
   live highest_count = @readings.map(reading => reading.tenths).max() else 0
+  live keys = point_focus(measure)
   live line = outline(@shape, state.night)
   live scale = if state.dragging is some(held) and held.measure() == measure {
     held.axis()
@@ -46,6 +47,7 @@ pub view CurveBand(measure: Measure) {
     frame = Frame { width: event.width, height: event.height, night: state.night, axis: @scale }
     pressed = Spot { x: event.x, y: event.y }
     begun = Drag(@shape, frame, pressed, is_touch: event.touch or event.pen)
+    @keys.go_to(begun.held_point())
     state.begin_drag(event.id, :point(begun))
   }
 
@@ -79,16 +81,27 @@ pub view CurveBand(measure: Measure) {
       </svg>
       <div
         class="surface"
+        id={@keys.chart_id}
+        role="group"
+        aria-label="{title(measure)} points"
         tabindex="-1"
+        // The browser would focus the point that's on top, which may not be the nearest.
+        on.mousedown.prevent={}
         on.pointerdown={press(event)}
         on.pointermove={state.move_drag(event.id, Spot { x: event.x, y: event.y })}
         on.pointerup={release(event)}
         on.pointercancel={state.cancel_drag()}
       >
         <Suggestion shape={@shape} scale={@scale}/>
-        for index, point in @shape.points key index {
+        for point in @shape.points key point.at {
           if state.night.has(point.at) {
-            <Handle title={title(measure)} measure={measure} point={point} scale={@scale}/>
+            <Handle
+              title={title(measure)}
+              measure={measure}
+              point={point}
+              scale={@scale}
+              on.focus={@keys.note(point.at)}
+            />
           }
         }
       </div>

@@ -1,13 +1,66 @@
 // A curve's points. They take the keys themselves, and leave the pointer to the chart under them.
+import browser
 import ../focus
 import ../rules/axis { Axis }
-import ../rules/clock
+import ../rules/clock { HalfHour }
 import ../rules/curve { Curve, Measure, Point }
 import ../rules/drag
 import ../state
 import ./timeline { percent_along }
 
-pub view Handle(title: Str, measure: Measure, point: Point, scale: Axis) {
+// Keeps the focus on the point that she last went to, which gets a new Handle whenever it moves to
+// another half hour. While that point is gone, the chart has the focus, and the keys do nothing.
+pub helper point_focus(measure: Measure) {
+  var chosen: HalfHour? = none
+  var seen = state.plan.curve(measure)
+
+  pub live chart_id: HtmlName = "points-{measure.name}"
+  live shape = state.plan.curve(measure)
+
+  live dragged = if state.dragging?.measure() == measure {
+    state.dragging?.held_point()
+  } else {
+    none
+  }
+
+  pub fn note(at: HalfHour) { @chosen = at }
+
+  // A field that she's leaving has to hear of that first.
+  pub action go_to(at: HalfHour?) {
+    restart if running
+
+    @chosen = at
+    await next_draw()
+    move_focus()
+  }
+
+  task follow_the_point {
+    restart on @shape, @dragged, state.night
+
+    if @dragged is not none {
+      @chosen = @dragged
+    } else if @chosen is some(at) {
+      @chosen = @seen.follow(at, @shape)
+    }
+
+    @seen = @shape
+    await next_draw()
+    if @chosen is not none and document.active_element?.closest("#{@chart_id}") is not none {
+      move_focus()
+    }
+  }
+
+  // Scrolling would move the chart under the pointer.
+  fn move_focus() {
+    id = if @chosen is some(at) { handle_id(measure, at) } else { @chart_id }
+    target = document.get_element_by_id(id) else document.get_element_by_id(@chart_id) else return
+    target.focus(prevent_scroll: true)
+  }
+}
+
+fn handle_id(measure: Measure, at: HalfHour) -> HtmlName { "point-{measure.name}-{at}" }
+
+pub view Handle(title: Str, measure: Measure, point: Point, scale: Axis, ...div) {
   fn nudge(sideways: Int, notches: Int) {
     at = state.night.nearest(point.at + sideways)
     tenths = point.tenths + notches * drag.notch_on(scale)
@@ -37,6 +90,7 @@ pub view Handle(title: Str, measure: Measure, point: Point, scale: Axis) {
 
   <div
     class="handle"
+    id={handle_id(measure, point.at)}
     role="slider"
     tabindex="0"
     aria-label="{title} at {clock.time_of(point.at)}"
@@ -48,6 +102,7 @@ pub view Handle(title: Str, measure: Measure, point: Point, scale: Axis) {
     style.bottom="{scale.percent(point.tenths)}%"
     on.focus={focus.choose(point.at)}
     on.keydown={press_key(event)}
+    ...
   >
     <span>{curve.show_tenths(point.tenths)}</span>
   </div>
