@@ -282,3 +282,10 @@ test "the largest plan gets shifts with no changeovers" {
   starts = tab.texts(css(".bar b"))
   expect starts.has("00:00") and not starts.any(start => "00:00" < start and start < "06:00")
 }
+
+test "the largest plan gets shifts when changeovers can't be avoided" {
+  set_time_limit(120s)
+  tab = open_with(samples.without_changeovers(largest_plan(), "12:00", "11:30"))
+  expect tab.has_text(css(".tone-shift [role=alert]"), "changeovers couldn't be avoided.")
+  expect tab.count(css(".bar .changeover")) == tab.count(css(".bar"))
+}
