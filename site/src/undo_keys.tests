@@ -37,6 +37,18 @@ test "Ctrl+Z in a dialog leaves the percent alone, and Undo then shows the old o
   expect target(tab) == "80% in 60" and outcome(tab) == "8 9 54"
 }
 
+test "Ctrl+Z in the question over the counts leaves their undo steps alone" {
+  tab = in_chromium(open_tab("/"))
+  tab.click("Add counts")
+  tab.type("Counts", "7")
+  for key in ["escape", "ctrl+z"] { tab.press(key) }
+
+  tab.click("Keep editing")
+  expect tab.value("Counts") == "7"
+  tab.press_in("Counts", "ctrl+z")
+  expect tab.value("Counts") == ""
+}
+
 test "in a number field, Ctrl+Z drops an entry or else undoes, and Ctrl+Shift+Z redoes" {
   tab = in_chromium(open_tab("/"))
   modifier = each("ctrl", "meta")

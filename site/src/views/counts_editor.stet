@@ -105,7 +105,14 @@ view Editor(on.close) {
         <dt><code>"1am-1:30am, 3"</code></dt>
         <dd>"3 calls in that half hour"</dd>
       </dl>
-      <textarea aria-label="Counts" autofocus spellcheck="false" value={edit @text}></textarea>
+      <textarea
+        aria-label="Counts"
+        autofocus
+        spellcheck="false"
+        value={edit @text}
+        // The browser's Undo would reach this from the question that's over it.
+        on.beforeinput={if dismiss.running { event.prevent_default() }}
+      ></textarea>
       <label class="inline">
         "A time by itself begins"
         <select value={@stretch} on.change={@chosen_stretch = value}>
