@@ -1,5 +1,5 @@
 import test_tabs { css, open_tab }
-import ./pages { enter, needs, open_booked_example, open_short_night }
+import ./pages { call_points, enter, figures, needs, open_booked_example, open_short_night }
 
 with test_tabs
 
@@ -20,7 +20,7 @@ test "the staircase shows each half hour's need, and who's spare" {
 
 test "a curve is drawn through the middle of each half hour, at its value" {
   tab = open_short_night()
-  expect tab.texts(css(".tone-calls .handle")) == ["0", "3", "12", "6", "1.5", "0.5"]
+  expect call_points(tab) == "0 3 12 6 1.5 0.5"
   expect tab.texts(css(".tone-minutes .handle")) == ["20"]
   line = tab.attribute(css(".tone-calls .line"), "points") else ""
   expect line.contains(" 1.5,30.0 ") and line.contains(" 2.5,120.0 ")
@@ -37,7 +37,7 @@ test "a curve is drawn through the middle of each half hour, at its value" {
 test "a first visit shows the example" { expect open_tab("/").count(css(".stair")) == 24 }
 
 test "the figures add up the night" {
-  expect open_short_night().texts(css(".figures > div")) == [
+  expect figures(open_short_night()) == [
     "Most needed 7 first at 23:00",
     "Shifts to fill 7 from 22:30",
     "Hours on duty 9 0.5 spare",

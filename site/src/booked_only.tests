@@ -1,6 +1,8 @@
 import csv
 import test_tabs { BrowserTab, css }
-import ./pages { enter, export_by, figures, open_booked_example, open_with, save_booking }
+import ./pages {
+  add_booking, enter, export_by, figures, open_booked_example, open_with, start_over,
+}
 import ./rules/plan { Plan }
 import ./rules/samples
 
@@ -100,8 +102,7 @@ test "the half hour panel shows the booked people, however few they are" {
   tab = open_booked_only()
   expect tab.texts(css(".ladder li")).first() == "5 21% on duty Average wait 33 min"
   expect tab.is_visible("With 5 on duty, it's 3 short.")
-  tab.click("Start over")
-  tab.click("With the example")
+  start_over(tab, "With the example")
   tab.click("Replace")
   expect tab.texts(css(".ladder .count")) == ["0", "5", "6", "7", "8", "9"]
   expect tab.texts(css(".ladder li")).first() == "0 Overloaded on duty The queue grows without end"
@@ -120,8 +121,7 @@ test "the switch isn't a step to undo, and is off after a reload" {
 
 test "a person with two bookings is listed once, and only their half hours are ranked" {
   tab = open_booked_example()
-  tab.click("Add a booking")
-  save_booking(tab, "cy", "01:00", "03:00")
+  add_booking(tab, "cy", "01:00", "03:00")
   tab.click("Booked only")
   expect tab.texts(css(".tone-absence option"))
     == ["Anyone who's on duty", "Ann", "Ben", "Cy", "Dee", "Eli", "Flo"]

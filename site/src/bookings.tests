@@ -1,8 +1,8 @@
 import json
 import test_tabs { BrowserTab, css, open_tab }
 import ./pages {
-  enter, export_by, figures, is_asking, needs, open_booked_example, open_file, open_with,
-  save_booking, saved_plan, shifts_shown, start_over, storage_key,
+  add_booking, copied_shifts, enter, export_by, figures, is_asking, needs, open_booked_example,
+  open_file, open_with, save_booking, save_in_another_tab, saved_plan, shifts_shown, start_over,
 }
 import ./rules/bookings { Booking }
 import ./rules/clock
@@ -31,8 +31,7 @@ test "the proposed shifts fill what six volunteers leave" {
     "Answered in time 88% of about 87 calls",
   ]
 
-  export_by(tab, "Copy the shifts")
-  expect tab.copied()?.lines() == [
+  expect copied_shifts(tab) == [
     "20:00–00:00: Cy", "20:00–02:00: Ann", "20:00–02:00: Ben", "21:00–04:00: Dee",
     "22:00–06:00: Eli", "02:00–08:00: Flo", "20:00–02:00: 1 person", "22:30–06:30: 1 person",
     "23:00–03:00: 1 person",
@@ -46,8 +45,7 @@ test "bookings that she adds are kept after a reload, and show in another tab" {
   set_time_limit(120s)
   (tab, other) = (open_tab("/"), open_tab("/"))
   for it in samples.six_volunteers().all {
-    tab.click("Add a booking")
-    save_booking(tab, it.name, clock.time_of(it.start), clock.time_of(it.end))
+    add_booking(tab, it.name, clock.time_of(it.start), clock.time_of(it.end))
   }
 
   tab.reload()
@@ -158,7 +156,7 @@ test "a dialog that was left open changes its own booking, and keeps another tab
   newer.bookings.remove(booking("Ann 20:00 02:00"))
   newer.bookings.add(booking("Cy 01:00 03:00"))
   is_heard = each(true, false)
-  tab.store(:local, storage_key, json.encode(newer), is_heard: is_heard)
+  save_in_another_tab(tab, newer, is_heard: is_heard)
   if not is_heard { tab.click("Save") }
   save_booking(tab, "Cy", "20:00", "01:30")
   expect refusal(tab) == "Cy is already booked for 01:00–03:00." and saved_plan(tab) == newer

@@ -1,9 +1,9 @@
 // The No changeovers setting.
 import json
-import test_tabs { BrowserTab, css, open_blank_tab, open_tab }
+import test_tabs { BrowserTab, css, open_tab }
 import ./pages {
-  export_by, figures, is_asking, needs, open_booked_example, open_file, open_with, save_booking,
-  saved_plan, shifts_shown, start_over, storage_key,
+  add_booking, copied_shifts, export_by, figures, is_asking, needs, open_booked_example, open_file,
+  open_with, open_with_text, saved_plan, shifts_shown, start_over,
 }
 import ./rules/clock { Night }
 import ./rules/samples { booked_example, without_changeovers }
@@ -82,8 +82,7 @@ test "bookings still start and end at any half hour" {
   expect figures(tab)[2] == "Hours on duty 37 0 spare"
   expect figures(tab)[4] == "Hours short 16 of the need or the minimum"
   expect tab.texts(css(".faint .gain")) == ["+21.3 calls", "+21.1 calls", "+18.5 calls"]
-  tab.click("Add a booking")
-  save_booking(tab, "Gil", "03:00", "04:30")
+  add_booking(tab, "Gil", "03:00", "04:30")
   expect tab.is_visible("Gil, 03:00–04:30")
 }
 
@@ -145,10 +144,8 @@ test "an older plan opens with it off, from the browser or a file" {
   older =
     json.encode(booked_example()).replace(`,"no_changeovers":{"is_on":false,"from":24,"to":36}`, "")
   expect not older.contains("changeovers")
-  tab = open_blank_tab()
   is_file = each(true, false)
-  if not is_file { tab.store(:local, storage_key, older) }
-  tab.visit("/")
+  tab = if is_file { open_tab("/") } else { open_with_text(older) }
   if is_file { open_file(tab, older) }
   expect not tab.is_checked(setting) and figures(tab)[2] == "Hours on duty 55 2 spare"
 }
@@ -172,11 +169,6 @@ fn open_closing_at_two() -> BrowserTab {
   var plan = without_changeovers(starters.example(), "00:00", "06:00")
   plan.night.closes = 14
   open_with(plan)
-}
-
-fn copied_shifts(tab: BrowserTab) -> List<Text> {
-  export_by(tab, "Copy the shifts")
-  (tab.copied() else "").lines().map(line => Text(line))
 }
 
 // The changeovers that the page owns up to, the shifts to fill and the hours on duty.
@@ -226,15 +218,11 @@ test "the lengths never bend, and a shift that starts and ends in the stretch co
 test "a start at opening time counts, until bookings take its place" {
   tab = open_with(without_changeovers(starters.example(), "19:00", "21:00"))
   expect totals(tab) == "4 changeovers, 9, 54"
-  for name in ["Ann", "Ben", "Cy"] {
-    tab.click("Add a booking")
-    save_booking(tab, name, "20:00", "21:00")
-  }
+  for name in ["Ann", "Ben", "Cy"] { add_booking(tab, name, "20:00", "21:00") }
 
   expect totals(tab) == "1 changeover, 9, 55" and marks(tab) == 1
   expect not tab.is_checked("Booked only")
-  tab.click("Add a booking")
-  save_booking(tab, "Dee", "20:00", "21:00")
+  add_booking(tab, "Dee", "20:00", "21:00")
   expect totals(tab) == "9, 56" and marks(tab) == 0
 }
 

@@ -1,6 +1,6 @@
 import json
 import test_tabs { BrowserTab, css, open_tab }
-import ./pages { needs, open_file, open_short_night, saved_plan }
+import ./pages { call_points, needs, open_file, open_short_night, saved_plan, type_counts }
 import ./rules/counts { Count }
 import ./rules/plan { Plan }
 import ./rules/starters
@@ -8,11 +8,6 @@ import ./rules/starters
 with test_tabs
 
 const too_long = "A count can last twelve hours at most. Midnight is 00:00 or 12am."
-
-fn type_counts(tab: BrowserTab, text: Str) {
-  tab.click("Add counts")
-  tab.paste("Counts", text)
-}
 
 fn add_from_file(tab: BrowserTab, text: Str) {
   tab.add_file("log.csv", "text/csv", text.bytes)
@@ -103,7 +98,7 @@ test "Fit redraws only the curve that has counts" {
   type_counts(tab, "22:00, 4\n22:00, 8")
   tab.click("Use these counts")
   tab.click("Fit calls to the counts")
-  expect tab.texts(css(".tone-calls .handle")) == ["6"] and needs(tab) == "4 4 4 4 4 4"
+  expect call_points(tab) == "6" and needs(tab) == "4 4 4 4 4 4"
   expect tab.is_disabled("Fit minutes to the counts")
 }
 
@@ -129,7 +124,7 @@ test "her first file isn't mixed with the example's made-up counts" {
   tab.click("Use these counts")
   tab.click("Fit calls to the counts")
   expect tab.count(css(".tone-calls .mark")) == 2
-  expect tab.texts(css(".tone-calls .handle")) == ["2", "2"]
+  expect call_points(tab) == "2 2"
 }
 
 type Entry = pasted | from_a_file | nothing

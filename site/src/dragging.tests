@@ -1,5 +1,5 @@
 import test_tabs { BrowserTab, css, open_tab }
-import ./pages { figures, needs, open_short_night, open_with, saved_plan }
+import ./pages { call_points, figures, needs, open_short_night, open_with, panel_title, saved_plan }
 import ./rules/plan { Plan }
 import ./rules/samples
 import ./rules/starters
@@ -7,8 +7,6 @@ import ./rules/starters
 with test_tabs
 
 const calls_plot = css(".tone-calls .surface")
-
-fn calls(tab: BrowserTab) -> Text { tab.texts(css(".tone-calls .handle")).join(" ") }
 
 // The short night has six columns, and its calls are on an axis of 15.
 fn place(tab: BrowserTab, column: Int, calls_an_hour: F64) -> (F64, F64) {
@@ -31,7 +29,7 @@ fn pull_peak_down(tab: BrowserTab) {
 test "the need follows a drag, which is saved, and undone in one step" {
   tab = open_short_night()
   pull_peak_down(tab)
-  expect calls(tab) == "0 3 3 6 1.5 0.5" and needs(tab) == "0 3 3 4 2 1"
+  expect call_points(tab) == "0 3 3 6 1.5 0.5" and needs(tab) == "0 3 3 4 2 1"
   expect tab.texts(css(".tone-calls .gridline")).last() == "15"
   tab.pointer_up()
   expect tab.texts(css(".tone-calls .gridline")).last() == "8"
@@ -48,7 +46,7 @@ test "a point that's pushed past the top stretches the axis" {
   point_at(tab, 2, 12.0)
   tab.pointer_down()
   point_at(tab, 2, 21.0)
-  expect calls(tab) == "0 3 21 6 1.5 0.5"
+  expect call_points(tab) == "0 3 21 6 1.5 0.5"
   expect tab.attribute(css(".tone-calls .drawing"), "viewBox") == "0 0 6 210"
 }
 
@@ -57,7 +55,7 @@ test "keys do nothing to a point while a drag is under way" {
   pull_peak_down(tab)
   tab.press("delete")
   tab.pointer_up()
-  expect calls(tab) == "0 3 3 6 1.5 0.5"
+  expect call_points(tab) == "0 3 3 6 1.5 0.5"
 }
 
 test "Escape or Undo abandons a drag" {
@@ -66,7 +64,7 @@ test "Escape or Undo abandons a drag" {
   tab.press(each("escape", "ctrl+z"))
   point_at(tab, 2, 5.0)
   tab.pointer_up()
-  expect calls(tab) == "0 3 12 6 1.5 0.5" and tab.is_disabled("Undo")
+  expect call_points(tab) == "0 3 12 6 1.5 0.5" and tab.is_disabled("Undo")
 }
 
 test "leaving the window abandons a drag" {
@@ -74,7 +72,7 @@ test "leaving the window abandons a drag" {
   pull_peak_down(tab)
   tab.hide()
   tab.show()
-  expect calls(tab) == "0 3 12 6 1.5 0.5"
+  expect call_points(tab) == "0 3 12 6 1.5 0.5"
 }
 
 test "a touch that's interrupted changes nothing" {
@@ -97,7 +95,7 @@ test "a second finger doesn't take over a drag, and the first doesn't go on with
   tab.finger_up(finger: 2)
   tab.finger_move(calls_plot, x, other_y)
   tab.finger_up()
-  expect calls(tab) == "0 3 12 6 1.5 0.5" and tab.is_disabled("Undo")
+  expect call_points(tab) == "0 3 12 6 1.5 0.5" and tab.is_disabled("Undo")
 }
 
 test "a click on a chart leaves its curve alone, and a drag there adds a point" {
@@ -148,7 +146,7 @@ test "a touch that the browser takes for a tap changes nothing, on a point or of
       tab.finger_down(calls_plot, x, y)
       tab.finger_move(calls_plot, x + across, y + down)
       tab.finger_up()
-      expect calls(tab) == "0 3 12 6 1.5 0.5" and tab.is_disabled("Undo")
+      expect call_points(tab) == "0 3 12 6 1.5 0.5" and tab.is_disabled("Undo")
     }
   }
 }
@@ -160,21 +158,21 @@ test "a finger that has begun a drag can still settle a point just beside where 
   tab.finger_move(calls_plot, x, y + 30.0)
   tab.finger_move(calls_plot, x, place(tab, 2, 11.5).1)
   tab.finger_up()
-  expect calls(tab) == "0 3 11.5 6 1.5 0.5"
+  expect call_points(tab) == "0 3 11.5 6 1.5 0.5"
 }
 
 test "the keys move and remove a point" {
   tab = open_short_night()
   tab.press_in("Calls per hour at 23:00", "down")
-  expect calls(tab) == "0 3 11.5 6 1.5 0.5"
+  expect call_points(tab) == "0 3 11.5 6 1.5 0.5"
   tab.press("up")
   tab.press("up")
-  expect calls(tab) == "0 3 12.5 6 1.5 0.5"
+  expect call_points(tab) == "0 3 12.5 6 1.5 0.5"
   tab.press_in("Calls per hour at 23:30", "delete")
   tab.press_in("Calls per hour at 23:00", "right")
   tab.press("right")
-  expect calls(tab) == "0 3 12.5 1.5 0.5" and tab.is_focused("Calls per hour at 23:30")
-  expect tab.texts(css(".inspector h2")) == ["23:30–00:00"]
+  expect call_points(tab) == "0 3 12.5 1.5 0.5" and tab.is_focused("Calls per hour at 23:30")
+  expect panel_title(tab) == "23:30–00:00"
 
   tab.press_in("Typical call length at 22:00", "left")
   tab.press("delete")
@@ -188,7 +186,7 @@ test "a change in another tab ends a drag here, and can't be undone from here" {
   pull_peak_down(tab)
   other.press_in("Calls per hour at 23:30", "up")
   tab.pointer_up()
-  expect calls(tab) == "0 3.5 12 6.5 1.5 0.5" and calls(other) == calls(tab)
+  expect call_points(tab) == "0 3.5 12 6.5 1.5 0.5" and call_points(other) == call_points(tab)
   expect tab.is_disabled("Undo")
 }
 
@@ -197,7 +195,7 @@ test "the page still works when the browser can't save" {
   tab.set_storage_full(true)
   tab.press_in("Calls per hour at 23:00", "up")
   tab.press("up")
-  expect calls(tab) == "0 3 13 6 1.5 0.5"
+  expect call_points(tab) == "0 3 13 6 1.5 0.5"
 }
 
 test "a curve stays under the pointer when its drag leaves no calls to answer" {

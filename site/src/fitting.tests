@@ -1,5 +1,5 @@
 import test_tabs { BrowserTab, css, open_tab }
-import ./pages { enter, saved_plan }
+import ./pages { call_points, enter, saved_plan }
 import ./rules/starters
 
 with test_tabs
@@ -66,7 +66,7 @@ test "a fit that ends in the last half hour isn't bent, even after a reload or a
   tab.click("Fit calls to the counts")
   tab.reload()
   tab.click("Every half hour as a table")
-  expect tab.texts(css(".tone-calls .handle")) == ["9.3", "13.3"]
+  expect call_points(tab) == "9.3 13.3"
   expect shown(tab, :calls, "21:00 21:30 22:00 22:30") == "9.3 10.3 12.3 13.3"
 
   fitted = saved_plan(tab)

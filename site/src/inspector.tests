@@ -1,5 +1,5 @@
 import test_tabs { BrowserTab, css, open_tab }
-import ./pages { enter, needs, open_short_night, open_with, saved_plan }
+import ./pages { enter, needs, open_short_night, open_with, panel_title, saved_plan }
 import ./rules/plan { Plan }
 import ./rules/samples
 import ./rules/starters
@@ -8,8 +8,6 @@ with test_tabs
 
 const staircase = css(".tone-need .plot")
 
-fn title(tab: BrowserTab) -> Text { tab.texts(css(".inspector h2")).join("") }
-
 fn point_at_column(tab: BrowserTab, column: Int) {
   tab.point_at(staircase, (F64(column) + 0.5) / 6.0 * tab.bounding_box(staircase).width, 20.0)
 }
@@ -17,7 +15,7 @@ fn point_at_column(tab: BrowserTab, column: Int) {
 // The shares and the waits here were worked out separately, with 60-digit decimals.
 test "the busiest half hour shows why one fewer wouldn't do" {
   tab = open_short_night()
-  expect title(tab) == "23:00–23:30"
+  expect panel_title(tab) == "23:00–23:30"
   expect tab.value("calls per hour") == "12" and tab.value("minutes per call") == "20"
   expect tab.has_text(css(".reason"), "nonstop work for 4.0 people")
   expect tab.texts(css(".ladder li")) == [
@@ -54,11 +52,11 @@ test "pointing previews a half hour, and a click keeps it" {
   tab.pointer_down()
   tab.pointer_up()
   point_at_column(tab, 4)
-  expect title(tab) == "00:00–00:30"
+  expect panel_title(tab) == "00:00–00:30"
   column = tab.bounding_box(css(".stair:nth-child(5)"))
   expect tab.bounding_boxes(css(".spotlight")).all(light => light.x.is_near(column.x, 1.0))
   tab.hover(css("h1"))
-  expect title(tab) == "22:30–23:00"
+  expect panel_title(tab) == "22:30–23:00"
 }
 
 test "a figure that's being typed goes to its own half hour, wherever the pointer strays" {
@@ -66,7 +64,7 @@ test "a figure that's being typed goes to its own half hour, wherever the pointe
   tab.type("calls per hour", "1.5")
   point_at_column(tab, 4)
   tab.press("enter")
-  expect needs(tab) == "0 3 2 4 2 1" and title(tab) == "23:00–23:30"
+  expect needs(tab) == "0 3 2 4 2 1" and panel_title(tab) == "23:00–23:30"
 }
 
 test "typing a figure adds a point, which can be removed" {
@@ -80,7 +78,7 @@ test "typing a figure adds a point, which can be removed" {
 test "the panel stays on the peak's half hour when its point is removed" {
   tab = open_tab("/")
   tab.click("Remove this point from calls per hour")
-  expect title(tab) == "23:00–23:30" and tab.value("calls per hour") == "7.9"
+  expect panel_title(tab) == "23:00–23:30" and tab.value("calls per hour") == "7.9"
   expect tab.texts(css(".is-need .count")) == ["5"]
   enter(tab, "calls per hour", "12")
   expect tab.texts(css(".is-need .count")) == ["6"]
@@ -102,7 +100,7 @@ test "after any change in the panel, it stays until she points at or chooses ano
   expect tab.count(css("{field} :is(input, button, select)")) == 2
   is_pointing = each(false, true)
   if is_pointing { point_at_column(tab, 3) }
-  shown = title(tab)
+  shown = panel_title(tab)
   if each(true, false) {
     tab.press_in(css("{field} button"), "enter")
   } else {
@@ -110,16 +108,16 @@ test "after any change in the panel, it stays until she points at or chooses ano
   }
 
   tab.hover(css("h1"))
-  expect tab.is_enabled("Undo") and title(tab) == shown
+  expect tab.is_enabled("Undo") and panel_title(tab) == shown
   for control in ["Undo", "Redo", "3-hour shifts"] {
     tab.click(control)
-    expect title(tab) == shown
+    expect panel_title(tab) == shown
   }
 
   point_at_column(tab, 0)
-  expect title(tab) == "22:00–22:30"
+  expect panel_title(tab) == "22:00–22:30"
   tab.click("Later half hour")
-  expect title(tab) == if is_pointing { "00:00–00:30" } else { "23:30–00:00" }
+  expect panel_title(tab) == if is_pointing { "00:00–00:30" } else { "23:30–00:00" }
 }
 
 test "figures that are typed are planned with to a tenth, and are kept" {
@@ -146,7 +144,7 @@ test "the chosen half hour stays inside a night that's shortened" {
   for _ in 0..3 { tab.click("Later half hour") }
 
   tab.type("The line closes at", "23:00")
-  expect title(tab) == "22:30–23:00"
+  expect panel_title(tab) == "22:30–23:00"
 }
 
 test "a figure that's typed is kept when a finger taps another half hour on a curve" {
@@ -156,5 +154,5 @@ test "a figure that's typed is kept when a finger taps another half hour on a cu
   box = tab.bounding_box(plot)
   tab.finger_down(plot, box.width * 4.5 / 6.0, box.height * 0.9)
   tab.finger_up()
-  expect needs(tab) == "0 3 2 4 2 1" and title(tab) == "00:00–00:30"
+  expect needs(tab) == "0 3 2 4 2 1" and panel_title(tab) == "00:00–00:30"
 }

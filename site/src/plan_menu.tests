@@ -1,16 +1,14 @@
 import csv
 import json
-import test_tabs { css, open_blank_tab, open_tab }
+import test_tabs { css, open_tab }
 import ./pages {
-  enter, export_by, is_asking, needs, open_file, open_short_night, saved_plan, start_over,
-  storage_key,
+  enter, export_by, is_asking, needs, open_file, open_short_night, open_with_text, saved_plan,
+  saved_text, start_over, type_counts,
 }
 import ./rules/samples
 import ./rules/starters
 
 with test_tabs
-
-const file_field = css("header input[type=file]")
 
 test "the shifts are copied as lines of text" {
   tab = open_short_night()
@@ -31,17 +29,15 @@ test "a plan that's saved as a file opens in another browser" {
   tab = open_short_night()
   export_by(tab, "Save the plan as a file")
   other = open_tab("/", browser: "laptop")
-  other.add_file("plan.json", "application/json", tab.downloads()[0].body)
-  other.type(file_field, "plan.json")
+  open_file(other, tab.downloads()[0].text())
   expect needs(other) == "0 3 7 4 2 1"
 }
 
 test "a file that isn't a sound plan changes nothing" {
   tab = open_short_night()
-  saved = tab.stored(:local, storage_key) else ""
+  saved = saved_text(tab)
   damaged = each("hello", saved.replace(":80", ":100"), saved.replace(`"closes":13`, `"closes":3`))
-  tab.add_file("plan.json", "application/json", damaged.bytes)
-  tab.type(file_field, "plan.json")
+  open_file(tab, damaged)
   expect tab.is_visible("That file isn't a plan that was saved from this page.")
   expect needs(tab) == "0 3 7 4 2 1" and tab.is_disabled("Undo")
 }
@@ -80,8 +76,7 @@ test "starting over can be undone" {
 
 test "Start over asks before it takes her counts" {
   tab = open_tab("/")
-  tab.click("Add counts")
-  tab.paste("Counts", "22:00, 14, 18")
+  type_counts(tab, "22:00, 14, 18")
   tab.click("Use these counts")
   start_over(tab, "With a blank night")
   expect is_asking(tab)
@@ -120,8 +115,6 @@ test "a starter is replaced at once, but one changed figure is asked about each 
 }
 
 test "a saved plan that can't be read is reported" {
-  tab = open_blank_tab()
-  tab.store(:local, storage_key, "[")
-  tab.visit("/")
+  tab = open_with_text("[")
   expect tab.is_visible("The saved plan couldn't be read, so this is the example.")
 }

@@ -2,7 +2,7 @@
 import test_tabs { BrowserTab, css, open_tab }
 import ./pages { open_with, saved_plan }
 import ./rules/clock { Night }
-import ./rules/plan { Plan }
+import ./rules/plan
 import ./rules/starters
 
 with test_tabs

@@ -1,7 +1,9 @@
 // A plan that she has changed is never replaced unless she agrees.
 import json
 import test_tabs { BrowserTab, css, open_tab }
-import ./pages { is_asking, open_file, open_short_night, saved_plan, start_over, storage_key }
+import ./pages {
+  is_asking, open_file, open_short_night, save_in_another_tab, saved_plan, start_over,
+}
 import ./rules/clock { Night }
 import ./rules/counts
 import ./rules/plan { Plan }
@@ -69,7 +71,7 @@ test "any one change to either starter is asked about, however the plan would be
 
       // That link only shows with the example's counts.
       if way == :own_night and hers.counts != starters.example().counts { continue }
-      tab.store(:local, storage_key, json.encode(hers))
+      save_in_another_tab(tab, hers)
       _ = ask_for_another(tab, way)
       expect is_asking(tab) and saved_plan(tab) == hers
       tab.press("escape")
@@ -116,7 +118,7 @@ test "there's no question when there's nothing to lose" {
   for current in [starters.example(), starters.blank(), samples.short_night()] {
     if way == :own_night and current != starters.example() { continue }
     if way != :file and current == samples.short_night() { continue }
-    tab.store(:local, storage_key, json.encode(current))
+    save_in_another_tab(tab, current)
     wanted = ask_for_another(tab, way)
     expect not is_asking(tab) and saved_plan(tab) == wanted
   }
@@ -126,7 +128,7 @@ test "a tab that still shows the example doesn't replace the work of another" {
   set_time_limit(120s)
   tab = open_tab("/")
   hers = changed_in(:counts, starters.blank())
-  tab.store(:local, storage_key, json.encode(hers), is_heard: false)
+  save_in_another_tab(tab, hers, is_heard: false)
   _ = ask_for_another(tab, each(Way.all))
   expect saved_plan(tab) == hers
     and tab.has_text(css(".toast"), "Another tab had changed the plan.")
@@ -138,7 +140,7 @@ test "what another tab saves while the question is open can be had back" {
   start_over(tab, "With a blank night")
   newer = changed_in(:counts, samples.short_night())
   is_heard = each(true, false)
-  tab.store(:local, storage_key, json.encode(newer), is_heard: is_heard)
+  save_in_another_tab(tab, newer, is_heard: is_heard)
   tab.click("Replace")
 
   // A tab that hadn't shown her the newer plan doesn't replace it at all.

@@ -1,7 +1,8 @@
 // Dragging a booking's bar.
-import json
 import test_tabs { BrowserTab, css, wait }
-import ./pages { figures, open_booked_example, open_with, saved_plan, shifts_shown, storage_key }
+import ./pages {
+  figures, open_booked_example, open_with, save_in_another_tab, saved_plan, shifts_shown,
+}
 import ./rules/plan { Plan }
 import ./rules/samples { booked_example }
 
@@ -142,7 +143,7 @@ test "another tab's change ends a bar's drag, and is kept" {
   pull(tab, 2, 4.0, 8.0)
   var newer = booked_example()
   newer.bookings.add(samples.booking("Cy 01:00 03:00"))
-  tab.store(:local, storage_key, json.encode(newer), is_heard: each(true, false))
+  save_in_another_tab(tab, newer, is_heard: each(true, false))
   tab.pointer_up()
   expect saved_plan(tab) == newer and tab.is_visible("Cy, 20:00–00:00")
 }

@@ -1,7 +1,10 @@
 // What's saved in one tab mustn't be erased from another.
 import json
 import test_tabs { BrowserTab, css, open_tab }
-import ./pages { enter, needs, open_short_night, open_with, storage_key }
+import ./pages {
+  enter, needs, open_short_night, open_with, save_in_another_tab, saved_text, start_over,
+  type_counts,
+}
 import ./rules/clock { Night }
 import ./rules/counts
 import ./rules/plan { Plan }
@@ -9,14 +12,9 @@ import ./rules/samples
 
 with test_tabs
 
-// A tab that the browser has frozen, or put aside for Back, isn't told of another tab's save.
-fn save_unheard(tab: BrowserTab, plan: Plan) {
-  tab.store(:local, storage_key, json.encode(plan), is_heard: false)
-}
-
 test "a tab that slept through another's change doesn't put its old plan back" {
   tab = open_short_night()
-  save_unheard(tab, Plan { ..samples.short_night(), minimum_on_duty: 5 })
+  save_in_another_tab(tab, Plan { ..samples.short_night(), minimum_on_duty: 5 }, is_heard: false)
   tab.click("3-hour shifts")
   tab.reload()
   expect tab.value("Never fewer than this many on duty") == "5"
@@ -43,14 +41,10 @@ fn take_step(tab: BrowserTab, step: Step) {
     :arrow_key => tab.press_in("Calls per hour at 23:00", "up")
     :drag => tab.drag("Calls per hour at 23:00", "Calls per hour at 23:30")
     :counts => {
-      tab.click("Add counts")
-      tab.paste("Counts", "22:00, 6")
+      type_counts(tab, "22:00, 6")
       tab.click("Use these counts")
     }
-    :start_over => {
-      tab.click("Start over")
-      tab.click("With a blank night")
-    }
+    :start_over => start_over(tab, "With a blank night")
     :undo => tab.click("Undo")
     :redo => tab.click("Redo")
   }
@@ -66,9 +60,9 @@ test "whatever is done in a tab that slept, it keeps the newer plan, shows it an
   var newer = Plan { ..samples.short_night(), counts: counts.read("22:00, 4").0 }
   newer.night = Night { opens: 10, closes: 11 }
   newer.set_figure(:calls, 20, 120)
-  save_unheard(tab, newer)
+  save_in_another_tab(tab, newer, is_heard: false)
   take_step(tab, each(Step.all))
-  expect tab.stored(:local, storage_key) == json.encode(newer)
+  expect saved_text(tab) == json.encode(newer)
   expect needs(tab) == "7 3" and tab.is_disabled("Undo") and tab.is_disabled("Redo")
   expect tab.texts(css(".toast"))
     == ["Another tab had changed the plan. This one has caught up, so please try that again. ×"]
@@ -76,10 +70,8 @@ test "whatever is done in a tab that slept, it keeps the newer plan, shows it an
 
 test "a counts dialog that was left open doesn't erase the counts from another tab" {
   (tab, other) = (open_short_night(), open_tab("/"))
-  tab.click("Add counts")
-  tab.paste("Counts", "22:00, 6")
-  other.click("Add counts")
-  other.paste("Counts", "23:00, 9")
+  type_counts(tab, "22:00, 6")
+  type_counts(other, "23:00, 9")
   other.click("Use these counts")
   tab.click("Use these counts")
   other.click("Edit counts")
@@ -104,10 +96,9 @@ test "a count that's entered in either tab is kept, and one that she corrects st
   )
 
   is_heard = each(true, false)
-  tab.store(:local, storage_key, json.encode(with_counts(theirs)), is_heard: is_heard)
+  save_in_another_tab(tab, with_counts(theirs), is_heard: is_heard)
   if not is_heard { tab.click("Use these counts") }
   expect tab.has_text(css(".feedback"), "another tab") == (entered != "")
   tab.click("Use these counts")
-  expect tab.stored(:local, storage_key)
-    == json.encode(with_counts("22:00, 7\n23:00, 9\n{entered}"))
+  expect saved_text(tab) == json.encode(with_counts("22:00, 7\n23:00, 9\n{entered}"))
 }

@@ -1,7 +1,6 @@
 // A field takes effect when it's left, which a mouse and a finger do in different ways.
-import json
 import test_tabs { BrowserTab, css, open_blank_tab, open_tab }
-import ./pages { enter, open_short_night, saved_plan, storage_key }
+import ./pages { enter, open_short_night, save_in_another_tab, saved_plan }
 import ./rules/plan { Plan }
 import ./rules/samples
 
@@ -109,7 +108,7 @@ test "a number can be written as it is in the browser's language" {
 test "an entry that's under way outlasts another tab's change to its field, but not a reload" {
   tab = open_short_night()
   tab.type(Field.minimum.label, "3")
-  tab.store(:local, storage_key, json.encode(Plan { ..samples.short_night(), minimum_on_duty: 5 }))
+  save_in_another_tab(tab, Plan { ..samples.short_night(), minimum_on_duty: 5 })
   tab.press("enter")
   expect saved_plan(tab).minimum_on_duty == 3
   tab.type(Field.minimum.label, "4")
@@ -140,5 +139,5 @@ test "whatever is typed is planned with, once she goes on to a curve" {
     tab.finger_up()
   }
 
-  expect planned(json.decode<Plan>(tab.stored(:local, storage_key) else ""), field) == field.entry
+  expect planned(saved_plan(tab), field) == field.entry
 }

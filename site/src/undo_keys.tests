@@ -2,7 +2,7 @@
 // fields, which the simulated one doesn't, so these tests measure something to be run in Chromium.
 import random
 import test_tabs { BrowserTab, css, open_tab }
-import ./pages { enter, open_short_night, saved_plan }
+import ./pages { enter, open_short_night, panel_title, saved_plan }
 import ./rules/starters
 import ./typing { Field, planned }
 
@@ -90,9 +90,9 @@ test "the panel follows the pointer again when an undo takes away the field that
   for _ in 0..5 { tab.click("Later half hour") }
 
   tab.press_in(Field.calls.label, "ctrl+z")
-  expect tab.texts(css(".inspector h2")) == ["00:30–01:00"]
+  expect panel_title(tab) == "00:30–01:00"
   tab.point_at(css(".tone-need .plot"), 5.0, 20.0)
-  expect tab.texts(css(".inspector h2")) == ["22:00–22:30"]
+  expect panel_title(tab) == "22:00–22:30"
 }
 
 // The figures that she has had, with one for each Field, and what she's typing.
