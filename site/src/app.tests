@@ -1,5 +1,6 @@
 import test_tabs { css, open_tab }
-import ./pages { call_points, enter, figures, needs, open_booked_example, open_short_night }
+import ./entries { enter }
+import ./pages { call_points, figures, needs, open_booked_example, open_short_night }
 
 with test_tabs
 
@@ -47,12 +48,12 @@ test "the figures add up the night" {
 
 test "a stricter or looser target moves the staircase" {
   tab = open_short_night()
-  enter(tab, "Percent of calls to answer in time", "95")
+  enter(tab, :percent, "95")
   expect needs(tab) == "0 4 8 6 3 2"
-  enter(tab, "Percent of calls to answer in time", "100")
+  enter(tab, :percent, "100")
   expect needs(tab) == "0 4 8 6 3 2"
-  enter(tab, "Percent of calls to answer in time", "80")
-  enter(tab, "Seconds to answer within", "900")
+  enter(tab, :percent, "80")
+  enter(tab, :seconds, "900")
   expect needs(tab) == "0 2 6 4 2 1"
 }
 

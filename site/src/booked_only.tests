@@ -1,14 +1,13 @@
 import csv
 import test_tabs { BrowserTab, css }
+import ./entries { enter }
 import ./pages {
-  add_booking, enter, export_by, figures, open_booked_example, open_with, start_over,
+  add_booking, enter_name, export_by, figures, open_booked_example, open_with, start_over,
 }
 import ./rules/plan { Plan }
 import ./rules/samples
 
 with test_tabs
-
-const minimum = "Never fewer than this many on duty"
 
 fn open_booked_only() -> BrowserTab {
   tab = open_booked_example()
@@ -54,10 +53,10 @@ test "the figures give the hours short, and each shift what it would add" {
   ]
 
   expect gains(tab) == "+21.3 calls +21.1 calls +16.9 calls"
-  enter(tab, minimum, "2")
+  enter(tab, :minimum, "2")
   expect figures(tab)[4].starts_with("Hours short 17.5 ")
   expect stair(tab, 23) == "07:30: 1 needed, 1 on duty, 1 short"
-  enter(tab, minimum, "1")
+  enter(tab, :minimum, "1")
   tab.click("Keep one spare on duty")
   expect figures(tab)[4].starts_with("Hours short 16 ")
     and figures(tab)[1].starts_with("Shifts to fill 5 ")
@@ -66,7 +65,7 @@ test "the figures give the hours short, and each shift what it would add" {
 test "hours short and hours spare don't cancel" {
   tab = open_booked_only()
   tab.click("Book 22:30–06:30")
-  enter(tab, "Name", "Gil")
+  enter_name(tab, "Gil")
   expect figures(tab)[2..] == [
     "Hours on duty 45 1 spare",
     "Answered in time 63% of about 87 calls",

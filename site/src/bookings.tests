@@ -1,7 +1,8 @@
 import json
 import test_tabs { BrowserTab, css, open_tab }
+import ./entries { Field, enter }
 import ./pages {
-  add_booking, copied_shifts, enter, export_by, figures, is_asking, needs, open_booked_example,
+  add_booking, copied_shifts, enter_name, export_by, figures, is_asking, needs, open_booked_example,
   open_file, open_with, save_booking, save_in_another_tab, saved_plan, shifts_shown, start_over,
 }
 import ./rules/bookings { Booking }
@@ -59,14 +60,14 @@ test "bookings that she adds are kept after a reload, and show in another tab" {
 test "Book starts a booking with a shift's times, and each is one step to undo" {
   tab = open_booked_example()
   tab.click("Book 22:30–06:30")
-  enter(tab, "Name", "Gil")
+  enter_name(tab, "Gil")
   expect listed(tab).last() == "Gil 22:30–06:30"
   expect shifts_shown(tab) == ["20:00–02:00", "23:00–03:00"]
   expect figures(tab)[2] == "Hours on duty 55 2 spare"
   expect not tab.is_visible(enough)
   for (span, name) in [("20:00–02:00", "Hal"), ("23:00–03:00", "Ida")] {
     tab.click("Book {span}")
-    enter(tab, "Name", name)
+    enter_name(tab, name)
   }
 
   expect figures(tab)[1] == "Shifts to fill 0" and tab.is_visible(enough)
@@ -99,13 +100,13 @@ test "a booking is added, edited and removed by the keyboard" {
   tab = open_booked_example()
   tab.press_in("Add a booking", "enter")
   expect tab.is_focused("Name")
-  enter(tab, "Name", "Gil")
+  enter_name(tab, "Gil")
   expect tab.is_focused("Add a booking")
   tab.press_in("Edit Gil, 20:00–00:00", "enter")
   expect tab.value("Name") == "Gil"
   tab.type("End", "12:00")
   tab.type("Start", "00:00")
-  enter(tab, "Name", "Gill")
+  enter_name(tab, "Gill")
   expect tab.is_focused("Edit Gill, 00:00–12:00")
   tab.press("enter")
   tab.press_in("Remove", "enter")
@@ -138,12 +139,7 @@ test "no change to the curves, the hours or the settings changes a booking" {
     tab.click(control)
   }
 
-  for field in [
-    "calls per hour", "minutes per call", "Percent of calls to answer in time",
-    "Seconds to answer within", "Never fewer than this many on duty",
-  ] {
-    enter(tab, field, "55")
-  }
+  for field in Field.all { enter(tab, field, "55") }
 
   expect saved_plan(tab).minimum_on_duty == 55
   expect saved_plan(tab).bookings == samples.six_volunteers()
@@ -230,7 +226,7 @@ test "the bookings are enough just when they also meet the minimum and any spare
   tab.click("Keep one spare on duty")
   expect not tab.is_visible(enough)
   tab.click("Undo")
-  enter(tab, "Never fewer than this many on duty", "2")
+  enter(tab, :minimum, "2")
   expect not tab.is_visible(enough)
 }
 
@@ -268,7 +264,7 @@ test "the largest plan opens from its file, fits a phone, and has room for no mo
   }
 
   tab.click("Add a booking")
-  enter(tab, "Name", "Gil")
+  enter_name(tab, "Gil")
   expect refusal(tab) == "A plan can hold 100 bookings at most."
   expect saved_plan(tab) == largest_plan()
 }

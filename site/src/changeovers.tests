@@ -2,8 +2,8 @@
 import json
 import test_tabs { BrowserTab, css, open_tab }
 import ./pages {
-  add_booking, copied_shifts, export_by, figures, is_asking, needs, open_booked_example, open_file,
-  open_with, open_with_text, saved_plan, shifts_shown, start_over,
+  add_booking, copied_shifts, enter_name, export_by, figures, is_asking, needs, open_booked_example,
+  open_file, open_with, open_with_text, saved_plan, shifts_shown, start_over,
 }
 import ./rules/clock { Night }
 import ./rules/samples { booked_example, without_changeovers }
@@ -198,7 +198,7 @@ test "a shift with a changeover is marked on the chart, for a screen reader and 
 test "a marked shift can be booked like any other, and then doesn't count" {
   tab = open_closing_at_two()
   tab.click("Book 21:00–01:00")
-  pages.enter(tab, "Name", "Ann")
+  enter_name(tab, "Ann")
   expect totals(tab) == "6 changeovers, 7, 38" and copied_shifts(tab)[0] == "21:00–01:00: Ann"
 }
 

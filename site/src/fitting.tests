@@ -1,5 +1,6 @@
 import test_tabs { BrowserTab, css, open_tab }
-import ./pages { call_points, enter, saved_plan }
+import ./entries { enter }
+import ./pages { call_points, saved_plan }
 import ./rules/starters
 
 with test_tabs
@@ -72,7 +73,7 @@ test "a fit that ends in the last half hour isn't bent, even after a reload or a
   fitted = saved_plan(tab)
   for key in ["up", "down", "right"] { tab.press_in("Calls per hour at 22:30", key) }
 
-  for figure in ["15", "13.3"] { enter(tab, "calls per hour", figure) }
+  for figure in ["15", "13.3"] { enter(tab, :calls, figure) }
 
   expect saved_plan(tab) == fitted
 }

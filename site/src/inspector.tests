@@ -1,5 +1,6 @@
 import test_tabs { BrowserTab, css, open_tab }
-import ./pages { enter, needs, open_short_night, open_with, panel_title, saved_plan }
+import ./entries { Field, enter, shown_in, type_in }
+import ./pages { needs, open_short_night, open_with, panel_title, saved_plan }
 import ./rules/plan { Plan }
 import ./rules/samples
 import ./rules/starters
@@ -16,7 +17,7 @@ fn point_at_column(tab: BrowserTab, column: Int) {
 test "the busiest half hour shows why one fewer wouldn't do" {
   tab = open_short_night()
   expect panel_title(tab) == "23:00–23:30"
-  expect tab.value("calls per hour") == "12" and tab.value("minutes per call") == "20"
+  expect shown_in(tab, :calls) == "12" and shown_in(tab, :minutes) == "20"
   expect tab.has_text(css(".reason"), "nonstop work for 4.0 people")
   expect tab.texts(css(".ladder li")) == [
     "4 Overloaded The queue grows without end",
@@ -61,7 +62,7 @@ test "pointing previews a half hour, and a click keeps it" {
 
 test "a figure that's being typed goes to its own half hour, wherever the pointer strays" {
   tab = open_short_night()
-  tab.type("calls per hour", "1.5")
+  type_in(tab, :calls, "1.5")
   point_at_column(tab, 4)
   tab.press("enter")
   expect needs(tab) == "0 3 2 4 2 1" and panel_title(tab) == "23:00–23:30"
@@ -69,7 +70,7 @@ test "a figure that's being typed goes to its own half hour, wherever the pointe
 
 test "typing a figure adds a point, which can be removed" {
   tab = open_short_night()
-  enter(tab, "minutes per call", "10")
+  enter(tab, :minutes, "10")
   expect tab.texts(css(".tone-minutes .handle")) == ["20", "10"]
   tab.click("Remove this point from minutes per call")
   expect tab.texts(css(".tone-minutes .handle")) == ["20"]
@@ -78,9 +79,9 @@ test "typing a figure adds a point, which can be removed" {
 test "the panel stays on the peak's half hour when its point is removed" {
   tab = open_tab("/")
   tab.click("Remove this point from calls per hour")
-  expect panel_title(tab) == "23:00–23:30" and tab.value("calls per hour") == "7.9"
+  expect panel_title(tab) == "23:00–23:30" and shown_in(tab, :calls) == "7.9"
   expect tab.texts(css(".is-need .count")) == ["5"]
-  enter(tab, "calls per hour", "12")
+  enter(tab, :calls, "12")
   expect tab.texts(css(".is-need .count")) == ["6"]
   expect [22, 26].map(at => saved_plan(tab).traffic_at(at).calls) == [120, 94]
 }
@@ -96,15 +97,16 @@ test "after any change in the panel, it stays until she points at or chooses ano
     minutes: starters.curve_through(:minutes, [(21, 10), (22, 200), (23, 10), (24, 150)]),
   })
 
-  field = ".inspector .tone-{each("calls", "minutes")}"
-  expect tab.count(css("{field} :is(input, button, select)")) == 2
+  field = each(Field.calls, Field.minutes)
+  row = ".inspector .tone-{field.name}"
+  expect tab.count(css("{row} :is(input, button, select)")) == 2
   is_pointing = each(false, true)
   if is_pointing { point_at_column(tab, 3) }
   shown = panel_title(tab)
   if each(true, false) {
-    tab.press_in(css("{field} button"), "enter")
+    tab.press_in(css("{row} button"), "enter")
   } else {
-    enter(tab, css("{field} input"), "0.5")
+    enter(tab, field, "0.5")
   }
 
   tab.hover(css("h1"))
@@ -122,9 +124,9 @@ test "after any change in the panel, it stays until she points at or chooses ano
 
 test "figures that are typed are planned with to a tenth, and are kept" {
   tab = open_short_night()
-  enter(tab, "calls per hour", "199.96")
-  enter(tab, "minutes per call", "3.04")
-  enter(tab, "Seconds to answer within", "20")
+  enter(tab, :calls, "199.96")
+  enter(tab, :minutes, "3.04")
+  enter(tab, :seconds, "20")
   tab.reload()
   tab.click("Every half hour as a table")
 
@@ -134,9 +136,9 @@ test "figures that are typed are planned with to a tenth, and are kept" {
 
 test "a figure that's out of range is refused" {
   tab = open_short_night()
-  enter(tab, "minutes per call", each("0", "121", "-3"))
+  enter(tab, :minutes, each("0", "121", "-3"))
   expect tab.is_visible("Choose from 0.5 to 120 minutes per call.")
-  expect tab.value("minutes per call") == "20" and tab.is_disabled("Undo")
+  expect shown_in(tab, :minutes) == "20" and tab.is_disabled("Undo")
 }
 
 test "the chosen half hour stays inside a night that's shortened" {
@@ -149,7 +151,7 @@ test "the chosen half hour stays inside a night that's shortened" {
 
 test "a figure that's typed is kept when a finger taps another half hour on a curve" {
   tab = open_short_night()
-  tab.type("calls per hour", "1.5")
+  type_in(tab, :calls, "1.5")
   plot = css(".tone-minutes .surface")
   box = tab.bounding_box(plot)
   tab.finger_down(plot, box.width * 4.5 / 6.0, box.height * 0.9)

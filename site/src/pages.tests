@@ -58,6 +58,12 @@ pub fn save_booking(tab: BrowserTab, name: Str, start: Str, end: Str) {
   tab.click("Save")
 }
 
+// Gives the booking in the dialog this name, and saves it with Enter.
+pub fn enter_name(tab: BrowserTab, name: Str) {
+  tab.type("Name", name)
+  tab.press("enter")
+}
+
 pub fn add_booking(tab: BrowserTab, name: Str, start: Str, end: Str) {
   tab.click("Add a booking")
   save_booking(tab, name, start, end)
@@ -82,9 +88,4 @@ pub fn figures(tab: BrowserTab) -> List<Text> { tab.texts(css(".figures > div"))
 
 pub fn shifts_shown(tab: BrowserTab) -> List<Text> {
   tab.texts(css(".bar")).map(text => text.replace(" ", ""))
-}
-
-pub fn enter(tab: BrowserTab, field: Str, text: Str) {
-  tab.type(field, text)
-  tab.press("enter")
 }

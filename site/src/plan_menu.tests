@@ -1,9 +1,10 @@
 import csv
 import json
 import test_tabs { css, open_tab }
+import ./entries { enter }
 import ./pages {
-  enter, export_by, is_asking, needs, open_file, open_short_night, open_with_text, saved_plan,
-  saved_text, start_over, type_counts,
+  export_by, is_asking, needs, open_file, open_short_night, open_with_text, saved_plan, saved_text,
+  start_over, type_counts,
 }
 import ./rules/samples
 import ./rules/starters
@@ -18,7 +19,7 @@ test "the shifts are copied as lines of text" {
 
 test "the spreadsheet has the table's figures, and no wait where it's overloaded" {
   tab = open_short_night()
-  enter(tab, "Percent of calls to answer in time", "50")
+  enter(tab, :percent, "50")
   export_by(tab, "Download the table (CSV)")
   rows = csv.rows(tab.downloads()[0].text(), ',')
   expect rows.size == 7 and rows[0][3] == "Needed"
@@ -98,7 +99,7 @@ test "a starter is replaced at once, but one changed figure is asked about each 
   start_over(tab, "With the example")
   expect saved_plan(tab) == starters.example()
 
-  enter(tab, "calls per hour", "20")
+  enter(tab, :calls, "20")
   tab.click("Start your own night")
   expect is_asking(tab)
   tab.press("escape")

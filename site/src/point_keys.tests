@@ -1,5 +1,6 @@
 // Which point the arrow keys and Delete act on.
 import test_tabs { BrowserTab, css, open_tab }
+import ./entries { type_in }
 import ./pages { open_with, saved_plan }
 import ./rules/clock { Night }
 import ./rules/plan
@@ -84,7 +85,7 @@ test "however she takes hold of a point among close ones, the keys act on it" {
   tab = open_crowded(each(1366, 390))
   gesture = each(Gesture.all)
   for at in [22, 23, 27, 22] {
-    if gesture == :click_after_typing { tab.type("minutes per call", "{at}") }
+    if gesture == :click_after_typing { type_in(tab, :minutes, "{at}") }
     (x, y) = middle_of(tab, at)
     match gesture {
       :click | :click_after_typing => pull_down(tab, (x, y), 0.0)
@@ -161,7 +162,7 @@ test "the keys stay with the last point when an undo takes away an earlier one" 
 test "the keys act on the point whose click ends an entry that adds an earlier one" {
   tab = open_crowded(1366)
   tab.click("Earlier half hour")
-  tab.type("calls per hour", "3")
+  type_in(tab, :calls, "3")
   pull_down(tab, middle_of(tab, 27), 0.0)
   expect times(tab) == "20:00 22:30 23:00 23:30 01:30 04:30 07:30"
   check_keys_act_on(tab, 27)

@@ -1,5 +1,6 @@
 import test_tabs { css }
-import ./pages { enter, needs, open_short_night, open_with, shifts_shown }
+import ./entries { enter }
+import ./pages { needs, open_short_night, open_with, shifts_shown }
 import ./rules/clock { Night }
 import ./rules/coverage
 import ./rules/plan { Plan }
@@ -8,8 +9,6 @@ import ./rules/shifts { ShiftRules }
 import ./rules/starters
 
 with test_tabs
-
-const minimum = "Never fewer than this many on duty"
 
 test "the shifts are listed by their start, and drawn over their half hours" {
   tab = open_short_night()
@@ -53,13 +52,13 @@ test "a minimum staffs a night that has no calls" {
 
   expect tab.is_visible("No calls are expected, so nobody has to come in.")
   tab.click("3-hour shifts")
-  enter(tab, minimum, "2")
+  enter(tab, :minimum, "2")
   expect shifts_shown(tab) == ["22:00–01:00×2"] and needs(tab) == "0 0 0 0 0 0"
 }
 
 test "a minimum that makes no sense changes nothing" {
   tab = open_short_night()
-  enter(tab, minimum, each("-1", "100", "1.5", "two", ""))
+  enter(tab, :minimum, each("-1", "100", "1.5", "two", ""))
   expect tab.is_disabled("Undo")
 }
 

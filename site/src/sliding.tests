@@ -1,5 +1,6 @@
 // Dragging a booking's bar.
 import test_tabs { BrowserTab, css, wait }
+import ./entries { type_in }
 import ./pages {
   figures, open_booked_example, open_with, save_in_another_tab, saved_plan, shifts_shown,
 }
@@ -132,7 +133,7 @@ test "a finger's shaky tap chooses a person, and its drag moves the bar unless i
 
 test "an entry that's under way is kept, and so is the drag that ends it" {
   tab = open_booked_example()
-  tab.type("Never fewer than this many on duty", "2")
+  type_in(tab, :minimum, "2")
   pull(tab, 2, 4.0, 8.0)
   tab.pointer_up()
   expect saved_plan(tab).minimum_on_duty == 2 and spans(tab)[2] == "22:00–02:00"

@@ -1,5 +1,6 @@
 import test_tabs { css }
-import ./pages { enter, open_short_night }
+import ./entries { enter }
+import ./pages { open_short_night }
 
 with test_tabs
 
@@ -19,7 +20,7 @@ test "the table has each half hour's figures" {
 
 test "an overloaded half hour has no wait in the table" {
   tab = open_short_night()
-  enter(tab, "Percent of calls to answer in time", "50")
+  enter(tab, :percent, "50")
   tab.click("Every half hour as a table")
   expect tab.texts(css("tbody tr"))[1] == "22:30–23:00 3 20 2 2 68% 6.7 min Overloaded"
 }

@@ -1,9 +1,9 @@
 // What's saved in one tab mustn't be erased from another.
 import json
 import test_tabs { BrowserTab, css, open_tab }
+import ./entries { enter, shown_in }
 import ./pages {
-  enter, needs, open_short_night, open_with, save_in_another_tab, saved_text, start_over,
-  type_counts,
+  needs, open_short_night, open_with, save_in_another_tab, saved_text, start_over, type_counts,
 }
 import ./rules/clock { Night }
 import ./rules/counts
@@ -17,7 +17,7 @@ test "a tab that slept through another's change doesn't put its old plan back" {
   save_in_another_tab(tab, Plan { ..samples.short_night(), minimum_on_duty: 5 }, is_heard: false)
   tab.click("3-hour shifts")
   tab.reload()
-  expect tab.value("Never fewer than this many on duty") == "5"
+  expect shown_in(tab, :minimum) == "5"
 }
 
 type Step =
@@ -37,7 +37,7 @@ fn take_step(tab: BrowserTab, step: Step) {
     :setting => tab.click("3-hour shifts")
     :no_changeovers => tab.click("No changeovers between")
     :opening_hours => tab.type("The line opens at", "00:00")
-    :figure => enter(tab, "calls per hour", "9")
+    :figure => enter(tab, :calls, "9")
     :arrow_key => tab.press_in("Calls per hour at 23:00", "up")
     :drag => tab.drag("Calls per hour at 23:00", "Calls per hour at 23:30")
     :counts => {

@@ -1,27 +1,19 @@
 // A field takes effect when it's left, which a mouse and a finger do in different ways.
 import test_tabs { BrowserTab, css, open_blank_tab, open_tab }
-import ./pages { enter, open_short_night, save_in_another_tab, saved_plan }
+import ./entries { Field, enter, planned, shown_in, type_in }
+import ./pages { open_short_night, save_in_another_tab, saved_plan }
 import ./rules/plan { Plan }
 import ./rules/samples
 
 with test_tabs
 
-pub table Field | label: Str                           | entry: Int {
-  calls         | "calls per hour"                     | 9
-  minutes       | "minutes per call"                   | 10
-  percent       | "Percent of calls to answer in time" | 95
-  seconds       | "Seconds to answer within"           | 20
-  minimum       | "Never fewer than this many on duty" | 3
-}
-
-pub fn planned(plan: Plan, field: Field) -> Int {
-  match field {
-    :calls => plan.traffic_at(22).calls / 10
-    :minutes => plan.traffic_at(22).minutes / 10
-    :percent => plan.target.percent
-    :seconds => plan.target.seconds
-    :minimum => plan.minimum_on_duty
-  }
+// A figure that the field takes, and that the short night doesn't have.
+table new_figure(field: Field) -> Int {
+  :calls   => 9
+  :minutes => 10
+  :percent => 95
+  :seconds => 20
+  :minimum => 3
 }
 
 table refusal(field: Field) -> Str {
@@ -43,9 +35,9 @@ test "a refused entry is told what would do" {
     (Field.percent, "100", "80"), (Field.seconds, "1.5", "60"), (Field.minimum, "abc", "1"),
     (Field.calls, "abc", "16"), (Field.minutes, "abc", "17.2"),
   ] {
-    enter(tab, field.label, entry)
+    enter(tab, field, entry)
     expect notices(tab) == [refusal(field)]
-    expect tab.value(field.label) == value and tab.is_disabled("Undo")
+    expect shown_in(tab, field) == value and tab.is_disabled("Undo")
     tab.click("Dismiss")
   }
 }
@@ -65,12 +57,12 @@ test "every field takes just what its notice names, and refuses the rest with th
   tab = open_short_night()
   expect tab.count(css("input[inputmode]")) == Field.all.size
   (taken, refused) = edges(field)
-  before = tab.value(field.label)
+  before = shown_in(tab, field)
   for entry in "{refused} abc  1,000 7% NaN 1e999 99999999999999999999".split(' ') {
     for key in ["enter", "tab"] {
-      tab.type(field.label, entry)
+      type_in(tab, field, entry)
       tab.press(key)
-      expect tab.value(field.label) == before
+      expect shown_in(tab, field) == before
       tab.focus("Export")
       expect notices(tab) == [refusal(field)] and tab.is_disabled("Undo")
       tab.click("Dismiss")
@@ -78,28 +70,28 @@ test "every field takes just what its notice names, and refuses the rest with th
   }
 
   for entry in taken.words() {
-    enter(tab, field.label, entry)
-    expect tab.value(field.label) == entry and notices(tab).is_empty()
+    enter(tab, field, entry)
+    expect shown_in(tab, field) == entry and notices(tab).is_empty()
   }
 
   for _ in 0..2 {
     if tab.is_enabled("Undo") { tab.click("Undo") }
   }
 
-  expect tab.value(field.label) == before and saved_plan(tab) == samples.short_night()
+  expect shown_in(tab, field) == before and saved_plan(tab) == samples.short_night()
 }
 
 test "a number can be written as it is in the browser's language" {
   tab = open_blank_tab()
   tab.set_language("de")
   tab.visit("/")
-  enter(tab, Field.calls.label, "7,5")
-  enter(tab, Field.seconds.label, " ٢٠ ")
+  enter(tab, :calls, "7,5")
+  enter(tab, :seconds, " ٢٠ ")
   expect saved_plan(tab).traffic_at(22).calls == 75 and saved_plan(tab).target.seconds == 20
 
   // There this could be one or a thousand.
   for field in [Field.calls, Field.seconds] {
-    enter(tab, field.label, "1.000")
+    enter(tab, field, "1.000")
     expect notices(tab) == [refusal(field)]
     tab.click("Dismiss")
   }
@@ -107,13 +99,13 @@ test "a number can be written as it is in the browser's language" {
 
 test "an entry that's under way outlasts another tab's change to its field, but not a reload" {
   tab = open_short_night()
-  tab.type(Field.minimum.label, "3")
+  type_in(tab, :minimum, "3")
   save_in_another_tab(tab, Plan { ..samples.short_night(), minimum_on_duty: 5 })
   tab.press("enter")
   expect saved_plan(tab).minimum_on_duty == 3
-  tab.type(Field.minimum.label, "4")
+  type_in(tab, :minimum, "4")
   tab.reload()
-  expect tab.value(Field.minimum.label) == "{saved_plan(tab).minimum_on_duty}"
+  expect shown_in(tab, :minimum) == "{saved_plan(tab).minimum_on_duty}"
 }
 
 type Gesture = mouse_drag | finger_tap | finger_drag
@@ -122,7 +114,7 @@ test "whatever is typed is planned with, once she goes on to a curve" {
   set_time_limit(120s)
   (field, gesture) = (each(Field.all), each(Gesture.all))
   tab = open_short_night()
-  tab.type(field.label, "{field.entry}")
+  type_in(tab, field, "{new_figure(field)}")
 
   // This is the point at 23:30, and the figures were typed for 23:00.
   plot = css(".tone-calls .surface")
@@ -139,5 +131,5 @@ test "whatever is typed is planned with, once she goes on to a curve" {
     tab.finger_up()
   }
 
-  expect planned(saved_plan(tab), field) == field.entry
+  expect planned(saved_plan(tab), field) == new_figure(field)
 }

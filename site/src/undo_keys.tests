@@ -2,14 +2,11 @@
 // fields, which the simulated one doesn't, so these tests measure something to be run in Chromium.
 import random
 import test_tabs { BrowserTab, css, open_tab }
-import ./pages { enter, open_short_night, panel_title, saved_plan }
+import ./entries { Field, enter, planned, shown_in, type_in }
+import ./pages { open_short_night, panel_title, saved_plan }
 import ./rules/starters
-import ./typing { Field, planned }
 
 with test_tabs
-
-const percent = "Percent of calls to answer in time"
-const seconds = "Seconds to answer within"
 
 fn in_chromium(tab: BrowserTab) -> BrowserTab {
   _ = tab.bounding_box(css("h1"))
@@ -19,7 +16,8 @@ fn in_chromium(tab: BrowserTab) -> BrowserTab {
 // The target, once it's known that the fields show the one that's saved.
 fn target(tab: BrowserTab) -> Text {
   saved = saved_plan(tab).target
-  expect (tab.value(percent), tab.value(seconds)) == ("{saved.percent}", "{saved.seconds}")
+  expect (shown_in(tab, :percent), shown_in(tab, :seconds))
+    == ("{saved.percent}", "{saved.seconds}")
   "{saved.percent}% in {saved.seconds}"
 }
 
@@ -28,7 +26,7 @@ fn outcome(tab: BrowserTab) -> Text { tab.texts(css(".figures b"))[..3].join(" "
 
 test "Ctrl+Z in a dialog leaves the percent alone, and Undo then shows the old one" {
   tab = in_chromium(open_tab("/"))
-  enter(tab, percent, "95")
+  enter(tab, :percent, "95")
   tab.click(each("Add a booking", "Add counts"))
   tab.press("ctrl+z")
   tab.click("Cancel")
@@ -52,16 +50,16 @@ test "Ctrl+Z in the question over the counts leaves their undo steps alone" {
 test "in a number field, Ctrl+Z drops an entry or else undoes, and Ctrl+Shift+Z redoes" {
   tab = in_chromium(open_tab("/"))
   modifier = each("ctrl", "meta")
-  enter(tab, percent, "95")
-  enter(tab, seconds, "20")
+  enter(tab, :percent, "95")
+  enter(tab, :seconds, "20")
   tab.press("{modifier}+z")
   expect target(tab) == "95% in 60"
   tab.press("{modifier}+z")
   expect target(tab) == "80% in 60"
   tab.press("{modifier}+shift+z")
-  expect target(tab) == "95% in 60" and tab.is_focused(seconds)
+  expect target(tab) == "95% in 60" and tab.is_focused(Field.seconds.label)
 
-  tab.type(seconds, "30")
+  type_in(tab, :seconds, "30")
   tab.press("{modifier}+z")
   expect target(tab) == "95% in 60"
   tab.click(css("h1"))
@@ -72,15 +70,15 @@ test "in a number field, Ctrl+Z drops an entry or else undoes, and Ctrl+Shift+Z 
 
 test "after a dropped entry and an undo, leaving changes nothing, and the undone figure can be typed" {
   tab = in_chromium(open_tab("/"))
-  field = Field.minutes.label
+  field = Field.minutes
   enter(tab, field, "10")
-  tab.type(field, "12")
+  type_in(tab, field, "12")
   for _ in 0..2 { tab.press("ctrl+z") }
 
   is_typed_again = each(false, true)
-  if is_typed_again { tab.type(field, "10") }
+  if is_typed_again { type_in(tab, field, "10") }
   tab.press(each("enter", "tab"))
-  expect tab.value(field) == if is_typed_again { "10" } else { "17.2" }
+  expect shown_in(tab, field) == if is_typed_again { "10" } else { "17.2" }
   expect (saved_plan(tab) == starters.example()) == not is_typed_again
 }
 
@@ -119,16 +117,16 @@ fn take_step(tab: BrowserTab, edit model: Model, step: Step, field: Field, numbe
 
   match step {
     :enter | :type => {
-      tab.type(field.label, "{number}")
+      type_in(tab, field, "{number}")
       model.entry = (field, number)
       if step == :enter {
         tab.press("enter")
         model.end_entry()
       }
     }
-    :enter_the_same => enter(tab, field.label, tab.value(field.label))
+    :enter_the_same => enter(tab, field, shown_in(tab, field))
     :type_nonsense => {
-      tab.type(field.label, "x")
+      type_in(tab, field, "x")
       model.entry = (field, none)
     }
     :undo => {
@@ -167,7 +165,7 @@ test "whatever she types, undoes and redoes, the plan is one that she had, and t
     plan = saved_plan(tab)
     expect Field.all.map(it => planned(plan, it)) == model.had[model.now]
     for other in Field.all {
-      expect model.entry?.0 == other or tab.value(other.label) == "{planned(plan, other)}"
+      expect model.entry?.0 == other or shown_in(tab, other) == "{planned(plan, other)}"
     }
   }
 }
