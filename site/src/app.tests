@@ -1,6 +1,7 @@
 import test_tabs { css, open_tab }
 import ./entries { enter }
 import ./pages { call_points, figures, needs, open_booked_example, open_short_night }
+import ./pointer { calls_chart }
 
 with test_tabs
 
@@ -27,7 +28,7 @@ test "a curve is drawn through the middle of each half hour, at its value" {
   expect line.contains(" 1.5,30.0 ") and line.contains(" 2.5,120.0 ")
   expect tab.attribute(css(".tone-calls .drawing"), "viewBox") == "0 0 6 150"
 
-  plot = tab.bounding_box(css(".tone-calls .surface"))
+  plot = tab.bounding_box(calls_chart)
   peak = tab.bounding_box("Calls per hour at 23:00")
   expect (peak.x + peak.width / 2.0).is_near(plot.x + plot.width * 2.5 / 6.0, 1.0)
   expect (peak.y + peak.height / 2.0).is_near(plot.y + plot.height * 0.2, 1.0)

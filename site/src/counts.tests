@@ -1,6 +1,7 @@
 import json
 import test_tabs { BrowserTab, css, open_tab }
 import ./pages { call_points, needs, open_file, open_short_night, saved_plan, type_counts }
+import ./pointer { calls_chart }
 import ./rules/counts { Count }
 import ./rules/plan { Plan }
 import ./rules/starters
@@ -23,7 +24,7 @@ test "counts are drawn at their time and their rate, and don't change the need" 
   expect tab.count(css(".tone-calls .mark")) == 2 and tab.count(css(".tone-minutes .mark")) == 1
 
   // Nine calls in a half hour are 18 an hour, which stretches the axis to 25.
-  plot = tab.bounding_box(css(".tone-calls .surface"))
+  plot = tab.bounding_box(calls_chart)
   mark = tab.bounding_boxes(css(".tone-calls .mark"))[1]
   expect (mark.x + 3.0).is_near(plot.x + plot.width * 4.5 / 6.0, 1.0)
   expect (mark.y + 3.0).is_near(plot.y + plot.height * (1.0 - 18.0 / 25.0), 1.0)

@@ -1,29 +1,18 @@
+// Dragging a curve's point.
 import test_tabs { BrowserTab, css, open_tab }
 import ./pages { call_points, figures, needs, open_short_night, open_with, panel_title, saved_plan }
+import ./pointer {
+  calls_at, click_at, drag, finger_drag, minutes_chart, move_finger, place_in, point_at, pull,
+  put_finger, tap_at,
+}
 import ./rules/plan { Plan }
 import ./rules/samples
 import ./rules/starters
 
 with test_tabs
 
-const calls_plot = css(".tone-calls .surface")
-
-// The short night has six columns, and its calls are on an axis of 15.
-fn place(tab: BrowserTab, column: Int, calls_an_hour: F64) -> (F64, F64) {
-  box = tab.bounding_box(calls_plot)
-  ((F64(column) + 0.5) / 6.0 * box.width, (1.0 - calls_an_hour / 15.0) * box.height)
-}
-
-fn point_at(tab: BrowserTab, column: Int, calls_an_hour: F64) {
-  (x, y) = place(tab, column, calls_an_hour)
-  tab.point_at(calls_plot, x, y)
-}
-
 fn pull_peak_down(tab: BrowserTab) {
-  point_at(tab, 2, 12.0)
-  tab.pointer_down()
-  point_at(tab, 2, 9.0)
-  point_at(tab, 2, 3.0)
+  pull(tab, [12.0, 9.0, 3.0].map(calls_an_hour => calls_at(tab, 2, calls_an_hour)))
 }
 
 test "the need follows a drag, which is saved, and undone in one step" {
@@ -43,9 +32,7 @@ test "the need follows a drag, which is saved, and undone in one step" {
 
 test "a point that's pushed past the top stretches the axis" {
   tab = open_short_night()
-  point_at(tab, 2, 12.0)
-  tab.pointer_down()
-  point_at(tab, 2, 21.0)
+  pull(tab, [calls_at(tab, 2, 12.0), calls_at(tab, 2, 21.0)])
   expect call_points(tab) == "0 3 21 6 1.5 0.5"
   expect tab.attribute(css(".tone-calls .drawing"), "viewBox") == "0 0 6 210"
 }
@@ -62,7 +49,7 @@ test "Escape or Undo abandons a drag" {
   tab = open_short_night()
   pull_peak_down(tab)
   tab.press(each("escape", "ctrl+z"))
-  point_at(tab, 2, 5.0)
+  point_at(tab, calls_at(tab, 2, 5.0))
   tab.pointer_up()
   expect call_points(tab) == "0 3 12 6 1.5 0.5" and tab.is_disabled("Undo")
 }
@@ -77,9 +64,8 @@ test "leaving the window abandons a drag" {
 
 test "a touch that's interrupted changes nothing" {
   tab = open_short_night()
-  (x, y) = place(tab, 2, 12.0)
-  tab.finger_down(calls_plot, x, y)
-  tab.finger_move(calls_plot, x, place(tab, 2, 3.0).1)
+  put_finger(tab, calls_at(tab, 2, 12.0))
+  move_finger(tab, calls_at(tab, 2, 3.0))
   expect needs(tab) == "0 3 3 4 2 1"
   tab.cancel_touch()
   expect needs(tab) == "0 3 7 4 2 1" and tab.is_disabled("Undo")
@@ -87,52 +73,39 @@ test "a touch that's interrupted changes nothing" {
 
 test "a second finger doesn't take over a drag, and the first doesn't go on with it" {
   tab = open_short_night()
-  (x, y) = place(tab, 2, 12.0)
-  (other_x, other_y) = place(tab, 3, 6.0)
-  tab.finger_down(calls_plot, x, y)
-  tab.finger_down(calls_plot, other_x, other_y, finger: 2)
-  tab.finger_move(calls_plot, other_x, y, finger: 2)
+  put_finger(tab, calls_at(tab, 2, 12.0))
+  put_finger(tab, calls_at(tab, 3, 6.0), finger: 2)
+  move_finger(tab, calls_at(tab, 3, 12.0), finger: 2)
   tab.finger_up(finger: 2)
-  tab.finger_move(calls_plot, x, other_y)
+  move_finger(tab, calls_at(tab, 2, 6.0))
   tab.finger_up()
   expect call_points(tab) == "0 3 12 6 1.5 0.5" and tab.is_disabled("Undo")
 }
 
 test "a click on a chart leaves its curve alone, and a drag there adds a point" {
   tab = open_short_night()
-  plot = css(".tone-minutes .surface")
-  box = tab.bounding_box(plot)
-  tab.point_at(plot, box.width * 0.6, box.height * 0.5)
-  tab.pointer_down()
-  tab.pointer_up()
+  bare = place_in(tab, minutes_chart, 0.6, 0.5)
+  click_at(tab, bare)
   expect tab.is_disabled("Undo")
 
-  tab.pointer_down()
-  tab.point_at(plot, box.width * 0.6, box.height * 0.8)
-  tab.pointer_up()
+  drag(tab, bare, place_in(tab, minutes_chart, 0.6, 0.8))
   expect tab.texts(css(".tone-minutes .handle")) == ["20", "5"]
   expect tab.is_visible("Typical call length at 23:30")
 }
 
 test "a finger taps a half hour, and drags the ring there to add a point" {
   tab = open_short_night()
-  plot = css(".tone-minutes .surface")
-  box = tab.bounding_box(plot)
-  x = box.width * 4.5 / 6.0
-  tab.finger_down(plot, x, box.height * 0.9)
-  tab.finger_up()
-  tab.finger_down(plot, x, box.height * 0.2)
-  tab.finger_move(plot, x, box.height * 0.8)
-  tab.finger_up()
+  across = 4.5 / 6.0
+  tap_at(tab, place_in(tab, minutes_chart, across, 0.9))
+  ring = place_in(tab, minutes_chart, across, 0.2)
+  finger_drag(tab, ring, place_in(tab, minutes_chart, across, 0.8))
   expect tab.attribute("Typical call length at 00:00", "aria-valuenow") == "5"
 }
 
 test "a tap that slides a little doesn't pull the curve down to the finger" {
   tab = open_short_night()
-  (x, y) = place(tab, 2, 3.0)
-  tab.finger_down(calls_plot, x, y)
-  tab.finger_move(calls_plot, x, y + 6.0)
-  tab.finger_up()
+  low = calls_at(tab, 2, 3.0)
+  finger_drag(tab, low, low.plus(down: 6.0))
   expect needs(tab) == "0 3 7 4 2 1"
 }
 
@@ -141,11 +114,9 @@ test "a touch that the browser takes for a tap changes nothing, on a point or of
   set_time_limit(120s)
   tab = open_short_night()
   for calls_an_hour in [12.0, 3.0] {
-    (x, y) = place(tab, 2, calls_an_hour)
+    place = calls_at(tab, 2, calls_an_hour)
     for (across, down) in [(5.0, 0.0), (-14.0, 0.0), (0.0, 14.0), (0.0, -9.0), (10.0, -10.0)] {
-      tab.finger_down(calls_plot, x, y)
-      tab.finger_move(calls_plot, x + across, y + down)
-      tab.finger_up()
+      finger_drag(tab, place, place.plus(across: across, down: down))
       expect call_points(tab) == "0 3 12 6 1.5 0.5" and tab.is_disabled("Undo")
     }
   }
@@ -153,10 +124,10 @@ test "a touch that the browser takes for a tap changes nothing, on a point or of
 
 test "a finger that has begun a drag can still settle a point just beside where it was" {
   tab = open_short_night()
-  (x, y) = place(tab, 2, 12.0)
-  tab.finger_down(calls_plot, x, y)
-  tab.finger_move(calls_plot, x, y + 30.0)
-  tab.finger_move(calls_plot, x, place(tab, 2, 11.5).1)
+  peak = calls_at(tab, 2, 12.0)
+  put_finger(tab, peak)
+  move_finger(tab, peak.plus(down: 30.0))
+  move_finger(tab, calls_at(tab, 2, 11.5))
   tab.finger_up()
   expect call_points(tab) == "0 3 11.5 6 1.5 0.5"
 }

@@ -1,6 +1,7 @@
 import test_tabs { BrowserTab, css, open_tab }
 import ./entries { Field, enter, shown_in, type_in }
 import ./pages { needs, open_short_night, open_with, panel_title, saved_plan }
+import ./pointer { minutes_chart, place_in, point_at, tap_at }
 import ./rules/plan { Plan }
 import ./rules/samples
 import ./rules/starters
@@ -10,7 +11,7 @@ with test_tabs
 const staircase = css(".tone-need .plot")
 
 fn point_at_column(tab: BrowserTab, column: Int) {
-  tab.point_at(staircase, (F64(column) + 0.5) / 6.0 * tab.bounding_box(staircase).width, 20.0)
+  point_at(tab, place_in(tab, staircase, (F64(column) + 0.5) / 6.0, 0.0).plus(down: 20.0))
 }
 
 // The shares and the waits here were worked out separately, with 60-digit decimals.
@@ -152,9 +153,6 @@ test "the chosen half hour stays inside a night that's shortened" {
 test "a figure that's typed is kept when a finger taps another half hour on a curve" {
   tab = open_short_night()
   type_in(tab, :calls, "1.5")
-  plot = css(".tone-minutes .surface")
-  box = tab.bounding_box(plot)
-  tab.finger_down(plot, box.width * 4.5 / 6.0, box.height * 0.9)
-  tab.finger_up()
+  tap_at(tab, place_in(tab, minutes_chart, 4.5 / 6.0, 0.9))
   expect needs(tab) == "0 3 2 4 2 1" and panel_title(tab) == "00:00–00:30"
 }

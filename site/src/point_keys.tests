@@ -2,13 +2,14 @@
 import test_tabs { BrowserTab, css, open_tab }
 import ./entries { type_in }
 import ./pages { open_with, saved_plan }
+import ./pointer {
+  Place, calls_chart, click_at, drag_down, finger_drag, middle_of, place_in, pull, tap_at,
+}
 import ./rules/clock { Night }
 import ./rules/plan
 import ./rules/starters
 
 with test_tabs
-
-const plot = css(".tone-calls .surface")
 
 // The example with a point at 23:30, in a window where that's close to the one at 23:00.
 fn open_crowded(width: Int) -> BrowserTab {
@@ -24,40 +25,31 @@ fn times(tab: BrowserTab) -> Text {
   saved_plan(tab).calls.points.map(point => clock.time_of(point.at)).join(" ")
 }
 
-fn middle_of(tab: BrowserTab, at: Int) -> (F64, F64) {
-  box = tab.bounding_box(plot)
-  point = tab.bounding_box("Calls per hour at {clock.time_of(at)}")
-  (point.x + point.width / 2.0 - box.x, point.y + point.height / 2.0 - box.y)
+fn calls_point(tab: BrowserTab, at: Int) -> Place {
+  middle_of(tab, "Calls per hour at {clock.time_of(at)}", frame: calls_chart)
 }
 
 // A place near the top of the chart at 03:00, where there's no point.
-fn bare_place(tab: BrowserTab) -> (F64, F64) {
+fn bare_place(tab: BrowserTab) -> Place {
   night = saved_plan(tab).night
-  ((30.5 - F64(night.first())) / F64(night.size()) * tab.bounding_box(plot).width, 20.0)
-}
-
-// With no distance, this is a click.
-fn pull_down(tab: BrowserTab, from: (F64, F64), distance: F64) {
-  tab.point_at(plot, from.0, from.1)
-  tab.pointer_down()
-  tab.point_at(plot, from.0, from.1 + distance)
-  tab.pointer_up()
+  across = (30.5 - F64(night.first())) / F64(night.size())
+  place_in(tab, calls_chart, across, 0.0).plus(down: 20.0)
 }
 
 test "Delete and Down act on the point that was clicked, dragged or added" {
   tab = open_crowded(each(1366, 390))
-  pull_down(tab, middle_of(tab, 22), 0.0)
+  click_at(tab, calls_point(tab, 22))
   tab.press("delete")
   expect times(tab) == "20:00 23:30 01:30 04:30 07:30"
 
   tab.click("Undo")
-  pull_down(tab, middle_of(tab, 22), 30.0)
+  drag_down(tab, calls_point(tab, 22), 30.0)
   var expected = saved_plan(tab)
   expected.set_figure(:calls, 22, expected.calls.tenths_at(22) - 5)
   tab.press("down")
   expect saved_plan(tab) == expected
 
-  pull_down(tab, bare_place(tab), 20.0)
+  drag_down(tab, bare_place(tab), 20.0)
   expect times(tab) == "20:00 23:00 23:30 01:30 03:00 04:30 07:30"
   tab.press("delete")
   expect saved_plan(tab) == expected
@@ -86,15 +78,12 @@ test "however she takes hold of a point among close ones, the keys act on it" {
   gesture = each(Gesture.all)
   for at in [22, 23, 27, 22] {
     if gesture == :click_after_typing { type_in(tab, :minutes, "{at}") }
-    (x, y) = middle_of(tab, at)
+    point = calls_point(tab, at)
     match gesture {
-      :click | :click_after_typing => pull_down(tab, (x, y), 0.0)
-      :drag => pull_down(tab, (x, y), 6.0)
-      :tap | :finger_drag => {
-        tab.finger_down(plot, x, y)
-        if gesture == :finger_drag { tab.finger_move(plot, x, y + 20.0) }
-        tab.finger_up()
-      }
+      :click | :click_after_typing => click_at(tab, point)
+      :drag => drag_down(tab, point, 6.0)
+      :tap => tap_at(tab, point)
+      :finger_drag => finger_drag(tab, point, point.plus(down: 20.0))
     }
 
     check_keys_act_on(tab, at)
@@ -117,8 +106,8 @@ test "the keys stay with that point as the curve changes, and never pass to anot
   set_time_limit(120s)
   tab = open_crowded(1366)
   tab.press_in("Calls per hour at 20:00", "delete")
-  (x, y) = middle_of(tab, 27)
-  pull_down(tab, (x, y), 0.0)
+  point = calls_point(tab, 27)
+  click_at(tab, point)
   var expected: Int? = 27
   upset = each(Upset.all)
   match upset {
@@ -127,8 +116,7 @@ test "the keys stay with that point as the curve changes, and never pass to anot
       if upset == :move_undone { tab.press("ctrl+z") } else { expected = 26 }
     }
     :dragged_sideways | :drag_abandoned => {
-      tab.pointer_down()
-      tab.point_at(plot, bare_place(tab).0, y)
+      pull(tab, [point, Place { ..point, x: bare_place(tab).x }])
       if upset == :drag_abandoned { tab.press("escape") } else { expected = 30 }
       tab.pointer_up()
     }
@@ -139,7 +127,7 @@ test "the keys stay with that point as the curve changes, and never pass to anot
       if upset == :delete_undone { tab.press("ctrl+z") } else { expected = none }
     }
     :clicked_off_it => {
-      pull_down(tab, (x, 5.0), 0.0)
+      click_at(tab, Place { ..point, y: 5.0 })
       expected = none
     }
     :went_to_a_button => {
@@ -153,8 +141,8 @@ test "the keys stay with that point as the curve changes, and never pass to anot
 
 test "the keys stay with the last point when an undo takes away an earlier one" {
   tab = open_crowded(1366)
-  pull_down(tab, bare_place(tab), 20.0)
-  pull_down(tab, middle_of(tab, 39), 0.0)
+  drag_down(tab, bare_place(tab), 20.0)
+  click_at(tab, calls_point(tab, 39))
   tab.press("ctrl+z")
   check_keys_act_on(tab, 39)
 }
@@ -163,7 +151,7 @@ test "the keys act on the point whose click ends an entry that adds an earlier o
   tab = open_crowded(1366)
   tab.click("Earlier half hour")
   type_in(tab, :calls, "3")
-  pull_down(tab, middle_of(tab, 27), 0.0)
+  click_at(tab, calls_point(tab, 27))
   expect times(tab) == "20:00 22:30 23:00 23:30 01:30 04:30 07:30"
   check_keys_act_on(tab, 27)
 }

@@ -2,6 +2,7 @@
 import test_tabs { BrowserTab, css, open_blank_tab, open_tab }
 import ./entries { Field, enter, planned, shown_in, type_in }
 import ./pages { open_short_night, save_in_another_tab, saved_plan }
+import ./pointer { calls_at, drag_down, finger_drag, tap_at }
 import ./rules/plan { Plan }
 import ./rules/samples
 
@@ -117,18 +118,11 @@ test "whatever is typed is planned with, once she goes on to a curve" {
   type_in(tab, field, "{new_figure(field)}")
 
   // This is the point at 23:30, and the figures were typed for 23:00.
-  plot = css(".tone-calls .surface")
-  box = tab.bounding_box(plot)
-  (x, y) = (box.width * 3.5 / 6.0, box.height * 0.6)
-  if gesture == :mouse_drag {
-    tab.point_at(plot, x, y)
-    tab.pointer_down()
-    tab.point_at(plot, x, y + 30.0)
-    tab.pointer_up()
-  } else {
-    tab.finger_down(plot, x, y)
-    if gesture == :finger_drag { tab.finger_move(plot, x, y + 30.0) }
-    tab.finger_up()
+  point = calls_at(tab, 3, 6.0)
+  match gesture {
+    :mouse_drag => drag_down(tab, point, 30.0)
+    :finger_tap => tap_at(tab, point)
+    :finger_drag => finger_drag(tab, point, point.plus(down: 30.0))
   }
 
   expect planned(saved_plan(tab), field) == new_figure(field)
