@@ -5,11 +5,9 @@ import ./pages {
   add_booking, copied_shifts, enter_name, export_by, figures, is_asking, needs, open_booked_example,
   open_file, open_with, save_booking, save_in_another_tab, saved_plan, shifts_shown, start_over,
 }
-import ./rules/bookings { Booking }
 import ./rules/clock
-import ./rules/counts
 import ./rules/plan { Plan }
-import ./rules/samples { booked_example, booking }
+import ./rules/samples { booked_example, booking, largest_plan }
 import ./rules/starters
 
 with test_tabs
@@ -230,27 +228,6 @@ test "the bookings are enough just when they also meet the minimum and any spare
   expect not tab.is_visible(enough)
 }
 
-// The longest and busiest night, with the most counts, and the most bookings with the longest
-// names.
-fn largest_plan() -> Plan {
-  var plan = Plan {
-    ..starters.blank(),
-    night: clock.Night { opens: 0, closes: 24 },
-    calls: starters.curve_through(:calls, [(0, 0), (20, 3000), (30, 3000), (47, 10)]),
-    minutes: starters.curve_through(:minutes, [(0, 1200)]),
-    counts: counts.read("22:00-10:00, 3000, 120\n".repeat(1000)).0,
-  }
-
-  for hours in 1..=12 { plan.allow_length(hours, true) }
-
-  for number in 0..100 {
-    (name, start) = ("{"🌙".repeat(38)}{number.zero_pad(2)}", number % 24)
-    _ = plan.bookings.add(Booking { name, start, end: start + 1 + number / 5 }) catch _ { break }
-  }
-
-  plan
-}
-
 test "the largest plan opens from its file, fits a phone, and has room for no more bookings" {
   set_time_limit(120s)
   tab = open_tab("/")
@@ -267,19 +244,4 @@ test "the largest plan opens from its file, fits a phone, and has room for no mo
   enter_name(tab, "Gil")
   expect refusal(tab) == "A plan can hold 100 bookings at most."
   expect saved_plan(tab) == largest_plan()
-}
-
-test "the largest plan gets shifts with no changeovers" {
-  set_time_limit(120s)
-  tab = open_with(largest_plan())
-  tab.click("No changeovers between")
-  starts = tab.texts(css(".bar b"))
-  expect starts.has("00:00") and not starts.any(start => "00:00" < start and start < "06:00")
-}
-
-test "the largest plan gets shifts when changeovers can't be avoided" {
-  set_time_limit(120s)
-  tab = open_with(samples.without_changeovers(largest_plan(), "12:00", "11:30"))
-  expect tab.has_text(css(".tone-shift [role=alert]"), "changeovers couldn't be avoided.")
-  expect tab.count(css(".bar .changeover")) == tab.count(css(".bar"))
 }

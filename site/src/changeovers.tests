@@ -6,7 +6,7 @@ import ./pages {
   open_file, open_with, open_with_text, saved_plan, shifts_shown, start_over,
 }
 import ./rules/clock { Night }
-import ./rules/samples { booked_example, without_changeovers }
+import ./rules/samples { avoiding_changeovers, booked_example, largest_plan }
 import ./rules/starters
 
 with test_tabs
@@ -18,7 +18,7 @@ const alert = css(".tone-shift [role=alert]")
 const shade = css(".no-changeovers")
 
 fn open_six(from: Str, to: Str) -> BrowserTab {
-  open_with(without_changeovers(booked_example(), from, to))
+  open_with(avoiding_changeovers(booked_example(), from, to))
 }
 
 fn times(tab: BrowserTab) -> List<Text> { tab.texts(css(".tone-shift option:checked")) }
@@ -91,7 +91,7 @@ test "each time is a step to undo, and stays while it's off and when the opening
   tab.click(setting)
   tab.type(first_time, "02:00")
   tab.type(second_time, "05:30")
-  expect saved_plan(tab) == without_changeovers(booked_example(), "02:00", "05:30")
+  expect saved_plan(tab) == avoiding_changeovers(booked_example(), "02:00", "05:30")
   expect shifts_shown(tab) == ["20:00–02:00", "22:00–06:00", "23:00–07:00"]
   tab.type("The line opens at", "19:00")
   for _ in 0..2 { tab.click(setting) }
@@ -133,7 +133,7 @@ test "the lists run from noon to noon, and offer no times that are out of order"
 test "a file whose times are out of order or past noon is refused, even if it's off" {
   tab = open_tab("/")
   (from, to) = each((34, 28), (28, 28), (-1, 28), (28, 49))
-  text = json.encode(without_changeovers(starters.example(), "02:00", "05:00"))
+  text = json.encode(avoiding_changeovers(starters.example(), "02:00", "05:00"))
   damage = "{each(true, false)},\"from\":{from},\"to\":{to}"
   open_file(tab, text.replace(`true,"from":28,"to":34`, damage))
   expect tab.is_visible("That file isn't a plan that was saved from this page.")
@@ -166,7 +166,7 @@ test "closing inside the stretch still gets shifts, figures, an absence chart an
 }
 
 fn open_closing_at_two() -> BrowserTab {
-  var plan = without_changeovers(starters.example(), "00:00", "06:00")
+  var plan = avoiding_changeovers(starters.example(), "00:00", "06:00")
   plan.night.closes = 14
   open_with(plan)
 }
@@ -203,7 +203,7 @@ test "a marked shift can be booked like any other, and then doesn't count" {
 }
 
 test "the lengths never bend, and a shift that starts and ends in the stretch counts twice" {
-  var plan = without_changeovers(starters.example(), "00:00", "06:00")
+  var plan = avoiding_changeovers(starters.example(), "00:00", "06:00")
   plan.shift_rules.hours = [4]
   tab = open_with(plan)
   expect totals(tab) == "10 changeovers, 14, 56"
@@ -216,7 +216,7 @@ test "the lengths never bend, and a shift that starts and ends in the stretch co
 }
 
 test "a start at opening time counts, until bookings take its place" {
-  tab = open_with(without_changeovers(starters.example(), "19:00", "21:00"))
+  tab = open_with(avoiding_changeovers(starters.example(), "19:00", "21:00"))
   expect totals(tab) == "4 changeovers, 9, 54"
   for name in ["Ann", "Ben", "Cy"] { add_booking(tab, name, "20:00", "21:00") }
 
@@ -228,7 +228,7 @@ test "a start at opening time counts, until bookings take its place" {
 
 test "the mark is whole on the narrowest bars, and on paper" {
   set_time_limit(120s)
-  var plan = without_changeovers(starters.example(), "12:00", "11:30")
+  var plan = avoiding_changeovers(starters.example(), "12:00", "11:30")
   plan.night = Night { opens: 0, closes: 24 }
   plan.shift_rules.hours = [each(1, 3, 8)]
   tab = open_with(plan)
@@ -239,4 +239,19 @@ test "the mark is whole on the narrowest bars, and on paper" {
     drawn = tab.bounding_boxes(css(".bar .changeover svg"))
     expect drawn.size == shifts_shown(tab).size and drawn.all(mark => mark.width >= 6.0)
   }
+}
+
+test "the largest plan gets shifts with no changeovers" {
+  set_time_limit(120s)
+  tab = open_with(largest_plan())
+  tab.click("No changeovers between")
+  starts = tab.texts(css(".bar b"))
+  expect starts.has("00:00") and not starts.any(start => "00:00" < start and start < "06:00")
+}
+
+test "the largest plan gets shifts when changeovers can't be avoided" {
+  set_time_limit(120s)
+  tab = open_with(avoiding_changeovers(largest_plan(), "12:00", "11:30"))
+  expect tab.has_text(css(".tone-shift [role=alert]"), "changeovers couldn't be avoided.")
+  expect tab.count(css(".bar .changeover")) == tab.count(css(".bar"))
 }

@@ -1,19 +1,15 @@
 // Dragging a curve's point.
-import test_tabs { BrowserTab, css, open_tab }
-import ./pages { call_points, figures, needs, open_short_night, open_with, panel_title, saved_plan }
+import test_tabs { css, open_tab }
+import ./pages { call_points, figures, needs, open_short_night, open_with, saved_plan }
 import ./pointer {
   calls_at, click_at, drag, finger_drag, minutes_chart, move_finger, place_in, point_at, pull,
-  put_finger, tap_at,
+  pull_peak_down, put_finger, tap_at,
 }
 import ./rules/plan { Plan }
 import ./rules/samples
 import ./rules/starters
 
 with test_tabs
-
-fn pull_peak_down(tab: BrowserTab) {
-  pull(tab, [12.0, 9.0, 3.0].map(calls_an_hour => calls_at(tab, 2, calls_an_hour)))
-}
 
 test "the need follows a drag, which is saved, and undone in one step" {
   tab = open_short_night()
@@ -35,14 +31,6 @@ test "a point that's pushed past the top stretches the axis" {
   pull(tab, [calls_at(tab, 2, 12.0), calls_at(tab, 2, 21.0)])
   expect call_points(tab) == "0 3 21 6 1.5 0.5"
   expect tab.attribute(css(".tone-calls .drawing"), "viewBox") == "0 0 6 210"
-}
-
-test "keys do nothing to a point while a drag is under way" {
-  tab = open_short_night()
-  pull_peak_down(tab)
-  tab.press("delete")
-  tab.pointer_up()
-  expect call_points(tab) == "0 3 3 6 1.5 0.5"
 }
 
 test "Escape or Undo abandons a drag" {
@@ -69,17 +57,6 @@ test "a touch that's interrupted changes nothing" {
   expect needs(tab) == "0 3 3 4 2 1"
   tab.cancel_touch()
   expect needs(tab) == "0 3 7 4 2 1" and tab.is_disabled("Undo")
-}
-
-test "a second finger doesn't take over a drag, and the first doesn't go on with it" {
-  tab = open_short_night()
-  put_finger(tab, calls_at(tab, 2, 12.0))
-  put_finger(tab, calls_at(tab, 3, 6.0), finger: 2)
-  move_finger(tab, calls_at(tab, 3, 12.0), finger: 2)
-  tab.finger_up(finger: 2)
-  move_finger(tab, calls_at(tab, 2, 6.0))
-  tab.finger_up()
-  expect call_points(tab) == "0 3 12 6 1.5 0.5" and tab.is_disabled("Undo")
 }
 
 test "a click on a chart leaves its curve alone, and a drag there adds a point" {
@@ -132,24 +109,6 @@ test "a finger that has begun a drag can still settle a point just beside where 
   expect call_points(tab) == "0 3 11.5 6 1.5 0.5"
 }
 
-test "the keys move and remove a point" {
-  tab = open_short_night()
-  tab.press_in("Calls per hour at 23:00", "down")
-  expect call_points(tab) == "0 3 11.5 6 1.5 0.5"
-  tab.press("up")
-  tab.press("up")
-  expect call_points(tab) == "0 3 12.5 6 1.5 0.5"
-  tab.press_in("Calls per hour at 23:30", "delete")
-  tab.press_in("Calls per hour at 23:00", "right")
-  tab.press("right")
-  expect call_points(tab) == "0 3 12.5 1.5 0.5" and tab.is_focused("Calls per hour at 23:30")
-  expect panel_title(tab) == "23:30–00:00"
-
-  tab.press_in("Typical call length at 22:00", "left")
-  tab.press("delete")
-  expect tab.is_visible("Typical call length at 22:00")
-}
-
 test "a change in another tab ends a drag here, and can't be undone from here" {
   tab = open_short_night()
   tab.press_in("Calls per hour at 22:30", "up")
@@ -159,14 +118,6 @@ test "a change in another tab ends a drag here, and can't be undone from here" {
   tab.pointer_up()
   expect call_points(tab) == "0 3.5 12 6.5 1.5 0.5" and call_points(other) == call_points(tab)
   expect tab.is_disabled("Undo")
-}
-
-test "the page still works when the browser can't save" {
-  tab = open_short_night()
-  tab.set_storage_full(true)
-  tab.press_in("Calls per hour at 23:00", "up")
-  tab.press("up")
-  expect call_points(tab) == "0 3 13 6 1.5 0.5"
 }
 
 test "a curve stays under the pointer when its drag leaves no calls to answer" {

@@ -1,7 +1,9 @@
 // More than one finger never changes the plan.
 import test_tabs { BrowserTab, css }
-import ./pages { open_with, saved_plan }
-import ./pointer { drag_down, finger_drag, middle_of, minutes_chart, move_finger, put_finger }
+import ./pages { call_points, open_short_night, open_with, saved_plan }
+import ./pointer {
+  calls_at, drag_down, finger_drag, middle_of, minutes_chart, move_finger, put_finger,
+}
 import ./rules/plan { Plan }
 import ./rules/samples
 import ./rules/starters
@@ -92,4 +94,15 @@ test "a mouse can't drag during a pinch either" {
     drag_down(tab, point, 40.0)
     expect is_untouched(tab) == (finger == 1)
   }
+}
+
+test "a second finger doesn't take over a drag, and the first doesn't go on with it" {
+  tab = open_short_night()
+  put_finger(tab, calls_at(tab, 2, 12.0))
+  put_finger(tab, calls_at(tab, 3, 6.0), finger: 2)
+  move_finger(tab, calls_at(tab, 3, 12.0), finger: 2)
+  tab.finger_up(finger: 2)
+  move_finger(tab, calls_at(tab, 2, 6.0))
+  tab.finger_up()
+  expect call_points(tab) == "0 3 12 6 1.5 0.5" and tab.is_disabled("Undo")
 }

@@ -2,10 +2,7 @@ import csv
 import json
 import test_tabs { css, open_tab }
 import ./entries { enter }
-import ./pages {
-  export_by, is_asking, needs, open_file, open_short_night, open_with_text, saved_plan, saved_text,
-  start_over, type_counts,
-}
+import ./pages { export_by, needs, open_file, open_short_night, saved_plan, saved_text }
 import ./rules/samples
 import ./rules/starters
 
@@ -64,58 +61,4 @@ test "the example says that it's made up, until it's replaced" {
   expect tab.count(css(".tone-calls .mark")) == 18
   tab.click("Start your own night")
   expect tab.count(css(".mark")) == 0 and not tab.is_visible("Start your own night")
-}
-
-test "starting over can be undone" {
-  tab = open_short_night()
-  start_over(tab, each("With a blank night", "With the example"))
-  tab.click("Replace")
-  expect tab.count(css(".stair")) == 24
-  tab.click("Undo")
-  expect needs(tab) == "0 3 7 4 2 1"
-}
-
-test "Start over asks before it takes her counts" {
-  tab = open_tab("/")
-  type_counts(tab, "22:00, 14, 18")
-  tab.click("Use these counts")
-  start_over(tab, "With a blank night")
-  expect is_asking(tab)
-  tab.click("Keep my plan")
-  tab.reload()
-  expect tab.count(css(".tone-calls .mark")) == 1
-
-  start_over(tab, "With a blank night")
-  tab.click("Replace")
-  expect saved_plan(tab) == starters.blank()
-  tab.click("Undo")
-  expect tab.count(css(".tone-calls .mark")) == 1
-}
-
-test "a starter is replaced at once, but one changed figure is asked about each time" {
-  tab = open_tab("/")
-  tab.click("Start your own night")
-  expect saved_plan(tab) == starters.blank()
-  start_over(tab, "With the example")
-  expect saved_plan(tab) == starters.example()
-
-  enter(tab, :calls, "20")
-  tab.click("Start your own night")
-  expect is_asking(tab)
-  tab.press("escape")
-  open_file(tab, "hello")
-  expect tab.is_visible("That file isn't a plan that was saved from this page.")
-  for _ in 0..2 {
-    expect not is_asking(tab)
-    open_file(tab, json.encode(samples.short_night()))
-    expect is_asking(tab)
-    tab.click("Keep my plan")
-  }
-
-  expect tab.attribute("Calls per hour at 23:00", "aria-valuenow") == "20"
-}
-
-test "a saved plan that can't be read is reported" {
-  tab = open_with_text("[")
-  expect tab.is_visible("The saved plan couldn't be read, so this is the example.")
 }

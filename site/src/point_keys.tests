@@ -1,12 +1,12 @@
-// Which point the arrow keys and Delete act on.
-import test_tabs { BrowserTab, css, open_tab }
+// What the arrow keys and Delete do to a curve, and which point they act on.
+import test_tabs { BrowserTab, open_tab }
 import ./entries { type_in }
-import ./pages { open_with, saved_plan }
+import ./pages { call_points, open_short_night, open_with, panel_title, saved_plan }
 import ./pointer {
-  Place, calls_chart, click_at, drag_down, finger_drag, middle_of, place_in, pull, tap_at,
+  Place, calls_chart, click_at, drag_down, finger_drag, middle_of, place_in, pull, pull_peak_down,
+  tap_at,
 }
 import ./rules/clock { Night }
-import ./rules/plan
 import ./rules/starters
 
 with test_tabs
@@ -154,4 +154,30 @@ test "the keys act on the point whose click ends an entry that adds an earlier o
   click_at(tab, calls_point(tab, 27))
   expect times(tab) == "20:00 22:30 23:00 23:30 01:30 04:30 07:30"
   check_keys_act_on(tab, 27)
+}
+
+test "the keys move and remove a point" {
+  tab = open_short_night()
+  tab.press_in("Calls per hour at 23:00", "down")
+  expect call_points(tab) == "0 3 11.5 6 1.5 0.5"
+  tab.press("up")
+  tab.press("up")
+  expect call_points(tab) == "0 3 12.5 6 1.5 0.5"
+  tab.press_in("Calls per hour at 23:30", "delete")
+  tab.press_in("Calls per hour at 23:00", "right")
+  tab.press("right")
+  expect call_points(tab) == "0 3 12.5 1.5 0.5" and tab.is_focused("Calls per hour at 23:30")
+  expect panel_title(tab) == "23:30–00:00"
+
+  tab.press_in("Typical call length at 22:00", "left")
+  tab.press("delete")
+  expect tab.is_visible("Typical call length at 22:00")
+}
+
+test "keys do nothing to a point while a drag is under way" {
+  tab = open_short_night()
+  pull_peak_down(tab)
+  tab.press("delete")
+  tab.pointer_up()
+  expect call_points(tab) == "0 3 3 6 1.5 0.5"
 }

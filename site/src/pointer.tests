@@ -20,11 +20,7 @@ pub fn place_in(tab: BrowserTab, frame: Str, across: F64, down: F64) -> Place {
 
 pub fn middle_of(tab: BrowserTab, target: Str, frame: Str = whole_page) -> Place {
   (box, origin) = (tab.bounding_box(target), tab.bounding_box(frame))
-  Place {
-    frame,
-    x: box.x + box.width / 2.0 - origin.x,
-    y: box.y + box.height / 2.0 - origin.y,
-  }
+  Place { frame, x: box.x + box.width / 2.0 - origin.x, y: box.y + box.height / 2.0 - origin.y }
 }
 
 // A place on the short night's chart of calls, which has six columns and an axis of 15.
@@ -69,4 +65,9 @@ pub fn finger_drag(tab: BrowserTab, from: Place, to: Place) {
 pub fn tap_at(tab: BrowserTab, place: Place) {
   put_finger(tab, place)
   tab.finger_up()
+}
+
+// Takes the short night's peak from 12 calls an hour down to 3, and keeps it held.
+pub fn pull_peak_down(tab: BrowserTab) {
+  pull(tab, [12.0, 9.0, 3.0].map(calls_an_hour => calls_at(tab, 2, calls_an_hour)))
 }

@@ -78,14 +78,14 @@ test "either end can be dragged, but not to the other or past it" {
 }
 
 test "an end can be dragged to a time when there are no changeovers" {
-  tab = open_with(samples.without_changeovers(booked_example(), "02:00", "05:00"))
+  tab = open_with(samples.avoiding_changeovers(booked_example(), "02:00", "05:00"))
   pull_along(tab, 3, 15.85, 14.85)
   tab.pointer_up()
   expect spans(tab)[3] == "21:00–03:30"
 }
 
 test "a bar stays held while its drag makes a changeover unavoidable" {
-  tab = open_with(samples.without_changeovers(booked_example(), "07:00", "09:00"))
+  tab = open_with(samples.avoiding_changeovers(booked_example(), "07:00", "09:00"))
   pull_along(tab, 5, 18.0, 16.0)
   expect tab.has_text(css(".tone-shift [role=alert]"), "couldn't be avoided")
   point_at(tab, in_lane(tab, 5, 19.0))

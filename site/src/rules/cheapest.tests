@@ -200,7 +200,7 @@ test "a plan with bookings gets the cheapest shifts for what they leave" (seed: 
 test "a plan with No changeovers on gets the cheapest of the covers that have the fewest" (
   seed: u32,
 ) {
-  check_cheapest(samples.drawn_plan_without_changeovers(seed))
+  check_cheapest(samples.drawn_plan_avoiding_changeovers(seed))
 }
 
 fn check_cheapest(plan: Plan) {

@@ -1,5 +1,5 @@
 import ./clock { Night }
-import ./samples { drawn_booked_plan, drawn_plan, heads_at, short_night, without_changeovers }
+import ./samples { avoiding_changeovers, drawn_booked_plan, drawn_plan, heads_at, short_night }
 import ./starters { curve_through }
 import ./textbook
 
@@ -164,20 +164,20 @@ fn outline(plan: Plan) -> Text {
 }
 
 test "with no changeovers, the shifts take more hours" {
-  expect outline(without_changeovers(starters.example(), "00:00", "06:00"))
+  expect outline(avoiding_changeovers(starters.example(), "00:00", "06:00"))
     == "20:00–00:00×5 22:00–06:00×2 23:00–07:00×1 00:00–06:00×3 00:00–08:00×1: 70, 17, 91%"
 
   six = samples.booked_example()
-  expect outline(without_changeovers(six, "02:00", "05:00"))
+  expect outline(avoiding_changeovers(six, "02:00", "05:00"))
     == "20:00–02:00×1 22:30–06:30×1 23:00–05:00×1: 57, 4, 88%"
-  expect outline(without_changeovers(six, "02:00", "05:30"))
+  expect outline(avoiding_changeovers(six, "02:00", "05:30"))
     == "20:00–02:00×1 22:00–06:00×1 23:00–07:00×1: 59, 6, 89%"
-  expect outline(without_changeovers(Plan { ..six, keeps_a_spare: true }, "00:30", "05:30"))
+  expect outline(avoiding_changeovers(Plan { ..six, keeps_a_spare: true }, "00:30", "05:30"))
     == "20:00–00:00×2 22:00–06:00×1 23:00–07:00×1 00:00–06:00×1 00:00–08:00×1: 75, 22, 96%"
 }
 
 test "No changeovers does nothing if it's off, or has no time between its two" (seed: u32) {
-  var plan = samples.drawn_plan_without_changeovers(seed)
+  var plan = samples.drawn_plan_avoiding_changeovers(seed)
   edit stretch = plan.shift_rules.no_changeovers
   if each(true, false) { stretch.is_on = false } else { stretch.to = stretch.from + 1 }
   expect of(plan) == of(drawn_booked_plan(seed))
@@ -188,7 +188,7 @@ fn has_a_changeover(plan: Plan) -> Bool {
 }
 
 test "a half hour that takes a changeover to cover gets one only while it lacks someone" {
-  var plan = without_changeovers(short_night(), "00:00", "06:00")
+  var plan = avoiding_changeovers(short_night(), "00:00", "06:00")
   expect has_a_changeover(plan)
   plan.bookings = samples.roster(["Ann 00:00 01:00", "Ben 00:00 00:30"])
   expect staffing(plan) == [0, 3, 7, 4, 2, 1] and not has_a_changeover(plan)
@@ -199,7 +199,7 @@ test "a half hour that takes a changeover to cover gets one only while it lacks 
 test "there's a changeover just when a half hour is out of reach without, by listing every shift" (
   seed: u32,
 ) {
-  plan = samples.drawn_plan_without_changeovers(seed)
+  plan = samples.drawn_plan_avoiding_changeovers(seed)
   (rules, found) = (plan.shift_rules, of(plan))
   var reached = Set<Int>()
   for hours in rules.hours {

@@ -2,6 +2,7 @@
 import random
 import ./bookings { Booking, Roster }
 import ./clock { Night }
+import ./counts
 import ./curve { Curve, Measure }
 import ./erlang { Target }
 import ./plan { Plan }
@@ -49,7 +50,29 @@ pub fn six_volunteers() -> Roster {
 
 pub fn booked_example() -> Plan { Plan { ..starters.example(), bookings: six_volunteers() } }
 
-pub fn without_changeovers(take plan: Plan, from: Str, to: Str) -> Plan {
+// The longest and busiest night, with the most counts, and the most bookings with the longest
+// names.
+pub fn largest_plan() -> Plan {
+  var plan = Plan {
+    ..starters.blank(),
+    night: Night { opens: 0, closes: 24 },
+    calls: curve_through(:calls, [(0, 0), (20, 3000), (30, 3000), (47, 10)]),
+    minutes: curve_through(:minutes, [(0, 1200)]),
+    counts: counts.read("22:00-10:00, 3000, 120\n".repeat(1000)).0,
+  }
+
+  for hours in 1..=12 { plan.allow_length(hours, true) }
+
+  for number in 0..100 {
+    (name, start) = ("{"🌙".repeat(38)}{number.zero_pad(2)}", number % 24)
+    _ = plan.bookings.add(Booking { name, start, end: start + 1 + number / 5 }) catch _ { break }
+  }
+
+  plan
+}
+
+// Turns No changeovers on. The shifts still have any that can't be avoided.
+pub fn avoiding_changeovers(take plan: Plan, from: Str, to: Str) -> Plan {
   plan.shift_rules.no_changeovers = NoChangeovers {
     is_on: true,
     from: clock.read_time(from) else panic("“{from}” isn't a time"),
@@ -95,8 +118,8 @@ pub fn drawn_booked_plan(seed: u32) -> Plan {
   plan
 }
 
-// The same plan again, with no changeovers for up to eight hours, from near or in its night.
-pub fn drawn_plan_without_changeovers(seed: u32) -> Plan {
+// The same plan again, with No changeovers on for up to eight hours, from near or in its night.
+pub fn drawn_plan_avoiding_changeovers(seed: u32) -> Plan {
   var rng = random.new(seed +% 1), plan = drawn_booked_plan(seed)
   from = max(plan.night.first() - 2 + rng.below(plan.night.size() + 2), 0)
   to = min(from + 1 + rng.below(16), 48)

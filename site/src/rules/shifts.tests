@@ -42,13 +42,13 @@ test "there are no shifts if no length fits in the night" {
 // From 22:00 to 03:00, with no changeovers between 23:30 and 01:00.
 const late_night = Night { opens: 10, closes: 15 }
 
-fn without_changeovers(hours: List<ShiftHours>) -> ShiftRules {
+fn late_rules(hours: List<ShiftHours>) -> ShiftRules {
   no_changeovers = NoChangeovers { is_on: true, from: 23, to: 26 }
   ShiftRules { hours, starts_on_the_hour: false, no_changeovers }
 }
 
 test "a shift may start or end at either time, or run through both, but not change over between" {
-  rules = without_changeovers([2])
+  rules = late_rules([2])
   starts = [0, 1, 2, 3, 4, 5, 6]
   expect starts.filter(start => rules.allow(Shift { start, end: start + 4, people: 1 }, late_night))
     == [2, 3, 6]
@@ -56,7 +56,7 @@ test "a shift may start or end at either time, or run through both, but not chan
 
 test "a proposal that changes over too late is mended, unless no length is long enough" {
   (proposal, demand) = ([Shift { start: 4, end: 6, people: 2 }], [0, 0, 0, 0, 2, 0, 0, 0, 0, 0])
-  expect make_sound(proposal, demand, without_changeovers([1, 2]), late_night)
+  expect make_sound(proposal, demand, late_rules([1, 2]), late_night)
     == [Shift { start: 3, end: 7, people: 2 }]
-  expect make_sound(proposal, demand, without_changeovers([1]), late_night) == proposal[..].list()
+  expect make_sound(proposal, demand, late_rules([1]), late_night) == proposal[..].list()
 }
