@@ -1,6 +1,8 @@
 import test_tabs { css, open_tab }
 import ./entries { enter }
-import ./pages { call_points, figures, needs, open_booked_example, open_short_night }
+import ./pages {
+  call_points, copied_shifts, figures, needs, open_booked_example, open_short_night, type_counts,
+}
 import ./pointer { calls_chart }
 
 with test_tabs
@@ -37,6 +39,29 @@ test "a curve is drawn through the middle of each half hour, at its value" {
 }
 
 test "a first visit shows the example" { expect open_tab("/").count(css(".stair")) == 24 }
+
+// README.md walks through this. Twelve covers tie, so it also pins the one that wins.
+test "a night is planned from four counts" {
+  tab = open_tab("/")
+  tab.click("Start your own night")
+  type_counts(tab, "20:00, 6, 14\n22:00, 14, 18\n01:00, 8, 24\n05:00, 2, 15")
+  tab.click("Use these counts")
+  tab.click("Fit calls to the counts")
+  tab.click("Fit minutes to the counts")
+  expect needs(tab) == "3 3 4 5 6 7 7 7 7 7 6 6 5 5 4 3 3 2 2 2 2 2 2 2"
+  expect figures(tab) == [
+    "Most needed 7 first at 22:30",
+    "Shifts to fill 9 from 20:00",
+    "Hours on duty 52 1 spare",
+    "Answered in time 86% of about 81 calls",
+  ]
+
+  expect copied_shifts(tab) == [
+    "20:00–02:00: 2 people", "20:00–04:00: 1 person", "21:00–01:00: 1 person",
+    "21:00–03:00: 1 person", "22:00–02:00: 1 person", "22:30–04:30: 1 person",
+    "02:00–08:00: 2 people",
+  ]
+}
 
 test "the figures add up the night" {
   expect figures(open_short_night()) == [

@@ -215,6 +215,29 @@ test "the lengths never bend, and a shift that starts and ends in the stretch co
   expect tab.texts(alert) == ["Choose at least one shift length."] and shifts_shown(tab).is_empty()
 }
 
+// One other cover ties with the last of these, so this also pins the one that wins.
+test "Start only on the hour never bends either, even if it takes more hours" {
+  var plan = avoiding_changeovers(starters.example(), "22:30", "01:30")
+  plan.shift_rules.hours = [4]
+  tab = open_with(plan)
+  expect totals(tab) == "5 changeovers, 17, 68"
+  half_past = copied_shifts(tab).filter(line => line.contains(":30–"))
+  expect half_past.sum(line => line.words().list()[1].to_int() else 0) == 2
+
+  tab.click("Start only on the hour")
+  expect totals(tab) == "5 changeovers, 18, 72"
+  expect copied_shifts(tab) == [
+    "20:00–00:00: 4 people, changeover at 00:00",
+    "21:00–01:00: 1 person, changeover at 01:00",
+    "22:00–02:00: 6 people",
+    "02:00–06:00: 5 people",
+    "03:00–07:00: 1 person",
+    "04:00–08:00: 1 person",
+  ]
+
+  expect marks(tab) == 2 and tab.count(css(".lanes li:nth-child(-n+2) .changeover svg")) == 2
+}
+
 test "a start at opening time counts, until bookings take its place" {
   tab = open_with(avoiding_changeovers(starters.example(), "19:00", "21:00"))
   expect totals(tab) == "4 changeovers, 9, 54"

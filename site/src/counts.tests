@@ -46,6 +46,17 @@ test "counts with a mistake can't be used until it's mended" {
   expect tab.value("Counts") == "23:00-00:00, 9"
 }
 
+test "only the first three mistakes are listed" {
+  tab = open_tab("/")
+  tab.click("Add counts")
+  for (first, listed) in [("20:15, 3", [1, 2, 3]), ("20:00, 3", [2, 3, 4])] {
+    tab.type("Counts", "{first}\n21:00, lots\n22:00, 301\n23:00, 3, 900\n00:00")
+    expect tab.texts(css(".feedback p")).map(text => Text(text.cut(':').0))
+      == listed.map(line => "Line {line}")
+    expect tab.is_disabled("Use these counts")
+  }
+}
+
 test "a slip at midnight is refused, and isn't taken for a count of thirteen hours" {
   tab = open_tab("/")
   type_counts(tab, "11pm-12pm, 18\n23:00-12:00, 9\n19:30-08:00, 84")

@@ -1,6 +1,6 @@
 import test_tabs { BrowserTab, css, open_tab }
 import ./entries { Field, enter, shown_in, type_in }
-import ./pages { needs, open_short_night, open_with, panel_title, saved_plan }
+import ./pages { call_points, needs, open_short_night, open_with, panel_title, saved_plan }
 import ./pointer { minutes_chart, place_in, point_at, tap_at }
 import ./rules/plan { Plan }
 import ./rules/samples
@@ -75,6 +75,14 @@ test "typing a figure adds a point, which can be removed" {
   expect tab.texts(css(".tone-minutes .handle")) == ["20", "10"]
   tab.click("Remove this point from minutes per call")
   expect tab.texts(css(".tone-minutes .handle")) == ["20"]
+}
+
+test "entering the figure that's there adds no point, however it's spelled" {
+  tab = open_tab("/")
+  tab.click("Earlier half hour")
+  expect panel_title(tab) == "22:30–23:00" and shown_in(tab, :calls) == "15.3"
+  enter(tab, :calls, "15.30")
+  expect call_points(tab) == "7 16 8.5 2.5 0.5" and tab.is_disabled("Undo")
 }
 
 test "the panel stays on the peak's half hour when its point is removed" {

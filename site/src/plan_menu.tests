@@ -1,7 +1,7 @@
 import csv
 import json
 import test_tabs { css, open_tab }
-import ./entries { enter }
+import ./entries { enter, shown_in }
 import ./pages { export_by, needs, open_file, open_short_night, saved_plan, saved_text }
 import ./rules/samples
 import ./rules/starters
@@ -38,6 +38,16 @@ test "a file that isn't a sound plan changes nothing" {
   open_file(tab, damaged)
   expect tab.is_visible("That file isn't a plan that was saved from this page.")
   expect needs(tab) == "0 3 7 4 2 1" and tab.is_disabled("Undo")
+}
+
+test "a plan's file can have 200,000 bytes, and no more" {
+  var plan = starters.example()
+  plan.target.percent = 95
+  (size, percent) = each((200_000, "95"), (200_001, "80"))
+  tab = open_tab("/")
+  open_file(tab, json.encode(plan).pad_end(size))
+  expect shown_in(tab, :percent) == percent
+  expect tab.is_visible("That file isn't a plan that was saved from this page.") == (size > 200_000)
 }
 
 test "a file keeps its bookings, unless they overlap, and an older file opens with none" {

@@ -1,5 +1,5 @@
 // What the arrow keys and Delete do to a curve, and which point they act on.
-import test_tabs { BrowserTab, open_tab }
+import test_tabs { BrowserTab, css, open_tab }
 import ./entries { type_in }
 import ./pages { call_points, open_short_night, open_with, panel_title, saved_plan }
 import ./pointer {
@@ -180,4 +180,21 @@ test "keys do nothing to a point while a drag is under way" {
   tab.press("delete")
   tab.pointer_up()
   expect call_points(tab) == "0 3 3 6 1.5 0.5"
+}
+
+test "Page Up and Page Down move a point ten notches, and Backspace removes it" {
+  tab = open_tab("/")
+  click_at(tab, calls_point(tab, 22))
+  for (key, calls, need) in [
+    ("pageup", "21", "9"), ("pagedown", "16", "8"), ("pagedown", "11", "6"),
+  ] {
+    tab.press(key)
+    expect call_points(tab) == "7 {calls} 8.5 2.5 0.5" and tab.texts(css(".stair b"))[6] == need
+  }
+
+  tab.press("backspace")
+  expect call_points(tab) == "7 8.5 2.5 0.5" and tab.texts(css(".stair b"))[6] == "5"
+  for _ in 0..4 { tab.click("Undo") }
+
+  expect saved_plan(tab) == starters.example() and tab.is_disabled("Undo")
 }

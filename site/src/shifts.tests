@@ -1,6 +1,6 @@
 import test_tabs { css }
 import ./entries { enter }
-import ./pages { needs, open_short_night, open_with, shifts_shown }
+import ./pages { figures, needs, open_short_night, open_with, panel_title, shifts_shown }
 import ./rules/clock { Night }
 import ./rules/coverage
 import ./rules/plan { Plan }
@@ -42,6 +42,28 @@ test "with no length that fits, the page says so and still shows the need" {
   tab.click("4-hour shifts")
   expect tab.is_visible("The line is open for 3 hours, so allow a shift that's no longer.")
   expect shifts_shown(tab).is_empty() and needs(tab) == "0 3 7 4 2 1"
+}
+
+test "a night of one hour takes a shift of one hour, even for under one call" {
+  tab = open_with(starters.blank())
+  tab.type("The line closes at", "21:00")
+  expect tab.is_visible("The line is open for 1 hour, so allow a shift that's no longer.")
+  tab.click("Export")
+  expect tab.is_disabled("Copy the shifts")
+  tab.press("escape")
+  tab.click("Add a booking")
+  expect tab.texts(css("dialog option:checked")) == ["20:00", "21:00"]
+  tab.click("Cancel")
+
+  tab.click("1-hour shifts")
+  expect panel_title(tab) == "20:00–20:30"
+  enter(tab, :calls, "0.3")
+  expect needs(tab) == "1 1" and tab.has_text(css(".reason"), "nonstop work for under 0.1 people")
+  expect figures(tab)[1..] == [
+    "Shifts to fill 1 from 20:00",
+    "Hours on duty 1 0 spare",
+    "Answered in time 89% of under one call",
+  ]
 }
 
 test "a minimum staffs a night that has no calls" {

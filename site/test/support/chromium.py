@@ -36,8 +36,8 @@ class Tab:
                 assert "error" not in reply, reply
                 return reply["result"]
 
-    def run(self, script):
-        reply = self.call("Runtime.evaluate", expression=script, returnByValue=True)
+    def run(self, script, **options):
+        reply = self.call("Runtime.evaluate", expression=script, returnByValue=True, **options)
         assert "exceptionDetails" not in reply, reply
         return reply["result"].get("value")
 
@@ -55,6 +55,21 @@ class Tab:
     def click(self, label):
         expect(lambda: self.is_disabled(label), False)
         self.run(f"{self.button(label)}.click()")
+
+    def resize(self, width, height):
+        size = {"width": width, "height": height, "deviceScaleFactor": 1, "mobile": False}
+        self.call("Emulation.setDeviceMetricsOverride", **size)
+
+    def drag(self, selector, across=0, down=0, button="left", pointer="mouse"):
+        """Drags from an element's middle, and waits for the page to draw what came of it."""
+        box = self.run(f"document.querySelector({selector!r}).getBoundingClientRect().toJSON()")
+        x, y = box["x"] + box["width"] / 2, box["y"] + box["height"] / 2
+        for kind, share in [("mousePressed", 0), ("mouseMoved", 1), ("mouseReleased", 1)]:
+            place = {"x": x + across * share, "y": y + down * share}
+            how = {"button": button, "pointerType": pointer, "clickCount": 1}
+            self.call("Input.dispatchMouseEvent", type=kind, **place, **how)
+        for _ in range(2):
+            self.run("new Promise(requestAnimationFrame)", awaitPromise=True)
 
     def choose_files(self, selector, paths):
         field = self.call("Runtime.evaluate", expression=f"document.querySelector({selector!r})")
