@@ -42,7 +42,7 @@ var absent_choice = ""
 pub fn choice_of(who: Absent) -> Text {
   match who {
     :anyone => ""
-    :one_from(shift) => shift.span(state.night)
+    :one_from(shift) => shift.span()
     :person(person) => "booked {person.id}"
   }
 }

@@ -24,7 +24,7 @@ pub fn strains(periods: [Period], target: Target, absent: Absent) -> List<Strain
     spec period = periods[index]
     spec is_theirs = match absent {
       :anyone => true
-      :one_from(shift) => shift.start <= index < shift.end
+      :one_from(shift) => shift.start <= period.at < shift.end
       :person(person) => any booking in person.bookings { booking.start <= period.at < booking.end }
     }
 
@@ -44,14 +44,14 @@ pub fn strains(periods: [Period], target: Target, absent: Absent) -> List<Strain
     }
   }
 
-  List.filled_by(periods.size, index => {
+  periods.map(period => {
     is_theirs = match absent {
       :anyone => true
-      :one_from(shift) => shift.covers(index)
-      :person(person) => person.bookings.any(booking => booking.covers(periods[index].at))
+      :one_from(shift) => shift.covers(period.at)
+      :person(person) => person.bookings.any(booking => booking.covers(period.at))
     }
 
-    strain_on(periods[index], target, is_theirs)
+    strain_on(period, target, is_theirs)
   })
 }
 

@@ -13,7 +13,7 @@ test "anyone's absence takes one from each half hour that has somebody" {
 }
 
 test "one shift's absence leaves the other half hours alone" {
-  found = strains_without(:one_from(Shift { start: 1, end: 3, people: 3 }))
+  found = strains_without(:one_from(Shift { start: 21, end: 23, people: 3 }))
   expect found.map(strain => strain.left) == [0, 2, 6, 4, 2, 2]
   expect worst_first(found, short_night().target).map(strain => Int(strain.at)) == [21, 22]
 }

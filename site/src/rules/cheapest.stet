@@ -23,6 +23,8 @@ data Step { arc: Int, from: Int, is_forward: Bool }
 data Route { cost: Int, last_step: Step? }
 
 pub fn shifts_for(demand: [Int], rules: ShiftRules, night: Night) -> List<Shift> {
+  require demand.size == night.last() + 1
+
   var arcs = network(demand, rules, night)
   var waiting = changes_in(demand)
 
@@ -55,12 +57,12 @@ fn changes_in(demand: [Int]) -> List<Int> {
 fn network(demand: [Int], rules: ShiftRules, night: Night) -> List<Arc> {
   eased = rules.eased_for(demand, night)
   var arcs = List<Arc>()
-  for start in 0..night.size() {
+  for start in night.first()..=night.last() {
     for hours in 1..=shifts.longest_shift_hours {
       end = start + hours * 2
       shift = Shift { start, end, people: 1 }
       if eased.allow(shift, night) {
-        cost = rules.changeovers_of(shift, night).size * changeover_cost
+        cost = rules.changeovers_of(shift).size * changeover_cost
           + (end - start) * half_hour_cost
           + person_cost
           + start % 2
@@ -69,7 +71,9 @@ fn network(demand: [Int], rules: ShiftRules, night: Night) -> List<Arc> {
     }
   }
 
-  for node in reverse 0..night.size() { arcs.push(Arc { from: node + 1, to: node, cost: 0 }) }
+  for node in reverse night.first()..=night.last() {
+    arcs.push(Arc { from: node + 1, to: node, cost: 0 })
+  }
 
   arcs
 }

@@ -16,18 +16,17 @@ fn plus(a: Cost, b: Cost, times: Int = 1) -> Cost {
   (a.0 + b.0 * times, a.1 + b.1 * times, a.2 + b.2 * times, a.3 + b.3 * times)
 }
 
-fn cost_of_one(shift: Shift, rules: ShiftRules, night: Night) -> Cost {
+fn cost_of_one(shift: Shift, rules: ShiftRules) -> Cost {
   stretch = rules.no_changeovers
-  changeovers = [shift.start, shift.end].count(
-    time => stretch.is_on and stretch.from < night.opens * 2 + time < stretch.to
-  )
+  changeovers =
+    [shift.start, shift.end].count(time => stretch.is_on and stretch.from < time < stretch.to)
   (changeovers, shift.end - shift.start, 1, shift.start % 2)
 }
 
-fn cost_of(found: [Shift], rules: ShiftRules, night: Night) -> Cost {
+fn cost_of(found: [Shift], rules: ShiftRules) -> Cost {
   var total = free
   for shift in found {
-    total = plus(total, cost_of_one(shift, rules, night), times: shift.people)
+    total = plus(total, cost_of_one(shift, rules), times: shift.people)
   }
 
   total
@@ -35,7 +34,9 @@ fn cost_of(found: [Shift], rules: ShiftRules, night: Night) -> Cost {
 
 // A shift of an allowed length may have changeovers, but nothing else gives way.
 fn fits(shift: Shift, rules: ShiftRules, night: Night) -> Bool {
-  shift.end <= night.size() and (shift.start % 2 == 0 or not rules.starts_on_the_hour)
+  night.opens * 2 <= shift.start
+    and shift.end <= night.closes * 2
+    and (shift.start % 2 == 0 or not rules.starts_on_the_hour)
 }
 
 // Tries every way to cover the first half hour that's short, and returns the lowest cost.
@@ -47,9 +48,7 @@ fn best_by_trying_all(demand: [Int], rules: ShiftRules, night: Night) -> Cost? {
       shift = Shift { start, end: start + Int(hours) * 2, people: 1 }
       if not (shift.covers(short) and fits(shift, rules, night)) { continue }
       rest = List.filled_by(demand.size, at => demand[at] - on_duty([shift], at))
-      results.push(
-        plus(try best_by_trying_all(rest, rules, night), cost_of_one(shift, rules, night))
-      )
+      results.push(plus(try best_by_trying_all(rest, rules, night), cost_of_one(shift, rules)))
     }
   }
 
@@ -67,14 +66,12 @@ fn lower_bound(demand: [Int], rules: ShiftRules, night: Night, found: [Shift]) -
     if on_duty(found, at) > wanted { limits.push((at, at + 1, free)) }
     for hours in rules.hours {
       shift = Shift { start: at, end: at + Int(hours) * 2, people: 1 }
-      if fits(shift, rules, night) {
-        limits.push((at, shift.end, cost_of_one(shift, rules, night)))
-      }
+      if fits(shift, rules, night) { limits.push((at, shift.end, cost_of_one(shift, rules))) }
     }
   }
 
   for shift in found {
-    limits.push((shift.end, shift.start, plus(free, cost_of_one(shift, rules, night), times: -1)))
+    limits.push((shift.end, shift.start, plus(free, cost_of_one(shift, rules), times: -1)))
   }
 
   var price = List.filled(demand.size + 1, free)
@@ -126,8 +123,8 @@ test "on a short night, nothing has fewer hours, then people, then starts at hal
   night = night_of(demand.size)
   found = shifts_for(demand, rules, night)
   expect make_sound(found, demand, rules, night) == found
-  expect best_by_trying_all(demand, rules, night) == cost_of(found, rules, night)
-  expect lower_bound(demand, rules, night, found) == cost_of(found, rules, night)
+  expect best_by_trying_all(demand, rules, night) == cost_of(found, rules)
+  expect lower_bound(demand, rules, night, found) == cost_of(found, rules)
 }
 
 test "with No changeovers on, nothing has fewer changeovers, then hours, people and starts" (
@@ -136,7 +133,7 @@ test "with No changeovers on, nothing has fewer changeovers, then hours, people 
 ) {
   var rng = random.new(seed)
   night = Night { opens: 1, closes: 5 }
-  demand = List.filled_by(8, _ => Int(rng.below(3)))
+  demand = List.filled(2, 0) + List.filled_by(8, _ => Int(rng.below(3)))
   from = Int(rng.below(10))
   rules = ShiftRules {
     hours: [1 + rng.below(2), 2 + rng.below(3)],
@@ -146,7 +143,7 @@ test "with No changeovers on, nothing has fewer changeovers, then hours, people 
 
   found = shifts_for(demand, rules, night)
   expect make_sound(found, demand, rules, night) == found
-  expect best_by_trying_all(demand, rules, night) == cost_of(found, rules, night)
+  expect best_by_trying_all(demand, rules, night) == cost_of(found, rules)
 }
 
 test "no lower bound is found for shifts that waste an hour, a person or a start on the hour" {
@@ -171,7 +168,7 @@ test "on the longest and busiest nights, the hours, people and starts equal a lo
   night = night_of(demand.size)
   found = shifts_for(demand, rules, night)
   expect make_sound(found, demand, rules, night) == found
-  expect lower_bound(demand, rules, night, found) == cost_of(found, rules, night)
+  expect lower_bound(demand, rules, night, found) == cost_of(found, rules)
 }
 
 test "so do the changeovers on those nights, wherever the stretch is" (
@@ -186,7 +183,7 @@ test "so do the changeovers on those nights, wherever the stretch is" (
   (rules, night) = (ShiftRules { hours, starts_on_the_hour, no_changeovers }, night_of(48))
   found = shifts_for(demand, rules, night)
   expect make_sound(found, demand, rules, night) == found
-  expect lower_bound(demand, rules, night, found) == cost_of(found, rules, night)
+  expect lower_bound(demand, rules, night, found) == cost_of(found, rules)
 }
 
 test "a whole plan gets the cheapest shifts for its needs, its minimum and its spare" (seed: u32) {
@@ -214,12 +211,12 @@ fn check_cheapest(plan: Plan) {
     if wanted < plan.minimum_on_duty { Int(plan.minimum_on_duty) } else { wanted }
   })
 
-  demand = List.filled_by(asked.size, index => {
+  demand = List.filled(plan.night.first(), 0) + List.filled_by(asked.size, index => {
     max(asked[index] - heads_at(plan, plan.night.first() + index), 0)
   })
 
   expect lower_bound(demand, plan.shift_rules, plan.night, covered.shifts)
-    == cost_of(covered.shifts, plan.shift_rules, plan.night)
+    == cost_of(covered.shifts, plan.shift_rules)
 
   // The page lists them in this order, and tells them apart by their times.
   for index in 1..covered.shifts.size {

@@ -10,7 +10,7 @@ import ./shifts { Shift }
 // Only the night that `as_shown` gives for Booked only has half hours that are `short`.
 pub data Period { key at: HalfHour, traffic: Traffic, need: Int, on_duty: Int, short: Int = 0 }
 
-// `periods` has each half hour of the night in order, and a shift's times are positions in it.
+// `periods` has each half hour of the night in order.
 pub data Coverage {
   periods: List<Period>,
   shifts: List<Shift>,
@@ -52,8 +52,8 @@ pub fn of(plan: Plan) -> Coverage {
   claim result.can_be_covered or result.shifts.is_empty()
   claim every shift in result.shifts {
     shift.people >= 1
-      and 0 <= shift.start
-      and shift.end <= plan.night.size()
+      and plan.night.opens * 2 <= shift.start
+      and shift.end <= plan.night.closes * 2
       and plan.shift_rules.hours.any(hours => shift.end - shift.start == hours * 2)
       and (shift.start % 2 == 0 or not plan.shift_rules.starts_on_the_hour)
   }
@@ -61,23 +61,21 @@ pub fn of(plan: Plan) -> Coverage {
   // Nobody is asked to travel while the buses aren't running, unless a half hour that lacks someone
   // can't be covered otherwise.
   spec stretch = plan.shift_rules.no_changeovers
-  spec is_avoidable = every index, period in result.periods {
+  spec is_avoidable = every period in result.periods {
     spec spare = if plan.keeps_a_spare and period.need > 0 { 1 } else { 0 }
     bookings.people_at(plan.bookings, period.at) >= max(period.need + spare, plan.minimum_on_duty)
-      or shifts.can_cover(index, plan.shift_rules, plan.night)
+      or shifts.can_cover(period.at, plan.shift_rules, plan.night)
   }
 
   claim if stretch.is_on and is_avoidable {
     every shift in result.shifts {
-      every time in stretch.from + 1..stretch.to {
-        plan.night.opens * 2 + shift.start != time and plan.night.opens * 2 + shift.end != time
-      }
+      every time in stretch.from + 1..stretch.to { shift.start != time and shift.end != time }
     }
   }
 
-  claim every index, period in result.periods {
+  claim every period in result.periods {
     period.on_duty
-      == bookings.people_at(plan.bookings, period.at) + shifts.people_at(result.shifts, index)
+      == bookings.people_at(plan.bookings, period.at) + shifts.people_at(result.shifts, period.at)
   }
 
   claim if result.can_be_covered {
@@ -92,9 +90,9 @@ pub fn of(plan: Plan) -> Coverage {
 
   // Nobody comes in for nothing. Each shift has a half hour with only as many as the plan asks for.
   claim every shift in result.shifts {
-    any index, period in result.periods {
+    any period in result.periods {
       spec spare = if plan.keeps_a_spare and period.need > 0 { 1 } else { 0 }
-      shift.start <= index < shift.end
+      shift.start <= period.at < shift.end
         and period.on_duty == max(period.need + spare, plan.minimum_on_duty)
     }
   }
@@ -110,13 +108,14 @@ pub fn of(plan: Plan) -> Coverage {
   }
 
   booked = List.filled_by(plan.night.size(), index => period_at(plan, plan.night.first() + index))
-  demand = booked.map(period => max(plan.demand_for(period.need) - period.on_duty, 0))
+  demand = List.filled(plan.night.first(), 0)
+    + booked.map(period => max(plan.demand_for(period.need) - period.on_duty, 0))
   proposal = cheapest.shifts_for(demand, plan.shift_rules, plan.night)
   sound = shifts.make_sound(proposal, demand, plan.shift_rules, plan.night)
     else return Coverage { periods: booked, shifts: [], can_be_covered: false }
 
-  periods = List.filled_by(booked.size, index => {
-    Period { ..booked[index], on_duty: booked[index].on_duty + shifts.on_duty(sound, index) }
+  periods = booked.map(period => {
+    Period { ..period, on_duty: period.on_duty + shifts.on_duty(sound, period.at) }
   })
 
   Coverage { periods, shifts: sound, can_be_covered: true }
@@ -199,7 +198,7 @@ pub fn Coverage.people(self) -> Int { @shifts.sum(shift => shift.people) }
 
 // Each person's proposed start or end between the two times counts once.
 pub fn Coverage.changeovers(self, plan: Plan) -> Int {
-  @shifts.sum(shift => shift.people * plan.shift_rules.changeovers_of(shift, plan.night).size)
+  @shifts.sum(shift => shift.people * plan.shift_rules.changeovers_of(shift).size)
 }
 
 // Those on duty beyond the need. Nobody is spare in a half hour that's short of the minimum.
@@ -239,7 +238,8 @@ pub fn Coverage.share_in_time(self, target: Target) -> erlang.Share? {
 
 // How many more calls would be answered in time with one more person on this shift, in tenths.
 pub fn Coverage.tenths_gained_by(self, shift: Shift, target: Target) -> Int {
-  gained = @periods[shift.start..shift.end].sum(period => {
+  gained = @periods.sum(period => {
+    if not shift.covers(period.at) { return 0 }
     weighted_in_time(period.traffic, period.on_duty + 1, target)
       - weighted_in_time(period.traffic, period.on_duty, target)
   })

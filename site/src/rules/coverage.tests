@@ -136,7 +136,7 @@ test "a shift's gain is what booking one person on it brings, to the nearest ten
   shown = of(plan).as_shown(plan, true)
   for shift in shown.shifts {
     var gained = 0.0
-    for at in plan.night.first() + shift.start..plan.night.first() + shift.end {
+    for at in shift.start..shift.end {
       (traffic, heads) = (plan.traffic_at(at), heads_at(plan, at))
       gained += calls_in_time(traffic, heads + 1, plan.target)
         - calls_in_time(traffic, heads, plan.target)
@@ -157,7 +157,7 @@ test "with no length that fits, any booking makes it Booked only, even one outsi
 // The proposed shifts, and the hours on duty, the hours spare and the share in time.
 fn outline(plan: Plan) -> Text {
   found = of(plan)
-  spans = found.shifts.map(shift => "{shift.span(plan.night)}×{shift.people}").join(" ")
+  spans = found.shifts.map(shift => "{shift.span()}×{shift.people}").join(" ")
   (on_duty, spare) = (F64(found.half_hours_on_duty()) / 2.0, F64(found.half_hours_spare()) / 2.0)
   share = found.share_in_time(plan.target) else panic("there are calls")
   "{spans}: {on_duty}, {spare}, {erlang.whole_percent(share)}%"
@@ -184,7 +184,7 @@ test "No changeovers does nothing if it's off, or has no time between its two" (
 }
 
 fn has_a_changeover(plan: Plan) -> Bool {
-  of(plan).shifts.any(shift => not plan.shift_rules.changeovers_of(shift, plan.night).is_empty())
+  of(plan).shifts.any(shift => not plan.shift_rules.changeovers_of(shift).is_empty())
 }
 
 test "a half hour that takes a changeover to cover gets one only while it lacks someone" {

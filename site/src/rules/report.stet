@@ -133,14 +133,14 @@ pub fn shift_list(plan: Plan, covered: Coverage) -> Text {
     .filter(booking => booking.is_in(plan.night))
     .sorted_by(booking => (booking.start, booking.end, text_order.sort_key(booking.name)))
     .map(booking => "{booking.span()}: {booking.name}")
-  proposed = covered.shifts.map(shift => "{shift.span(plan.night)}: {who_works(shift, plan)}")
+  proposed = covered.shifts.map(shift => "{shift.span()}: {who_works(shift, plan)}")
   (booked + proposed).join("\n")
 }
 
 // A proposed shift's people and any changeovers, as in "3 people, changeover at 02:00".
 pub fn who_works(shift: Shift, plan: Plan) -> Text {
   people = shift.people.with_noun("person", "people")
-  match plan.shift_rules.changeovers_of(shift, plan.night).map(clock.time_of) {
+  match plan.shift_rules.changeovers_of(shift).map(clock.time_of) {
     [] => people
     [time] => "{people}, changeover at {time}"
     times => "{people}, changeovers at {times.join(" and ")}"

@@ -21,7 +21,7 @@ pub fn short_night() -> Plan {
   }
 }
 
-// A night of this many half hours.
+// A night of this many half hours, from noon.
 pub fn night_of(size: Int) -> Night { Night { opens: 0, closes: size / 2 } }
 
 // Reads a booking such as "Cy 20:00 00:00".

@@ -1,13 +1,13 @@
-// Shifts, and the rule that they never leave a half hour short. A shift's times count half hours
-// from the start of the night, which is a whole number of hours long.
+// Shifts, and the rule that they never leave a half hour short. Times here count half hours from
+// noon, as everywhere else. So a demand has the people who are wanted in each half hour from noon
+// until closing, and wants nobody before opening.
 import ./clock { Night, half_hours_a_day }
 
 pub const longest_shift_hours = 12
 
 pub type ShiftHours = Int where 1 <= it <= longest_shift_hours
 
-// When shifts avoid starting or ending. These times count half hours from noon, so they don't
-// depend on the opening hours.
+// The stretch in which shifts avoid starting or ending.
 pub data NoChangeovers { is_on: Bool, from: Int, to: Int } where 0 <= from < to <= half_hours_a_day
 
 fn NoChangeovers.forbids(self, time: Int) -> Bool { @is_on and @from < time < @to }
@@ -23,9 +23,7 @@ pub data Shift { start: Int, end: Int, people: Int }
 
 pub fn Shift.covers(self, half_hour: Int) -> Bool { @start <= half_hour < @end }
 
-pub fn Shift.span(self, night: Night) -> Text {
-  clock.span_of(night.first() + @start, night.first() + @end)
-}
+pub fn Shift.span(self) -> Text { clock.span_of(@start, @end) }
 
 // The claims count people with this, so that they don't rest on the code that they check.
 pub spec fn people_at(shifts: [Shift], half_hour: Int) -> Int {
@@ -44,23 +42,23 @@ pub fn on_duty(shifts: [Shift], half_hour: Int) -> Int {
 
 pub fn ShiftRules.allow(self, shift: Shift, night: Night) -> Bool {
   shift.people >= 1
-    and 0 <= shift.start < shift.end <= night.size()
+    and night.first() <= shift.start < shift.end <= night.last() + 1
     and @hours.any(hours => shift.end - shift.start == hours * 2)
     and (not @starts_on_the_hour or shift.start % 2 == 0)
-    and not @no_changeovers.forbids(night.first() + shift.start)
-    and not @no_changeovers.forbids(night.first() + shift.end)
+    and not @no_changeovers.forbids(shift.start)
+    and not @no_changeovers.forbids(shift.end)
 }
 
-// The times between the two at which this shift starts or ends, in half hours from noon.
-pub fn ShiftRules.changeovers_of(self, shift: Shift, night: Night) -> List<Int> {
+// The times between the two at which this shift starts or ends.
+pub fn ShiftRules.changeovers_of(self, shift: Shift) -> List<Int> {
   claim every at: Int {
     result.has(at)
       == (@no_changeovers.is_on
         and @no_changeovers.from < at < @no_changeovers.to
-        and (at == night.opens * 2 + shift.start or at == night.opens * 2 + shift.end))
+        and (at == shift.start or at == shift.end))
   }
 
-  [night.first() + shift.start, night.first() + shift.end].filter(at => @no_changeovers.forbids(at))
+  [shift.start, shift.end].filter(at => @no_changeovers.forbids(at))
 }
 
 // The rules that a cover of this demand can keep. No changeovers is the only one that gives way,
@@ -91,15 +89,15 @@ fn ShiftRules.have_a_length_for(self, night: Night) -> Bool {
 
 // The rules again, for the claims, so that they don't rest on `allow`.
 spec fn keeps_the_rules(start: Int, end: Int, rules: ShiftRules, night: Night) -> Bool {
-  (opening, stretch) = (night.opens * 2, rules.no_changeovers)
-  end <= (night.closes - night.opens) * 2
+  stretch = rules.no_changeovers
+  end <= night.closes * 2
     and (start % 2 == 0 or not rules.starts_on_the_hour)
-    and (not stretch.is_on or opening + start <= stretch.from or opening + start >= stretch.to)
-    and (not stretch.is_on or opening + end <= stretch.from or opening + end >= stretch.to)
+    and (not stretch.is_on or start <= stretch.from or start >= stretch.to)
+    and (not stretch.is_on or end <= stretch.from or end >= stretch.to)
 }
 
 pub spec fn can_cover(half_hour: Int, rules: ShiftRules, night: Night) -> Bool {
-  any start in 0..=half_hour {
+  any start in night.opens * 2..=half_hour {
     any hours in rules.hours {
       half_hour < start + hours * 2 and keeps_the_rules(start, start + hours * 2, rules, night)
     }
@@ -108,14 +106,14 @@ pub spec fn can_cover(half_hour: Int, rules: ShiftRules, night: Night) -> Bool {
 
 // With No changeovers off, a length that fits can cover any half hour.
 proof fn any_length_will_do(half_hour: Int, rules: ShiftRules, night: Night) {
-  require 0 <= half_hour < night.size()
+  require night.has(half_hour)
 
   claim rules.no_changeovers.is_on
     or rules.hours.all(hours => hours * 2 > night.size())
     or can_cover(half_hour, rules, night)
 
   if rules.hours.first_where(it => it * 2 <= night.size()) is some(hours) {
-    start = min(half_hour - half_hour % 2, night.size() - hours * 2)
+    start = min(half_hour - half_hour % 2, (night.closes - hours) * 2)
     prove rules.no_changeovers.is_on or keeps_the_rules(start, start + hours * 2, rules, night)
   }
 }
@@ -125,7 +123,7 @@ fn shift_over(half_hour: Size, rules: ShiftRules, night: Night) -> Shift? {
   claim (result is not none) == can_cover(half_hour, rules, night)
   claim if result is some(shift) { shift.covers(half_hour) and rules.allow(shift, night) }
 
-  for start in reverse 0..=half_hour {
+  for start in reverse night.first()..=half_hour {
     for hours in rules.hours {
       shift = Shift { start, end: start + hours * 2, people: 1 }
       if shift.covers(half_hour) and rules.allow(shift, night) { return shift }
@@ -151,9 +149,9 @@ pub fn make_sound(
   rules: ShiftRules,
   night: Night,
 ) -> List<Shift>? {
-  require demand.size == night.size()
+  require every half_hour, wanted in demand { wanted == 0 or night.has(half_hour) }
 
-  claim (result is none) == rules.hours.all(hours => hours * 2 > demand.size)
+  claim (result is none) == rules.hours.all(hours => hours * 2 > night.size())
   claim if result is some(shifts) {
     every half_hour in 0..demand.size { people_at(shifts, half_hour) >= demand[half_hour] }
   }

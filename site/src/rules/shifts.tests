@@ -13,6 +13,7 @@ test "the rules refuse a wrong length, a wrong start, an overhang and an empty s
   expect not two_hours.allow(Shift { start: 1, end: 5, people: 1 }, night_of(6))
   expect not two_hours.allow(Shift { start: 4, end: 8, people: 1 }, night_of(6))
   expect not two_hours.allow(Shift { start: 2, end: 6, people: 0 }, night_of(6))
+  expect not two_hours.allow(Shift { start: 2, end: 6, people: 1 }, Night { opens: 2, closes: 4 })
 }
 
 test "a sound proposal is left as it is" {
@@ -49,14 +50,15 @@ fn late_rules(hours: List<ShiftHours>) -> ShiftRules {
 
 test "a shift may start or end at either time, or run through both, but not change over between" {
   rules = late_rules([2])
-  starts = [0, 1, 2, 3, 4, 5, 6]
+  starts = [20, 21, 22, 23, 24, 25, 26]
   expect starts.filter(start => rules.allow(Shift { start, end: start + 4, people: 1 }, late_night))
-    == [2, 3, 6]
+    == [22, 23, 26]
 }
 
 test "a proposal that changes over too late is mended, unless no length is long enough" {
-  (proposal, demand) = ([Shift { start: 4, end: 6, people: 2 }], [0, 0, 0, 0, 2, 0, 0, 0, 0, 0])
+  proposal = [Shift { start: 24, end: 26, people: 2 }]
+  demand = List.filled_by(30, at => if at == 24 { 2 } else { 0 })
   expect make_sound(proposal, demand, late_rules([1, 2]), late_night)
-    == [Shift { start: 3, end: 7, people: 2 }]
+    == [Shift { start: 23, end: 27, people: 2 }]
   expect make_sound(proposal, demand, late_rules([1]), late_night) == proposal[..].list()
 }

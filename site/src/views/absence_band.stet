@@ -73,7 +73,7 @@ view AbsenceSettings() {
 fn label(who: Absent) -> Text {
   match who {
     :anyone => "Anyone who's on duty"
-    :one_from(shift) => "One from {shift.span(state.night)}"
+    :one_from(shift) => "One from {shift.span()}"
     :person(person) => person.name
   }
 }

@@ -5,6 +5,7 @@ import ../rules/bookings { Booking, Person }
 import ../rules/drag
 import ../rules/slide { Slide }
 import ../state
+import ./timeline { grid_line }
 
 pub view BookingBars() {
   <ul class="roster" aria-label="Booked">
@@ -21,9 +22,6 @@ pub view BookingBars() {
 view Bar(booking: Booking, person: Person, lane: Int) {
   // The browser ends a drag with a click, even one that Escape has abandoned.
   var was_dragged = false
-
-  live start = booking.start - state.night.first()
-  live end = booking.end - state.night.first()
 
   fn press(event: PointerEvent) {
     if event.button != 0 { return }
@@ -45,13 +43,13 @@ view Bar(booking: Booking, person: Person, lane: Int) {
 
   <li
     style.grid-row-start={lane + 1}
-    style.grid-column-start={max(@start, 0) + 1}
-    style.grid-column-end={min(@end, state.night.size()) + 1}
+    style.grid-column-start={grid_line(state.night, booking.start)}
+    style.grid-column-end={grid_line(state.night, booking.end)}
   >
     <button
       class="plain booking"
-      class.starts-earlier={@start < 0}
-      class.ends-later={@end > state.night.size()}
+      class.starts-earlier={booking.start < state.night.first()}
+      class.ends-later={booking.end > state.night.last() + 1}
       aria-label="{booking.name}, {booking.span()}"
       aria-pressed={focus.absent == :person(person)}
       data-tip="{booking.name}, {booking.span()}. Drag to move it, or click to try an absence."

@@ -16,9 +16,7 @@ pub view Figures() {
     </Figure>
     if @covered.can_be_covered {
       <Figure name="Shifts to fill" class="tone-shift" value="{@covered.people()}">
-        if @covered.shifts.first() is some(first) {
-          "from {clock.time_of(state.night.first() + first.start)}"
-        }
+        if @covered.shifts.first() is some(first) { "from {clock.time_of(first.start)}" }
       </Figure>
     }
     if @covered.has_staffing() {

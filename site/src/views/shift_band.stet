@@ -11,7 +11,7 @@ import ./no_changeovers {
   UnavoidedChangeovers,
 }
 import ./number_field { WholeField }
-import ./timeline { Band, Hours, Plot }
+import ./timeline { Band, Hours, Plot, grid_line }
 
 pub view ShiftBand() {
   live has_bars = not state.booked_people.is_empty()
@@ -73,11 +73,13 @@ fn why_not_covered() -> Text {
 }
 
 view Bar(shift: Shift) {
-  live span = shift.span(state.night)
-  live opening = state.night.first()
+  live span = shift.span()
   live label = "{@span}, {report.who_works(shift, state.plan)}"
 
-  <li style.grid-column-start={shift.start + 1} style.grid-column-end={shift.end + 1}>
+  <li
+    style.grid-column-start={grid_line(state.night, shift.start)}
+    style.grid-column-end={grid_line(state.night, shift.end)}
+  >
     if state.covered.is_booked_only {
       gain = (F64(state.covered.tenths_gained_by(shift, state.plan.target)) / 10.0).to_fixed(1)
       described = "{@label}. Booking one would get {gain} more calls answered in time."
@@ -99,7 +101,7 @@ view Bar(shift: Shift) {
     <button
       class="plain book"
       aria-label="Book {@span}"
-      on.click={booking_editor.begin_booking(@opening + shift.start, @opening + shift.end)}
+      on.click={booking_editor.begin_booking(shift.start, shift.end)}
     >
       "Book"
     </button>
@@ -107,9 +109,9 @@ view Bar(shift: Shift) {
 }
 
 view BarWords(shift: Shift) {
-  if not state.plan.shift_rules.changeovers_of(shift, state.night).is_empty() { <ChangeoverMark/> }
-  <b>{clock.time_of(state.night.first() + shift.start)}</b>
-  <span class="until">"–{clock.time_of(state.night.first() + shift.end)}"</span>
+  if not state.plan.shift_rules.changeovers_of(shift).is_empty() { <ChangeoverMark/> }
+  <b>{clock.time_of(shift.start)}</b>
+  <span class="until">"–{clock.time_of(shift.end)}"</span>
   if shift.people > 1 { <span class="people">" ×{shift.people}"</span> }
 }
 

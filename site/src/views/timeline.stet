@@ -62,3 +62,8 @@ pub view Hours() {
 pub fn percent_along(night: Night, time: F64) -> F64 {
   (time - F64(night.first())) * 100.0 / F64(night.size())
 }
+
+// The CSS grid line at which a bar starts or ends. One that runs past the night stops at its edge.
+pub fn grid_line(night: Night, time: Int) -> Int {
+  (time - night.first()).clamp(0, night.size()) + 1
+}
