@@ -54,14 +54,16 @@ fn changes_in(demand: [Int]) -> List<Int> {
   changes
 }
 
+// The charge for a changeover is what finds the fewest. Where none is needed, a shift with one
+// could never win, so those are left out. That changes no answer, and makes the search quicker.
 fn network(demand: [Int], rules: ShiftRules, night: Night) -> List<Arc> {
-  eased = rules.eased_for(demand, night)
+  changeovers = rules.changeovers_for(demand, night)
   var arcs = List<Arc>()
   for start in night.first()..=night.last() {
     for hours in 1..=shifts.longest_shift_hours {
       end = start + hours * 2
       shift = Shift { start, end, people: 1 }
-      if eased.allow(shift, night) {
+      if rules.admit(shift, night, changeovers) {
         cost = rules.changeovers_of(shift).size * changeover_cost
           + (end - start) * half_hour_cost
           + person_cost

@@ -64,7 +64,7 @@ pub fn of(plan: Plan) -> Coverage {
   spec is_avoidable = every period in result.periods {
     spec spare = if plan.keeps_a_spare and period.need > 0 { 1 } else { 0 }
     bookings.people_at(plan.bookings, period.at) >= max(period.need + spare, plan.minimum_on_duty)
-      or shifts.can_cover(period.at, plan.shift_rules, plan.night)
+      or shifts.can_cover(period.at, plan.shift_rules, plan.night, :ruled_out)
   }
 
   claim if stretch.is_on and is_avoidable {

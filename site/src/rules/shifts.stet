@@ -10,8 +10,9 @@ pub type ShiftHours = Int where 1 <= it <= longest_shift_hours
 // The stretch in which shifts avoid starting or ending.
 pub data NoChangeovers { is_on: Bool, from: Int, to: Int } where 0 <= from < to <= half_hours_a_day
 
-fn NoChangeovers.forbids(self, time: Int) -> Bool { @is_on and @from < time < @to }
+fn NoChangeovers.has(self, time: Int) -> Bool { @is_on and @from < time < @to }
 
+// The lengths and the starts never bend. No changeovers gives way if a cover can't keep to it.
 pub data ShiftRules {
   hours: List<ShiftHours>,
   starts_on_the_hour: Bool,
@@ -40,16 +41,19 @@ pub fn on_duty(shifts: [Shift], half_hour: Int) -> Int {
   shifts.sum(shift => if shift.covers(half_hour) { shift.people } else { 0 })
 }
 
+// Whether a shift keeps the rules that never bend.
 pub fn ShiftRules.allow(self, shift: Shift, night: Night) -> Bool {
   shift.people >= 1
     and night.first() <= shift.start < shift.end <= night.last() + 1
     and @hours.any(hours => shift.end - shift.start == hours * 2)
     and (not @starts_on_the_hour or shift.start % 2 == 0)
-    and not @no_changeovers.forbids(shift.start)
-    and not @no_changeovers.forbids(shift.end)
 }
 
-// The times between the two at which this shift starts or ends.
+fn ShiftRules.have_a_length_for(self, night: Night) -> Bool {
+  @hours.any(hours => hours * 2 <= night.size())
+}
+
+// The times in the stretch at which this shift starts or ends.
 pub fn ShiftRules.changeovers_of(self, shift: Shift) -> List<Int> {
   claim every at: Int {
     result.has(at)
@@ -58,75 +62,99 @@ pub fn ShiftRules.changeovers_of(self, shift: Shift) -> List<Int> {
         and (at == shift.start or at == shift.end))
   }
 
-  [shift.start, shift.end].filter(at => @no_changeovers.forbids(at))
+  [shift.start, shift.end].filter(at => @no_changeovers.has(at))
 }
 
-// The rules that a cover of this demand can keep. No changeovers is the only one that gives way,
-// and only if someone is wanted where no shift could be otherwise.
-pub fn ShiftRules.eased_for(self, demand: [Int], night: Night) -> ShiftRules {
-  claim if every half_hour, wanted in demand { wanted <= 0 or can_cover(half_hour, self, night) } {
-    result == self
-  } else {
-    result
-      == ShiftRules { ..self, no_changeovers: NoChangeovers { ..@no_changeovers, is_on: false } }
-  }
+// Whether the shifts of a cover may start or end in the stretch.
+pub type Changeovers = allowed | ruled_out
 
+// They're ruled out while the setting is on, unless someone is wanted where no shift could be
+// without one.
+pub fn ShiftRules.changeovers_for(self, demand: [Int], night: Night) -> Changeovers {
+  claim (result == :ruled_out)
+    == (@no_changeovers.is_on and can_avoid_changeovers(demand, self, night))
+
+  if not @no_changeovers.is_on { return :allowed }
+  var covered_until = 0
   for half_hour, wanted in demand {
-    if wanted > 0 and shift_over(half_hour, self, night) is none {
-      return ShiftRules {
-        ..self,
-        no_changeovers: NoChangeovers { ..@no_changeovers, is_on: false },
-      }
-    }
+    invariant every at in half_hour..covered_until { can_cover(at, self, night, :ruled_out) }
+
+    if wanted <= 0 or half_hour < covered_until { continue }
+    covered_until = shift_over(half_hour, self, night, :ruled_out)?.end else return :allowed
   }
 
-  self
+  :ruled_out
 }
 
-fn ShiftRules.have_a_length_for(self, night: Night) -> Bool {
-  @hours.any(hours => hours * 2 <= night.size())
+// Whether a shift may be part of a cover.
+pub fn ShiftRules.admit(self, shift: Shift, night: Night, changeovers: Changeovers) -> Bool {
+  @allow(shift, night)
+    and (changeovers == :allowed
+      or not (@no_changeovers.has(shift.start) or @no_changeovers.has(shift.end)))
 }
 
-// The rules again, for the claims, so that they don't rest on `allow`.
+// The rules again, for the claims, so that they don't rest on `allow` or `admit`.
 spec fn keeps_the_rules(start: Int, end: Int, rules: ShiftRules, night: Night) -> Bool {
-  stretch = rules.no_changeovers
-  end <= night.closes * 2
-    and (start % 2 == 0 or not rules.starts_on_the_hour)
-    and (not stretch.is_on or start <= stretch.from or start >= stretch.to)
-    and (not stretch.is_on or end <= stretch.from or end >= stretch.to)
+  end <= night.closes * 2 and (start % 2 == 0 or not rules.starts_on_the_hour)
 }
 
-pub spec fn can_cover(half_hour: Int, rules: ShiftRules, night: Night) -> Bool {
+spec fn has_no_changeover(start: Int, end: Int, stretch: NoChangeovers) -> Bool {
+  not stretch.is_on
+    or ((start <= stretch.from or start >= stretch.to)
+      and (end <= stretch.from or end >= stretch.to))
+}
+
+pub spec fn can_cover(
+  half_hour: Int,
+  rules: ShiftRules,
+  night: Night,
+  changeovers: Changeovers,
+) -> Bool {
   any start in night.opens * 2..=half_hour {
     any hours in rules.hours {
-      half_hour < start + hours * 2 and keeps_the_rules(start, start + hours * 2, rules, night)
+      spec end = start + hours * 2
+      half_hour < end
+        and keeps_the_rules(start, end, rules, night)
+        and (changeovers == :allowed or has_no_changeover(start, end, rules.no_changeovers))
     }
   }
 }
 
-// With No changeovers off, a length that fits can cover any half hour.
+spec fn can_avoid_changeovers(demand: [Int], rules: ShiftRules, night: Night) -> Bool {
+  every half_hour, wanted in demand {
+    wanted <= 0 or can_cover(half_hour, rules, night, :ruled_out)
+  }
+}
+
+// Where changeovers are allowed, a length that fits can cover any half hour.
 proof fn any_length_will_do(half_hour: Int, rules: ShiftRules, night: Night) {
   require night.has(half_hour)
 
-  claim rules.no_changeovers.is_on
-    or rules.hours.all(hours => hours * 2 > night.size())
-    or can_cover(half_hour, rules, night)
+  claim rules.hours.all(hours => hours * 2 > night.size())
+    or can_cover(half_hour, rules, night, :allowed)
 
   if rules.hours.first_where(it => it * 2 <= night.size()) is some(hours) {
     start = min(half_hour - half_hour % 2, (night.closes - hours) * 2)
-    prove rules.no_changeovers.is_on or keeps_the_rules(start, start + hours * 2, rules, night)
+    prove keeps_the_rules(start, start + hours * 2, rules, night)
   }
 }
 
-// An allowed shift for one person that covers this half hour, starting as late as it can.
-fn shift_over(half_hour: Size, rules: ShiftRules, night: Night) -> Shift? {
-  claim (result is not none) == can_cover(half_hour, rules, night)
-  claim if result is some(shift) { shift.covers(half_hour) and rules.allow(shift, night) }
+// A shift for one person that covers this half hour, starting as late as it can.
+fn shift_over(
+  half_hour: Size,
+  rules: ShiftRules,
+  night: Night,
+  changeovers: Changeovers,
+) -> Shift? {
+  claim (result is not none) == can_cover(half_hour, rules, night, changeovers)
+  claim if result is some(shift) {
+    shift.covers(half_hour) and rules.admit(shift, night, changeovers)
+  }
 
   for start in reverse night.first()..=half_hour {
     for hours in rules.hours {
       shift = Shift { start, end: start + hours * 2, people: 1 }
-      if shift.covers(half_hour) and rules.allow(shift, night) { return shift }
+      if shift.covers(half_hour) and rules.admit(shift, night, changeovers) { return shift }
     }
   }
 
@@ -140,9 +168,9 @@ spec fn is_all_wanted(shift: Shift, shifts: [Shift], demand: [Int]) -> Bool {
   }
 }
 
-// Turns any proposal into shifts that can be relied on. It drops those that break the rules, adds
-// to any half hour that's short, and then sends home anyone who isn't wanted. It returns none if no
-// allowed length fits in the night.
+// Turns any proposal into shifts that can be relied on. It drops those that break the rules or have
+// a changeover that's ruled out, adds to any half hour that's short, and then sends home anyone who
+// isn't wanted. It returns none if no allowed length fits in the night.
 pub fn make_sound(
   proposal: [Shift],
   demand: [Int],
@@ -157,7 +185,13 @@ pub fn make_sound(
   }
 
   claim if result is some(shifts) {
-    every shift in shifts { rules.eased_for(demand, night).allow(shift, night) }
+    every shift in shifts { rules.allow(shift, night) }
+  }
+
+  claim if result is some(shifts) and can_avoid_changeovers(demand, rules, night) {
+    every shift in shifts {
+      has_no_changeover(shift.start, shift.end, rules.no_changeovers)
+    }
   }
 
   claim if result is some(shifts) {
@@ -165,16 +199,17 @@ pub fn make_sound(
   }
 
   if not rules.have_a_length_for(night) { return none }
-  eased = rules.eased_for(demand, night)
-  var shifts = proposal.filter(shift => eased.allow(shift, night))
+  changeovers = rules.changeovers_for(demand, night)
+  var shifts = proposal.filter(shift => rules.admit(shift, night, changeovers))
   for half_hour, wanted in demand {
     // Shifts are only ever added, so a half hour that has been covered stays covered.
     invariant every earlier in 0..half_hour { people_at(shifts, earlier) >= demand[earlier] }
 
+    if not night.has(half_hour) { continue }
     missing = wanted - on_duty(shifts, half_hour)
     if missing > 0 {
-      proof any_length_will_do(half_hour, eased, night)
-      shift = try shift_over(half_hour, eased, night)
+      proof any_length_will_do(half_hour, rules, night)
+      shift = try shift_over(half_hour, rules, night, changeovers)
       shifts.push(Shift { ..shift, people: missing })
     }
   }

@@ -50,9 +50,11 @@ fn late_rules(hours: List<ShiftHours>) -> ShiftRules {
 
 test "a shift may start or end at either time, or run through both, but not change over between" {
   rules = late_rules([2])
-  starts = [20, 21, 22, 23, 24, 25, 26]
-  expect starts.filter(start => rules.allow(Shift { start, end: start + 4, people: 1 }, late_night))
-    == [22, 23, 26]
+  shifts = [20, 21, 22, 23, 24, 25, 26].map(start => Shift { start, end: start + 4, people: 1 })
+  clear = shifts.filter(shift => rules.admit(shift, late_night, :ruled_out))
+  expect clear.map(shift => shift.start) == [22, 23, 26]
+  expect shifts.filter(shift => rules.changeovers_of(shift).is_empty()) == clear
+  expect shifts.all(shift => rules.admit(shift, late_night, :allowed))
 }
 
 test "a proposal that changes over too late is mended, unless no length is long enough" {
