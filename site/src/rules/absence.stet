@@ -38,10 +38,7 @@ pub fn strains(periods: [Period], target: Target, absent: Absent) -> List<Strain
 
   // If those who are left can't keep up, no waiting time is given.
   claim every index, strain in result {
-    spec traffic = periods[index].traffic
-    if traffic.calls > 0 and traffic.calls * traffic.minutes >= strain.left * 60 * 10 * 10 {
-      strain.service is :overloaded
-    }
+    if erlang.is_overloaded(periods[index].traffic, strain.left) { strain.service is :overloaded }
   }
 
   periods.map(period => {

@@ -23,9 +23,22 @@ spec fn is_smallest_need(period: Period, target: Target) -> Bool {
     and every fewer in 0..period.need { not erlang.is_enough(period.traffic, fewer, target) }
 }
 
+// How many people a half hour asks for: its need with any spare, or the minimum if that's more. The
+// claims use this, so that they don't rest on `Plan.demand_for`.
+spec fn people_asked_for(period: Period, plan: Plan) -> Int {
+  spare = if plan.keeps_a_spare and period.need > 0 { 1 } else { 0 }
+  max(period.need + spare, plan.minimum_on_duty)
+}
+
+spec fn has_enough_booked(period: Period, plan: Plan) -> Bool {
+  bookings.people_at(plan.bookings, period.at) >= people_asked_for(period, plan)
+}
+
 pub fn of(plan: Plan) -> Coverage {
   claim terminates
   claim not result.is_booked_only and every period in result.periods { period.short == 0 }
+
+  // Every half hour gets the smallest need that meets the target, for the curves' figures there.
   claim result.periods.size == (plan.night.closes - plan.night.opens) * 2
   claim every index, period in result.periods {
     period.at == plan.night.opens * 2 + index
@@ -46,8 +59,8 @@ pub fn of(plan: Plan) -> Coverage {
       })
   }
 
-  // Shifts are proposed whenever an allowed length fits, and with the bookings, they never fall
-  // below the need.
+  // Shifts are proposed whenever an allowed length fits. Each has an allowed length and start, and
+  // lies inside the night.
   claim result.can_be_covered == plan.shift_rules.hours.any(hours => hours * 2 <= plan.night.size())
   claim result.can_be_covered or result.shifts.is_empty()
   claim every shift in result.shifts {
@@ -62,8 +75,7 @@ pub fn of(plan: Plan) -> Coverage {
   // can't be covered otherwise.
   spec stretch = plan.shift_rules.no_changeovers
   spec is_avoidable = every period in result.periods {
-    spec spare = if plan.keeps_a_spare and period.need > 0 { 1 } else { 0 }
-    bookings.people_at(plan.bookings, period.at) >= max(period.need + spare, plan.minimum_on_duty)
+    has_enough_booked(period, plan)
       or shifts.can_cover(period.at, plan.shift_rules, plan.night, :ruled_out)
   }
 
@@ -73,6 +85,7 @@ pub fn of(plan: Plan) -> Coverage {
     }
   }
 
+  // Together, the bookings and the shifts never fall below the need or the minimum.
   claim every period in result.periods {
     period.on_duty
       == bookings.people_at(plan.bookings, period.at) + shifts.people_at(result.shifts, period.at)
@@ -84,6 +97,7 @@ pub fn of(plan: Plan) -> Coverage {
     }
   }
 
+  // With a spare, one absence still leaves the need.
   claim if result.can_be_covered and plan.keeps_a_spare {
     every period in result.periods { period.need == 0 or period.on_duty - 1 >= period.need }
   }
@@ -91,9 +105,7 @@ pub fn of(plan: Plan) -> Coverage {
   // Nobody comes in for nothing. Each shift has a half hour with only as many as the plan asks for.
   claim every shift in result.shifts {
     any period in result.periods {
-      spec spare = if plan.keeps_a_spare and period.need > 0 { 1 } else { 0 }
-      shift.start <= period.at < shift.end
-        and period.on_duty == max(period.need + spare, plan.minimum_on_duty)
+      shift.start <= period.at < shift.end and period.on_duty == people_asked_for(period, plan)
     }
   }
 
@@ -102,8 +114,7 @@ pub fn of(plan: Plan) -> Coverage {
   claim if result.can_be_covered {
     every period in result.periods {
       spec absent = if plan.keeps_a_spare { 1 } else { 0 }
-      period.traffic.calls == 0
-        or (period.on_duty - absent) * 60 * 10 * 10 > period.traffic.calls * period.traffic.minutes
+      not erlang.is_overloaded(period.traffic, period.on_duty - absent)
     }
   }
 
@@ -186,10 +197,7 @@ pub fn Coverage.has_staffing(self) -> Bool { @can_be_covered or @is_booked_only 
 
 // Whether the bookings alone meet the need, the minimum and any spare.
 pub fn Coverage.is_fully_booked(self, plan: Plan) -> Bool {
-  claim result == every period in @periods {
-    spec spare = if plan.keeps_a_spare and period.need > 0 { 1 } else { 0 }
-    bookings.people_at(plan.bookings, period.at) >= max(period.need + spare, plan.minimum_on_duty)
-  }
+  claim result == every period in @periods { has_enough_booked(period, plan) }
 
   @periods.all(period => plan.bookings.on_duty(period.at) >= plan.demand_for(period.need))
 }
@@ -250,7 +258,7 @@ pub fn Coverage.tenths_gained_by(self, shift: Shift, target: Target) -> Int {
 
 // The tenths of calls an hour, times their share in time. None of an overloaded line's calls count.
 fn weighted_in_time(traffic: Traffic, people: Int, target: Target) -> Int {
-  claim if traffic.calls * traffic.minutes >= people * 60 * 10 * 10 { result == 0 }
+  claim if traffic.calls == 0 or erlang.is_overloaded(traffic, people) { result == 0 }
 
   :steady(wait) = erlang.service(traffic, people, target) else return 0
   traffic.calls * wait.in_time

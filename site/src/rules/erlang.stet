@@ -38,11 +38,15 @@ fn Traffic.work(self) -> Int { @calls * @minutes }
 // How many counselors the calls would keep talking without a pause. This is the load in erlangs.
 pub fn Traffic.load(self) -> F64 { F64(@work()) / F64(work_per_counselor) }
 
+// The line between coping and overloaded: there are calls, and they bring at least as many minutes
+// an hour as the counselors have. The claims use this, so that they don't rest on the code.
+pub spec fn is_overloaded(traffic: Traffic, counselors: Int) -> Bool {
+  // A counselor has 60 minutes an hour, and both of the traffic's figures are in tenths.
+  traffic.calls > 0 and traffic.calls * traffic.minutes >= counselors * 60 * 10 * 10
+}
+
 pub fn service(traffic: Traffic, counselors: Int, target: Target) -> Service {
-  // It's overloaded just when an hour's calls bring at least as many minutes as the counselors
-  // have.
-  claim (result is :overloaded)
-    == (traffic.calls > 0 and traffic.calls * traffic.minutes >= counselors * 60 * 10 * 10)
+  claim (result is :overloaded) == is_overloaded(traffic, counselors)
   claim (result is :no_calls) == (traffic.calls == 0)
 
   // A wait that's given is a real number, even on a line that's barely coping.
@@ -138,7 +142,7 @@ pub fn need(traffic: Traffic, target: Target) -> Int {
   claim every fewer in 0..result { not is_enough(traffic, fewer, target) }
 
   // Whatever the target, callers always have someone to reach, and never face an endless queue.
-  claim if traffic.calls > 0 { result * 60 * 10 * 10 > traffic.calls * traffic.minutes }
+  claim not is_overloaded(traffic, result)
 
   // With enough counselors hardly anyone waits, and a target is under 100%, so this ends.
   prove is_enough(traffic, plenty, target)

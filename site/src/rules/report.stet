@@ -47,9 +47,7 @@ spec fn is_told_truly(
   target: Target,
 ) -> Bool {
   if traffic.calls == 0 { return share == "No calls" and wait == "" }
-  if traffic.calls * traffic.minutes >= people * 60 * 10 * 10 {
-    return share == "Overloaded" and wait == ""
-  }
+  if erlang.is_overloaded(traffic, people) { return share == "Overloaded" and wait == "" }
 
   service = erlang.service(traffic, people, target)
   service is :steady(waiting)
