@@ -4,6 +4,7 @@ import widgets/dialog
 import widgets/shortcuts
 import widgets/toasts
 import widgets/tooltips
+import ./gesture
 import ./rules/starters
 import ./state
 import ./views/absence_band { AbsenceBand }
@@ -23,19 +24,19 @@ claim before plan_menu.replace_plan(offer) {
   dialog.confirm returned true or starters.would_lose_work(_, offer.next) returned false
 }
 
-type Command = undo | redo | cancel_drag
+type Command = undo | redo | cancel_gesture
 
 live commands: List<shortcuts.Command<Command>> = [
   shortcuts.Command { id: Command.undo, label: "Undo", keys: "mod+z" },
   shortcuts.Command { id: Command.redo, label: "Redo", keys: "mod+shift+z" },
-  shortcuts.Command { id: Command.cancel_drag, label: "Cancel a drag", keys: "escape" },
+  shortcuts.Command { id: Command.cancel_gesture, label: "Cancel a drag", keys: "escape" },
 ]
 
 fn run(command: Command) {
   match command {
     :undo => state.undo_change()
     :redo => state.redo_change()
-    :cancel_drag => state.cancel_drag()
+    :cancel_gesture => gesture.cancel()
   }
 }
 

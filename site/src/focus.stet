@@ -1,18 +1,20 @@
 // What the person is looking at. None of this is saved, or is a step to undo.
+import ./gesture
 import ./rules/absence { Absent }
 import ./rules/clock { HalfHour }
 import ./rules/shifts { Shift }
+import ./staffing
 import ./state
 
 var chosen: Int? = none
 var pointed: Int? = none
 var is_typing = false
 
-live dragged = if @is_typing { none } else { state.dragging?.half_hour() }
+live dragged = if @is_typing { none } else { gesture.point_drag?.half_hour() }
 
 // The half hour that's shown up close. Until one is chosen, it's the one that needs the most.
 pub live half_hour: HalfHour =
-  state.night.nearest(@dragged else @pointed else @chosen else state.covered.peak().at)
+  state.night.nearest(@dragged else @pointed else @chosen else staffing.covered.peak().at)
 
 pub fn choose(at: Int) { (@chosen, @pointed, @is_typing) = (at, none, false) }
 
@@ -47,14 +49,14 @@ pub fn choice_of(who: Absent) -> Text {
   }
 }
 
-live shifts_on_duty: List<Shift> = if state.covered.is_booked_only {
+live shifts_on_duty: List<Shift> = if staffing.covered.is_booked_only {
   []
 } else {
-  state.covered.shifts
+  staffing.covered.shifts
 }
 
 pub live possible_absences: List<Absent> = [Absent.anyone]
-  + state.booked_people.map(person => Absent.person(person))
+  + staffing.booked_people.map(person => Absent.person(person))
   + @shifts_on_duty.map(shift => Absent.one_from(shift))
 
 // Whose absence is shown. It's anyone's while the one that she chose isn't on duty.

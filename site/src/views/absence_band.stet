@@ -5,6 +5,7 @@ import ../rules/axis { Axis }
 import ../rules/clock
 import ../rules/erlang
 import ../rules/wording
+import ../staffing
 import ../state
 import ./timeline { Band, Gridlines, Hours, Plot }
 
@@ -13,17 +14,17 @@ const most_listed = 4
 // A bar below this percent has no room for its figure, which goes above it.
 const lowest_with_room = 25
 
-live strains = absence.strains(state.covered.periods, state.plan.target, focus.absent)
+live strains = absence.strains(staffing.covered.periods, state.plan.target, focus.absent)
 live missed = absence.worst_first(@strains, state.plan.target)
 live worst: List<Strain> = @missed[..min(@missed.size, most_listed)]
 
 pub view AbsenceBand() {
   <Band title="If one person is absent" class="tone-absence">
     view controls() { <AbsenceSettings/> }
-    if state.covered.half_hours_on_duty() == 0 {
+    if staffing.covered.half_hours_on_duty() == 0 {
       <Plot>
         <p class="plot-note">
-          if state.covered.is_booked_only {
+          if staffing.covered.is_booked_only {
             "Nobody is booked in the opening hours."
           } else {
             "There are no shifts to be absent from."

@@ -1,9 +1,11 @@
 // The bookings as bars, with a lane for each person. A bar can be dragged, and so can its ends.
 import page
 import ../focus
+import ../gesture
 import ../rules/bookings { Booking, Person }
 import ../rules/drag
 import ../rules/slide { Slide }
+import ../staffing
 import ../state
 import ./timeline { grid_line }
 
@@ -11,9 +13,9 @@ pub view BookingBars() {
   <ul class="roster" aria-label="Booked">
     for index, booking in state.plan.bookings.all key index {
       id = booking.person()
-      lane = state.booked_people.find_where(person => person.id == id) else continue
+      lane = staffing.booked_people.find_where(person => person.id == id) else continue
       if booking.is_in(state.night) {
-        <Bar booking={booking} person={state.booked_people[lane]} lane={lane}/>
+        <Bar booking={booking} person={staffing.booked_people[lane]} lane={lane}/>
       }
     }
   </ul>
@@ -27,7 +29,7 @@ view Bar(booking: Booking, person: Person, lane: Int) {
     if event.button != 0 { return }
     @was_dragged = false
     lanes = page.rect(".roster") else panic("the bar is in the roster")
-    state.begin_drag(event.id, :bar(Slide {
+    gesture.begin(event.id, :bar(Slide {
       booking,
       part: slide.part_at(event.x, event.width),
       pressed_x: event.client_x,
@@ -37,8 +39,8 @@ view Bar(booking: Booking, person: Person, lane: Int) {
   }
 
   fn move(event: PointerEvent) {
-    state.move_slide(event.id, event.client_x)
-    if state.is_sliding { @was_dragged = true }
+    gesture.move_bar(event.id, event.client_x)
+    if gesture.has_bar_moved { @was_dragged = true }
   }
 
   <li
@@ -55,8 +57,8 @@ view Bar(booking: Booking, person: Person, lane: Int) {
       data-tip="{booking.name}, {booking.span()}. Drag to move it, or click to try an absence."
       on.pointerdown={press(event)}
       on.pointermove={move(event)}
-      on.pointerup={state.end_drag(event.id)}
-      on.pointercancel={state.cancel_drag()}
+      on.pointerup={state.finish_gesture(event.id)}
+      on.pointercancel={gesture.cancel()}
       on.click={
         if event.click_count == 0 or not @was_dragged { focus.toggle_absent(:person(person)) }
       }

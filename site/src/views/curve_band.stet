@@ -2,6 +2,7 @@
 import browser
 import icons { Icon }
 import ../focus
+import ../gesture
 import ../rules/axis
 import ../rules/clock { Night }
 import ../rules/counts
@@ -33,7 +34,7 @@ pub view CurveBand(measure: Measure) {
   live highest_count = @readings.map(reading => reading.tenths).max() else 0
   live keys = point_focus(measure)
   live line = outline(@shape, state.night)
-  live scale = if state.dragging is some(held) and held.measure() == measure {
+  live scale = if gesture.point_drag is some(held) and held.measure() == measure {
     held.axis()
   } else {
     axis.reaching(max(@shape.highest_in(state.night), @highest_count), 10)
@@ -48,12 +49,12 @@ pub view CurveBand(measure: Measure) {
     pressed = Spot { x: event.x, y: event.y }
     begun = Drag(@shape, frame, pressed, is_touch: event.touch or event.pen)
     @keys.go_to(begun.held_point())
-    state.begin_drag(event.id, :point(begun))
+    gesture.begin(event.id, :point(begun))
   }
 
   fn release(event: PointerEvent) {
-    if state.dragging is some(held) { focus.choose(held.half_hour()) }
-    state.end_drag(event.id)
+    if gesture.point_drag is some(held) { focus.choose(held.half_hour()) }
+    state.finish_gesture(event.id)
   }
 
   <Band title={title(measure)} class="tone-{measure.name}">
@@ -88,9 +89,9 @@ pub view CurveBand(measure: Measure) {
         // The browser would focus the point that's on top, which may not be the nearest.
         on.mousedown.prevent={}
         on.pointerdown={press(event)}
-        on.pointermove={state.move_drag(event.id, Spot { x: event.x, y: event.y })}
+        on.pointermove={gesture.move_point(event.id, Spot { x: event.x, y: event.y })}
         on.pointerup={release(event)}
-        on.pointercancel={state.cancel_drag()}
+        on.pointercancel={gesture.cancel()}
       >
         <Suggestion shape={@shape} scale={@scale}/>
         for point in @shape.points key point.at {

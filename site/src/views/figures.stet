@@ -1,10 +1,11 @@
 // The night in a few figures.
 import ../rules/clock
 import ../rules/erlang
+import ../staffing
 import ../state
 
 pub view Figures() {
-  live covered = state.covered
+  live covered = staffing.covered
   live peak = @covered.peak()
 
   if @covered.is_booked_only {

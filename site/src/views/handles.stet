@@ -1,6 +1,7 @@
 // A curve's points. They take the keys themselves, and leave the pointer to the chart under them.
 import browser
 import ../focus
+import ../gesture
 import ../rules/axis { Axis }
 import ../rules/clock { HalfHour }
 import ../rules/curve { Curve, Measure, Point }
@@ -17,8 +18,8 @@ pub helper point_focus(measure: Measure) {
   pub live chart_id: HtmlName = "points-{measure.name}"
   live shape = state.plan.curve(measure)
 
-  live dragged = if state.dragging?.measure() == measure {
-    state.dragging?.held_point()
+  live dragged = if gesture.point_drag?.measure() == measure {
+    gesture.point_drag?.held_point()
   } else {
     none
   }
@@ -71,7 +72,7 @@ pub view Handle(title: Str, measure: Measure, point: Point, scale: Axis, ...div)
   }
 
   fn press_key(event: KeyEvent) {
-    if event.ctrl or event.meta or event.alt or state.dragging is not none { return }
+    if event.ctrl or event.meta or event.alt or gesture.point_drag is not none { return }
     match event.key {
       "ArrowUp" => nudge(0, 1)
       "ArrowDown" => nudge(0, -1)

@@ -6,11 +6,12 @@ import ../rules/coverage { Period }
 import ../rules/curve { Measure }
 import ../rules/erlang
 import ../rules/wording
+import ../staffing
 import ../state
 import ./number_field { FigureField }
 
 pub view Inspector() {
-  live period = state.covered.periods[focus.half_hour - state.night.first()]
+  live period = staffing.covered.periods[focus.half_hour - state.night.first()]
 
   <aside class="panel inspector" aria-label="One half hour">
     <header>
@@ -91,7 +92,7 @@ view Ladder(period: Period) {
 
   <p class="key"><span>"Counselors"</span><span>"Answered within {@target.seconds} s"</span></p>
   <ol class="ladder">
-    for counselors in rungs(period, state.covered.has_staffing()) {
+    for counselors in rungs(period, staffing.covered.has_staffing()) {
       service = erlang.service(period.traffic, counselors, @target)
       <li class.is-need={counselors == period.need} class.is-met={service.meets(@target)}>
         <b class="count">"{counselors}"</b>
@@ -99,7 +100,7 @@ view Ladder(period: Period) {
           <p class="share">
             <b class.is-overloaded={service is :overloaded}>{wording.in_time(service)}</b>
             if counselors == period.need { " "<span class="tag need">"needed"</span> }
-            if counselors == period.on_duty and state.covered.has_staffing() {
+            if counselors == period.on_duty and staffing.covered.has_staffing() {
               " "<span class="tag">"on duty"</span>
             }
           </p>

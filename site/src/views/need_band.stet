@@ -3,12 +3,13 @@
 import ../rules/axis { Axis }
 import ../rules/clock
 import ../rules/coverage { Period }
+import ../staffing
 import ../state
 import ./number_field { WholeField }
 import ./timeline { Band, Gridlines, Hours, Plot }
 
 pub view NeedBand() {
-  live periods = state.covered.periods
+  live periods = staffing.covered.periods
   live scale = axis.reaching(
     @periods.map(period => max(period.need, period.on_duty + period.short)).max() else 0,
     1,
@@ -20,7 +21,7 @@ pub view NeedBand() {
       <p class="legend">
         <span><i class="swatch needed"></i>"Needed"</span>
         <span><i class="swatch spare"></i>"Spare on shift"</span>
-        if state.covered.is_booked_only { <span><i class="swatch short"></i>"Short"</span> }
+        if staffing.covered.is_booked_only { <span><i class="swatch short"></i>"Short"</span> }
       </p>
     }
     <Plot>
@@ -37,7 +38,7 @@ pub view NeedBand() {
         <polyline class="line" points={staircase(@periods)}/>
       </svg>
     </Plot>
-    if state.covered.is_booked_only { <div class="shortfall-room"></div> }
+    if staffing.covered.is_booked_only { <div class="shortfall-room"></div> }
     <Hours/>
   </Band>
 }

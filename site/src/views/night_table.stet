@@ -3,6 +3,7 @@ import icons { Icon }
 import extra/data_table
 import ../rules/clock
 import ../rules/report
+import ../staffing
 import ../state
 
 pub view NightTable() {
@@ -24,7 +25,7 @@ view Rows() {
     data_table.column(field, label, sortable: sortable, numeric: field != "at")
   })
 
-  live rows = report.rows(state.plan, state.covered)
+  live rows = report.rows(state.plan, staffing.covered)
   live table = data_table.table(@rows, row => "{row.at}", @columns, is_paged: false)
 
   <data_table.Table table={@table} label="Every half hour">

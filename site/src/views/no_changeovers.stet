@@ -2,6 +2,7 @@
 // on those that can't avoid it.
 import icons { Icon }
 import ../rules/clock { half_hours_a_day }
+import ../staffing
 import ../state
 import ./timeline { percent_along }
 
@@ -69,7 +70,7 @@ pub view ChangeoverMark() {
 }
 
 pub view UnavoidedChangeovers() {
-  live count = state.covered.changeovers(state.plan)
+  live count = staffing.covered.changeovers(state.plan)
 
   if @count > 0 {
     <p class="unavoided" role="alert">

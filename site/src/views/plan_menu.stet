@@ -8,6 +8,7 @@ import widgets/toasts
 import ../rules/plan { Plan }
 import ../rules/report
 import ../rules/starters
+import ../staffing
 import ../state
 
 const largest_file_bytes = 200_000
@@ -35,7 +36,7 @@ pub view PlanMenu() {
   <menus.Menu class="primary">
     view label() { "Export"<Icon name={icons.chevron_down}/> }
     <menus.MenuItem
-      disabled={state.covered.shifts.is_empty() and state.booked_people.is_empty()}
+      disabled={staffing.covered.shifts.is_empty() and staffing.booked_people.is_empty()}
       on.click={copy_shifts()}
     >
       "Copy the shifts"
@@ -108,7 +109,7 @@ action open_plan(file: File) {
 action copy_shifts() {
   skip if running
 
-  if await Clipboard.write(report.shift_list(state.plan, state.covered)) {
+  if await Clipboard.write(report.shift_list(state.plan, staffing.covered)) {
     toasts.show("The shifts are copied.", kind: :success)
   } else {
     toasts.show("This browser wouldn't copy them.", kind: :error)
@@ -116,7 +117,7 @@ action copy_shifts() {
 }
 
 fn download_table() {
-  text = report.spreadsheet(report.rows(state.plan, state.covered))
+  text = report.spreadsheet(report.rows(state.plan, staffing.covered))
   Files.download(Files.from_bytes("night-coverage.csv", "text/csv", text))
 }
 

@@ -3,6 +3,7 @@ import ../focus
 import ../rules/clock
 import ../rules/report
 import ../rules/shifts { Shift, ShiftHours }
+import ../staffing
 import ../state
 import ./booking_bars { BookingBars }
 import ./booking_editor { AddBookingButton, BookingList }
@@ -14,7 +15,7 @@ import ./number_field { WholeField }
 import ./timeline { Band, Hours, Plot, grid_line }
 
 pub view ShiftBand() {
-  live has_bars = not state.booked_people.is_empty()
+  live has_bars = not staffing.booked_people.is_empty()
 
   <Band title="Shifts" class="tone-shift">
     view controls() {
@@ -25,9 +26,9 @@ pub view ShiftBand() {
         <input
           type="checkbox"
           role="switch"
-          checked={state.covered.is_booked_only}
-          disabled={state.must_be_booked_only}
-          on.change={state.show_booked_only(checked)}
+          checked={staffing.covered.is_booked_only}
+          disabled={staffing.must_be_booked_only}
+          on.change={staffing.show_booked_only(checked)}
         />
         "Booked only"
       </label>
@@ -40,24 +41,24 @@ pub view ShiftBand() {
     <Plot>
       <NoChangeoversShade/>
       if @has_bars { <BookingBars/> }
-      if @has_bars and state.covered.is_fully_booked(state.plan) {
+      if @has_bars and staffing.covered.is_fully_booked(state.plan) {
         <p class="plot-note under-bars">"The bookings are enough. There are no shifts to fill."</p>
       }
-      if not state.covered.can_be_covered {
+      if not staffing.covered.can_be_covered {
         <p class="plot-note" class.under-bars={@has_bars} role="alert">{why_not_covered()}</p>
-      } else if state.covered.shifts.is_empty() {
+      } else if staffing.covered.shifts.is_empty() {
         if not @has_bars {
           <p class="plot-note">"No calls are expected, so nobody has to come in."</p>
         }
       } else {
         <ul class="lanes">
-          for index, shift in state.covered.shifts key index { <Bar shift={shift}/> }
+          for index, shift in staffing.covered.shifts key index { <Bar shift={shift}/> }
         </ul>
       }
     </Plot>
     <Hours/>
     <UnavoidedChangeovers/>
-    if state.covered.is_booked_only and not state.covered.shifts.is_empty() {
+    if staffing.covered.is_booked_only and not staffing.covered.shifts.is_empty() {
       <p class="muted gain-note">
         "Each faint shift shows how many more calls would be answered in time with one person booked on it."
       </p>
@@ -80,8 +81,8 @@ view Bar(shift: Shift) {
     style.grid-column-start={grid_line(state.night, shift.start)}
     style.grid-column-end={grid_line(state.night, shift.end)}
   >
-    if state.covered.is_booked_only {
-      gain = (F64(state.covered.tenths_gained_by(shift, state.plan.target)) / 10.0).to_fixed(1)
+    if staffing.covered.is_booked_only {
+      gain = (F64(staffing.covered.tenths_gained_by(shift, state.plan.target)) / 10.0).to_fixed(1)
       described = "{@label}. Booking one would get {gain} more calls answered in time."
       <div class="bar faint" role="img" aria-label={described} data-tip={described}>
         <BarWords shift={shift}/>
