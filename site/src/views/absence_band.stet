@@ -1,5 +1,4 @@
 // Which half hours suffer most if one person is absent.
-import ../focus
 import ../rules/absence { Absent, Strain }
 import ../rules/axis { Axis }
 import ../rules/clock
@@ -7,6 +6,7 @@ import ../rules/erlang
 import ../rules/wording
 import ../staffing
 import ../state
+import ../viewing
 import ./timeline { Band, Gridlines, Hours, Plot }
 
 const most_listed = 4
@@ -14,7 +14,7 @@ const most_listed = 4
 // A bar below this percent has no room for its figure, which goes above it.
 const lowest_with_room = 25
 
-live strains = absence.strains(staffing.covered.periods, state.plan.target, focus.absent)
+live strains = absence.strains(staffing.covered.periods, state.plan.target, viewing.absent)
 live missed = absence.worst_first(@strains, state.plan.target)
 live worst: List<Strain> = @missed[..min(@missed.size, most_listed)]
 
@@ -49,11 +49,11 @@ view AbsenceSettings() {
   <p class="muted">"The percent of calls that are still answered in time."</p>
   <select
     aria-label="Who is absent"
-    value={focus.choice_of(focus.absent)}
-    on.change={focus.choose_absent(value)}
+    value={viewing.choice_of(viewing.absent)}
+    on.change={viewing.choose_absent(value)}
   >
-    for index, who in focus.possible_absences key index {
-      <option value={focus.choice_of(who)}>{label(who)}</option>
+    for index, who in viewing.possible_absences key index {
+      <option value={viewing.choice_of(who)}>{label(who)}</option>
     }
   </select>
   <label class="inline">

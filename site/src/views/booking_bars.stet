@@ -1,12 +1,12 @@
 // The bookings as bars, with a lane for each person. A bar can be dragged, and so can its ends.
 import page
-import ../focus
 import ../gesture
 import ../rules/bookings { Booking, Person }
 import ../rules/drag
 import ../rules/slide { Slide }
 import ../staffing
 import ../state
+import ../viewing
 import ./timeline { grid_line }
 
 pub view BookingBars() {
@@ -53,14 +53,14 @@ view Bar(booking: Booking, person: Person, lane: Int) {
       class.starts-earlier={booking.start < state.night.first()}
       class.ends-later={booking.end > state.night.last() + 1}
       aria-label="{booking.name}, {booking.span()}"
-      aria-pressed={focus.absent == :person(person)}
+      aria-pressed={viewing.absent == :person(person)}
       data-tip="{booking.name}, {booking.span()}. Drag to move it, or click to try an absence."
       on.pointerdown={press(event)}
       on.pointermove={move(event)}
       on.pointerup={state.finish_gesture(event.id)}
       on.pointercancel={gesture.cancel()}
       on.click={
-        if event.click_count == 0 or not @was_dragged { focus.toggle_absent(:person(person)) }
+        if event.click_count == 0 or not @was_dragged { viewing.toggle_absent(:person(person)) }
       }
     >
       <b><bdi>{booking.name}</bdi></b>

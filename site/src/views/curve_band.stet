@@ -1,7 +1,6 @@
 // The chart of calls an hour, or of minutes a call.
 import browser
 import icons { Icon }
-import ../focus
 import ../gesture
 import ../rules/axis
 import ../rules/clock { Night }
@@ -10,9 +9,10 @@ import ../rules/curve { Curve, Measure }
 import ../rules/drag { Drag, Frame, Spot }
 import ../rules/fit
 import ../state
+import ../viewing
 import ./count_marks { CountMarks }
 import ./counts_editor { CountsButton }
-import ./handles { Handle, Suggestion, point_focus }
+import ./handles { Handle, Suggestion, keyboard_focus }
 import ./timeline { Band, Gridlines, Hours, Plot }
 
 const samples_per_half_hour = 8
@@ -32,7 +32,7 @@ pub view CurveBand(measure: Measure) {
   live shape = state.plan.curve(measure)
   live readings = counts.readings(state.plan.counts, measure, state.night)
   live highest_count = @readings.map(reading => reading.tenths).max() else 0
-  live keys = point_focus(measure)
+  live keys = keyboard_focus(measure)
   live line = outline(@shape, state.night)
   live scale = if gesture.point_drag is some(held) and held.measure() == measure {
     held.axis()
@@ -53,7 +53,7 @@ pub view CurveBand(measure: Measure) {
   }
 
   fn release(event: PointerEvent) {
-    if gesture.point_drag is some(held) { focus.choose(held.half_hour()) }
+    if gesture.point_drag is some(held) { viewing.choose(held.half_hour()) }
     state.finish_gesture(event.id)
   }
 

@@ -1,18 +1,19 @@
 // A curve's points. They take the keys themselves, and leave the pointer to the chart under them.
 import browser
-import ../focus
 import ../gesture
 import ../rules/axis { Axis }
 import ../rules/clock { HalfHour }
 import ../rules/curve { Curve, Measure, Point }
 import ../rules/drag
 import ../state
+import ../viewing
 import ./timeline { percent_along }
 
-// Keeps the focus on the point that she last went to, which gets a new Handle whenever it moves to
-// another half hour. While that point is gone, the chart has the focus, and the keys do nothing.
-pub helper point_focus(measure: Measure) {
-  var chosen: HalfHour? = none
+// Keeps the keyboard's focus on the point that she last went to, which gets a new Handle whenever
+// it moves to another half hour. While that point is gone, the chart has the focus, and the keys do
+// nothing.
+pub helper keyboard_focus(measure: Measure) {
+  var focused_at: HalfHour? = none
   var seen = state.plan.curve(measure)
 
   pub live chart_id: HtmlName = "points-{measure.name}"
@@ -24,13 +25,13 @@ pub helper point_focus(measure: Measure) {
     none
   }
 
-  pub fn note(at: HalfHour) { @chosen = at }
+  pub fn note(at: HalfHour) { @focused_at = at }
 
   // A field that she's leaving has to hear of that first.
   pub action go_to(at: HalfHour?) {
     restart if running
 
-    @chosen = at
+    @focused_at = at
     await next_draw()
     move_focus()
   }
@@ -39,21 +40,21 @@ pub helper point_focus(measure: Measure) {
     restart on @shape, @dragged, state.night
 
     if @dragged is not none {
-      @chosen = @dragged
-    } else if @chosen is some(at) {
-      @chosen = @seen.follow(at, @shape)
+      @focused_at = @dragged
+    } else if @focused_at is some(at) {
+      @focused_at = @seen.follow(at, @shape)
     }
 
     @seen = @shape
     await next_draw()
-    if @chosen is not none and document.active_element?.closest("#{@chart_id}") is not none {
+    if @focused_at is not none and document.active_element?.closest("#{@chart_id}") is not none {
       move_focus()
     }
   }
 
   // Scrolling would move the chart under the pointer.
   fn move_focus() {
-    id = if @chosen is some(at) { handle_id(measure, at) } else { @chart_id }
+    id = if @focused_at is some(at) { handle_id(measure, at) } else { @chart_id }
     target = document.get_element_by_id(id) else document.get_element_by_id(@chart_id) else return
     target.focus(prevent_scroll: true)
   }
@@ -67,7 +68,7 @@ pub view Handle(title: Str, measure: Measure, point: Point, scale: Axis, ...div)
     tenths = point.tenths + notches * drag.notch_on(scale)
     index = state.plan.curve(measure).point_index(point.at) else return
     if state.change(it => it.change_curve(measure, shape => shape.move(index, at, tenths))) {
-      focus.choose(state.plan.curve(measure).points[index].at)
+      viewing.choose(state.plan.curve(measure).points[index].at)
     }
   }
 
@@ -101,7 +102,7 @@ pub view Handle(title: Str, measure: Measure, point: Point, scale: Axis, ...div)
     aria-valuenow={F64(point.tenths) / 10.0}
     style.left="{percent_along(state.night, F64(point.at) + 0.5)}%"
     style.bottom="{scale.percent(point.tenths)}%"
-    on.focus={focus.choose(point.at)}
+    on.focus={viewing.choose(point.at)}
     on.keydown={press_key(event)}
     ...
   >
@@ -113,8 +114,8 @@ pub view Handle(title: Str, measure: Measure, point: Point, scale: Axis, ...div)
 pub view Suggestion(shape: Curve, scale: Axis) {
   <div
     class="suggestion"
-    class.taken={shape.point_index(focus.half_hour) is not none}
-    style.left="{percent_along(state.night, F64(focus.half_hour) + 0.5)}%"
-    style.bottom="{scale.percent(shape.tenths_at(focus.half_hour))}%"
+    class.taken={shape.point_index(viewing.half_hour) is not none}
+    style.left="{percent_along(state.night, F64(viewing.half_hour) + 0.5)}%"
+    style.bottom="{scale.percent(shape.tenths_at(viewing.half_hour))}%"
   ></div>
 }

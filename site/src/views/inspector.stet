@@ -1,6 +1,5 @@
 // One half hour up close: its figures to type in, and why it needs as many as it does.
 import icons { Icon }
-import ../focus
 import ../rules/clock
 import ../rules/coverage { Period }
 import ../rules/curve { Measure }
@@ -8,10 +7,11 @@ import ../rules/erlang
 import ../rules/wording
 import ../staffing
 import ../state
+import ../viewing
 import ./number_field { FigureField }
 
 pub view Inspector() {
-  live period = staffing.covered.periods[focus.half_hour - state.night.first()]
+  live period = staffing.covered.periods[viewing.half_hour - state.night.first()]
 
   <aside class="panel inspector" aria-label="One half hour">
     <header>
@@ -20,7 +20,7 @@ pub view Inspector() {
         class="ghost icon small"
         aria-label="Earlier half hour"
         disabled={@period.at == state.night.first()}
-        on.click={focus.choose(@period.at - 1)}
+        on.click={viewing.choose(@period.at - 1)}
       >
         <Icon name={icons.chevron_left}/>
       </button>
@@ -28,7 +28,7 @@ pub view Inspector() {
         class="ghost icon small"
         aria-label="Later half hour"
         disabled={@period.at == state.night.last()}
-        on.click={focus.choose(@period.at + 1)}
+        on.click={viewing.choose(@period.at + 1)}
       >
         <Icon name={icons.chevron_right}/>
       </button>
@@ -52,7 +52,7 @@ view CurveField(measure: Measure, at: clock.HalfHour) {
 
   // Otherwise the panel would follow the peak, and her next figure would go to another half hour.
   fn remove_point() {
-    focus.choose(at)
+    viewing.choose(at)
     state.change(it => it.change_curve(measure, changed => changed.remove(at)))
   }
 
@@ -62,8 +62,8 @@ view CurveField(measure: Measure, at: clock.HalfHour) {
       tenths={@shape.tenths_at(at)}
       measure={measure}
       unit={unit(measure)}
-      on.focus={focus.begin_typing()}
-      on.blur={focus.end_typing()}
+      on.focus={viewing.begin_typing()}
+      on.blur={viewing.end_typing()}
       on.enter={state.change(it => it.set_figure(measure, at, value))}
     />
     if @shape.can_remove(at) {

@@ -1,10 +1,10 @@
 // The bookings, the shifts that are proposed to fill what they leave, and the rules for those.
-import ../focus
 import ../rules/clock
 import ../rules/report
 import ../rules/shifts { Shift, ShiftHours }
 import ../staffing
 import ../state
+import ../viewing
 import ./booking_bars { BookingBars }
 import ./booking_editor { AddBookingButton, BookingList }
 import ./no_changeovers {
@@ -92,9 +92,9 @@ view Bar(shift: Shift) {
       <button
         class="plain bar"
         aria-label={@label}
-        aria-pressed={focus.absent == :one_from(shift)}
+        aria-pressed={viewing.absent == :one_from(shift)}
         data-tip="{@label}. Click to try an absence."
-        on.click={focus.toggle_absent(:one_from(shift))}
+        on.click={viewing.toggle_absent(:one_from(shift))}
       >
         <BarWords shift={shift}/>
       </button>

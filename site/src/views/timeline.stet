@@ -1,9 +1,9 @@
 // The frame that the charts share, so that a half hour is in the same column in all of them.
-import ../focus
 import ../rules/axis { Axis }
 import ../rules/clock { Night }
 import ../rules/drag
 import ../state
+import ../viewing
 
 // One chart, with its title and its controls beside it.
 pub view Band(title: Str, controls: view(), children: view(), ...section) {
@@ -22,11 +22,11 @@ pub view Plot(children: view()) {
     class="plot"
     role="presentation"
     style.--columns={state.night.size()}
-    on.pointermove={if not event.touch { focus.point_at(half_hour_at(event)) }}
-    on.pointerleave={focus.point_at(none)}
-    on.click={if event.click_count > 0 { focus.choose(half_hour_at(event)) }}
+    on.pointermove={if not event.touch { viewing.point_at(half_hour_at(event)) }}
+    on.pointerleave={viewing.point_at(none)}
+    on.click={if event.click_count > 0 { viewing.choose(half_hour_at(event)) }}
   >
-    <div class="spotlight" style.left="{percent_along(state.night, F64(focus.half_hour))}%"></div>
+    <div class="spotlight" style.left="{percent_along(state.night, F64(viewing.half_hour))}%"></div>
     children()
   </div>
 }

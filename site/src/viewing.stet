@@ -1,4 +1,4 @@
-// What the person is looking at. None of this is saved, or is a step to undo.
+// The half hour and the absence that she's looking at. Neither is saved, or is a step to undo.
 import ./gesture
 import ./rules/absence { Absent }
 import ./rules/clock { HalfHour }
