@@ -1,5 +1,6 @@
 // The Erlang C formula: how long callers wait for a given number of counselors, and how many
 // counselors it takes to meet a waiting target.
+import ./setting { Setting }
 
 // Calls an hour and minutes a call are kept in tenths. They're whole numbers so that the line
 // between coping and overloaded is exact, and doesn't depend on how a fraction was rounded.
@@ -11,9 +12,8 @@ pub type CallTenths = Int where 0 <= it <= max_call_tenths
 pub type MinuteTenths = Int where min_minute_tenths <= it <= max_minute_tenths
 pub data Traffic { calls: CallTenths, minutes: MinuteTenths }
 
-// No number of counselors can promise 100%, so a target stops at 99.
-pub type TargetPercent = Int where 50 <= it <= 99, "Choose from 50 to 99 percent."
-pub type TargetSeconds = Int where 0 <= it <= 900, "Choose from 0 to 900 seconds."
+pub type TargetPercent = Int where Setting.percent.lowest <= it <= Setting.percent.highest
+pub type TargetSeconds = Int where Setting.seconds.lowest <= it <= Setting.seconds.highest
 pub data Target { percent: TargetPercent, seconds: TargetSeconds }
 
 // A share of the calls, in billionths. Rounding to these lets a share that's exactly on the target

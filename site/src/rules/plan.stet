@@ -5,9 +5,10 @@ import ./clock { HalfHour, Night }
 import ./counts { Count }
 import ./curve { Curve, Measure }
 import ./erlang { Target, Traffic }
+import ./setting { Setting }
 import ./shifts { ShiftHours, ShiftRules }
 
-pub type Minimum = Int where 0 <= it <= 99, "Choose from 0 to 99 people."
+pub type Minimum = Int where Setting.minimum.lowest <= it <= Setting.minimum.highest
 
 pub data Plan {
   night: Night,

@@ -49,9 +49,7 @@ view TargetSettings() {
     after="%"
     aria-label="Percent of calls to answer in time"
     number={state.plan.target.percent}
-    lowest={50}
-    highest={99}
-    unit="percent"
+    setting={:percent}
     on.enter={state.change(it => it.target.percent = value)}
   />
   <WholeField
@@ -59,9 +57,7 @@ view TargetSettings() {
     after="seconds"
     aria-label="Seconds to answer within"
     number={state.plan.target.seconds}
-    lowest={0}
-    highest={900}
-    unit="seconds"
+    setting={:seconds}
     on.enter={state.change(it => it.target.seconds = value)}
   />
 }

@@ -136,9 +136,7 @@ view ShiftSettings() {
     after="on duty"
     aria-label="Never fewer than this many on duty"
     number={state.plan.minimum_on_duty}
-    lowest={0}
-    highest={99}
-    unit="people"
+    setting={:minimum}
     on.enter={state.change(it => it.minimum_on_duty = value)}
   />
   <label class="inline">
