@@ -3,12 +3,12 @@ import icons { Icon }
 import router
 import uploads
 import widgets/dialog
-import ../rules/counts
+import ../rules/counts { Count, Problem }
 import ../state
+import ./text_files
 
 const discard_question = "Discard these changes to your counts?"
 const most_problems_listed = 3
-const largest_file_bytes = 200_000
 
 pub view CountsButton() {
   var is_open = false
@@ -24,18 +24,22 @@ view Editor(on.close) {
   // The example's counts are left out, so that hers take their place.
   var text = counts.write(state.own_counts)
   var chosen_stretch: counts.Stretch? = none
-  var files_left_out: List<Text> = []
-  var seen = state.own_counts
-  var from_other_tabs = 0
 
   live stretch = @chosen_stretch else counts.likely_stretch(@text)
   live reading = counts.read(@text, stretch: @stretch)
   live found = @reading.0
   live problems = @reading.1
-  live has_changes = @text != counts.write(state.own_counts)
+
+  live files = text_files.reader(on.read: add_lines(value))
+  live other_tabs = following_other_tabs(on.gain: add_lines(counts.write(value)))
+  live guard = discard_guard(@text != counts.write(state.own_counts), on.close: on.close())
 
   // Saving closes the dialog, which would leave out a file that's still being read.
-  live can_save = @problems.is_empty() and not add_file.running
+  live can_save = @problems.is_empty() and not @files.is_reading
+
+  fn add_lines(lines: Str) {
+    @text = if @text.is_blank() { lines } else { "{@text.trim()}\n{lines}" }
+  }
 
   fn save() {
     if not @can_save { return }
@@ -43,75 +47,17 @@ view Editor(on.close) {
     if state.change(it => it.counts = kept) { on.close() }
   }
 
-  // Undo can't bring back what was never saved, so a slip onto Escape or Reload mustn't lose it.
-  action dismiss() {
-    skip if running
-
-    if not @has_changes
-        or await dialog.confirm(
-          discard_question,
-          accept: "Discard",
-          decline: "Keep editing",
-          is_destructive: true,
-        ) {
-      await on.close()
-    }
-  }
-
-  task ask_before_reloading {
-    run while @has_changes
-
-    await router.ask_before_leaving(discard_question)
-  }
-
-  fn add_lines(lines: Str) {
-    @text = if @text.is_blank() { lines } else { "{@text.trim()}\n{lines}" }
-  }
-
-  // Saving replaces all the counts, so any that another tab adds meanwhile have to be in the text.
-  task follow_other_tabs {
-    restart on state.own_counts
-
-    gained = counts.gained(@seen, state.own_counts)
-    @seen = state.own_counts
-    @from_other_tabs += gained.size
-    if not gained.is_empty() { add_lines(counts.write(gained)) }
-  }
-
-  fn choose_files(files: [File]) {
-    @files_left_out.clear()
-    for file in files { add_file(file) }
-  }
-
-  action add_file(file: File) {
-    queue if running
-
-    if Files.size(file) <= largest_file_bytes and await Files.read_text(file) is some(contents) {
-      add_lines(contents)
-    } else {
-      @files_left_out.push(Files.name(file))
-    }
-  }
-
-  <dialog.AlertDialog aria-label="Your counts" on.close={dismiss()}>
+  <dialog.AlertDialog aria-label="Your counts" on.close={@guard.dismiss()}>
     <form class="editor" on.submit={save()}>
       <h2>"Your counts"</h2>
-      <p>
-        "Type or paste one to a line: the time, the number of calls, and their average minutes if you know them. Gaps are fine, and so are several nights."
-      </p>
-      <dl class="samples">
-        <dt><code>"22:00, 14, 18"</code></dt>
-        <dd>"14 calls in {@stretch.label} from 22:00, averaging 18 minutes"</dd>
-        <dt><code>"1am-1:30am, 3"</code></dt>
-        <dd>"3 calls in that half hour"</dd>
-      </dl>
+      <Instructions stretch={@stretch}/>
       <textarea
         aria-label="Counts"
         autofocus
         spellcheck="false"
         value={edit @text}
         // The browser's Undo would reach this from the question that's over it.
-        on.beforeinput={if dismiss.running { event.prevent_default() }}
+        on.beforeinput={if @guard.is_asking { event.prevent_default() }}
       ></textarea>
       <label class="inline">
         "A time by itself begins"
@@ -119,25 +65,17 @@ view Editor(on.close) {
           for choice in counts.Stretch.all { <option value={choice.name}>{choice.label}</option> }
         </select>
       </label>
-      <div class="feedback" role="status">
-        for problem in @problems[..min(@problems.size, most_problems_listed)] key problem.line {
-          <p class="danger">"Line {problem.line}: {problem.message}"</p>
-        }
-        if @problems.is_empty() { <p class="muted">{summary(@found)}</p> }
-        if @from_other_tabs > 0 {
-          <p>"Added {@from_other_tabs.with_noun("count", "counts")} from another tab."</p>
-        }
-        for index, name in @files_left_out key index {
-          <p class="danger">
-            <bdi>{name}</bdi>" was left out. It isn't a short text or CSV file in UTF-8."
-          </p>
-        }
-      </div>
+      <Feedback
+        found={@found}
+        problems={@problems}
+        from_other_tabs={@other_tabs.gained}
+        files_left_out={@files.left_out}
+      />
       <footer>
         <uploads.FileButton
           class="ghost from-file"
           accept=".csv,.tsv,.txt"
-          on.files={choose_files(value)}
+          on.files={@files.choose(value)}
         >
           <Icon name={icons.file_up}/>
           "Add from a file"
@@ -149,7 +87,76 @@ view Editor(on.close) {
   </dialog.AlertDialog>
 }
 
-fn summary(found: [counts.Count]) -> Text {
+// Saving replaces all the counts, so any that another tab adds meanwhile have to be in the text.
+helper following_other_tabs(on.gain: List<Count>) {
+  var seen = state.own_counts
+  pub var gained = 0
+
+  task follow {
+    restart on state.own_counts
+
+    added = counts.gained(@seen, state.own_counts)
+    @seen = state.own_counts
+    @gained += added.size
+    if not added.is_empty() { on.gain(added) }
+  }
+}
+
+// Undo can't bring back what was never saved, so a slip onto Escape or Reload mustn't lose it.
+helper discard_guard(has_changes: Bool, on.close) {
+  pub live is_asking = dismiss.running
+
+  pub action dismiss() {
+    skip if running
+
+    if not has_changes
+        or await dialog.confirm(
+          discard_question,
+          accept: "Discard",
+          decline: "Keep editing",
+          is_destructive: true,
+        ) {
+      await on.close()
+    }
+  }
+
+  task ask_before_reloading {
+    run while has_changes
+
+    await router.ask_before_leaving(discard_question)
+  }
+}
+
+view Instructions(stretch: counts.Stretch) {
+  <p>
+    "Type or paste one to a line: the time, the number of calls, and their average minutes if you know them. Gaps are fine, and so are several nights."
+  </p>
+  <dl class="samples">
+    <dt><code>"22:00, 14, 18"</code></dt>
+    <dd>"14 calls in {stretch.label} from 22:00, averaging 18 minutes"</dd>
+    <dt><code>"1am-1:30am, 3"</code></dt>
+    <dd>"3 calls in that half hour"</dd>
+  </dl>
+}
+
+view Feedback(found: [Count], problems: [Problem], from_other_tabs: Int, files_left_out: [Text]) {
+  <div class="feedback" role="status">
+    for problem in problems[..min(problems.size, most_problems_listed)] key problem.line {
+      <p class="danger">"Line {problem.line}: {problem.message}"</p>
+    }
+    if problems.is_empty() { <p class="muted">{summary(found)}</p> }
+    if from_other_tabs > 0 {
+      <p>"Added {from_other_tabs.with_noun("count", "counts")} from another tab."</p>
+    }
+    for index, name in files_left_out key index {
+      <p class="danger">
+        <bdi>{name}</bdi>" was left out. It isn't a short text or CSV file in UTF-8."
+      </p>
+    }
+  </div>
+}
+
+fn summary(found: [Count]) -> Text {
   hidden = found.count(count => not count.is_in(state.night))
   total = found.size.with_noun("count", "counts")
   if hidden == 0 { return "{total}." }

@@ -10,8 +10,7 @@ import ../rules/report
 import ../rules/starters
 import ../staffing
 import ../state
-
-const largest_file_bytes = 200_000
+import ./text_files
 
 // A plan to take the place of hers, and what she's told once it has.
 data Offer { next: Plan, news: Text }
@@ -97,9 +96,7 @@ fn replace_plan(offer: Offer) {
 action open_plan(file: File) {
   queue if running
 
-  if Files.size(file) <= largest_file_bytes
-      and await Files.read_text(file) is some(text)
-      and json.try_decode<Plan>(text) is some(opened) {
+  if await text_files.read(file) is some(text) and json.try_decode<Plan>(text) is some(opened) {
     offer_plan(opened, "Opened {Files.name(file)}.")
   } else {
     toasts.show("That file isn't a plan that was saved from this page.", kind: :error)
