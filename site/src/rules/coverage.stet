@@ -119,6 +119,8 @@ pub fn of(plan: Plan) -> Coverage {
   }
 
   booked = List.filled_by(plan.night.size(), index => period_at(plan, plan.night.first() + index))
+
+  // A demand starts at noon.
   demand = List.filled(plan.night.first(), 0)
     + booked.map(period => max(plan.demand_for(period.need) - period.on_duty, 0))
   proposal = cheapest.shifts_for(demand, plan.shift_rules, plan.night)
