@@ -77,6 +77,7 @@ pub fn ShiftRules.changeovers_for(self, demand: [Int], night: Night) -> Changeov
   if not @no_changeovers.is_on { return :allowed }
   var covered_until = 0
   for half_hour, wanted in demand {
+    // The shift that was last found does for all of its half hours.
     invariant every at in half_hour..covered_until { can_cover(at, self, night, :ruled_out) }
 
     if wanted <= 0 or half_hour < covered_until { continue }
